@@ -1,0 +1,78 @@
+// Who came to each session, and how far that moved the boat.
+import json { Json }
+import time { Date }
+
+pub const miles_for_coming = 2
+pub const miles_for_meeting_target = 3
+
+// A member's place in the crew list, which never changes.
+pub type MemberId = Size
+
+// One member's answer after one session, with the target that they had that day.
+pub data CheckIn is Json { target: Text, is_met: Bool }
+
+pub fn CheckIn.miles(self) -> Int {
+  claim result == if @is_met { 3 } else { 2 }
+
+  if @is_met { miles_for_meeting_target } else { miles_for_coming }
+}
+
+// No target is worth more than another, and nobody who comes leaves the boat where it was.
+pub proof fn targets_are_equal(modest: CheckIn, ambitious: CheckIn) {
+  claim if modest.is_met == ambitious.is_met { modest.miles() == ambitious.miles() }
+  claim modest.miles() > 0
+}
+
+// A session belongs to the leg on which it began, so everyone who was there shares one postcard.
+// Legs are numbered from 0.
+pub data Session is Json { leg: Size, check_ins: Map<MemberId, CheckIn> = Map() }
+
+pub fn Session.miles(self) -> Int { @check_ins.values().sum(it => it.miles()) }
+
+fn Session.miles_of(self, member: MemberId) -> Int { @check_ins.get(member)?.miles() else 0 }
+
+fn Session.put(edit self, member: MemberId, check_in: CheckIn) {
+  claim @miles() == old @miles() - old @miles_of(member) + check_in.miles()
+
+  @check_ins[member] = check_in
+}
+
+// There's at most one session a day, and a member is in it at most once.
+pub type Logbook { pub readonly sessions: Map<Date, Session> = Map() }
+  claim every _, session in @sessions { not session.check_ins.is_empty() }
+
+pub Logbook is Json
+
+pub fn Logbook.new() -> Logbook { Logbook {} }
+
+pub fn Logbook.miles(self) -> Int { @sessions.values().sum(it => it.miles()) }
+
+pub fn Logbook.check_in_of(self, day: Date, member: MemberId) -> CheckIn? {
+  (try @sessions.get(day)).check_ins.get(member)
+}
+
+pub fn Logbook.miles_of(self, day: Date, member: MemberId) -> Int {
+  @check_in_of(day, member)?.miles() else 0
+}
+
+// A second answer on the same day replaces the first. `leg` is only used if the session is new.
+pub fn Logbook.record(edit self, day: Date, member: MemberId, check_in: CheckIn, leg: Size) {
+  claim @check_in_of(day, member) == check_in
+  claim @miles() == old @miles() - old @miles_of(day, member) + check_in.miles()
+
+  @sessions.get_or_insert(day, Session { leg }).put(member, check_in)
+}
+
+// A session that nobody is left in didn't happen.
+pub fn Logbook.erase(edit self, day: Date, member: MemberId) {
+  claim @check_in_of(day, member) is none
+  claim @miles() == old @miles() - old @miles_of(day, member)
+
+  if edit @sessions.get(day) is some(session) {
+    session.check_ins.swap_remove(member)
+    if session.check_ins.is_empty() { @sessions.swap_remove(day) }
+  }
+}
+
+// The days on which the class met, earliest first.
+pub fn Logbook.days(self) -> List<Date> { @sessions.keys().sorted() }
