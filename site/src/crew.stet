@@ -1,0 +1,69 @@
+// The members of the class, and the target that each has chosen.
+import json { Json }
+import text_search
+import unicode
+import ./logbook { MemberId }
+
+// These keep a name on its button, and a target on a line or two.
+pub const max_name_length = 30
+pub const max_target_length = 80
+
+// A member who is ashore has no button to tap, but keeps their miles and their postcards.
+pub data Member is Json { name: Text, target: Text, is_ashore: Bool = false }
+
+pub type Problem = no_name | long_name | no_target | long_target | name_taken(Member)
+
+// Nobody is ever removed, so an id in the logbook always means the same person.
+pub type Crew { pub readonly members: List<Member> = [] }
+  claim every method { @members.size >= old @members.size }
+
+pub Crew is Json
+
+pub fn Crew.new() -> Crew { Crew {} }
+
+pub fn Crew.add(edit self, name: Str, target: Str) {
+  member = @checked(name, target, except: none)
+  @members.push(member)
+}
+
+pub fn Crew.revise(edit self, id: MemberId, name: Str, target: Str) {
+  member = @checked(name, target, except: id)
+  @members[id] = Member { ..member, is_ashore: @members[id].is_ashore }
+}
+
+pub fn Crew.set_ashore(edit self, id: MemberId, is_ashore: Bool) {
+  @members[id].is_ashore = is_ashore
+}
+
+// Two buttons with one name couldn't be told apart, so a name that someone else has is refused.
+fn Crew.checked(self, typed_name: Str, typed_target: Str, except: MemberId? = none) -> Member {
+  name = tidy(typed_name)
+  target = tidy(typed_target)
+  if name.is_empty() { fail Problem.no_name }
+  if name.char_count() > max_name_length { fail Problem.long_name }
+  for id, other in @members {
+    if id != except and unicode.name_key(other.name) == unicode.name_key(name) {
+      fail Problem.name_taken(other)
+    }
+  }
+
+  if target.is_empty() { fail Problem.no_target }
+  if target.char_count() > max_target_length { fail Problem.long_target }
+  Member { name, target }
+}
+
+fn tidy(typed: Str) -> Text { unicode.trim(typed).words().list().join(" ") }
+
+// What names are sorted by. It ignores case and accents, so Émile comes between Dot and Frank.
+pub fn alphabetical(name: Str) -> Text { text_search.fold(name) }
+
+// Everyone's id, in the order of their names. No list of people has any other order.
+pub fn Crew.roll(self) -> List<MemberId> {
+  var ids = List<MemberId>.filled_by(@members.size, id => id)
+  ids.sort_by(id => alphabetical(@members[id].name))
+  ids
+}
+
+pub fn Crew.aboard(self) -> List<MemberId> { @roll().filter(id => not @members[id].is_ashore) }
+
+pub fn Crew.ashore(self) -> List<MemberId> { @roll().filter(id => @members[id].is_ashore) }
