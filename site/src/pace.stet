@@ -1,0 +1,56 @@
+// How fast the class has been sailing, and so where its next island goes.
+import time { Date }
+import ./logbook { Logbook, miles_for_coming }
+
+pub const weeks_ahead = 3
+pub const weeks_remembered = 4
+
+// Miles a week.
+pub type Pace = Int where it >= 1
+
+pub type SessionsAWeek = Int where 1 <= it <= 7
+
+// The first leg has no turnout to go by. Counting everyone as coming and nobody as meeting their
+// target is about the same as three in four coming, and most of those meeting it.
+pub fn expected_pace(members: Size, sessions_a_week: SessionsAWeek) -> Pace {
+  require members >= 1
+
+  members * sessions_a_week * miles_for_coming
+}
+
+// The average of the last few weeks in which the class met, rounded up. A week is the seven days
+// that end with a session, so a holiday or a closed pool doesn't make the class look slow.
+pub fn recent_pace(logbook: Logbook, today: Date) -> Pace? {
+  var miles = 0, weeks = 0, week_end: Date? = none
+  for day in reverse logbook.days() {
+    // A session can only be in the future if the device's clock was once wrong.
+    if day > today { continue }
+
+    is_same_week = week_end is some(end) and end.day_number() - day.day_number() < 7
+    if not is_same_week {
+      if weeks == weeks_remembered { break }
+      weeks += 1
+      week_end = day
+    }
+
+    miles += logbook.sessions[day].miles()
+  }
+
+  if weeks == 0 { none } else { Pace.of(miles.ceil_div(weeks)) }
+}
+
+// Where the next island goes, in miles from the harbour. It's measured from the last island and not
+// from the boat, so the miles that the class has sailed past that one are a head start.
+pub fn next_island_mile(last_island: Int, boat: Int, pace: Pace) -> Int {
+  proved require last_island <= boat
+  claim if boat - last_island <= 2 * pace { result == last_island + 3 * pace }
+
+  // The class is never sent further than three weeks, nor given an island that it has all but
+  // passed.
+  claim pace <= result - boat <= 3 * pace
+
+  max(last_island + weeks_ahead * pace, boat + pace)
+}
+
+// To the nearest week, so it's 0 once the island is half a week away.
+pub fn weeks_to_sail(miles: Int, pace: Pace) -> Int { (2 * miles + pace) / (2 * pace) }
