@@ -27,12 +27,19 @@ pub proof fn targets_are_equal(modest: CheckIn, ambitious: CheckIn) {
 // Legs are numbered from 0.
 pub data Session is Json { leg: Size, check_ins: Map<MemberId, CheckIn> = Map() }
 
-pub fn Session.miles(self) -> Int { @check_ins.values().sum(it => it.miles()) }
+// The claims use `total`, since a spec function's sum can't overflow.
+spec fn Session.total(self) -> Int { @check_ins.values().sum(it => it.miles()) }
+
+pub fn Session.miles(self) -> Int {
+  claim result == @total()
+
+  @check_ins.values().sum(it => it.miles())
+}
 
 fn Session.miles_of(self, member: MemberId) -> Int { @check_ins.get(member)?.miles() else 0 }
 
 fn Session.put(edit self, member: MemberId, check_in: CheckIn) {
-  claim @miles() == old @miles() - old @miles_of(member) + check_in.miles()
+  claim @total() == old @total() - old @miles_of(member) + check_in.miles()
 
   @check_ins[member] = check_in
 }
@@ -45,7 +52,13 @@ pub Logbook is Json
 
 pub fn Logbook.new() -> Logbook { Logbook {} }
 
-pub fn Logbook.miles(self) -> Int { @sessions.values().sum(it => it.miles()) }
+pub spec fn Logbook.total(self) -> Int { @sessions.values().sum(it => it.total()) }
+
+pub fn Logbook.miles(self) -> Int {
+  claim result == @total()
+
+  @sessions.values().sum(it => it.miles())
+}
 
 pub fn Logbook.check_in_of(self, day: Date, member: MemberId) -> CheckIn? {
   (try @sessions.get(day)).check_ins.get(member)
@@ -58,7 +71,7 @@ pub fn Logbook.miles_of(self, day: Date, member: MemberId) -> Int {
 // A second answer on the same day replaces the first. `leg` is only used if the session is new.
 pub fn Logbook.record(edit self, day: Date, member: MemberId, check_in: CheckIn, leg: Size) {
   claim @check_in_of(day, member) == check_in
-  claim @miles() == old @miles() - old @miles_of(day, member) + check_in.miles()
+  claim @total() == old @total() - old @miles_of(day, member) + check_in.miles()
 
   @sessions.get_or_insert(day, Session { leg }).put(member, check_in)
 }
@@ -66,7 +79,7 @@ pub fn Logbook.record(edit self, day: Date, member: MemberId, check_in: CheckIn,
 // A session that nobody is left in didn't happen.
 pub fn Logbook.erase(edit self, day: Date, member: MemberId) {
   claim @check_in_of(day, member) is none
-  claim @miles() == old @miles() - old @miles_of(day, member)
+  claim @total() == old @total() - old @miles_of(day, member)
 
   if edit @sessions.get(day) is some(session) {
     session.check_ins.swap_remove(member)

@@ -1,0 +1,155 @@
+// The voyage: the crew, their logbook, and the islands that have been announced.
+import json { Json }
+import time { Date }
+import ./crew { Crew }
+import ./logbook { CheckIn, Logbook, MemberId }
+import ./pace { Pace, SessionsAWeek }
+
+// `mile` is its distance from the harbour, and `pace` is the one that it was placed by.
+pub data Island is Json { mile: Int, pace: Pace, announced_on: Date }
+
+pub type Refusal = behind_landfall
+
+// The last island is the one that the boat is making for, and the class has landed on all the
+// others. There are none while the boat is in the harbour.
+pub type Voyage {
+  pub readonly crew: Crew = Crew(),
+  pub readonly logbook: Logbook = Logbook(),
+  pub readonly islands: List<Island> = [],
+}
+  // An island never moves once it's announced.
+  claim every method { @islands.starts_with(old @islands) }
+  claim every leg, island in @islands { start_of(@islands, leg) < island.mile }
+  // The boat is never behind an island where the class has landed.
+  claim if not @islands.is_empty() { start_of(@islands, @islands.size - 1) <= @logbook.total() }
+  // Each check-in is by a member and on a leg, so there's a postcard for it to go on.
+  claim every _, session in @logbook.sessions {
+    session.leg < @islands.size and every id, _ in session.check_ins { id < @crew.members.size }
+  }
+
+pub Voyage is Json
+
+// Leg 0 starts at the harbour, and each of the others starts at the island before.
+fn start_of(islands: [Island], leg: Int) -> Int {
+  if leg <= 0 { 0 } else { islands[leg - 1].mile }
+}
+
+pub fn Voyage.new() -> Voyage { Voyage {} }
+
+pub fn Voyage.has_sailed(self) -> Bool { not @islands.is_empty() }
+
+// The leg that's being sailed, which is also the number of landfalls so far.
+pub fn Voyage.leg(self) -> Size { max(@islands.size - 1, 0) }
+
+pub fn Voyage.leg_start(self, leg: Size) -> Int { start_of(@islands, leg) }
+
+pub fn Voyage.leg_length(self, leg: Size) -> Int { @islands[leg].mile - @leg_start(leg) }
+
+// This passes the leg's length while the boat waits for the class to go ashore.
+pub fn Voyage.miles_into_leg(self) -> Int { @logbook.miles() - @leg_start(@leg()) }
+
+// How far beyond its island the sessions up to the end of a leg took the boat.
+pub fn Voyage.miles_to_spare(self, leg: Size) -> Int {
+  sailed = @logbook.sessions.values().sum(it => if it.leg <= leg { it.miles() } else { 0 })
+  max(sailed - @islands[leg].mile, 0)
+}
+
+pub fn Voyage.add_member(edit self, name: Str, target: Str) { @crew.add(name, target) }
+
+pub fn Voyage.revise_member(edit self, id: MemberId, name: Str, target: Str) {
+  @crew.revise(id, name, target)
+}
+
+pub fn Voyage.set_ashore(edit self, id: MemberId, is_ashore: Bool) {
+  @crew.set_ashore(id, is_ashore)
+}
+
+// Announces the first island. It does nothing if that's been done, or if nobody is aboard.
+pub fn Voyage.set_sail(edit self, sessions_a_week: SessionsAWeek, today: Date) {
+  members = @crew.aboard().size
+  if @has_sailed() or members == 0 { return }
+
+  expected = pace.expected_pace(members, sessions_a_week)
+  mile = pace.next_island_mile(0, 0, expected)
+  @islands.push(Island { mile, pace: expected, announced_on: today })
+}
+
+// Records a member's answer, in place of any that they've given that day.
+pub fn Voyage.check_in(edit self, day: Date, member: MemberId, is_met: Bool) {
+  require @has_sailed() and member < @crew.members.size
+
+  // The boat moves by the answer alone, whoever gives it and whatever their target is.
+  spec earned = if is_met { 3 } else { 2 }
+  claim if succeeds {
+    @logbook.total() == old @logbook.total() - old @logbook.miles_of(day, member) + earned
+  }
+
+  claim if succeeds { @logbook.check_in_of(day, member)?.is_met == is_met }
+  claim if old @logbook.check_in_of(day, member) is none { never fails }
+  claim if fails { identical(self, old self) }
+
+  // Correcting an old answer doesn't change the target that it was about.
+  target = @logbook.check_in_of(day, member)?.target else @crew.members[member].target
+  check_in = CheckIn { target, is_met }
+  if not @can_give_up(@logbook.miles_of(day, member) - check_in.miles()) {
+    fail Refusal.behind_landfall
+  }
+
+  @logbook.record(day, member, check_in, @leg())
+}
+
+// Takes back a check-in that was made by mistake.
+pub fn Voyage.take_back(edit self, day: Date, member: MemberId) {
+  require @has_sailed()
+  claim fails == (old @logbook.miles_of(day, member) > old @miles_into_leg())
+  claim if succeeds {
+    @logbook.total() == old @logbook.total() - old @logbook.miles_of(day, member)
+  }
+
+  claim if fails { identical(self, old self) }
+
+  if not @can_give_up(@logbook.miles_of(day, member)) { fail Refusal.behind_landfall }
+  @logbook.erase(day, member)
+}
+
+fn Voyage.can_give_up(self, miles: Int) -> Bool { miles <= @miles_into_leg() }
+
+// The days of a leg's sessions, earliest first.
+pub fn Voyage.days_on(self, leg: Size) -> List<Date> {
+  @logbook.days().filter(day => @logbook.sessions[day].leg == leg)
+}
+
+// A leg needs a session of its own, or its postcard would have nobody on it.
+pub fn Voyage.has_arrived(self) -> Bool {
+  island = @islands.last() else return false
+  @logbook.miles() >= island.mile and @logbook.sessions.any((_, it) => it.leg == @leg())
+}
+
+// Makes landfall and announces the next island, if the boat has arrived. This is a step of its own
+// so that the whole class can check in first, and nobody's tap is the one that got them there.
+pub fn Voyage.go_ashore(edit self, today: Date) -> Bool {
+  claim result == old @has_arrived()
+  claim if not result { identical(self, old self) }
+  claim if result { @islands.size == old @islands.size + 1 }
+
+  // Every extra mile carries into the next leg, and there's still some way to go.
+  claim if result {
+    @miles_into_leg() == old @miles_into_leg() - old @leg_length(@leg())
+  }
+
+  claim if result { @miles_into_leg() < @leg_length(@leg()) }
+  claim identical(@logbook, old @logbook)
+
+  if not @has_arrived() { return false }
+  reached = @islands[@leg()]
+  recent = pace.recent_pace(@logbook, today) else reached.pace
+  mile = pace.next_island_mile(reached.mile, @logbook.miles(), recent)
+  @islands.push(Island { mile, pace: recent, announced_on: today })
+  true
+}
+
+// If nobody went ashore at the session that reached the island, the next session does it first.
+pub fn Voyage.go_ashore_before(edit self, day: Date) -> Bool {
+  is_new_session = not @logbook.sessions.has(day) and @days_on(@leg()).all(other => other < day)
+  is_new_session and @go_ashore(day)
+}

@@ -1,0 +1,110 @@
+import json
+import ./helpers { day, hold_session, voyage_of }
+
+// Three members have sailed 20 miles in three weeks, and their island is at mile 18.
+fn arrived() -> Voyage {
+  var voyage = voyage_of(["Ada", "Bert", "Cy"])
+  hold_session(edit voyage, 0, [0, 1, 2])
+  hold_session(edit voyage, 7, [0, 1])
+  hold_session(edit voyage, 14, [0])
+  voyage.check_in(day(14), 1, false)
+  voyage
+}
+
+test "the first island is placed once, by the members who are aboard" {
+  var voyage = Voyage()
+  voyage.set_sail(2, day(0))
+  expect not voyage.has_sailed()
+  for name in ["Ada", "Bert", "Cy"] { voyage.add_member(name, "Float") }
+  voyage.set_ashore(2, true)
+  voyage.set_sail(2, day(0))
+  voyage.set_sail(5, day(1))
+  expect voyage.islands == [Island { mile: 24, pace: 8, announced_on: day(0) }]
+}
+
+test "going ashore places the next island at the recent pace, and keeps the extra miles" {
+  var voyage = arrived()
+  expect voyage.go_ashore(day(14))
+  expect not voyage.go_ashore(day(14))
+  expect voyage.islands.map(it => it.mile) == [18, 39]
+  expect voyage.miles_into_leg() == 2 and voyage.miles_to_spare(0) == 2
+}
+
+test "a latecomer joins the leg that has just ended, and their miles carry over" {
+  var voyage = arrived()
+  expect voyage.go_ashore(day(14))
+  voyage.check_in(day(14), 2, true)
+  expect voyage.days_on(1) == [] and voyage.miles_to_spare(0) == 5
+  expect voyage.islands.map(it => it.mile) == [18, 39]
+}
+
+test "a correction can't take the boat back behind a landfall" {
+  var voyage = arrived()
+  expect voyage.go_ashore(day(14))
+  expect voyage.take_back(day(14), 0) fails :behind_landfall
+  voyage.take_back(day(14), 1)
+  expect voyage.check_in(day(14), 0, false) fails :behind_landfall
+  expect voyage.logbook.miles() == 18
+}
+
+test "only a new and later session goes ashore by itself" {
+  var voyage = arrived()
+  expect not voyage.go_ashore_before(day(14)) and not voyage.go_ashore_before(day(10))
+  expect voyage.go_ashore_before(day(21)) and voyage.leg() == 1
+}
+
+test "latecomers alone can't make a landfall with nobody on its postcard" {
+  var voyage = voyage_of(["Ada"])
+  for number in [0, 7] { hold_session(edit voyage, number, [0]) }
+  expect voyage.go_ashore(day(7))
+  for name in ["Bert", "Cy", "Dot"] { voyage.add_member(name, "Float") }
+  hold_session(edit voyage, 7, [1, 2, 3])
+  expect voyage.miles_into_leg() == voyage.leg_length(1) and not voyage.has_arrived()
+  expect not voyage.go_ashore_before(day(14))
+  hold_session(edit voyage, 14, [0])
+  expect voyage.has_arrived()
+}
+
+test "a corrected answer keeps the target of its day" {
+  var voyage = arrived()
+  voyage.revise_member(1, "Bert", "Swim a length")
+  voyage.check_in(day(14), 1, true)
+  expect voyage.logbook.check_in_of(day(14), 1)?.target == "Keep moving"
+}
+
+test "a saved voyage reads back, unless it breaks the rules" {
+  saved = json.encode(arrived())
+  expect json.try_decode<Voyage>(saved) == arrived()
+  expect json.try_decode<Voyage>(saved.replace(`"mile":18`, `"mile":0`)) is none
+  expect json.try_decode<Voyage>(saved.replace(`"leg":0`, `"leg":1`)) is none
+  expect json.try_decode<Voyage>(saved.replace(`[2,`, `[3,`)) is none
+}
+
+type Who = Int where 0 <= it <= 1
+type When = Int where 0 <= it <= 9
+type Step = answer(When, Who, Bool) | take_back(When, Who) | go_ashore(When)
+
+test "the boat is where a plain list of the answers says" (steps: List<Step>) {
+  var voyage = voyage_of(["Ada", "Bert"]), answers = Map<(Int, Int), Int>(), landed_at = 0
+  for step in steps {
+    var wanted = copy answers
+    match step {
+      :answer(when, who, is_met) => {
+        wanted[(when, who)] = if is_met { 3 } else { 2 }
+        voyage.check_in(day(when), who, is_met) catch _ {}
+      }
+      :take_back(when, who) => {
+        wanted.swap_remove((when, who))
+        voyage.take_back(day(when), who) catch _ {}
+      }
+      :go_ashore(when) => {
+        island = voyage.islands[voyage.leg()].mile
+        if voyage.go_ashore(day(when)) { landed_at = island }
+      }
+    }
+
+    if wanted.values().sum() >= landed_at { answers = wanted }
+    expect voyage.logbook.miles() == answers.values().sum()
+    expect voyage.miles_into_leg() == answers.values().sum() - landed_at
+  }
+}
