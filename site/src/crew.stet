@@ -57,9 +57,11 @@ fn tidy(typed: Str) -> Text { unicode.trim(typed).words().list().join(" ") }
 // What names are sorted by. It ignores case and accents, so Émile comes between Dot and Frank.
 pub fn alphabetical(name: Str) -> Text { text_search.fold(name) }
 
-// Everyone's id, in the order of their names. No list of people has any other order.
+pub fn Crew.ids(self) -> List<MemberId> { List<MemberId>.filled_by(@members.size, id => id) }
+
+// Everyone's id, in the order of their names.
 pub fn Crew.roll(self) -> List<MemberId> {
-  var ids = List<MemberId>.filled_by(@members.size, id => id)
+  var ids = @ids()
   ids.sort_by(id => alphabetical(@members[id].name))
   ids
 }

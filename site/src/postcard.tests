@@ -1,0 +1,43 @@
+import ./helpers { day, hold_session, voyage_of }
+
+// Zoe comes every week, Ada comes back after three, and Mo never comes.
+fn landed() -> Voyage {
+  var voyage = voyage_of(["Zoe", "Mo", "Ada"])
+  hold_session(edit voyage, 0, [0, 2])
+  for number in [7, 14] { hold_session(edit voyage, number, [0]) }
+  hold_session(edit voyage, 21, [0])
+  voyage.check_in(day(21), 2, false)
+  hold_session(edit voyage, 28, [0])
+  expect voyage.go_ashore(day(30))
+  voyage
+}
+
+test "a postcard recalls who took part and who came back, in alphabetical order" {
+  expect of_leg(landed(), 0) == Postcard {
+    leg: 0,
+    landed_on: day(28),
+    miles: 18,
+    miles_to_spare: 2,
+    mentions: [
+      Mention { member: 2, name: "Ada", occasions: [:first_session, :came_back] },
+      Mention { member: 0, name: "Zoe", occasions: [:first_session] },
+    ],
+  }
+}
+
+test "later sessions, and leaving the class, don't change a postcard" {
+  var voyage = landed()
+  voyage.set_ashore(2, true)
+  for number in 35..45 { hold_session(edit voyage, number, [0, 1]) }
+  expect of_leg(voyage, 0) == of_leg(landed(), 0)
+  expect voyage.go_ashore(day(45))
+  expect of_leg(voyage, 1).mentions == [
+    Mention { member: 1, name: "Mo", occasions: [:first_session, :sessions(10)] },
+    Mention { member: 0, name: "Zoe", occasions: [:sessions(10)] },
+  ]
+}
+
+test "a session's news is only that day's" {
+  expect names_with(mentions_on(landed(), day(21)), :came_back) == ["Ada"]
+  expect mentions_on(landed(), day(28)) == [Mention { member: 0, name: "Zoe", occasions: [] }]
+}
