@@ -1,14 +1,7 @@
-import ./atlas
-import ./island_art { IslandArt }
+import ./leg_chart { LegChart }
 
 view Page() {
-  <main class="light">
-    <svg viewBox="0 0 1400 660" role="img" aria-label="The islands" style.background="#a9dcdc">
-      for leg in 0..=atlas.islands_per_ocean {
-        <g transform="translate({140 + leg % 5 * 280} {140 + leg / 5 * 220})">
-          <IslandArt place={atlas.origin(leg)}/>
-        </g>
-      }
-    </svg>
+  <main class="light flow">
+    <LegChart leg={0} sailed={0.5} head_start={0.1} sailors={9} has_dolphins={true}/>
   </main>
 }
