@@ -8,8 +8,8 @@ import ./logbook { MemberId }
 pub const max_name_length = 30
 pub const max_target_length = 80
 
-// A member who is ashore has no button to tap, but keeps their miles and their postcards.
-pub data Member is Json { name: Text, target: Text, is_ashore: Bool = false }
+// A member who is off the list has no button to tap, but keeps their miles and their postcards.
+pub data Member is Json { name: Text, target: Text, is_listed: Bool = true }
 
 pub type Problem = no_name | long_name | no_target | long_target | name_taken(Member)
 
@@ -28,11 +28,11 @@ pub fn Crew.add(edit self, name: Str, target: Str) {
 
 pub fn Crew.revise(edit self, id: MemberId, name: Str, target: Str) {
   member = @checked(name, target, except: id)
-  @members[id] = Member { ..member, is_ashore: @members[id].is_ashore }
+  @members[id] = Member { ..member, is_listed: @members[id].is_listed }
 }
 
-pub fn Crew.set_ashore(edit self, id: MemberId, is_ashore: Bool) {
-  @members[id].is_ashore = is_ashore
+pub fn Crew.set_listed(edit self, id: MemberId, is_listed: Bool) {
+  @members[id].is_listed = is_listed
 }
 
 // Two buttons with one name couldn't be told apart, so a name that someone else has is refused.
@@ -66,6 +66,6 @@ pub fn Crew.roll(self) -> List<MemberId> {
   ids
 }
 
-pub fn Crew.aboard(self) -> List<MemberId> { @roll().filter(id => not @members[id].is_ashore) }
+pub fn Crew.listed(self) -> List<MemberId> { @roll().filter(id => @members[id].is_listed) }
 
-pub fn Crew.ashore(self) -> List<MemberId> { @roll().filter(id => @members[id].is_ashore) }
+pub fn Crew.unlisted(self) -> List<MemberId> { @roll().filter(id => not @members[id].is_listed) }

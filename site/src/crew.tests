@@ -32,9 +32,9 @@ test "a member may keep their own name, but not take another's" {
   expect crew.revise(1, "Ada", "Float") fails :name_taken(_)
 }
 
-test "a member who is ashore stays there when their details change" {
+test "a member who is off the list stays off it when their details change" {
   var crew = crew_of(["Cy", "Ada", "Bert"])
-  crew.set_ashore(1, true)
+  crew.set_listed(1, false)
   crew.revise(1, "Ada", "Float")
-  expect crew.aboard() == [2, 0] and crew.ashore() == [1]
+  expect crew.listed() == [2, 0] and crew.unlisted() == [1]
 }

@@ -27,7 +27,7 @@ test "a postcard recalls who took part and who came back, in alphabetical order"
 
 test "later sessions, and leaving the class, don't change a postcard" {
   var voyage = landed()
-  voyage.set_ashore(2, true)
+  voyage.set_listed(2, false)
   for number in 35..45 { hold_session(edit voyage, number, [0, 1]) }
   expect of_leg(voyage, 0) == of_leg(landed(), 0)
   expect voyage.go_ashore(day(45))

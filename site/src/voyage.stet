@@ -60,13 +60,13 @@ pub fn Voyage.revise_member(edit self, id: MemberId, name: Str, target: Str) {
   @crew.revise(id, name, target)
 }
 
-pub fn Voyage.set_ashore(edit self, id: MemberId, is_ashore: Bool) {
-  @crew.set_ashore(id, is_ashore)
+pub fn Voyage.set_listed(edit self, id: MemberId, is_listed: Bool) {
+  @crew.set_listed(id, is_listed)
 }
 
-// Announces the first island. It does nothing if that's been done, or if nobody is aboard.
+// Announces the first island. It does nothing if that's been done, or if nobody is on the list.
 pub fn Voyage.set_sail(edit self, sessions_a_week: SessionsAWeek, today: Date) {
-  members = @crew.aboard().size
+  members = @crew.listed().size
   if @has_sailed() or members == 0 { return }
 
   expected = pace.expected_pace(members, sessions_a_week)

@@ -11,12 +11,12 @@ fn arrived() -> Voyage {
   voyage
 }
 
-test "the first island is placed once, by the members who are aboard" {
+test "the first island is placed once, by the members who are on the list" {
   var voyage = Voyage()
   voyage.set_sail(2, day(0))
   expect not voyage.has_sailed()
   for name in ["Ada", "Bert", "Cy"] { voyage.add_member(name, "Float") }
-  voyage.set_ashore(2, true)
+  voyage.set_listed(2, false)
   voyage.set_sail(2, day(0))
   voyage.set_sail(5, day(1))
   expect voyage.islands == [Island { mile: 24, pace: 8, announced_on: day(0) }]
