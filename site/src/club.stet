@@ -1,0 +1,45 @@
+// The class's voyage, which is saved in this browser. The views change it only through this file.
+import locale
+import storage
+import time { Date }
+import ./logbook { MemberId }
+import ./pace { SessionsAWeek }
+import ./voyage { Voyage }
+
+// The area `:unsent` outlasts a tablet that's switched off straight after the last tap.
+live saved = storage.slot("class-voyage", Voyage(), area: :unsent, shows_notice: false)
+
+pub live voyage = @saved.value
+pub live has_save_failed = @saved.has_failed
+pub live is_unreadable = @saved.is_unreadable
+
+pub var today = local_today()
+
+fn local_today() -> Date {
+  locale.local_date(Clock.now()) else panic("the clock is out of range")
+}
+
+// A tablet by the pool may stay open on this page for weeks.
+task follow_the_calendar {
+  loop {
+    await sleep(10s)
+    @today = local_today()
+  }
+}
+
+fn change<R: Owned, E>(make_change: pure fn(edit Voyage) -> R fails E) -> R fails E {
+  @saved.change(make_change)
+}
+
+pub fn add_member(name: Str, target: Str) { change(it => it.add_member(name, target)) }
+
+pub fn revise_member(id: MemberId, name: Str, target: Str) {
+  change(it => it.revise_member(id, name, target))
+}
+
+pub fn set_listed(id: MemberId, is_listed: Bool) { change(it => it.set_listed(id, is_listed)) }
+
+pub fn set_sail(sessions_a_week: SessionsAWeek) {
+  day = @today
+  change(it => it.set_sail(sessions_a_week, day))
+}

@@ -1,0 +1,120 @@
+// Adding members, and changing their names and targets.
+import icons { Icon }
+import widgets/dialog
+import ./club
+import ./crew { Problem }
+import ./logbook { MemberId }
+
+const ideas: List<Text> = ["Get into the water", "Walk two widths", "Do the whole class"]
+
+fn explain(problem: Problem) -> Text {
+  match problem {
+    :no_name => "Please give a name."
+    :long_name => "Please shorten the name to {crew.max_name_length} letters."
+    :no_target => "Please give a target. Any size will do."
+    :long_target => "Please shorten the target to {crew.max_target_length} letters."
+    :name_taken(other) if other.is_listed =>
+      "There's already someone called {other.name}. An initial would tell them apart."
+    :name_taken(other) =>
+      "There's someone called {other.name} under “Off the list”. Put them back, or add an initial."
+  }
+}
+
+view TargetField(edit target: Text) {
+  <label>"Their own target for a session" <input autocomplete="off" value={edit @target}/></label>
+  <div class="ideas" role="group" aria-label="Ideas for a target">
+    for idea in ideas {
+      <button type="button" class="small" on.click={@target = idea}>{idea}</button>
+    }
+  </div>
+}
+
+// The caller keeps `name`, so that it can tell when someone has been typed in but not added.
+pub view NewMemberForm(edit name: Text) {
+  var target = ""
+  var problem: Text? = none
+
+  fn add() {
+    club.add_member(@name, @target) catch refusal {
+      @problem = explain(refusal)
+      return
+    }
+
+    (@name, @target, @problem) = ("", "", none)
+    Window.focus("new-name")
+  }
+
+  <form class="stack" on.submit={add()} on.input={@problem = none}>
+    <label>"Name" <input id="new-name" autocomplete="off" value={edit @name}/></label>
+    <TargetField target={edit @target}/>
+    if @problem is some(message) { <p class="alert danger" role="alert">{message}</p> }
+    <button><Icon name={icons.user_plus}/>"Add to the crew"</button>
+  </form>
+}
+
+pub view MemberDialog(id: MemberId, on.close) {
+  var name = club.voyage.crew.members[id].name
+  var target = club.voyage.crew.members[id].target
+  var problem: Text? = none
+
+  fn save() {
+    club.revise_member(id, @name, @target) catch refusal {
+      @problem = explain(refusal)
+      return
+    }
+
+    on.close()
+  }
+
+  fn take_off() {
+    club.set_listed(id, false)
+    on.close()
+  }
+
+  <dialog.AlertDialog aria-label="Change a member" on.close={on.close()}>
+    <form class="stack" on.submit={save()} on.input={@problem = none}>
+      <h2>{club.voyage.crew.members[id].name}</h2>
+      <label>"Name on the button" <input autocomplete="off" value={edit @name}/></label>
+      <TargetField target={edit @target}/>
+      if @problem is some(message) { <p class="alert danger" role="alert">{message}</p> }
+      <footer>
+        <button class="primary">"Save"</button>
+        <button type="button" on.click={on.close()}>"Cancel"</button>
+        <button type="button" class="ghost end" on.click={take_off()}>"Take off the list"</button>
+      </footer>
+    </form>
+  </dialog.AlertDialog>
+}
+
+pub view CrewList() {
+  var changing: MemberId? = none
+  live roster = club.voyage.crew
+
+  <ul class="list crew" aria-label="The crew" tabindex="-1">
+    for id in @roster.listed() {
+      member = @roster.members[id]
+      <li>
+        <div><b>{member.name}</b><small>{member.target}</small></div>
+        <button aria-label="Change {member.name}" on.click={@changing = id}>"Change"</button>
+      </li>
+    }
+  </ul>
+  if not @roster.unlisted().is_empty() {
+    <details>
+      <summary>"Off the list"</summary>
+      <p class="muted">"Their miles still count, and they stay on their postcards."</p>
+      <ul class="list unlisted">
+        for id in @roster.unlisted() {
+          name = @roster.members[id].name
+          <li>
+            <div><b>{name}</b></div>
+            <button aria-label="Put back {name}" on.click={club.set_listed(id, true)}>
+              "Put back"
+            </button>
+          </li>
+        }
+      </ul>
+    </details>
+  }
+  if @changing is some(id) { <MemberDialog id={id} on.close={@changing = none}/> }
+}

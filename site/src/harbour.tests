@@ -1,0 +1,73 @@
+import test_tabs { BrowserTab, css, open_tab, role }
+
+with test_tabs
+
+fn add(tab: BrowserTab, name: Str, target: Str) {
+  tab.type("Name", name)
+  tab.type("Their own target for a session", target)
+  tab.click("Add to the crew")
+}
+
+test "a class gathers its crew, and sets sail" {
+  tab = open_tab("/")
+  expect tab.is_disabled("Set sail")
+  add(tab, "Zoe", "Swim ten lengths")
+  tab.type("Name", "Ada")
+  tab.click("Walk two widths")
+  tab.click("Add to the crew")
+  expect tab.is_focused("Name") and tab.value("Name") == ""
+  tab.reload()
+  expect tab.texts(css(".crew b")) == ["Ada", "Zoe"]
+  expect tab.texts(css(".crew small")) == ["Walk two widths", "Swim ten lengths"]
+  tab.type("The class meets", "3")
+  expect tab.has_text(css(".set-sail"), "For a crew of 2, the first island will be 36 miles away.")
+  tab.click("Set sail")
+  expect not tab.is_visible("Set sail")
+}
+
+test "a mistake is explained, and what was typed is kept" {
+  tab = open_tab("/")
+  add(tab, "Ada", " ")
+  expect tab.texts(role(:alert)) == ["Please give a target. Any size will do."]
+  expect tab.value("Name") == "Ada"
+  add(tab, "Ada", "Float")
+  expect tab.count(role(:alert)) == 0
+  add(tab, "ada", "Float")
+  expect tab.has_text(role(:alert), "There's already someone called Ada.")
+  expect tab.texts(css(".crew b")) == ["Ada"]
+}
+
+test "the boat doesn't leave without someone who is half entered" {
+  tab = open_tab("/")
+  add(tab, "Ada", "Float")
+  tab.type("Name", "Bert")
+  expect tab.is_disabled("Set sail")
+  expect tab.is_visible("Add Bert to the crew first, or clear the name.")
+  tab.type("Name", "")
+  expect not tab.is_disabled("Set sail")
+}
+
+test "a member can be renamed, taken off the list and put back" {
+  tab = open_tab("/")
+  add(tab, "Adda", "Float")
+  tab.click("Change Adda")
+  tab.type("Name on the button", "Nobody")
+  tab.click("Cancel")
+  tab.click("Change Adda")
+  expect tab.value("Name on the button") == "Adda"
+  tab.type("Name on the button", "Ada")
+  tab.click("Save")
+  tab.click("Change Ada")
+  tab.click("Take off the list")
+  expect tab.count(css(".crew li")) == 0 and tab.is_disabled("Set sail")
+  tab.click("Off the list")
+  tab.click("Put back Ada")
+  expect tab.texts(css(".crew b")) == ["Ada"]
+}
+
+test "a browser that can't save says so" {
+  tab = open_tab("/")
+  tab.set_storage_full(true)
+  add(tab, "Ada", "Float")
+  expect tab.has_text(role(:alert), "This browser couldn't save the last change.")
+}
