@@ -56,3 +56,50 @@ label, input, select { font-size: 1rem }
 .list li > div { min-width: 0; overflow-wrap: anywhere }
 .crew:empty { display: none }
 .set-sail { padding-top: 1rem; border-top: 1px solid var(--border) }
+
+.progress h2 { font-size: 1.9rem }
+.progress mark { padding-inline: 0.25em; border-radius: 4px; background: var(--gold); color: var(--ink) }
+
+.names { display: grid; grid-template-columns: repeat(auto-fill, minmax(8.25rem, 1fr)); gap: 0.6rem }
+
+.names button {
+  display: flex;
+  align-items: center;
+  gap: 0.45rem;
+  min-height: 4rem;
+  padding: 0.4rem 0.65rem;
+  border: 2px solid var(--ink);
+  border-radius: var(--radius);
+  background: var(--paper);
+  box-shadow: 0 3px 0 var(--ink);
+  color: var(--ink);
+  font-size: 1.1rem;
+  font-weight: 700;
+  line-height: 1.15;
+  overflow-wrap: anywhere;
+  touch-action: manipulation;
+}
+
+.names svg { flex: none; color: var(--coral) }
+.names [aria-pressed="true"] { background: var(--deep); color: white }
+.names [aria-pressed="true"] svg { color: var(--gold) }
+
+.news { display: grid; gap: 0.5rem; padding: 0; list-style: none }
+.news li { display: flex; align-items: center; gap: 0.6rem; margin: 0; padding: 0.6rem 0.8rem; border-radius: var(--radius); background: var(--sand); overflow-wrap: anywhere }
+.news svg { flex: none }
+.news .return { order: -1; background: var(--gold); font-weight: 700 }
+
+dialog.check-in { width: min(32rem, 100% - 1.5rem); text-align: center; overflow-wrap: anywhere }
+.check-in > * + * { margin-top: 0.8rem }
+.check-in h2 { font-size: 2rem; outline: none }
+.check-in > p:first-of-type { font-size: 1.2rem }
+.check-in blockquote { padding: 0.9rem; border: 0; border-radius: var(--radius); background: var(--sand); color: var(--ink); font: italic 1.5rem/1.25 var(--font-heading) }
+
+/* The two answers look alike, since neither is the wrong one. */
+.answers { display: grid; grid-template-columns: 1fr 1fr; gap: 0.8rem }
+.answers button { min-height: 5rem; border: 2px solid var(--ink); background: var(--sea); box-shadow: 0 3px 0 var(--ink); color: var(--ink); font-size: 1.25rem; font-weight: 700; white-space: normal; touch-action: manipulation }
+.answers [aria-pressed="true"] { background: var(--deep); color: white }
+
+/* Thanks appear under the chart, where they don't cover the next person's name. */
+.toasts { --toasts-inset: auto auto 1rem 1rem; width: min(28rem, 100vw - 2rem) }
+.toast { font-size: 1.1rem }

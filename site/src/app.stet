@@ -1,15 +1,17 @@
+import widgets/toasts
 import ./club
+import ./deck { Deck }
 import ./harbour { Harbour }
-import ./leg_chart { LegChart }
 
 view Page() {
   <div class="light">
     <StorageWarning/>
     if club.voyage.has_sailed() {
-      <main class="flow"><LegChart leg={0} sailed={0.0}/></main>
+      <Deck/>
     } else {
       <Harbour/>
     }
+    <toasts.ToastList/>
   </div>
 }
 

@@ -43,3 +43,9 @@ pub fn set_sail(sessions_a_week: SessionsAWeek) {
   day = @today
   change(it => it.set_sail(sessions_a_week, day))
 }
+
+pub fn check_in(day: Date, member: MemberId, is_met: Bool) {
+  change(it => it.check_in(day, member, is_met))
+}
+
+pub fn take_back(day: Date, member: MemberId) { change(it => it.take_back(day, member)) }

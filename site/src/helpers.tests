@@ -1,9 +1,11 @@
+import json
+import test_tabs { BrowserTab, open_tab, wait }
 import time { Date }
 import ./voyage { Voyage }
 
-// The tests count their days from Monday, January 4, 2027.
+// The tests count their days from Monday, March 1, 2027, which is the date in a page test.
 pub fn day(number: Int) -> Date {
-  Date { year: 2027, month: 1, day: 4 }.plus_days(number) else panic("the day is out of range")
+  Date { year: 2027, month: 3, day: 1 }.plus_days(number) else panic("the day is out of range")
 }
 
 // A voyage that set sail on day 0 and meets once a week, so its first leg is 6 miles a member.
@@ -17,4 +19,18 @@ pub fn voyage_of(names: [Str]) -> Voyage {
 // These members all come on one day, and meet their targets.
 pub fn hold_session(edit voyage: Voyage, number: Int, members: [Size]) {
   for member in members { voyage.check_in(day(number), member, true) }
+}
+
+// Opens the page in a browser that has this voyage saved.
+pub fn open_with(voyage: Voyage, address: Str = "/") -> BrowserTab {
+  tab = open_tab(address)
+  tab.store(:unsent, "class-voyage", json.encode(voyage))
+  tab.reload()
+  tab
+}
+
+pub fn answer(tab: BrowserTab, name: Str, is_met: Bool) {
+  tab.click(name)
+  wait(1s)
+  tab.click(if is_met { "Yes, I met it" } else { "Not this time" })
 }

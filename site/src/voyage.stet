@@ -114,6 +114,13 @@ pub fn Voyage.take_back(edit self, day: Date, member: MemberId) {
 
 fn Voyage.can_give_up(self, miles: Int) -> Bool { miles <= @miles_into_leg() }
 
+// Who has a button on a day. Someone who has left the list keeps theirs for the days that they
+// came.
+pub fn Voyage.names_on(self, day: Date) -> List<MemberId> {
+  @crew.roll()
+    .filter(id => @crew.members[id].is_listed or @logbook.check_in_of(day, id) is not none)
+}
+
 // The days of a leg's sessions, earliest first.
 pub fn Voyage.days_on(self, leg: Size) -> List<Date> {
   @logbook.days().filter(day => @logbook.sessions[day].leg == leg)

@@ -1,0 +1,87 @@
+// The one question that a member is asked after a session.
+import time { Date }
+import widgets/dialog
+import widgets/toasts
+import ./atlas
+import ./club
+import ./crew_forms { MemberDialog }
+import ./logbook { MemberId }
+import ./occasions
+import ./wording
+
+// A tap outside doesn't close it, since that's often the second half of an unsteady tap on a name.
+pub view CheckInDialog(day: Date, id: MemberId, on.close) {
+  var is_changing_target = false
+  var is_refused = false
+  var is_settled = false
+  live member = club.voyage.crew.members[id]
+  live earlier = club.voyage.logbook.check_in_of(day, id)
+
+  // A finger that bounces on a name mustn't answer the question that opens under it.
+  task settle {
+    await sleep(500ms)
+    @is_settled = true
+  }
+
+  fn answer(is_met: Bool) {
+    is_first_answer = @earlier is none
+    club.check_in(day, id, is_met) catch :behind_landfall {
+      @is_refused = true
+      return
+    }
+
+    if is_first_answer { toasts.show(thanks(day, id), kind: :success) }
+    on.close()
+  }
+
+  fn take_back() {
+    club.take_back(day, id) catch :behind_landfall {
+      @is_refused = true
+      return
+    }
+
+    on.close()
+  }
+
+  if @is_changing_target {
+    <MemberDialog id={id} on.close={@is_changing_target = false}/>
+  } else {
+    <dialog.AlertDialog class="check-in" aria-label="Check in {@member.name}" on.close={on.close()}>
+      <h2 tabindex="-1" autofocus>"Hello, {@member.name}"</h2>
+      <p>"Did you meet your own target?"</p>
+      <blockquote>{@earlier?.target else @member.target}</blockquote>
+      <div class="answers" inert={not @is_settled}>
+        <button aria-pressed={@earlier?.is_met == true} on.click={answer(true)}>
+          "Yes, I met it"
+        </button>
+        <button aria-pressed={@earlier?.is_met == false} on.click={answer(false)}>
+          "Not this time"
+        </button>
+      </div>
+      if @is_refused {
+        <p class="alert warning" role="alert">
+          "The boat needed those miles to reach {atlas.origin(club.voyage.leg()).name}, so they stay in the log until it has sailed on."
+        </p>
+      } else if @earlier is none {
+        <p class="muted">"Either answer moves the boat."</p>
+      } else {
+        <p class="muted">"You're already checked in, but you can change your answer."</p>
+      }
+      <div class="row" inert={not @is_settled}>
+        if @earlier is none {
+          <button class="ghost" on.click={@is_changing_target = true}>"Change my target"</button>
+        } else {
+          <button class="ghost" on.click={take_back()}>"Undo this check-in"</button>
+        }
+        <button class="ghost end" on.click={on.close()}>"Cancel"</button>
+      </div>
+    </dialog.AlertDialog>
+  }
+}
+
+fn thanks(day: Date, id: MemberId) -> Text {
+  name = club.voyage.crew.members[id].name
+  occasion = occasions.on_days(club.voyage.logbook, id, [day]).first()
+  greeting = occasion.map(it => wording.cheer(name, it)) else "Thank you, {name}!"
+  "{greeting} You moved the boat {wording.miles(club.voyage.logbook.miles_of(day, id))}."
+}

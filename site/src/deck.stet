@@ -1,0 +1,98 @@
+// The everyday screen: the chart of this leg, and a button for each name.
+import icons { Icon }
+import locale
+import time { Date }
+import ./atlas
+import ./check_in { CheckInDialog }
+import ./club
+import ./leg_chart { LegChart }
+import ./logbook { MemberId }
+import ./pace
+import ./postcard { Mention }
+import ./shapes { share_of }
+import ./wording
+
+pub view Deck() {
+  live day = club.today
+  live present = postcard.mentions_on(club.voyage, @day)
+
+  <main class="spread deck">
+    <Progress present={@present}/>
+    <section class="stack">
+      <hgroup><h1>"Tap your name"</h1><p>{locale.date(@day, :full)}</p></hgroup>
+      // The key drops a question that was left open on another day.
+      <Names key={@day.day_number()} day={@day}/>
+      <GoodNews present={@present}/>
+    </section>
+  </main>
+}
+
+view Progress(present: List<Mention>) {
+  live leg = club.voyage.leg()
+  live length = club.voyage.leg_length(@leg)
+  live sailed = club.voyage.miles_into_leg()
+  live to_go = max(@length - @sailed, 0)
+  live head_start = if @leg == 0 { 0 } else { club.voyage.miles_to_spare(@leg - 1) }
+
+  <section class="stack progress" aria-label="The boat">
+    <LegChart
+      leg={@leg}
+      sailed={share_of(@sailed, @length)}
+      head_start={share_of(@head_start, @length)}
+      sailors={present.size}
+      has_dolphins={present.any(it => it.occasions.has(:came_back))}
+    />
+    <div>
+      <h2>"{wording.miles(@to_go)} to {atlas.island(@leg).name}"</h2>
+      <p>
+        "{wording.time_to_go(pace.weeks_to_sail(@to_go, club.voyage.islands[@leg].pace))} "
+        "We've sailed {@sailed} of {wording.miles(@length)}"
+        if @head_start > 0 {
+          ", with " <mark>"{@head_start} carried over"</mark> " from the last leg"
+        }
+        "."
+      </p>
+    </div>
+  </section>
+}
+
+// A button shows that its member has checked in, but not how they answered.
+view Names(day: Date) {
+  var asking: MemberId? = none
+  live members = club.voyage.crew.members
+  live shown = club.voyage.names_on(day)
+
+  <div class="names">
+    for id in @shown {
+      is_in = club.voyage.logbook.check_in_of(day, id) is not none
+      <button class="plain" aria-pressed={is_in} on.click={@asking = id}>
+        <Icon name={if is_in { icons.circle_check } else { icons.life_buoy }}/>
+        <span>{@members[id].name}</span>
+      </button>
+    }
+  </div>
+  if @shown.is_empty() {
+    <p class="empty">"Nobody is on the list. Add names under Crew."</p>
+  }
+  if @asking is some(id) {
+    <CheckInDialog day={day} id={id} on.close={@asking = none}/>
+  }
+}
+
+view GoodNews(present: List<Mention>) {
+  live newcomers = postcard.names_with(present, :first_session)
+
+  <ul class="news" aria-label="Good news">
+    if not @newcomers.is_empty() {
+      <li><Icon name={icons.anchor}/>{wording.cheer(wording.names(@newcomers), :first_session)}</li>
+    }
+    for mention in present {
+      for i, occasion in mention.occasions if occasion != :first_session key i {
+        <li class.return={occasion == :came_back}>
+          <Icon name={if occasion == :came_back { icons.party_popper } else { icons.star }}/>
+          {wording.cheer(mention.name, occasion)}
+        </li>
+      }
+    }
+  </ul>
+}

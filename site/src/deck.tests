@@ -1,0 +1,126 @@
+import test_tabs { css, open_tab, role, wait }
+import ./helpers { answer, day, hold_session, open_with, voyage_of }
+import ./voyage { Voyage }
+
+with test_tabs
+
+// Four members, so the first island is 24 miles away.
+fn fresh() -> Voyage { voyage_of(["Dot", "Ada", "Cy", "Bert"]) }
+
+const headline = css(".progress h2")
+const checked_in = css(".names [aria-pressed=true]")
+
+test "a modest target and an ambitious one move the boat equally, and coming moves it too" {
+  var voyage = fresh()
+  voyage.revise_member(0, "Dot", "Get into the water")
+  voyage.revise_member(1, "Ada", "Swim forty lengths")
+  tab = open_with(voyage)
+  expect tab.texts(css(".names button")) == ["Ada", "Bert", "Cy", "Dot"]
+  expect tab.texts(headline) == ["24 miles to Lantern Rock"]
+  answer(tab, "Dot", true)
+  expect tab.texts(headline) == ["21 miles to Lantern Rock"]
+  answer(tab, "Ada", true)
+  expect tab.texts(headline) == ["18 miles to Lantern Rock"]
+  answer(tab, "Cy", false)
+  expect tab.is_visible("Welcome aboard, Cy! You moved the boat 2 miles.")
+  tab.reload()
+  expect tab.texts(css(".progress p"))
+    == ["About 2 weeks away, at our pace. We've sailed 8 of 24 miles."]
+  expect tab.texts(checked_in) == ["Ada", "Cy", "Dot"] and tab.count(css(".sailor")) == 3
+  expect tab.texts(css(".news li")) == ["Welcome aboard, Ada, Cy and Dot!"]
+}
+
+test "the boat and its wake are drawn where the miles put them" {
+  var voyage = fresh()
+  hold_session(edit voyage, -7, [0, 1, 2])
+  tab = open_with(voyage)
+  answer(tab, "Ada", true)
+  expect tab.attribute(css(".under-way"), "style") == "translate: 450px 390px;"
+  wake = tab.attribute(css(".wake"), "points") else ""
+  expect wake.starts_with("250.0,510.0 ") and wake.ends_with(" 450.0,390.0")
+}
+
+test "a second tap changes the answer or undoes it, and never counts twice" {
+  tab = open_with(fresh())
+  answer(tab, "Ada", true)
+  answer(tab, "Ada", true)
+  expect tab.texts(headline) == ["21 miles to Lantern Rock"]
+  answer(tab, "Ada", false)
+  expect tab.texts(headline) == ["22 miles to Lantern Rock"]
+  tab.click("Ada")
+  expect tab.texts(css(".answers [aria-pressed=true]")) == ["Not this time"]
+  wait(1s)
+  tab.click("Undo this check-in")
+  expect tab.texts(headline) == ["24 miles to Lantern Rock"] and tab.texts(checked_in) == []
+}
+
+test "a wrong name can be left without answering" {
+  tab = open_with(fresh())
+  tab.click("Ada")
+  wait(1s)
+  tab.click("Cancel")
+  tab.click("Bert")
+  tab.press("escape")
+  expect tab.texts(checked_in) == [] and tab.count(css("dialog")) == 0
+}
+
+test "a member changes their own target, and is celebrated on first meeting it" {
+  var voyage = fresh()
+  hold_session(edit voyage, -7, [1])
+  tab = open_with(voyage)
+  tab.click("Ada")
+  wait(1s)
+  tab.click("Change my target")
+  tab.click("Walk two widths")
+  tab.click("Save")
+  expect tab.texts(css("blockquote")) == ["Walk two widths"]
+  wait(1s)
+  tab.click("Yes, I met it")
+  expect tab.texts(css(".news li")) == ["Ada has reached a personal target!"]
+}
+
+test "someone who comes back is welcomed, with dolphins and the usual miles" {
+  var voyage = fresh()
+  hold_session(edit voyage, -21, [0, 1])
+  for number in [-14, -7] { hold_session(edit voyage, number, [1]) }
+  tab = open_with(voyage)
+  answer(tab, "Ada", true)
+  expect tab.is_visible("Thank you, Ada! You moved the boat 3 miles.")
+  expect tab.count(css(".dolphin")) == 0
+  answer(tab, "Dot", false)
+  expect tab.is_visible("Welcome back, Dot! It's lovely to see you. You moved the boat 2 miles.")
+  expect tab.texts(css(".news li")) == ["Welcome back, Dot! It's lovely to see you."]
+  expect tab.count(css(".dolphin")) == 2
+}
+
+test "a page that's left open starts a new session the next day" {
+  tab = open_with(fresh())
+  answer(tab, "Ada", true)
+  tab.click("Bert")
+  wait(16h)
+  expect tab.is_visible("Tuesday, March 2, 2027") and tab.count(css("dialog")) == 0
+  expect tab.texts(checked_in) == []
+  answer(tab, "Ada", true)
+  expect tab.texts(headline) == ["18 miles to Lantern Rock"]
+}
+
+test "two tabs that take answers at once lose none, and count none twice" {
+  first = open_with(fresh())
+  second = open_tab("/")
+  first.click("Ada")
+  answer(second, "Bert", true)
+  answer(second, "Ada", false)
+  first.click("Yes, I met it")
+  for tab in [first, second] {
+    expect tab.texts(headline) == ["18 miles to Lantern Rock"]
+    expect tab.texts(checked_in) == ["Ada", "Bert"]
+  }
+}
+
+test "the answers take no taps for the first half second" {
+  tab = open_with(fresh())
+  tab.click("Ada")
+  expect tab.attribute(css(".answers"), "inert") is not none
+  wait(600ms)
+  expect tab.attribute(css(".answers"), "inert") is none
+}
