@@ -1,5 +1,6 @@
 @import "stet/look";
 @import "./art.css";
+@import "./postcard.css";
 
 @palette { color: #14607f; gray: warm }
 
@@ -100,6 +101,12 @@ dialog.check-in { width: min(32rem, 100% - 1.5rem); text-align: center; overflow
 .answers button { min-height: 5rem; border: 2px solid var(--ink); background: var(--sea); box-shadow: 0 3px 0 var(--ink); color: var(--ink); font-size: 1.25rem; font-weight: 700; white-space: normal; touch-action: manipulation }
 .answers [aria-pressed="true"] { background: var(--deep); color: white }
 
-/* Thanks appear under the chart, where they don't cover the next person's name. */
-.toasts { --toasts-inset: auto auto 1rem 1rem; width: min(28rem, 100vw - 2rem) }
-.toast { font-size: 1.1rem }
+/* Thanks appear in the top corner, where they cover neither the boat nor the next person's name,
+   and they give way to the next person's question. */
+.toasts { --toasts-inset: 0.6rem auto auto 0.6rem; width: min(24rem, 100vw - 1.2rem) }
+.toast { border: 2px solid var(--ink); color: var(--ink); font-size: 1.1rem; font-weight: 700 }
+:root:has(dialog) .toast { display: none }
+
+.land-ho { display: flex; flex-wrap: wrap; align-items: center; gap: 0.6rem 1rem; padding: 0.8rem 1rem; border-radius: var(--radius); background: var(--gold) }
+.land-ho > div { flex: 1 1 16rem }
+.land-ho h2 { font-size: 1.6rem }

@@ -13,6 +13,9 @@ pub live voyage = @saved.value
 pub live has_save_failed = @saved.has_failed
 pub live is_unreadable = @saved.is_unreadable
 
+// The leg whose landfall is being celebrated.
+pub var landfall: Size? = none
+
 pub var today = local_today()
 
 fn local_today() -> Date {
@@ -45,7 +48,20 @@ pub fn set_sail(sessions_a_week: SessionsAWeek) {
 }
 
 pub fn check_in(day: Date, member: MemberId, is_met: Bool) {
-  change(it => it.check_in(day, member, is_met))
+  has_landed = change(it => {
+    was_overdue = it.go_ashore_before(day)
+    it.check_in(day, member, is_met)
+    was_overdue
+  })
+
+  if has_landed { @landfall = @voyage.leg() - 1 }
 }
 
 pub fn take_back(day: Date, member: MemberId) { change(it => it.take_back(day, member)) }
+
+pub fn go_ashore() {
+  day = @today
+  if change(it => it.go_ashore(day)) { @landfall = @voyage.leg() - 1 }
+}
+
+pub fn end_celebration() { @landfall = none }

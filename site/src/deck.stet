@@ -5,6 +5,7 @@ import time { Date }
 import ./atlas
 import ./check_in { CheckInDialog }
 import ./club
+import ./landfall { LandfallDialog }
 import ./leg_chart { LegChart }
 import ./logbook { MemberId }
 import ./pace
@@ -25,6 +26,9 @@ pub view Deck() {
       <GoodNews present={@present}/>
     </section>
   </main>
+  if club.landfall is some(leg) {
+    <LandfallDialog leg={leg} on.close={club.end_celebration()}/>
+  }
 }
 
 view Progress(present: List<Mention>) {
@@ -42,18 +46,41 @@ view Progress(present: List<Mention>) {
       sailors={present.size}
       has_dolphins={present.any(it => it.occasions.has(:came_back))}
     />
+    if club.voyage.has_arrived() {
+      <LandHo island={atlas.island(@leg).name} extra={@sailed - @length}/>
+    } else {
+      <div>
+        <h2>"{wording.miles(@to_go)} to {atlas.island(@leg).name}"</h2>
+        <p>
+          "{wording.time_to_go(pace.weeks_to_sail(@to_go, club.voyage.islands[@leg].pace))} "
+          "We've sailed {@sailed} of {wording.miles(@length)}"
+          if @head_start > 0 {
+            ", with " <mark>"{@head_start} carried over"</mark> " from the last leg"
+          }
+          "."
+        </p>
+      </div>
+    }
+  </section>
+}
+
+view LandHo(island: Str, extra: Int) {
+  <div class="land-ho">
     <div>
-      <h2>"{wording.miles(@to_go)} to {atlas.island(@leg).name}"</h2>
+      <h2>"Land ho! It's {island}"</h2>
       <p>
-        "{wording.time_to_go(pace.weeks_to_sail(@to_go, club.voyage.islands[@leg].pace))} "
-        "We've sailed {@sailed} of {wording.miles(@length)}"
-        if @head_start > 0 {
-          ", with " <mark>"{@head_start} carried over"</mark> " from the last leg"
+        "Go ashore once everyone has tapped. "
+        if extra > 0 {
+          "{wording.miles(extra)} will carry into the next leg."
+        } else {
+          "Extra miles will carry into the next leg."
         }
-        "."
       </p>
     </div>
-  </section>
+    <button class="primary large" on.click={club.go_ashore()}>
+      <Icon name={icons.anchor}/>"Go ashore"
+    </button>
+  </div>
 }
 
 // A button shows that its member has checked in, but not how they answered.

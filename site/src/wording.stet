@@ -1,5 +1,8 @@
 // Sentences that more than one screen uses, or that have several cases.
+import ./atlas
 import ./occasions { Occasion }
+import ./postcard { Postcard }
+import ./voyage { Voyage }
 
 pub fn miles(count: Int) -> Text { count.with_noun("mile", "miles") }
 
@@ -22,6 +25,36 @@ pub fn cheer(name: Str, occasion: Occasion) -> Text {
     :target_reached => "{name} has reached a personal target!"
     :sessions(count) => "It's {name}'s {count}th session!"
   }
+}
+
+// A member has one sentence on a postcard, however many milestones they passed.
+pub fn milestone(name: Str, occasions: [Occasion]) -> Text? {
+  deeds = occasions.filter_map(occasion => match occasion {
+    :sessions(count) => some("came to a {count}th session")
+    :target_reached => some("reached a personal target")
+    :first_session | :came_back => none
+  })
+
+  if deeds.is_empty() { none } else { "{name} {names(deeds)}." }
+}
+
+pub fn story(card: Postcard) -> Text {
+  spare = if card.miles_to_spare > 0 {
+    ", and arrived with {card.miles_to_spare} to spare"
+  } else {
+    ""
+  }
+
+  sailed = "Together we sailed {miles(card.miles)} from {atlas.origin(card.leg).name}{spare}."
+  if not atlas.is_far_shore(card.leg) { return sailed }
+  "We have crossed the {atlas.ocean_name(atlas.ocean_of(card.leg))}! {sailed}"
+}
+
+// Why the island at the end of a leg is where it is. This isn't for the first leg.
+pub fn announcement(voyage: Voyage, leg: Size) -> Text {
+  placed = "We've been sailing {miles(voyage.islands[leg].pace)} a week, so it's {miles(voyage.leg_length(leg))} on."
+  head_start = voyage.miles_to_spare(leg - 1)
+  if head_start == 0 { placed } else { "{placed} We start with {head_start} carried over." }
 }
 
 expect [names([]), names(["Ada"]), names(["Ada", "Bo", "Cy"])] == ["", "Ada", "Ada, Bo and Cy"]

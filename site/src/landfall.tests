@@ -1,0 +1,102 @@
+import test_tabs { css, open_tab, wait }
+import ./helpers { answer, day, hold_session, open_with, voyage_of }
+import ./voyage { Voyage }
+
+with test_tabs
+
+// The island is at mile 24, and the boat is at mile 21. Zoe has come to every session, Ada came to
+// the first, Bert to two, and Mo to none.
+fn nearly_there() -> Voyage {
+  var voyage = voyage_of(["Zoe", "Mo", "Ada", "Bert"])
+  hold_session(edit voyage, -21, [0, 2])
+  hold_session(edit voyage, -14, [0])
+  hold_session(edit voyage, -7, [0, 3])
+  hold_session(edit voyage, -3, [0, 3])
+  voyage
+}
+
+const headline = css(".progress h2")
+
+test "the class goes ashore, gets its postcard, and sails on with the extra miles" {
+  tab = open_with(nearly_there())
+  expect not tab.is_visible("Go ashore")
+  answer(tab, "Zoe", true)
+  expect tab.texts(headline) == ["Land ho! It's Lantern Rock"]
+  answer(tab, "Ada", false)
+  expect tab.has_text(css(".land-ho"), " 2 miles will carry into the next leg.")
+  tab.click("Go ashore")
+  expect tab.texts(css(".message > p")) == [
+    "Dear all,",
+    "Together we sailed 24 miles from Handrail Harbour, and arrived with 2 to spare. The keeper leaves the light on, and the kettle too.",
+    "Aboard: Ada, Bert and Zoe.",
+    "Welcome back, Ada!",
+    "With love from the whole crew",
+  ]
+  expect tab.texts(css(".postmark time")) == ["Mar 1, 2027"]
+
+  // That's 26 miles in four weeks.
+  expect tab.texts(css(".announcement")) == [
+    "Next, Teapot Island. We've been sailing 7 miles a week, so it's 21 miles on. We start with 2 carried over.",
+  ]
+  tab.click("Sail on")
+  expect tab.texts(headline) == ["19 miles to Teapot Island"]
+  expect tab.has_text(css(".progress p"), "We've sailed 2 of 21 miles, with 2 carried over from")
+  expect tab.texts(css(".place-name")) == ["Lantern Rock", "Teapot Island"]
+}
+
+test "undoing the tap that reached the island leaves the boat at sea" {
+  tab = open_with(nearly_there())
+  answer(tab, "Zoe", true)
+  answer(tab, "Zoe", false)
+  expect tab.texts(headline) == ["1 mile to Lantern Rock"] and not tab.is_visible("Go ashore")
+}
+
+test "after going ashore, the miles that reached the island can't be taken back" {
+  tab = open_with(nearly_there())
+  answer(tab, "Zoe", true)
+  tab.click("Go ashore")
+  tab.click("Sail on")
+  answer(tab, "Zoe", false)
+  expect tab.has_text(css("dialog"), "The boat needed those miles to reach Lantern Rock")
+  tab.click("Undo this check-in")
+  tab.click("Cancel")
+  expect tab.texts(css(".names [aria-pressed=true]")) == ["Zoe"]
+}
+
+test "if nobody goes ashore, the next session's first answer does it" {
+  var voyage = nearly_there()
+  hold_session(edit voyage, -1, [0])
+  tab = open_with(voyage)
+  answer(tab, "Mo", true)
+  expect tab.texts(css(".aboard")) == ["Aboard: Ada, Bert and Zoe."]
+  expect tab.texts(css(".postmark time")) == ["Feb 28, 2027"]
+  tab.click("Sail on")
+  expect tab.texts(headline) == ["21 miles to Teapot Island"]
+}
+
+test "a later postcard has its newcomers and milestones, and nobody's target" {
+  var voyage = nearly_there()
+  hold_session(edit voyage, -2, [0])
+  expect voyage.go_ashore(day(-2))
+  voyage.revise_member(3, "Bert", "Swim forty lengths")
+  for number in 1..=5 { hold_session(edit voyage, number, [0, 1, 3]) }
+  tab = open_with(voyage)
+  tab.click("Go ashore")
+  expect tab.texts(css(".aboard, .returns, .newcomers, .milestones")) == [
+    "Aboard: Bert, Mo and Zoe.",
+    "Welcome aboard, Mo!",
+    "Three cheers: Bert reached a personal target. Zoe came to a 10th session.",
+  ]
+  expect not tab.has_text(css(".postcard"), "forty") and not tab.has_text(css(".postcard"), "Ada")
+}
+
+test "only the postcard is printed" {
+  tab = open_with(nearly_there())
+  answer(tab, "Zoe", true)
+  tab.click("Go ashore")
+  tab.click("Print the postcard")
+  expect tab.is_visible("Sail on") and tab.is_visible("Tap your name")
+  tab.set_printing(true)
+  expect tab.is_visible(css(".picture")) and tab.is_visible("Dear all,")
+  expect not tab.is_visible("Sail on") and not tab.is_visible("Tap your name")
+}
