@@ -10,7 +10,7 @@
   color-scheme: light;
   font-size: 112.5%;
   --font-size: 1rem;
-  --background: #fbf5e6;
+  --background: light-dark(#fbf5e6, #10222c);
   --font-heading: "Iowan Old Style", "Palatino Linotype", Palatino, Georgia, "Liberation Serif", serif;
   --radius: 12px;
 
@@ -110,3 +110,7 @@ dialog.check-in { width: min(32rem, 100% - 1.5rem); text-align: center; overflow
 .land-ho { display: flex; flex-wrap: wrap; align-items: center; gap: 0.6rem 1rem; padding: 0.8rem 1rem; border-radius: var(--radius); background: var(--gold) }
 .land-ho > div { flex: 1 1 16rem }
 .land-ho h2 { font-size: 1.6rem }
+
+button.inviting { background: var(--gold); color: var(--ink); font-weight: 700 }
+.sample-notice { display: flex; flex-wrap: wrap; align-items: center; justify-content: center; gap: 0.3rem 1rem; padding: 0.3rem 1rem; background: var(--ink); color: white; font-size: 0.9rem }
+.sample-notice p { margin: 0 }

@@ -6,6 +6,7 @@ import ./harbour { Harbour }
 view Page() {
   <div class="light">
     <StorageWarning/>
+    if club.is_sample { <SampleNotice/> }
     if club.voyage.has_sailed() {
       <Deck/>
     } else {
@@ -13,6 +14,13 @@ view Page() {
     }
     <toasts.ToastList/>
   </div>
+}
+
+view SampleNotice() {
+  <aside class="sample-notice">
+    <p>"This is a sample class, and nothing is saved. Try Dot first, then a few others."</p>
+    <button class="small" on.click={club.close_sample()}>"Start your own class"</button>
+  </aside>
 }
 
 view StorageWarning() {

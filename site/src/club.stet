@@ -4,12 +4,18 @@ import storage
 import time { Date }
 import ./logbook { MemberId }
 import ./pace { SessionsAWeek }
+import ./sample
 import ./voyage { Voyage }
 
 // The area `:unsent` outlasts a tablet that's switched off straight after the last tap.
 live saved = storage.slot("class-voyage", Voyage(), area: :unsent, shows_notice: false)
 
-pub live voyage = @saved.value
+// While a visitor tries the sample class, it stands in for the saved one, and is never saved
+// itself.
+var trial: Voyage? = none
+
+pub live voyage = @trial else @saved.value
+pub live is_sample = @trial is not none
 pub live has_save_failed = @saved.has_failed
 pub live is_unreadable = @saved.is_unreadable
 
@@ -31,8 +37,13 @@ task follow_the_calendar {
 }
 
 fn change<R: Owned, E>(make_change: pure fn(edit Voyage) -> R fails E) -> R fails E {
+  if edit @trial is some(voyage) { return make_change(edit voyage) }
   @saved.change(make_change)
 }
+
+pub fn open_sample() { @trial = sample.voyage_until(@today) }
+
+pub fn close_sample() { @trial = none }
 
 pub fn add_member(name: Str, target: Str) { change(it => it.add_member(name, target)) }
 

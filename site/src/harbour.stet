@@ -27,7 +27,10 @@ pub view Harbour() {
       </ol>
     </section>
     <section class="card stack">
-      <h2>"Who's sailing?"</h2>
+      <div class="row">
+        <h2>"Who's sailing?"</h2>
+        <button class="inviting end" on.click={club.open_sample()}>"Try a sample class"</button>
+      </div>
       <NewMemberForm name={edit @name}/>
       <CrewList/>
       <SetSailForm sailors={@sailors} unadded_name={@name.trim()}/>
