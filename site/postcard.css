@@ -37,6 +37,11 @@ dialog.postcard-dialog { width: min(66rem, 100% - 1rem); max-width: none; backgr
 .stamp { width: 3.6em; border: 4px dotted var(--paper); background: var(--sea) }
 .postmark { display: grid; place-content: center; width: 7.2em; height: 7.2em; margin: 0 -0.8em 0 0; border: 3px double; border-radius: 50%; font-size: 0.65em; font-weight: 700; text-align: center; rotate: -10deg }
 
+.album { display: grid; grid-template-columns: repeat(auto-fill, minmax(min(17rem, 100%), 1fr)); gap: 1.6rem }
+.album button { display: grid; grid-template-columns: 100%; gap: 0.5rem; font: italic 1.05rem var(--font-heading); text-align: center }
+.album .picture { height: auto; rotate: -1deg }
+.album button:nth-child(even) .picture { rotate: 1deg }
+
 /* On paper, the two sides are one above the other, to pin up or to cut out and fold. */
 @media print {
   dialog.postcard-dialog { background: none }

@@ -33,15 +33,15 @@ button.large { min-height: 3.5rem; font-size: 1.2rem }
 small, .muted { font-size: 0.9rem }
 label, input, select { font-size: 1rem }
 
+.spread, .sheet { width: 100%; max-width: 84rem; margin-inline: auto; padding: 1.4rem clamp(0.9rem, 2.5vw, 2rem) }
+.brand { color: var(--ink); font: 700 1.25rem var(--font-heading) }
+
 /* A chart on the left and a panel on the right, or one above the other on a narrow screen. */
 .spread {
   display: grid;
   grid-template-columns: minmax(0, 1fr);
   align-items: start;
   gap: 1.75rem;
-  max-width: 84rem;
-  margin-inline: auto;
-  padding: 1.4rem clamp(0.9rem, 2.5vw, 2rem);
 }
 
 @media (width >= 56rem) {

@@ -1,18 +1,52 @@
+// The page's frame, and the choice of screen.
+import icons { Icon }
+import router
+import site
 import widgets/toasts
+import ./album { Album }
 import ./club
+import ./crew_screen { CrewScreen }
 import ./deck { Deck }
 import ./harbour { Harbour }
+
+// The screen is in the query and not the path, so the page works from any folder of any host.
+const config = site.Config { base: "./" }
+
+table Screen | label: Str  | icon: icons.Drawing {
+  today      | "Today"     | icons.sailboat
+  postcards  | "Postcards" | icons.mail
+  crew       | "Crew"      | icons.users
+}
+
+live screen = Screen.from_name(router.query("screen") else "") else :today
 
 view Page() {
   <div class="light">
     <StorageWarning/>
     if club.is_sample { <SampleNotice/> }
-    if club.voyage.has_sailed() {
-      <Deck/>
-    } else {
-      <Harbour/>
-    }
+    if club.voyage.has_sailed() { <AtSea/> } else { <Harbour/> }
     <toasts.ToastList/>
+  </div>
+}
+
+view AtSea() {
+  <div class="shell">
+    <header>
+      <span class="brand">"The Class Crosses an Ocean"</span>
+      <nav>
+        for each in Screen.all {
+          <a href="?screen={each.name}" aria-current={if each == @screen { "page" }}>
+            <Icon name={each.icon}/>
+            {each.label}
+          </a>
+        }
+      </nav>
+    </header>
+    match @screen {
+      :today => <Deck/>
+      :postcards => <Album/>
+      :crew => <CrewScreen/>
+    }
   </div>
 }
 

@@ -1,0 +1,31 @@
+import test_tabs { css }
+import ./helpers { day, hold_session, open_with, voyage_of }
+
+with test_tabs
+
+test "before the first landfall, the album says where a postcard will come from" {
+  tab = open_with(voyage_of(["Ada"]))
+  tab.click("Postcards")
+  expect tab.is_visible("The first postcard will come from Lantern Rock.")
+  tab.back()
+  expect tab.is_visible("Tap your name")
+}
+
+test "every landfall's postcard is kept, with those who have since left the list" {
+  var voyage = voyage_of(["Ada", "Bert"])
+  for number in [-35, -28] { hold_session(edit voyage, number, [0, 1]) }
+  expect voyage.go_ashore(day(-28))
+  for number in -6..0 { hold_session(edit voyage, number, [1]) }
+  expect voyage.go_ashore(day(0))
+
+  tab = open_with(voyage, "/?screen=crew")
+  tab.click("Change Ada")
+  tab.click("Take off the list")
+  tab.click("Postcards")
+  expect tab.texts(css(".album time")) == ["February 28, 2027", "February 1, 2027"]
+  tab.click("Postcard from Lantern Rock")
+  expect tab.texts(css(".aboard")) == ["Aboard: Ada and Bert."]
+  tab.click("Close")
+  tab.click("Postcard from Teapot Island")
+  expect tab.texts(css(".aboard")) == ["Aboard: Bert."]
+}
