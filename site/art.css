@@ -34,10 +34,17 @@
   box-shadow: 0 0 0 5px var(--paper), 0 0 0 6px var(--ink);
 }
 
+.ocean { width: min(100%, max(40rem, (100dvh - 10.5rem) * 1400 / 780)); margin-inline: auto; border: 2px solid var(--ink); border-radius: 6px }
+.ocean .chart { border: 0; box-shadow: none }
+
 .chart text { fill: var(--ink); font-family: var(--font-heading) }
+.chart text:not(.uncharted) { paint-order: stroke; stroke: var(--sea); stroke-width: 8px; stroke-linejoin: round }
 .chart .ocean-name { fill: var(--deep); font-size: 26px; font-style: italic; letter-spacing: 3px; text-anchor: middle }
-.chart .place-name { font-size: 26px; font-weight: 700; paint-order: stroke; stroke: var(--sea); stroke-width: 6px }
+.chart .place-name { font-size: 26px; font-weight: 700 }
 .chart .destination { font-size: 38px; text-anchor: end }
+.chart .stop text { text-anchor: middle }
+.chart .mile { font-size: 21px; font-style: italic }
+.chart .uncharted { fill: #14607f66; font-size: 64px; font-style: italic; text-anchor: middle }
 .chart polyline { fill: none; stroke-linecap: round; stroke-linejoin: round }
 .chart .ahead { stroke: var(--ink); stroke-width: 4; stroke-dasharray: 0 13 }
 .chart .wake { stroke: var(--rust); stroke-width: 7 }

@@ -27,7 +27,7 @@
 
 h1, h2, h3 { color: var(--ink); font-family: var(--font-heading); letter-spacing: 0 }
 h2 { font-size: 1.45rem }
-button, .button, input, select { min-height: 2.75rem }
+button:not(.zoomable *), input, select { min-height: 2.75rem }
 button.small { min-height: 2.25rem }
 button.large { min-height: 3.5rem; font-size: 1.2rem }
 small, .muted { font-size: 0.9rem }
@@ -66,6 +66,7 @@ label, input, select { font-size: 1rem }
 .names button {
   display: flex;
   align-items: center;
+  justify-content: start;
   gap: 0.45rem;
   min-height: 4rem;
   padding: 0.4rem 0.65rem;
@@ -77,6 +78,8 @@ label, input, select { font-size: 1rem }
   font-size: 1.1rem;
   font-weight: 700;
   line-height: 1.15;
+  text-align: start;
+  white-space: normal;
   overflow-wrap: anywhere;
   touch-action: manipulation;
 }
@@ -114,3 +117,8 @@ dialog.check-in { width: min(32rem, 100% - 1.5rem); text-align: center; overflow
 button.inviting { background: var(--gold); color: var(--ink); font-weight: 700 }
 .sample-notice { display: flex; flex-wrap: wrap; align-items: center; justify-content: center; gap: 0.3rem 1rem; padding: 0.3rem 1rem; background: var(--ink); color: white; font-size: 0.9rem }
 .sample-notice p { margin: 0 }
+
+.totals { display: flex; gap: 1.6rem }
+.totals div { display: flex; flex-direction: column-reverse; text-align: center }
+.totals dt { margin: 0; color: var(--muted-foreground); font-size: 0.9rem }
+.totals dd { margin: 0; color: var(--ink); font: 700 1.6rem/1.1 var(--font-heading) }

@@ -8,12 +8,14 @@ import ./club
 import ./crew_screen { CrewScreen }
 import ./deck { Deck }
 import ./harbour { Harbour }
+import ./ocean_chart { OceanScreen }
 
 // The screen is in the query and not the path, so the page works from any folder of any host.
 const config = site.Config { base: "./" }
 
 table Screen | label: Str  | icon: icons.Drawing {
   today      | "Today"     | icons.sailboat
+  chart      | "Chart"     | icons.map
   postcards  | "Postcards" | icons.mail
   crew       | "Crew"      | icons.users
 }
@@ -44,6 +46,7 @@ view AtSea() {
     </header>
     match @screen {
       :today => <Deck/>
+      :chart => <OceanScreen/>
       :postcards => <Album/>
       :crew => <CrewScreen/>
     }
