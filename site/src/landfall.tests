@@ -85,7 +85,7 @@ test "a later postcard has its newcomers and milestones, and nobody's target" {
   expect tab.texts(css(".aboard, .returns, .newcomers, .milestones")) == [
     "Aboard: Bert, Mo and Zoe.",
     "Welcome aboard, Mo!",
-    "Three cheers: Bert reached a personal target. Zoe came to a 10th session.",
+    "Three cheers: Bert reached a personal target. Zoe came to their 10th session.",
   ]
   expect not tab.has_text(css(".postcard"), "forty") and not tab.has_text(css(".postcard"), "Ada")
 }

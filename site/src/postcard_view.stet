@@ -40,7 +40,7 @@ pub view Picture(leg: Size, has_dolphins: Bool = false) {
 view Message(card: Postcard) {
   live newcomers = postcard.names_with(card.mentions, :first_session)
   live returners = postcard.names_with(card.mentions, :came_back)
-  live milestones = card.mentions.filter_map(it => wording.milestone(it.name, it.occasions))
+  live milestones = wording.milestones(card.mentions)
 
   <div class="message">
     <Stamp card={card}/>

@@ -1,7 +1,7 @@
 // Sentences that more than one screen uses, or that have several cases.
 import ./atlas
 import ./occasions { Occasion }
-import ./postcard { Postcard }
+import ./postcard { Mention, Postcard }
 import ./voyage { Voyage }
 
 pub fn miles(count: Int) -> Text { count.with_noun("mile", "miles") }
@@ -27,15 +27,25 @@ pub fn cheer(name: Str, occasion: Occasion) -> Text {
   }
 }
 
-// A member has one sentence on a postcard, however many milestones they passed.
-pub fn milestone(name: Str, occasions: [Occasion]) -> Text? {
-  deeds = occasions.filter_map(occasion => match occasion {
-    :sessions(count) => some("came to a {count}th session")
-    :target_reached => some("reached a personal target")
-    :first_session | :came_back => none
-  })
+// People who share a milestone share a sentence. The sentences follow the order of the names, and
+// not the size of the milestones.
+pub fn milestones(mentions: [Mention]) -> List<Text> {
+  var sharing = Map<Text, List<Text>>()
+  for mention in mentions {
+    for occasion in mention.occasions {
+      sharing.get_or_insert(deed(occasion) else continue, []).push(mention.name)
+    }
+  }
 
-  if deeds.is_empty() { none } else { "{name} {names(deeds)}." }
+  sharing.map((what, who) => "{names(who)} {what}.")
+}
+
+fn deed(occasion: Occasion) -> Text? {
+  match occasion {
+    :sessions(count) => "came to their {count}th session"
+    :target_reached => "reached a personal target"
+    :first_session | :came_back => none
+  }
 }
 
 pub fn story(card: Postcard) -> Text {
@@ -58,3 +68,18 @@ pub fn announcement(voyage: Voyage, leg: Size) -> Text {
 }
 
 expect [names([]), names(["Ada"]), names(["Ada", "Bo", "Cy"])] == ["", "Ada", "Ada, Bo and Cy"]
+
+test "milestones are shared, and aren't in order of size" {
+  earned: List<(Text, List<Occasion>)> = [
+    ("Ada", [:came_back, :sessions(25)]),
+    ("Bo", [:sessions(100), :target_reached]),
+    ("Cy", [:sessions(10)]),
+    ("Dot", [:sessions(25)]),
+  ]
+  expect milestones(earned.map(((name, occasions)) => Mention { member: 0, name, occasions })) == [
+    "Ada and Dot came to their 25th session.",
+    "Bo came to their 100th session.",
+    "Bo reached a personal target.",
+    "Cy came to their 10th session.",
+  ]
+}
