@@ -27,7 +27,7 @@
 
 h1, h2, h3 { color: var(--ink); font-family: var(--font-heading); letter-spacing: 0 }
 h2 { font-size: 1.45rem }
-button:not(.zoomable *), input, select { min-height: 2.75rem }
+button:where(:not(.zoomable *)), input, select { min-height: 2.75rem }
 button.small { min-height: 2.25rem }
 button.large { min-height: 3.5rem; font-size: 1.2rem }
 small, .muted { font-size: 0.9rem }
@@ -96,7 +96,7 @@ label, input, select { font-size: 1rem }
 dialog.check-in { width: min(32rem, 100% - 1.5rem); text-align: center; overflow-wrap: anywhere }
 .check-in > * + * { margin-top: 0.8rem }
 .check-in h2 { font-size: 2rem; outline: none }
-.check-in > p:first-of-type { font-size: 1.2rem }
+.check-in > p:first-of-type { color: var(--ink); font-size: 1.2rem }
 .check-in blockquote { padding: 0.9rem; border: 0; border-radius: var(--radius); background: var(--sand); color: var(--ink); font: italic 1.5rem/1.25 var(--font-heading) }
 
 /* The two answers look alike, since neither is the wrong one. */
@@ -122,3 +122,10 @@ button.inviting { background: var(--gold); color: var(--ink); font-weight: 700 }
 .totals div { display: flex; flex-direction: column-reverse; text-align: center }
 .totals dt { margin: 0; color: var(--muted-foreground); font-size: 0.9rem }
 .totals dd { margin: 0; color: var(--ink); font: 700 1.6rem/1.1 var(--font-heading) }
+
+.logbook { max-width: 52rem }
+.logbook :is(th, td) { font-size: 1rem }
+.missed { display: flex; flex-flow: row wrap; align-items: end; gap: 0.6rem }
+.missed > * { margin: 0 }
+dialog.session { width: min(44rem, 100% - 1rem) }
+.session h2 { outline: none }

@@ -8,6 +8,8 @@ import ./club
 import ./crew_screen { CrewScreen }
 import ./deck { Deck }
 import ./harbour { Harbour }
+import ./landfall { LandfallDialog }
+import ./logbook_screen { LogbookScreen }
 import ./ocean_chart { OceanScreen }
 
 // The screen is in the query and not the path, so the page works from any folder of any host.
@@ -17,6 +19,7 @@ table Screen | label: Str  | icon: icons.Drawing {
   today      | "Today"     | icons.sailboat
   chart      | "Chart"     | icons.map
   postcards  | "Postcards" | icons.mail
+  logbook    | "Logbook"   | icons.book_open
   crew       | "Crew"      | icons.users
 }
 
@@ -48,7 +51,11 @@ view AtSea() {
       :today => <Deck/>
       :chart => <OceanScreen/>
       :postcards => <Album/>
+      :logbook => <LogbookScreen/>
       :crew => <CrewScreen/>
+    }
+    if club.landfall is some(leg) {
+      <LandfallDialog leg={leg} on.close={club.end_celebration()}/>
     }
   </div>
 }

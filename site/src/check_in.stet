@@ -69,11 +69,11 @@ pub view CheckInDialog(day: Date, id: MemberId, on.close) {
       }
       <div class="row" inert={not @is_settled}>
         if @earlier is none {
-          <button class="ghost" on.click={@is_changing_target = true}>"Change my target"</button>
+          <button on.click={@is_changing_target = true}>"Change my target"</button>
         } else {
-          <button class="ghost" on.click={take_back()}>"Undo this check-in"</button>
+          <button on.click={take_back()}>"Undo this check-in"</button>
         }
-        <button class="ghost end" on.click={on.close()}>"Cancel"</button>
+        <button class="end" on.click={on.close()}>"Cancel"</button>
       </div>
     </dialog.AlertDialog>
   }

@@ -5,7 +5,6 @@ import time { Date }
 import ./atlas
 import ./check_in { CheckInDialog }
 import ./club
-import ./landfall { LandfallDialog }
 import ./leg_chart { LegChart }
 import ./logbook { MemberId }
 import ./pace
@@ -26,9 +25,6 @@ pub view Deck() {
       <GoodNews present={@present}/>
     </section>
   </main>
-  if club.landfall is some(leg) {
-    <LandfallDialog leg={leg} on.close={club.end_celebration()}/>
-  }
 }
 
 view Progress(present: List<Mention>) {
@@ -84,7 +80,7 @@ view LandHo(island: Str, extra: Int) {
 }
 
 // A button shows that its member has checked in, but not how they answered.
-view Names(day: Date) {
+pub view Names(day: Date) {
   var asking: MemberId? = none
   live members = club.voyage.crew.members
   live shown = club.voyage.names_on(day)

@@ -1,0 +1,77 @@
+import test_tabs { BrowserTab, css, role, wait }
+import ./helpers { answer, day, hold_session, open_with, voyage_of }
+
+with test_tabs
+
+fn open_day(tab: BrowserTab, date: Str) {
+  tab.type("Forgot to log a session? Choose its day", date)
+  tab.click("Open that day")
+}
+
+fn cells(tab: BrowserTab) -> List<Text> { tab.texts(css("tbody td")).filter(it => it != "Open") }
+
+test "the logbook lists the sessions, newest first, and one can be corrected" {
+  var voyage = voyage_of(["Ada", "Bert"])
+  for number in [-7, -28] { hold_session(edit voyage, number, [0, 1]) }
+  expect voyage.go_ashore(day(-7))
+  hold_session(edit voyage, -3, [0, 1])
+  tab = open_with(voyage)
+  tab.click("Logbook")
+  tab.click("Open Feb 26, 2027")
+  answer(tab, "Ada", false)
+  tab.click("Done")
+  expect cells(tab) == [
+    "Fri, Feb 26, 2027", "Teapot Island", "2", "5",
+    "Mon, Feb 22, 2027", "Lantern Rock", "2", "6",
+    "Mon, Feb 1, 2027", "Lantern Rock", "2", "6",
+  ]
+}
+
+test "a missed session is entered on its own day, and Today stays today" {
+  tab = open_with(voyage_of(["Ada", "Bert"]), "/?screen=logbook")
+  expect tab.is_visible("The first session will be logged here.")
+  open_day(tab, "2027-02-25")
+  answer(tab, "Bert", true)
+  tab.click("Done")
+  expect cells(tab) == ["Thu, Feb 25, 2027", "Lantern Rock", "1", "3"]
+  tab.click("Today")
+  expect tab.count(css(".names [aria-pressed=true]")) == 0
+  expect tab.texts(css(".progress h2")) == ["9 miles to Lantern Rock"]
+}
+
+test "a day that's missing, to come or long past is refused" {
+  tab = open_with(voyage_of(["Ada"]), "/?screen=logbook")
+  tab.click("Open that day")
+  expect tab.texts(role(:alert)) == ["Please choose a day."]
+  open_day(tab, "2027-03-02")
+  expect tab.texts(role(:alert)) == ["That day hasn't come yet."]
+  open_day(tab, "2026-11-30")
+  expect tab.texts(role(:alert)) == ["That's more than 90 days ago."]
+  open_day(tab, "2026-12-01")
+  expect tab.is_visible("Tuesday, December 1, 2026")
+}
+
+test "a session that a wrong clock put in the future can be undone" {
+  var voyage = voyage_of(["Ada"])
+  hold_session(edit voyage, 365, [0])
+  tab = open_with(voyage, "/?screen=logbook")
+  tab.click("Open Feb 29, 2028")
+  tab.click("Ada")
+  wait(1s)
+  tab.click("Undo this check-in")
+  tab.click("Done")
+  expect tab.is_visible("The first session will be logged here.")
+}
+
+test "a landfall that comes while catching up is celebrated there" {
+  tab = open_with(voyage_of(["Ada"]), "/?screen=logbook")
+  for date in ["2027-02-01", "2027-02-08", "2027-02-15"] {
+    open_day(tab, date)
+    answer(tab, "Ada", true)
+    if date != "2027-02-15" { tab.click("Done") }
+  }
+
+  expect tab.texts(css(".postmark time")) == ["Feb 8, 2027"]
+  tab.click("Sail on")
+  expect tab.is_visible("Monday, February 15, 2027")
+}
