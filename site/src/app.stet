@@ -2,6 +2,7 @@
 import icons { Icon }
 import router
 import site
+import widgets/dialog
 import widgets/toasts
 import ./album { Album }
 import ./club
@@ -14,6 +15,8 @@ import ./ocean_chart { OceanScreen }
 
 // The screen is in the query and not the path, so the page works from any folder of any host.
 const config = site.Config { base: "./" }
+
+claim before club.replace_voyage(_) { dialog.confirm returned true }
 
 table Screen | label: Str  | icon: icons.Drawing {
   today      | "Today"     | icons.sailboat
@@ -30,6 +33,7 @@ view Page() {
     <StorageWarning/>
     if club.is_sample { <SampleNotice/> }
     if club.voyage.has_sailed() { <AtSea/> } else { <Harbour/> }
+    <dialog.ConfirmDialog/>
     <toasts.ToastList/>
   </div>
 }
@@ -61,16 +65,25 @@ view AtSea() {
 }
 
 view SampleNotice() {
+  fn leave() {
+    club.close_sample()
+    router.replace("?screen=today")
+  }
+
   <aside class="sample-notice">
     <p>"This is a sample class, and nothing is saved. Try Dot first, then a few others."</p>
-    <button class="small" on.click={club.close_sample()}>"Start your own class"</button>
+    <button class="small" on.click={leave()}>"Start your own class"</button>
   </aside>
 }
 
 view StorageWarning() {
   if club.has_save_failed {
-    <p class="alert danger" role="alert">"This browser couldn't save the last change."</p>
+    <p class="alert danger" role="alert">
+      "This browser couldn't save the last change. Download a backup from the Logbook."
+    </p>
   } else if club.is_unreadable {
-    <p class="alert danger" role="alert">"The voyage that was saved here couldn't be read."</p>
+    <p class="alert danger" role="alert">
+      "The voyage that was saved here couldn't be read. If you have a backup, restore it."
+    </p>
   }
 }

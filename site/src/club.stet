@@ -41,6 +41,12 @@ fn change<R: Owned, E>(make_change: pure fn(edit Voyage) -> R fails E) -> R fail
   @saved.change(make_change)
 }
 
+// This is the only way to lose a voyage, and app.stet claims that it's always asked about first.
+pub fn replace_voyage(voyage: Voyage) {
+  @saved.set(voyage)
+  @landfall = none
+}
+
 pub fn open_sample() { @trial = sample.voyage_until(@today) }
 
 pub fn close_sample() { @trial = none }

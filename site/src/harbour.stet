@@ -1,5 +1,6 @@
 // The first screen, where a class gathers its crew and sets sail.
 import icons { Icon }
+import ./backup { RestoreButton }
 import ./club
 import ./crew_forms { CrewList, NewMemberForm }
 import ./leg_chart { LegChart }
@@ -25,6 +26,7 @@ pub view Harbour() {
         <li><b>"Make for an island"</b>"Each one is a few weeks away, at the class's own pace."</li>
         <li><b>"Print the postcard"</b>"It remembers who was aboard, and who came back."</li>
       </ol>
+      <p class="row muted">"Moving from another device?" <RestoreButton/></p>
     </section>
     <section class="card stack">
       <div class="row">

@@ -5,6 +5,7 @@ import time { Date }
 import extra/data_table
 import widgets/dialog
 import ./atlas
+import ./backup { Safekeeping }
 import ./club
 import ./deck { Names }
 import ./voyage { Voyage }
@@ -31,6 +32,7 @@ pub view LogbookScreen() {
     <hgroup><h1>"Logbook"</h1><p>"Open a session to see who came, or to correct it."</p></hgroup>
     <MissedSessionForm on.open={@opened = value}/>
     <Sessions on.open={@opened = value}/>
+    if not club.is_sample { <Safekeeping/> }
     if @opened is some(day) {
       <dialog.AlertDialog class="session stack" aria-label="Session" on.close={@opened = none}>
         <h2 tabindex="-1" autofocus>{locale.date(day, :full)}</h2>

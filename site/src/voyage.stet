@@ -13,9 +13,9 @@ pub type Refusal = behind_landfall
 // The last island is the one that the boat is making for, and the class has landed on all the
 // others. There are none while the boat is in the harbour.
 pub type Voyage {
-  pub readonly crew: Crew = Crew(),
-  pub readonly logbook: Logbook = Logbook(),
-  pub readonly islands: List<Island> = [],
+  pub readonly crew: Crew,
+  pub readonly logbook: Logbook,
+  pub readonly islands: List<Island>,
 }
   // An island never moves once it's announced.
   claim every method { @islands.starts_with(old @islands) }
@@ -34,7 +34,7 @@ fn start_of(islands: [Island], leg: Int) -> Int {
   if leg <= 0 { 0 } else { islands[leg - 1].mile }
 }
 
-pub fn Voyage.new() -> Voyage { Voyage {} }
+pub fn Voyage.new() -> Voyage { Voyage { crew: Crew(), logbook: Logbook(), islands: [] } }
 
 pub fn Voyage.has_sailed(self) -> Bool { not @islands.is_empty() }
 

@@ -1,0 +1,59 @@
+import test_tabs { BrowserTab, css, open_tab }
+import ./helpers { hold_session, open_with, voyage_of }
+
+with test_tabs
+
+fn at_sea() -> BrowserTab {
+  var voyage = voyage_of(["Ada", "Bert"])
+  hold_session(edit voyage, 0, [1])
+  open_with(voyage, "/?screen=logbook")
+}
+
+fn choose(tab: BrowserTab, contents: Str) {
+  tab.add_file("backup.json", "application/json", contents.bytes)
+  tab.type(css("input[type=file]"), "backup.json")
+}
+
+test "a backup moves the voyage to another device" {
+  tab = at_sea()
+  tab.click("Download a backup")
+  file = tab.downloads()[0]
+  expect file.name == "class-voyage-2027-03-01.json"
+
+  other = open_tab("/", browser: "tablet")
+  choose(other, file.text())
+  expect other.has_text(css("dialog"), "It has a crew of 2 and 3 miles.")
+  other.click("Restore")
+  expect other.texts(css(".progress h2")) == ["9 miles to Lantern Rock"]
+  expect other.texts(css(".names [aria-pressed=true]")) == ["Bert"]
+}
+
+test "a file that isn't a backup changes nothing" {
+  tab = at_sea()
+  saved = tab.stored(:unsent, "class-voyage")
+  for text in ["Dear diary", "\{}", `{"name": "Shopping list"}`] {
+    choose(tab, text)
+    expect tab.count(css("dialog")) == 0
+  }
+
+  expect tab.has_text(css(".toasts"), "That file isn't a backup of a voyage.")
+  expect tab.stored(:unsent, "class-voyage") == saved
+}
+
+test "starting again asks first" {
+  tab = at_sea()
+  tab.click("Start again")
+  tab.click("Cancel")
+  expect tab.is_visible("Mon, Mar 1, 2027")
+  tab.click("Start again")
+  tab.click("Erase it")
+  tab.reload()
+  expect tab.is_visible("Who's sailing?") and tab.count(css(".crew li")) == 0
+}
+
+test "a saved voyage that can't be read is reported" {
+  tab = open_tab("/")
+  tab.store(:unsent, "class-voyage", "\{\"crew\": 7")
+  tab.reload()
+  expect tab.has_text(css(".alert"), "couldn't be read") and tab.is_visible("Restore a backup")
+}
