@@ -1,6 +1,6 @@
 dialog.postcard-dialog { width: min(66rem, 100% - 1rem); max-width: none; background: var(--background) }
 .postcard-dialog > * + * { margin-top: 1rem }
-.postcard-dialog h2 { font-size: 2rem; outline: none }
+.postcard-dialog h2 { font-size: clamp(1.4rem, 4vw, 2rem); outline: none }
 .announcement { flex: 1 1 20rem }
 
 .postcard { display: grid; grid-template-columns: repeat(auto-fit, minmax(min(21rem, 100%), 1fr)); gap: 1.2rem }
@@ -13,8 +13,8 @@ dialog.postcard-dialog { width: min(66rem, 100% - 1rem); max-width: none; backgr
 .picture .sky-3 { fill: #e6e0f5 }
 .picture .sun { fill: #f9cf6b }
 .picture .cloud { fill: var(--paper) }
-.picture text { font-family: var(--font-heading); text-anchor: middle }
-.picture .greetings { fill: var(--ink); font-size: 30px; font-style: italic }
+.picture text { font-family: var(--font-heading); font-style: italic; text-anchor: middle }
+.picture .greetings { fill: var(--ink); font-size: 30px }
 .picture .title { fill: var(--rust); font-size: 58px; font-weight: 700; paint-order: stroke; stroke: var(--paper); stroke-width: 9px; stroke-linejoin: round }
 .picture .title.long { font-size: 42px }
 
@@ -49,4 +49,5 @@ dialog.postcard-dialog { width: min(66rem, 100% - 1rem); max-width: none; backgr
   .postcard { display: block; width: 168mm; margin: 0 auto; border: 1px dashed gray; print-color-adjust: exact }
   .picture, .message { box-shadow: none }
   .message { min-height: 114mm; font-size: 14pt }
+  .message.crowded { font-size: 11pt }
 }

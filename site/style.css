@@ -12,6 +12,7 @@
   --font-size: 1rem;
   --background: light-dark(#fbf5e6, #10222c);
   --font-heading: "Iowan Old Style", "Palatino Linotype", Palatino, Georgia, "Liberation Serif", serif;
+  --secondary: light-dark(#efe4c8, #22404f);
   --radius: 12px;
 
   --ink: #173a4f;
@@ -49,7 +50,7 @@ label, input, select { font-size: 1rem }
 }
 
 .harbour h1 { font-size: clamp(1.7rem, 3.4vw, 2.5rem) }
-.how { display: grid; grid-template-columns: repeat(auto-fit, minmax(10rem, 1fr)); gap: 1rem; padding: 0; list-style: none; font-size: 0.9rem }
+.how { display: grid; grid-template-columns: repeat(auto-fit, minmax(8.5rem, 1fr)); gap: 1rem; padding: 0; list-style: none; font-size: 0.9rem }
 .how li { margin: 0 }
 .how b { display: block; color: var(--ink); font: 700 1.15rem/1.5 var(--font-heading) }
 .ideas { display: flex; flex-wrap: wrap; gap: 0.4rem }
@@ -58,7 +59,12 @@ label, input, select { font-size: 1rem }
 .crew:empty { display: none }
 .set-sail { padding-top: 1rem; border-top: 1px solid var(--border) }
 
-.progress h2 { font-size: 1.9rem }
+/* The boat stays in sight beside a long list of names, and leaves room for them on an upright tablet. */
+@media (width >= 56rem) { .progress { position: sticky; top: 4.5rem } }
+@media (width < 56rem) { .progress .chart { width: min(100%, max(20rem, 48dvh)); margin-inline: auto } }
+
+.progress h2 { font-size: clamp(1.4rem, 4vw, 1.9rem) }
+.progress h2 + p { margin-top: 0.2rem }
 .progress mark { padding-inline: 0.25em; border-radius: 4px; background: var(--gold); color: var(--ink) }
 
 .names { display: grid; grid-template-columns: repeat(auto-fill, minmax(8.25rem, 1fr)); gap: 0.6rem }
@@ -112,7 +118,7 @@ dialog.check-in { width: min(32rem, 100% - 1.5rem); text-align: center; overflow
 
 .land-ho { display: flex; flex-wrap: wrap; align-items: center; gap: 0.6rem 1rem; padding: 0.8rem 1rem; border-radius: var(--radius); background: var(--gold) }
 .land-ho > div { flex: 1 1 16rem }
-.land-ho h2 { font-size: 1.6rem }
+.land-ho h2 { font-size: 1.5rem }
 
 button.inviting { background: var(--gold); color: var(--ink); font-weight: 700 }
 .sample-notice { display: flex; flex-wrap: wrap; align-items: center; justify-content: center; gap: 0.3rem 1rem; padding: 0.3rem 1rem; background: var(--ink); color: white; font-size: 0.9rem }
@@ -123,9 +129,7 @@ button.inviting { background: var(--gold); color: var(--ink); font-weight: 700 }
 .totals dt { margin: 0; color: var(--muted-foreground); font-size: 0.9rem }
 .totals dd { margin: 0; color: var(--ink); font: 700 1.6rem/1.1 var(--font-heading) }
 
-.logbook { max-width: 52rem }
-.logbook :is(th, td) { font-size: 1rem }
-.missed { display: flex; flex-flow: row wrap; align-items: end; gap: 0.6rem }
-.missed > * { margin: 0 }
+@media (width >= 56rem) { .logbook { grid-template-columns: minmax(0, 2fr) minmax(0, 1fr) } }
+.logbook td { height: 3.1rem }
 dialog.session { width: min(44rem, 100% - 1rem) }
 .session h2 { outline: none }

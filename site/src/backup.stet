@@ -80,7 +80,7 @@ pub view Safekeeping() {
     <div class="row">
       <button on.click={download()}><Icon name={icons.download}/>"Download a backup"</button>
       <RestoreButton/>
-      <button class="ghost end" on.click={start_again()}>"Start again"</button>
+      <button class="ghost" on.click={start_again()}>"Start again"</button>
     </div>
   </section>
 }

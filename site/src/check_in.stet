@@ -83,5 +83,6 @@ fn thanks(day: Date, id: MemberId) -> Text {
   name = club.voyage.crew.members[id].name
   occasion = occasions.on_days(club.voyage.logbook, id, [day]).first()
   greeting = occasion.map(it => wording.cheer(name, it)) else "Thank you, {name}!"
-  "{greeting} You moved the boat {wording.miles(club.voyage.logbook.miles_of(day, id))}."
+  moved = "{greeting} You moved the boat {wording.miles(club.voyage.logbook.miles_of(day, id))}."
+  if club.voyage.has_arrived() { "{moved} Land ho!" } else { moved }
 }

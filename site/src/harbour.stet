@@ -18,6 +18,10 @@ pub view Harbour() {
         <p>"One boat for the whole water aerobics class, and everyone moves it."</p>
       </hgroup>
       <LegChart leg={0} sailed={0.0} sailors={@sailors}/>
+      <div class="row">
+        <button class="inviting large" on.click={club.open_sample()}>"Try a sample class"</button>
+        <div class="end"><RestoreButton/></div>
+      </div>
       <ol class="how">
         <li>
           <b>"Tap your name"</b>
@@ -26,13 +30,9 @@ pub view Harbour() {
         <li><b>"Make for an island"</b>"Each one is a few weeks away, at the class's own pace."</li>
         <li><b>"Print the postcard"</b>"It remembers who was aboard, and who came back."</li>
       </ol>
-      <p class="row muted">"Moving from another device?" <RestoreButton/></p>
     </section>
     <section class="card stack">
-      <div class="row">
-        <h2>"Who's sailing?"</h2>
-        <button class="inviting end" on.click={club.open_sample()}>"Try a sample class"</button>
-      </div>
+      <h2>"Who's sailing?"</h2>
       <NewMemberForm name={edit @name}/>
       <CrewList/>
       <SetSailForm sailors={@sailors} unadded_name={@name.trim()}/>

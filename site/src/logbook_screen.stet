@@ -28,11 +28,15 @@ fn rows_of(voyage: Voyage) -> List<Row> {
 pub view LogbookScreen() {
   var opened: Date? = none
 
-  <main class="sheet logbook stack">
-    <hgroup><h1>"Logbook"</h1><p>"Open a session to see who came, or to correct it."</p></hgroup>
-    <MissedSessionForm on.open={@opened = value}/>
-    <Sessions on.open={@opened = value}/>
-    if not club.is_sample { <Safekeeping/> }
+  <main class="spread logbook">
+    <section class="stack">
+      <hgroup><h1>"Logbook"</h1><p>"Open a session to see who came, or to correct it."</p></hgroup>
+      <Sessions on.open={@opened = value}/>
+    </section>
+    <div class="stack">
+      <MissedSessionForm on.open={@opened = value}/>
+      if not club.is_sample { <Safekeeping/> }
+    </div>
     if @opened is some(day) {
       <dialog.AlertDialog class="session stack" aria-label="Session" on.close={@opened = none}>
         <h2 tabindex="-1" autofocus>{locale.date(day, :full)}</h2>
@@ -44,21 +48,32 @@ pub view LogbookScreen() {
 }
 
 view Sessions(on.open: Date) {
+  var query = data_table.Query { page_size: 10 }
   live columns = [
     data_table.column("day", "Session"),
-    data_table.column("bound_for", "Bound for"),
+    data_table.column("bound_for", "Bound for", cell_class: "wrap"),
     data_table.column("aboard", "Aboard"),
     data_table.column("miles", "Miles"),
-    data_table.actions_column("Open", width: 120),
+    data_table.actions_column("Open", width: 90),
   ]
-  live table =
-    data_table.table(rows_of(club.voyage), row => "{row.day}", @columns, default_sort: "-day")
+  live table = data_table.table(
+    rows_of(club.voyage),
+    row => "{row.day}",
+    @columns,
+    @query,
+    default_sort: "-day",
+    on.query: @query = value,
+  )
 
   <data_table.Table table={@table} label="Sessions" empty="The first session will be logged here.">
     view cell(row, field) {
       match field {
         "day" => "{locale.date(row.day, :short_weekday)}, {locale.date(row.day)}"
-        "actions" => <button aria-label="Open {locale.date(row.day)}" on.click={on.open(row.day)}>
+        "actions" => <button
+          class="small"
+          aria-label="Open {locale.date(row.day)}"
+          on.click={on.open(row.day)}
+        >
           "Open"
         </button>
         else => "{@table.cell_text(row, field)}"
@@ -77,11 +92,12 @@ view MissedSessionForm(on.open: Date) {
     if @problem is none and @day is some(chosen) { on.open(chosen) }
   }
 
-  <form class="missed" on.submit={open()} on.input={@problem = none}>
-    <label>"Forgot to log a session? Choose its day" <input type="date" value={edit @day}/></label>
+  <form class="card stack" on.submit={open()} on.input={@problem = none}>
+    <h2>"Forgot to log a session?"</h2>
+    <label>"The day it was held" <input type="date" value={edit @day}/></label>
+    if @problem is some(message) { <p class="alert danger" role="alert">{message}</p> }
     <button>"Open that day"</button>
   </form>
-  if @problem is some(message) { <p class="alert danger" role="alert">{message}</p> }
 }
 
 fn problem_with(chosen: Date?, today: Date) -> Text? {

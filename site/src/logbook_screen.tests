@@ -4,7 +4,7 @@ import ./helpers { answer, day, hold_session, open_with, voyage_of }
 with test_tabs
 
 fn open_day(tab: BrowserTab, date: Str) {
-  tab.type("Forgot to log a session? Choose its day", date)
+  tab.type("The day it was held", date)
   tab.click("Open that day")
 }
 

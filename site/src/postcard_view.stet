@@ -42,7 +42,7 @@ view Message(card: Postcard) {
   live returners = postcard.names_with(card.mentions, :came_back)
   live milestones = wording.milestones(card.mentions)
 
-  <div class="message">
+  <div class="message" class.crowded={card.mentions.size > 16}>
     <Stamp card={card}/>
     <p class="salutation">"Dear all,"</p>
     <p class="story">"{wording.story(card)} " <i>{atlas.island(card.leg).lore}</i></p>
