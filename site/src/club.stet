@@ -36,6 +36,14 @@ task follow_the_calendar {
   }
 }
 
+// A sleeping tablet's timers stop, and its first tap mustn't go to the day when it fell asleep.
+task notice_waking {
+  loop {
+    await Window.wait_for(["visibilitychange", "focus", "pointerdown"])
+    @today = local_today()
+  }
+}
+
 fn change<R: Owned, E>(make_change: pure fn(edit Voyage) -> R fails E) -> R fails E {
   if edit @trial is some(voyage) { return make_change(edit voyage) }
   @saved.change(make_change)

@@ -104,6 +104,19 @@ test "a page that's left open starts a new session the next day" {
   expect tab.texts(headline) == ["18 miles to Lantern Rock"]
 }
 
+test "a tablet that wakes on another day knows it at once" {
+  tab = open_with(fresh())
+
+  // This puts midnight between two of the page's regular looks at the clock.
+  wait(5s)
+  tab.reload()
+  wait(15h - 4s)
+  expect tab.is_visible("Monday, March 1, 2027")
+  tab.hide()
+  tab.show()
+  expect tab.is_visible("Tuesday, March 2, 2027")
+}
+
 test "two tabs that take answers at once lose none, and count none twice" {
   first = open_with(fresh())
   second = open_tab("/")
