@@ -12,7 +12,7 @@
   --font-size: 1rem;
   --background: light-dark(#fbf5e6, #10222c);
   --font-heading: "Iowan Old Style", "Palatino Linotype", Palatino, Georgia, "Liberation Serif", serif;
-  --secondary: light-dark(#efe4c8, #22404f);
+  --secondary: light-dark(#f4ead2, #22404f);
   --radius: 12px;
 
   --ink: #173a4f;

@@ -68,9 +68,20 @@ pub fn Logbook.miles_of(self, day: Date, member: MemberId) -> Int {
   @check_in_of(day, member)?.miles() else 0
 }
 
+// Nobody's tap changes anyone else's check-in, or their own on another day.
+pub spec fn keeps_the_rest(was: Logbook, now: Logbook, day: Date, member: MemberId) -> Bool {
+  every other_day: Date {
+    every other: MemberId {
+      (other_day == day and other == member)
+        or now.check_in_of(other_day, other) == was.check_in_of(other_day, other)
+    }
+  }
+}
+
 // A second answer on the same day replaces the first. `leg` is only used if the session is new.
 pub fn Logbook.record(edit self, day: Date, member: MemberId, check_in: CheckIn, leg: Size) {
   claim @check_in_of(day, member) == check_in
+  claim keeps_the_rest(old self, self, day, member)
   claim @total() == old @total() - old @miles_of(day, member) + check_in.miles()
 
   @sessions.get_or_insert(day, Session { leg }).put(member, check_in)
@@ -79,6 +90,7 @@ pub fn Logbook.record(edit self, day: Date, member: MemberId, check_in: CheckIn,
 // A session that nobody is left in didn't happen.
 pub fn Logbook.erase(edit self, day: Date, member: MemberId) {
   claim @check_in_of(day, member) is none
+  claim keeps_the_rest(old self, self, day, member)
   claim @total() == old @total() - old @miles_of(day, member)
 
   if edit @sessions.get(day) is some(session) {

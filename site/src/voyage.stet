@@ -2,7 +2,7 @@
 import json { Json }
 import time { Date }
 import ./crew { Crew }
-import ./logbook { CheckIn, Logbook, MemberId }
+import ./logbook { CheckIn, Logbook, MemberId, keeps_the_rest }
 import ./pace { Pace, SessionsAWeek }
 
 // `mile` is its distance from the harbour, and `pace` is the one that it was placed by.
@@ -87,6 +87,7 @@ pub fn Voyage.check_in(edit self, day: Date, member: MemberId, is_met: Bool) {
   claim if succeeds { @logbook.check_in_of(day, member)?.is_met == is_met }
   claim if old @logbook.check_in_of(day, member) is none { never fails }
   claim if fails { identical(self, old self) }
+  claim keeps_the_rest(old @logbook, @logbook, day, member)
 
   // Correcting an old answer doesn't change the target that it was about.
   target = @logbook.check_in_of(day, member)?.target else @crew.members[member].target
@@ -107,6 +108,7 @@ pub fn Voyage.take_back(edit self, day: Date, member: MemberId) {
   }
 
   claim if fails { identical(self, old self) }
+  claim keeps_the_rest(old @logbook, @logbook, day, member)
 
   if not @can_give_up(@logbook.miles_of(day, member)) { fail Refusal.behind_landfall }
   @logbook.erase(day, member)
@@ -139,13 +141,17 @@ pub fn Voyage.go_ashore(edit self, today: Date) -> Bool {
   claim if not result { identical(self, old self) }
   claim if result { @islands.size == old @islands.size + 1 }
 
-  // Every extra mile carries into the next leg, and there's still some way to go.
-  claim if result {
-    @miles_into_leg() == old @miles_into_leg() - old @leg_length(@leg())
-  }
-
-  claim if result { @miles_into_leg() < @leg_length(@leg()) }
+  // Every extra mile carries into the next leg.
+  spec extra = old @logbook.total() - (old @islands)[old @leg()].mile
+  claim if result { @miles_into_leg() == extra }
   claim identical(@logbook, old @logbook)
+
+  // The new island is from one to three weeks beyond the boat, at the pace that's announced with
+  // it.
+  claim if result {
+    next = @islands[@leg()]
+    next.pace <= next.mile - @logbook.total() <= 3 * next.pace
+  }
 
   if not @has_arrived() { return false }
   reached = @islands[@leg()]
