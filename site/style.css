@@ -12,7 +12,7 @@
   --font-size: 1rem;
   --background: light-dark(#fbf5e6, #10222c);
   --font-heading: "Iowan Old Style", "Palatino Linotype", Palatino, Georgia, "Liberation Serif", serif;
-  --secondary: light-dark(#f4ead2, #22404f);
+  --secondary: light-dark(#f4ead2, #1a3340);
   --radius: 12px;
 
   --ink: #173a4f;
@@ -114,7 +114,7 @@ dialog.check-in { width: min(32rem, 100% - 1.5rem); text-align: center; overflow
    and they give way to the next person's question. */
 .toasts { --toasts-inset: 0.6rem auto auto 0.6rem; width: min(24rem, 100vw - 1.2rem) }
 .toast { border: 2px solid var(--ink); color: var(--ink); font-size: 1.1rem; font-weight: 700 }
-:root:has(dialog) .toast { display: none }
+dialog .toast[data-kind="success"] { display: none }
 
 .land-ho { display: flex; flex-wrap: wrap; align-items: center; gap: 0.6rem 1rem; padding: 0.8rem 1rem; border-radius: var(--radius); background: var(--gold) }
 .land-ho > div { flex: 1 1 16rem }

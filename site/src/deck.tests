@@ -137,3 +137,11 @@ test "the answers take no taps for the first half second" {
   wait(600ms)
   expect tab.attribute(css(".answers"), "inert") is none
 }
+
+test "one person's thanks don't cover the next person's question" {
+  tab = open_with(fresh())
+  answer(tab, "Ada", true)
+  expect tab.is_visible(css(".toast"))
+  tab.click("Bert")
+  expect not tab.is_visible(css(".toast"))
+}
