@@ -145,3 +145,31 @@ test "one person's thanks don't cover the next person's question" {
   tab.click("Bert")
   expect not tab.is_visible(css(".toast"))
 }
+
+test "a later leg shows its own pace and head start, and the day's milestones" {
+  // The islands are at miles 12, 30 and 84. The last was placed at 18 a week, with 6 to spare.
+  var voyage = voyage_of(["Ada", "Bert"])
+  for number in [-28, -21] { hold_session(edit voyage, number, [0, 1]) }
+  expect voyage.go_ashore(day(-21))
+  for number in -20..=-17 { hold_session(edit voyage, number, [0, 1]) }
+  expect voyage.go_ashore(day(-17))
+  for number in -3..0 { hold_session(edit voyage, number, [0]) }
+
+  tab = open_with(voyage)
+  answer(tab, "Ada", true)
+  expect tab.texts(headline) == ["36 miles to Two Palms Cay"]
+  expect tab.texts(css(".progress p")) == [
+    "About 2 weeks away, at our pace. We've sailed 18 of 54 miles, with 6 carried over from the last leg.",
+  ]
+  expect (tab.attribute(css(".head-start"), "points") else "").ends_with(" 294.4,512.3")
+  expect tab.texts(css(".news li")) == ["It's Ada's 10th session!"]
+}
+
+test "an answer that has been given is still about the target of the time" {
+  var voyage = fresh()
+  hold_session(edit voyage, 0, [1])
+  voyage.revise_member(1, "Ada", "Swim a length")
+  tab = open_with(voyage)
+  tab.click("Ada")
+  expect tab.texts(css("blockquote")) == ["Keep moving"]
+}

@@ -22,6 +22,7 @@ test "the class goes ashore, gets its postcard, and sails on with the extra mile
   expect not tab.is_visible("Go ashore")
   answer(tab, "Zoe", true)
   expect tab.texts(headline) == ["Land ho! It's Lantern Rock"]
+  expect tab.is_visible("Thank you, Zoe! You moved the boat 3 miles. Land ho!")
   answer(tab, "Ada", false)
   expect tab.has_text(css(".land-ho"), " 2 miles will carry into the next leg.")
   tab.click("Go ashore")
@@ -33,6 +34,9 @@ test "the class goes ashore, gets its postcard, and sails on with the extra mile
     "With love from the whole crew",
   ]
   expect tab.texts(css(".postmark time")) == ["Mar 1, 2027"]
+  expect tab.has_text(css(".postmark"), "Landfall 1")
+  expect tab.texts(css(".picture .title")) == ["Lantern Rock"]
+  expect tab.count(css(".picture [data-landmark=lighthouse]")) == 1
 
   // That's 26 miles in four weeks.
   expect tab.texts(css(".announcement")) == [

@@ -15,7 +15,7 @@ test "the chart has the islands that were announced, the boat and the totals" {
   expect tab.texts(css(".totals dd")) == ["21", "1", "4"]
   expect tab.texts(css(".place-name")) == ["Handrail Harbour", "Lantern Rock", "Teapot Island"]
   expect tab.texts(css(".mile")) == ["Mile 0", "Mile 12", "Mile 30"]
-  expect tab.count(css(".uncharted")) == 10
+  expect tab.count(css(".uncharted")) == 10 and tab.count(css(".wake")) == 2
   expect tab.attribute(css(".small-boat"), "transform") == "translate(550.0,660.0) scale(0.65 0.65)"
 }
 
