@@ -58,7 +58,8 @@ view AtSea() {
       :logbook => <LogbookScreen/>
       :crew => <CrewScreen/>
     }
-    if club.landfall is some(leg) {
+    // Another tab may have replaced the voyage since the landfall.
+    if club.landfall is some(leg) and leg < club.voyage.leg() {
       <LandfallDialog leg={leg} on.close={club.end_celebration()}/>
     }
   </div>

@@ -1,5 +1,7 @@
+import json
 import test_tabs { BrowserTab, css, open_tab }
-import ./helpers { hold_session, open_with, voyage_of }
+import ./helpers { answer, hold_session, open_with, voyage_of }
+import ./voyage { Voyage }
 
 with test_tabs
 
@@ -38,6 +40,17 @@ test "a file that isn't a backup changes nothing" {
 
   expect tab.has_text(css(".toasts"), "That file isn't a backup of a voyage.")
   expect tab.stored(:unsent, "class-voyage") == saved
+}
+
+test "answers that the browser couldn't save are still in a backup" {
+  tab = open_with(voyage_of(["Ada", "Bert"]))
+  tab.set_storage_full(true)
+  answer(tab, "Ada", true)
+  answer(tab, "Bert", false)
+  expect tab.has_text(css(".alert"), "Download a backup")
+  tab.click("Logbook")
+  tab.click("Download a backup")
+  expect json.decode<Voyage>(tab.downloads()[0].text()).logbook.miles() == 5
 }
 
 test "starting again asks first" {

@@ -1,4 +1,4 @@
-import test_tabs { css, open_tab, role, wait }
+import test_tabs { css, open_tab, wait }
 import ./helpers { answer, day, hold_session, open_with, voyage_of }
 import ./voyage { Voyage }
 

@@ -1,4 +1,5 @@
-import test_tabs { css, open_tab, wait }
+import json
+import test_tabs { css }
 import ./helpers { answer, day, hold_session, open_with, voyage_of }
 import ./voyage { Voyage }
 
@@ -92,6 +93,14 @@ test "a later postcard has its newcomers and milestones, and nobody's target" {
     "Three cheers: Bert reached a personal target. Zoe came to their 10th session.",
   ]
   expect not tab.has_text(css(".postcard"), "forty") and not tab.has_text(css(".postcard"), "Ada")
+}
+
+test "the celebration ends if another tab restores an earlier voyage" {
+  tab = open_with(nearly_there())
+  answer(tab, "Zoe", true)
+  tab.click("Go ashore")
+  tab.store(:unsent, "class-voyage", json.encode(nearly_there()))
+  expect tab.count(css("dialog")) == 0 and tab.texts(headline) == ["3 miles to Lantern Rock"]
 }
 
 test "only the postcard is printed" {
