@@ -43,7 +43,7 @@ pub fn recent_pace(logbook: Logbook, today: Date) -> Pace? {
 // from the boat, so the miles that the class has sailed past that one are a head start.
 pub fn next_island_mile(last_island: Int, boat: Int, pace: Pace) -> Int {
   proved require last_island <= boat
-  claim if boat - last_island <= 2 * pace { result == last_island + 3 * pace }
+  claim result == if boat - last_island <= 2 * pace { last_island + 3 * pace } else { boat + pace }
 
   // The class is never sent further than three weeks, nor given an island that it has all but
   // passed.

@@ -66,6 +66,15 @@ pub fn Voyage.set_listed(edit self, id: MemberId, is_listed: Bool) {
 
 // Announces the first island. It does nothing if that's been done, or if nobody is on the list.
 pub fn Voyage.set_sail(edit self, sessions_a_week: SessionsAWeek, today: Date) {
+  spec sailors = old @crew.members.count(it => it.is_listed)
+  claim if old @has_sailed() or sailors == 0 {
+    identical(self, old self)
+  } else {
+    @islands.size == 1
+      and @islands[0].pace == 2 * sailors * sessions_a_week
+      and @islands[0].mile == 3 * @islands[0].pace
+  }
+
   members = @crew.listed().size
   if @has_sailed() or members == 0 { return }
 
@@ -130,8 +139,23 @@ pub fn Voyage.days_on(self, leg: Size) -> List<Date> {
 
 // A leg needs a session of its own, or its postcard would have nobody on it.
 pub fn Voyage.has_arrived(self) -> Bool {
+  claim result
+    == (@has_sailed()
+      and @logbook.total() >= @islands[@islands.size - 1].mile
+      and any _, session in @logbook.sessions { session.leg == @islands.size - 1 })
+
   island = @islands.last() else return false
   @logbook.miles() >= island.mile and @logbook.sessions.any((_, it) => it.leg == @leg())
+}
+
+// The island that follows a landfall is placed by the class's recent pace. The extra miles are a
+// head start: each comes off the three weeks that are left to sail, until only one week is.
+spec fn is_next_island(was: Voyage, next: Island, today: Date) -> Bool {
+  reached = was.islands.last() else return false
+  extra = was.logbook.total() - reached.mile
+  next.pace == (pace.recent_pace(was.logbook, today) else reached.pace)
+    and next.mile - was.logbook.total() == max(3 * next.pace - extra, next.pace)
+    and next.announced_on == today
 }
 
 // Makes landfall and announces the next island, if the boat has arrived. This is a step of its own
@@ -152,6 +176,8 @@ pub fn Voyage.go_ashore(edit self, today: Date) -> Bool {
     next = @islands[@leg()]
     next.pace <= next.mile - @logbook.total() <= 3 * next.pace
   }
+
+  claim if result { is_next_island(old self, @islands[@leg()], today) }
 
   if not @has_arrived() { return false }
   reached = @islands[@leg()]
