@@ -47,6 +47,7 @@ fn Session.put(edit self, member: MemberId, check_in: CheckIn) {
 // There's at most one session a day, and a member is in it at most once.
 pub type Logbook { pub readonly sessions: Map<Date, Session> = Map() }
   claim every _, session in @sessions { not session.check_ins.is_empty() }
+  claim every method { keeps_legs(old self, self) }
 
 pub Logbook is Json
 
@@ -78,9 +79,17 @@ pub spec fn keeps_the_rest(was: Logbook, now: Logbook, day: Date, member: Member
   }
 }
 
+// A session stays on its leg for as long as anyone is in it, so it never changes postcards.
+pub spec fn keeps_legs(was: Logbook, now: Logbook) -> Bool {
+  every day, session in was.sessions {
+    if now.sessions.get(day) is some(kept) { kept.leg == session.leg }
+  }
+}
+
 // A second answer on the same day replaces the first. `leg` is only used if the session is new.
 pub fn Logbook.record(edit self, day: Date, member: MemberId, check_in: CheckIn, leg: Size) {
   claim @check_in_of(day, member) == check_in
+  claim if not old @sessions.has(day) { @sessions.get(day)?.leg == leg }
   claim keeps_the_rest(old self, self, day, member)
   claim @total() == old @total() - old @miles_of(day, member) + check_in.miles()
 
@@ -100,4 +109,11 @@ pub fn Logbook.erase(edit self, day: Date, member: MemberId) {
 }
 
 // The days on which the class met, earliest first.
-pub fn Logbook.days(self) -> List<Date> { @sessions.keys().sorted() }
+pub fn Logbook.days(self) -> List<Date> {
+  claim every day: Date { result.has(day) == @sessions.has(day) }
+  claim every later in 0..result.size {
+    every earlier in 0..later { result[earlier] < result[later] }
+  }
+
+  @sessions.keys().sorted()
+}

@@ -2,7 +2,7 @@
 import json { Json }
 import time { Date }
 import ./crew { Crew }
-import ./logbook { CheckIn, Logbook, MemberId, keeps_the_rest }
+import ./logbook { CheckIn, Logbook, MemberId, keeps_legs, keeps_the_rest }
 import ./pace { Pace, SessionsAWeek }
 
 // `mile` is its distance from the harbour, and `pace` is the one that it was placed by.
@@ -22,6 +22,13 @@ pub type Voyage {
   claim every leg, island in @islands { start_of(@islands, leg) < island.mile }
   // The boat is never behind an island where the class has landed.
   claim if not @islands.is_empty() { start_of(@islands, @islands.size - 1) <= @logbook.total() }
+  // A session keeps its leg, and a new one is on the leg that's being sailed.
+  claim every method { keeps_legs(old @logbook, @logbook) }
+  claim every method {
+    every day, session in @logbook.sessions {
+      old @logbook.sessions.has(day) or session.leg == @islands.size - 1
+    }
+  }
   // Each check-in is by a member and on a leg, so there's a postcard for it to go on.
   claim every _, session in @logbook.sessions {
     session.leg < @islands.size and every id, _ in session.check_ins { id < @crew.members.size }
@@ -89,11 +96,17 @@ pub fn Voyage.check_in(edit self, day: Date, member: MemberId, is_met: Bool) {
 
   // The boat moves by the answer alone, whoever gives it and whatever their target is.
   spec earned = if is_met { 3 } else { 2 }
+  spec asked =
+    (old @logbook).check_in_of(day, member)?.target else (old @crew).members[member].target
   claim if succeeds {
     @logbook.total() == old @logbook.total() - old @logbook.miles_of(day, member) + earned
   }
 
-  claim if succeeds { @logbook.check_in_of(day, member)?.is_met == is_met }
+  claim if succeeds {
+    @logbook.check_in_of(day, member) == CheckIn { target: asked, is_met }
+  }
+
+  claim fails == (old @logbook.miles_of(day, member) - earned > old @miles_into_leg())
   claim if old @logbook.check_in_of(day, member) is none { never fails }
   claim if fails { identical(self, old self) }
   claim keeps_the_rest(old @logbook, @logbook, day, member)
@@ -112,6 +125,7 @@ pub fn Voyage.check_in(edit self, day: Date, member: MemberId, is_met: Bool) {
 pub fn Voyage.take_back(edit self, day: Date, member: MemberId) {
   require @has_sailed()
   claim fails == (old @logbook.miles_of(day, member) > old @miles_into_leg())
+  claim if succeeds { @logbook.check_in_of(day, member) is none }
   claim if succeeds {
     @logbook.total() == old @logbook.total() - old @logbook.miles_of(day, member)
   }
@@ -134,6 +148,9 @@ pub fn Voyage.names_on(self, day: Date) -> List<MemberId> {
 
 // The days of a leg's sessions, earliest first.
 pub fn Voyage.days_on(self, leg: Size) -> List<Date> {
+  claim every day: Date { result.has(day) == (@logbook.sessions.get(day)?.leg == leg) }
+  claim every i in 1..result.size { result[i - 1] < result[i] }
+
   @logbook.days().filter(day => @logbook.sessions[day].leg == leg)
 }
 
