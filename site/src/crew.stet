@@ -21,17 +21,40 @@ pub Crew is Json
 
 pub fn Crew.new() -> Crew { Crew {} }
 
+// The member that a form describes.
+pub spec fn as_typed(name: Str, target: Str, is_listed: Bool) -> Member {
+  Member { name: tidy(name), target: tidy(target), is_listed }
+}
+
+// A change to one member leaves all the others as they were.
+pub spec fn changes_only(was: Crew, now: Crew, id: MemberId, member: Member) -> Bool {
+  now.members.size == was.members.size and every other, found in now.members {
+    found == if other == id { member } else { was.members[other] }
+  }
+}
+
 pub fn Crew.add(edit self, name: Str, target: Str) {
+  claim if succeeds { @members == old @members + [as_typed(name, target, true)] }
+  claim if fails { identical(self, old self) }
+
   member = @checked(name, target, except: none)
   @members.push(member)
 }
 
 pub fn Crew.revise(edit self, id: MemberId, name: Str, target: Str) {
+  require id < @members.size
+  spec revised = as_typed(name, target, (old @members)[id].is_listed)
+  claim if succeeds { changes_only(old self, self, id, revised) }
+  claim if fails { identical(self, old self) }
+
   member = @checked(name, target, except: id)
   @members[id] = Member { ..member, is_listed: @members[id].is_listed }
 }
 
 pub fn Crew.set_listed(edit self, id: MemberId, is_listed: Bool) {
+  require id < @members.size
+  claim changes_only(old self, self, id, Member { ..(old @members)[id], is_listed })
+
   @members[id].is_listed = is_listed
 }
 

@@ -1,7 +1,7 @@
 // The voyage: the crew, their logbook, and the islands that have been announced.
 import json { Json }
 import time { Date }
-import ./crew { Crew }
+import ./crew { Crew, Member, as_typed, changes_only }
 import ./logbook { CheckIn, Logbook, MemberId, keeps_legs, keeps_the_rest }
 import ./pace { Pace, SessionsAWeek }
 
@@ -22,6 +22,11 @@ pub type Voyage {
   claim every leg, island in @islands { start_of(@islands, leg) < island.mile }
   // The boat is never behind an island where the class has landed.
   claim if not @islands.is_empty() { start_of(@islands, @islands.size - 1) <= @logbook.total() }
+  // Each part has its own few methods. So a change to the crew moves neither the boat nor an
+  // island, and sailing changes no member.
+  claim every method except [add_member, revise_member, set_listed] { identical(@crew, old @crew) }
+  claim every method except [check_in, take_back] { identical(@logbook, old @logbook) }
+  claim every method except [set_sail, go_ashore, go_ashore_before] { @islands == old @islands }
   // A session keeps its leg, and a new one is on the leg that's being sailed.
   claim every method { keeps_legs(old @logbook, @logbook) }
   claim every method {
@@ -61,13 +66,29 @@ pub fn Voyage.miles_to_spare(self, leg: Size) -> Int {
   max(sailed - @islands[leg].mile, 0)
 }
 
-pub fn Voyage.add_member(edit self, name: Str, target: Str) { @crew.add(name, target) }
+pub fn Voyage.add_member(edit self, name: Str, target: Str) {
+  claim if succeeds {
+    @crew.members == old @crew.members + [as_typed(name, target, true)]
+  }
+
+  claim if fails { identical(self, old self) }
+
+  @crew.add(name, target)
+}
 
 pub fn Voyage.revise_member(edit self, id: MemberId, name: Str, target: Str) {
+  require id < @crew.members.size
+  spec revised = as_typed(name, target, (old @crew).members[id].is_listed)
+  claim if succeeds { changes_only(old @crew, @crew, id, revised) }
+  claim if fails { identical(self, old self) }
+
   @crew.revise(id, name, target)
 }
 
 pub fn Voyage.set_listed(edit self, id: MemberId, is_listed: Bool) {
+  require id < @crew.members.size
+  claim changes_only(old @crew, @crew, id, Member { ..(old @crew).members[id], is_listed })
+
   @crew.set_listed(id, is_listed)
 }
 
@@ -142,6 +163,11 @@ fn Voyage.can_give_up(self, miles: Int) -> Bool { miles <= @miles_into_leg() }
 // Who has a button on a day. Someone who has left the list keeps theirs for the days that they
 // came.
 pub fn Voyage.names_on(self, day: Date) -> List<MemberId> {
+  claim every id, member in @crew.members {
+    result.count(it => it == id)
+      == if member.is_listed or @logbook.check_in_of(day, id) is not none { 1 } else { 0 }
+  }
+
   @crew.roll()
     .filter(id => @crew.members[id].is_listed or @logbook.check_in_of(day, id) is not none)
 }
