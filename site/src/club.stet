@@ -73,13 +73,7 @@ pub fn set_sail(sessions_a_week: SessionsAWeek) {
 }
 
 pub fn check_in(day: Date, member: MemberId, is_met: Bool) {
-  has_landed = change(it => {
-    was_overdue = it.go_ashore_before(day)
-    it.check_in(day, member, is_met)
-    was_overdue
-  })
-
-  if has_landed { @landfall = @voyage.leg() - 1 }
+  if change(it => it.answer(day, member, is_met)) { @landfall = @voyage.leg() - 1 }
 }
 
 pub fn take_back(day: Date, member: MemberId) { change(it => it.take_back(day, member)) }

@@ -25,8 +25,10 @@ pub type Voyage {
   // Each part has its own few methods. So a change to the crew moves neither the boat nor an
   // island, and sailing changes no member.
   claim every method except [add_member, revise_member, set_listed] { identical(@crew, old @crew) }
-  claim every method except [check_in, take_back] { identical(@logbook, old @logbook) }
-  claim every method except [set_sail, go_ashore, go_ashore_before] { @islands == old @islands }
+  claim every method except [check_in, take_back, answer] { identical(@logbook, old @logbook) }
+  claim every method except [set_sail, go_ashore, go_ashore_before, answer] {
+    @islands == old @islands
+  }
   // A session keeps its leg, and a new one is on the leg that's being sailed.
   claim every method { keeps_legs(old @logbook, @logbook) }
   claim every method {
@@ -230,8 +232,52 @@ pub fn Voyage.go_ashore(edit self, today: Date) -> Bool {
   true
 }
 
+// The boat has arrived, and `day` would be a new session, later than all of this leg's.
+spec fn Voyage.is_overdue(self, day: Date) -> Bool {
+  @has_arrived() and every other, session in @logbook.sessions {
+    other != day and (session.leg < @leg() or other < day)
+  }
+}
+
 // If nobody went ashore at the session that reached the island, the next session does it first.
-pub fn Voyage.go_ashore_before(edit self, day: Date) -> Bool {
+fn Voyage.go_ashore_before(edit self, day: Date) -> Bool {
+  claim result == old @is_overdue(day)
+  claim if not result { identical(self, old self) }
+  claim if result {
+    @islands.size == old @islands.size + 1 and is_next_island(old self, @islands[@leg()], day)
+  }
+
   is_new_session = not @logbook.sessions.has(day) and @days_on(@leg()).all(other => other < day)
   is_new_session and @go_ashore(day)
+}
+
+// All that a member's tap does. It returns true if the class went ashore first.
+pub fn Voyage.answer(edit self, day: Date, member: MemberId, is_met: Bool) -> Bool {
+  require @has_sailed() and member < @crew.members.size
+
+  // A landfall neither adds to the answer's miles nor takes any away.
+  spec gained = (if is_met { 3 } else { 2 }) - old @logbook.miles_of(day, member)
+  claim if succeeds { @logbook.total() == old @logbook.total() + gained }
+  claim if succeeds { @logbook.check_in_of(day, member)?.is_met == is_met }
+  claim keeps_the_rest(old @logbook, @logbook, day, member)
+
+  // Only a correction is ever refused, and then the class hasn't gone ashore either.
+  claim fails == (old @miles_into_leg() + gained < 0)
+  claim if old @logbook.check_in_of(day, member) is none { never fails }
+  claim if fails { identical(self, old self) }
+
+  // The answer comes after the landfall. It has no say in where the next island goes, and isn't on
+  // the postcard of the leg that has ended.
+  claim if succeeds { result == old @is_overdue(day) }
+  claim if old @is_overdue(day) {
+    @islands.size == old @islands.size + 1
+      and is_next_island(old self, @islands[@leg()], day)
+      and @logbook.sessions.get(day)?.leg == @leg()
+  } else {
+    @islands == old @islands
+  }
+
+  has_landed = @go_ashore_before(day)
+  @check_in(day, member, is_met)
+  has_landed
 }

@@ -53,6 +53,16 @@ test "only a new and later session goes ashore by itself" {
   expect voyage.go_ashore_before(day(21)) and voyage.leg() == 1
 }
 
+test "the answer that takes the class ashore is the first of the next leg" {
+  var voyage = arrived()
+  expect not voyage.answer(day(14), 2, false)
+  expect voyage.answer(day(21), 0, true) and not voyage.answer(day(21), 1, true)
+
+  // The pace is that of the three weeks before: 22 miles, so 8 a week.
+  expect voyage.islands[1] == Island { mile: 42, pace: 8, announced_on: day(21) }
+  expect voyage.days_on(1) == [day(21)] and voyage.miles_into_leg() == 10
+}
+
 test "latecomers alone can't make a landfall with nobody on its postcard" {
   var voyage = voyage_of(["Ada"])
   for number in [0, 7] { hold_session(edit voyage, number, [0]) }
