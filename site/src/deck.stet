@@ -32,7 +32,7 @@ view Progress(present: List<Mention>) {
   live length = club.voyage.leg_length(@leg)
   live sailed = club.voyage.miles_into_leg()
   live to_go = max(@length - @sailed, 0)
-  live head_start = if @leg == 0 { 0 } else { club.voyage.miles_to_spare(@leg - 1) }
+  live head_start = club.voyage.head_start(@leg)
 
   <section class="stack progress" aria-label="The boat">
     <LegChart
@@ -43,7 +43,7 @@ view Progress(present: List<Mention>) {
       has_dolphins={present.any(it => it.occasions.has(:came_back))}
     />
     if club.voyage.has_arrived() {
-      <LandHo island={atlas.island(@leg).name} extra={@sailed - @length}/>
+      <LandHo island={atlas.island(@leg).name} extra={club.voyage.miles_to_spare(@leg)}/>
     } else {
       <div>
         <h2>"{wording.miles(@to_go)} to {atlas.island(@leg).name}"</h2>

@@ -55,6 +55,11 @@ pub fn Logbook.new() -> Logbook { Logbook {} }
 
 pub spec fn Logbook.total(self) -> Int { @sessions.values().sum(it => it.total()) }
 
+// The miles of the sessions on this leg and on later ones.
+pub spec fn Logbook.total_from(self, leg: Int) -> Int {
+  @sessions.values().sum(it => if it.leg >= leg { it.total() } else { 0 })
+}
+
 pub fn Logbook.miles(self) -> Int {
   claim result == @total()
 

@@ -60,12 +60,32 @@ pub fn Voyage.leg_start(self, leg: Size) -> Int { start_of(@islands, leg) }
 pub fn Voyage.leg_length(self, leg: Size) -> Int { @islands[leg].mile - @leg_start(leg) }
 
 // This passes the leg's length while the boat waits for the class to go ashore.
-pub fn Voyage.miles_into_leg(self) -> Int { @logbook.miles() - @leg_start(@leg()) }
+pub fn Voyage.miles_into_leg(self) -> Int {
+  claim result
+    == @logbook.total() - if @islands.size < 2 { 0 } else { @islands[@islands.size - 2].mile }
+
+  @logbook.miles() - @leg_start(@leg())
+}
 
 // How far beyond its island the sessions up to the end of a leg took the boat.
 pub fn Voyage.miles_to_spare(self, leg: Size) -> Int {
+  require leg < @islands.size
+
+  // These are the miles that really carry: all that the boat is beyond the island, less what later
+  // legs have added. It's only clamped before the boat arrives, or after a correction.
+  claim result == max(@logbook.total() - @islands[leg].mile - @logbook.total_from(leg + 1), 0)
+  claim if leg == @leg() { result == max(@logbook.total() - @islands[leg].mile, 0) }
+
   sailed = @logbook.sessions.values().sum(it => if it.leg <= leg { it.miles() } else { 0 })
   max(sailed - @islands[leg].mile, 0)
+}
+
+// The miles that were carried into a leg.
+pub fn Voyage.head_start(self, leg: Size) -> Int {
+  require leg < @islands.size
+  claim result == max(@logbook.total() - start_of(@islands, leg) - @logbook.total_from(leg), 0)
+
+  if leg == 0 { 0 } else { @miles_to_spare(leg - 1) }
 }
 
 pub fn Voyage.add_member(edit self, name: Str, target: Str) {
@@ -214,6 +234,12 @@ pub fn Voyage.go_ashore(edit self, today: Date) -> Bool {
   spec extra = old @logbook.total() - (old @islands)[old @leg()].mile
   claim if result { @miles_into_leg() == extra }
   claim identical(@logbook, old @logbook)
+
+  // The page shows that same number before the landfall, on the postcard, and on the next leg.
+  claim if result { old @miles_to_spare(@leg()) == extra }
+  claim if result {
+    @miles_to_spare(old @leg()) == extra and @head_start(@leg()) == extra
+  }
 
   // The new island is from one to three weeks beyond the boat, at the pace that's announced with
   // it.

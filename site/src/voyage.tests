@@ -47,6 +47,18 @@ test "a correction can't take the boat back behind a landfall" {
   expect voyage.logbook.miles() == 18
 }
 
+test "a correction to an ended leg comes off the miles that it carried over" {
+  var voyage = arrived()
+  expect voyage.go_ashore(day(14))
+  hold_session(edit voyage, 21, [0, 1])
+  voyage.check_in(day(0), 0, false)
+  expect voyage.head_start(1) == 1 and voyage.miles_into_leg() == 7
+
+  // The new leg's own miles now make up the shortfall, and nothing is shown as carried.
+  voyage.take_back(day(0), 1)
+  expect voyage.head_start(1) == 0 and voyage.miles_into_leg() == 4
+}
+
 test "only a new and later session goes ashore by itself" {
   var voyage = arrived()
   expect not voyage.go_ashore_before(day(14)) and not voyage.go_ashore_before(day(10))

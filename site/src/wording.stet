@@ -63,7 +63,7 @@ pub fn story(card: Postcard) -> Text {
 // Why the island at the end of a leg is where it is. This isn't for the first leg.
 pub fn announcement(voyage: Voyage, leg: Size) -> Text {
   placed = "We've been sailing {miles(voyage.islands[leg].pace)} a week, so it's {miles(voyage.leg_length(leg))} on."
-  head_start = voyage.miles_to_spare(leg - 1)
+  head_start = voyage.head_start(leg)
   if head_start == 0 { placed } else { "{placed} We start with {head_start} carried over." }
 }
 
