@@ -6,6 +6,7 @@ import uploads
 import widgets/dialog
 import widgets/toasts
 import ./club
+import ./crew { Problem }
 import ./voyage { Voyage }
 import ./wording
 
@@ -17,15 +18,35 @@ fn describe(voyage: Voyage) -> Text {
   "a crew of {voyage.crew.listed().size} and {wording.miles(voyage.logbook.miles())}"
 }
 
+type Restorable = Voyage where it.crew.problem() is none
+
 // A backup that has been read, and is waiting for a yes or a no.
-var offered: Voyage? = none
+var offered: Restorable? = none
+
+fn explain(problem: Problem) -> Text {
+  match problem {
+    :no_name => "a member with no name"
+    :long_name => "a name of more than {crew.max_name_length} letters"
+    :no_target => "a member with no target"
+    :long_target => "a target of more than {crew.max_target_length} letters"
+    :name_taken(other) => "two members called {other.name}"
+  }
+}
 
 action read_backup(file: File) {
   queue if running
 
-  @offered = json.try_decode<Voyage>(await Files.read_text(file) else "")
-  if @offered is none {
+  text = await Files.read_text(file) else ""
+  @offered = none
+  backup = json.try_decode<Voyage>(text) else {
     toasts.show("That file isn't a backup of a voyage.", kind: :error)
+    return
+  }
+
+  if backup.crew.problem() is some(problem) {
+    toasts.show("That backup can't be restored, since it has {explain(problem)}.", kind: :error)
+  } else {
+    @offered = backup
   }
 }
 

@@ -42,6 +42,38 @@ test "a file that isn't a backup changes nothing" {
   expect tab.stored(:unsent, "class-voyage") == saved
 }
 
+test "a backup that breaks the crew's rules is refused, and changes nothing" {
+  (good, bad, reason) = each(
+    ("Bert", "Ann", "two members called Ann"),
+    ("Bert", " ANN ", "two members called ANN"),
+    ("Bert", "Mary  Lou", "two members called Mary Lou"),
+    ("Bert", " ", "a member with no name"),
+    ("Bert", "Wilhelmina Featherstonehaugh II", "a name of more than 30 letters"),
+    ("Keep moving", "", "a member with no target"),
+    ("Keep moving", "Swim and ".repeat(9), "a target of more than 80 letters"),
+  )
+  tab = at_sea()
+  saved = tab.stored(:unsent, "class-voyage")
+  backup = json.encode(voyage_of(["Ann", "Bert", "Mary Lou"]))
+  choose(tab, backup.replace(good, bad))
+  expect tab.has_text(css(".toasts"), "That backup can't be restored, since it has {reason}")
+  expect tab.count(css("dialog")) == 0 and tab.stored(:unsent, "class-voyage") == saved
+
+  choose(tab, backup)
+  tab.click("Restore")
+  expect tab.stored(:unsent, "class-voyage") == backup
+}
+
+test "a voyage that was once restored with two Anns still opens, and one can be renamed" {
+  tab = open_tab("/?screen=crew")
+  tab.store(:unsent, "class-voyage", json.encode(voyage_of(["Ann", "Bert"])).replace("Bert", "ann"))
+  tab.reload()
+  tab.click("Change ann")
+  tab.type("Name on the button", "Ann B")
+  tab.click("Save")
+  expect tab.texts(css(".crew b")) == ["Ann", "Ann B"]
+}
+
 test "answers that the browser couldn't save are still in a backup" {
   tab = open_with(voyage_of(["Ada", "Bert"]))
   tab.set_storage_full(true)

@@ -16,8 +16,29 @@ pub type Problem = no_name | long_name | no_target | long_target | name_taken(Me
 // Nobody is ever removed, so an id in the logbook always means the same person.
 pub type Crew { pub readonly members: List<Member> = [] }
   claim every method { @members.size >= old @members.size }
+  // Earlier versions restored any backup, so a browser may hold a crew that isn't sound. If the
+  // type required it, that voyage would be unreadable, and its names couldn't be put right.
+  claim every method {
+    if old @is_sound() { @is_sound() }
+  }
 
 pub Crew is Json
+
+// The crew's rules: everyone has a name of their own and a target, and neither is too long.
+pub spec fn Crew.is_sound(self) -> Bool {
+  every id, member in @members { @has_room_for(member, id) }
+}
+
+// `except` is the place that the member would take.
+pub spec fn Crew.has_room_for(self, member: Member, except: MemberId?) -> Bool {
+  not tidy(member.name).is_empty()
+    and member.name.char_count() <= 30
+    and not tidy(member.target).is_empty()
+    and member.target.char_count() <= 80
+    and every id, other in @members {
+      id == except or name_key(other.name) != name_key(member.name)
+    }
+}
 
 pub fn Crew.new() -> Crew { Crew {} }
 
@@ -34,6 +55,7 @@ pub spec fn changes_only(was: Crew, now: Crew, id: MemberId, member: Member) -> 
 }
 
 pub fn Crew.add(edit self, name: Str, target: Str) {
+  claim succeeds == old @has_room_for(as_typed(name, target, true), none)
   claim if succeeds { @members == old @members + [as_typed(name, target, true)] }
   claim if fails { identical(self, old self) }
 
@@ -44,6 +66,7 @@ pub fn Crew.add(edit self, name: Str, target: Str) {
 pub fn Crew.revise(edit self, id: MemberId, name: Str, target: Str) {
   require id < @members.size
   spec revised = as_typed(name, target, (old @members)[id].is_listed)
+  claim succeeds == old @has_room_for(revised, id)
   claim if succeeds { changes_only(old self, self, id, revised) }
   claim if fails { identical(self, old self) }
 
@@ -58,22 +81,41 @@ pub fn Crew.set_listed(edit self, id: MemberId, is_listed: Bool) {
   @members[id].is_listed = is_listed
 }
 
-// Two buttons with one name couldn't be told apart, so a name that someone else has is refused.
 fn Crew.checked(self, typed_name: Str, typed_target: Str, except: MemberId? = none) -> Member {
-  name = tidy(typed_name)
-  target = tidy(typed_target)
-  if name.is_empty() { fail Problem.no_name }
-  if name.char_count() > max_name_length { fail Problem.long_name }
+  member = Member { name: tidy(typed_name), target: tidy(typed_target) }
+  if @problem_with(member, except) is some(problem) { fail problem }
+  member
+}
+
+// Two buttons with one name couldn't be told apart, so a name that someone else has is refused.
+fn Crew.problem_with(self, member: Member, except: MemberId?) -> Problem? {
+  claim (result is none) == @has_room_for(member, except)
+
+  if tidy(member.name).is_empty() { return :no_name }
+  if member.name.char_count() > max_name_length { return :long_name }
+  key = name_key(member.name)
   for id, other in @members {
-    if id != except and unicode.name_key(other.name) == unicode.name_key(name) {
-      fail Problem.name_taken(other)
-    }
+    if id != except and name_key(other.name) == key { return :name_taken(other) }
   }
 
-  if target.is_empty() { fail Problem.no_target }
-  if target.char_count() > max_target_length { fail Problem.long_target }
-  Member { name, target }
+  if tidy(member.target).is_empty() { return :no_target }
+  if member.target.char_count() > max_target_length { return :long_target }
+  none
 }
+
+// What's wrong with a crew that didn't come through the forms, such as a backup's.
+pub fn Crew.problem(self) -> Problem? {
+  claim (result is none) == @is_sound()
+
+  for id, member in @members {
+    if @problem_with(member, id) is some(problem) { return problem }
+  }
+
+  none
+}
+
+// Names that differ only in case or in spaces are one name.
+fn name_key(name: Str) -> Text { unicode.name_key(tidy(name)) }
 
 fn tidy(typed: Str) -> Text { unicode.trim(typed).words().list().join(" ") }
 

@@ -29,6 +29,9 @@ pub type Voyage {
   claim every method except [set_sail, go_ashore, go_ashore_before, answer] {
     @islands == old @islands
   }
+  claim every method {
+    if old @crew.is_sound() { @crew.is_sound() }
+  }
   // A session keeps its leg, and a new one is on the leg that's being sailed.
   claim every method { keeps_legs(old @logbook, @logbook) }
   claim every method {
