@@ -3,6 +3,8 @@ import time { Date }
 import unicode
 import ./logbook { Logbook, MemberId }
 
+part proofs/occasions
+
 // A return is after more than this many days, in which the class met at least this many times. The
 // second part stops a closed pool from making everyone a returner.
 pub const days_away = 14
@@ -13,21 +15,107 @@ pub type Occasion = first_session | came_back | target_reached | sessions(count:
 
 pub data Dated { day: Date, occasion: Occasion }
 
+// What a member has to celebrate on a day. These are README.md's rules, for the claims to use.
+pub spec fn earned_on(logbook: Logbook, member: MemberId, day: Date) -> [Dated] {
+  opaque
+
+  earned_after(logbook, member, day, logbook.days().filter(it => it < day))
+}
+
+// `before` is the days on which the class had already met, earliest first.
+spec fn earned_after(logbook: Logbook, member: MemberId, day: Date, before: [Date]) -> [Dated] {
+  if not came(logbook, member, day) { return [] }
+  visits = before.count(it => came(logbook, member, it)) + 1
+  if visits == 1 { return [Dated { day, occasion: :first_session }] }
+  only_if(is_back(logbook, member, day, before), day, :came_back)
+    + only_if(visits == 10 or visits % 25 == 0, day, :sessions(visits))
+    + only_if(is_new_target(logbook, member, day, before), day, :target_reached)
+}
+
+spec fn came(logbook: Logbook, member: MemberId, day: Date) -> Bool {
+  logbook.check_in_of(day, member) is not none
+}
+
+// Each earlier visit was more than 14 days ago, and the class has met twice since.
+spec fn is_back(logbook: Logbook, member: MemberId, day: Date, before: [Date]) -> Bool {
+  every at, seen in before {
+    if came(logbook, member, seen) {
+      day.day_number() - seen.day_number() > 14 and before.size - (at + 1) >= 2
+    }
+  }
+}
+
+spec fn is_new_target(logbook: Logbook, member: MemberId, day: Date, before: [Date]) -> Bool {
+  target = target_met(logbook, member, day)
+  target is not none and every seen in before { target_met(logbook, member, seen) != target }
+}
+
+// Only claims use this. It isn't a spec function, since a proof can't assume that name_key returns.
+pub fn target_met(logbook: Logbook, member: MemberId, day: Date) -> Text? {
+  check_in = try logbook.check_in_of(day, member)
+  if check_in.is_met { unicode.name_key(check_in.target) } else { none }
+}
+
+spec fn only_if(is_so: Bool, day: Date, occasion: Occasion) -> [Dated] {
+  if is_so { [Dated { day, occasion }] } else { [] }
+}
+
+pub spec fn is_earned(logbook: Logbook, member: MemberId, day: Date, occasion: Occasion) -> Bool {
+  earned_on(logbook, member, day).has(Dated { day, occasion })
+}
+
+// Nobody is celebrated on a day when they weren't there. And nobody who came to the session before
+// is welcomed back, however long the pool was closed.
+pub proof fn is_never_mistaken(logbook: Logbook, member: MemberId, day: Date) {
+  claim if not came(logbook, member, day) { earned_on(logbook, member, day).is_empty() }
+  claim if logbook.days().filter(it => it < day).last() is some(previous)
+      and came(logbook, member, previous) {
+    not is_earned(logbook, member, day, :came_back)
+  }
+
+  before = logbook.days().filter(it => it < day)
+  prove earned_on(logbook, member, day) == earned_after(logbook, member, day, before)
+  prove if before.size > 0 and came(logbook, member, before[before.size - 1]) {
+    not is_back(logbook, member, day, before)
+  }
+}
+
 fn is_round_number(count: Int) -> Bool { count == 10 or count % 25 == 0 }
 
 // A member's occasions, earliest first.
 pub fn history(logbook: Logbook, member: MemberId) -> List<Dated> {
+  claim result == logbook.days().flat_map(day => earned_on(logbook, member, day))
+
   var found = List<Dated>(), targets_met = Set<Text>()
   var attended = 0, missed = 0, last_seen: Date? = none
-  for day in logbook.days() {
+  days = logbook.days()
+  for at, day in days {
+    invariant found == days[..at].flat_map(it => earned_on(logbook, member, it))
+    invariant attended == days[..at].count(it => came(logbook, member, it))
+    invariant are_targets_met(logbook, member, days[..at], targets_met)
+    invariant 0 <= missed <= at
+      and every i in at - missed..at { not came(logbook, member, days[i]) }
+    invariant (last_seen is none) == (attended == 0)
+    invariant if last_seen is some(seen) {
+      missed < at and seen == days[at - missed - 1] and came(logbook, member, seen)
+    }
+
+    proof earned_at(logbook, member, days, at)
+    spec so_far = found
+
     check_in = logbook.check_in_of(day, member) else {
       missed += 1
       continue
     }
 
     attended += 1
+    prove is_new_target(logbook, member, day, days[..at])
+      == (target_met(logbook, member, day) is some(target) and not targets_met.has(target))
     is_newly_met = check_in.is_met and targets_met.add(unicode.name_key(check_in.target))
+    prove is_newly_met == is_new_target(logbook, member, day, days[..at])
     if last_seen is some(seen) {
+      prove every i in 0..at - missed { days[i].day_number() <= seen.day_number() }
+      prove is_return(seen, day, missed) == is_back(logbook, member, day, days[..at])
       if is_return(seen, day, missed) { found.push(Dated { day, occasion: :came_back }) }
       if is_round_number(attended) { found.push(Dated { day, occasion: :sessions(attended) }) }
       if is_newly_met { found.push(Dated { day, occasion: :target_reached }) }
@@ -36,6 +124,7 @@ pub fn history(logbook: Logbook, member: MemberId) -> List<Dated> {
       found.push(Dated { day, occasion: :first_session })
     }
 
+    prove found == so_far + earned_after(logbook, member, day, days[..at])
     last_seen = day
     missed = 0
   }
@@ -49,8 +138,34 @@ fn is_return(last_seen: Date, day: Date, missed: Int) -> Bool {
 
 // A member's occasions on any of these days, with no repeats.
 pub fn on_days(logbook: Logbook, member: MemberId, days: [Date]) -> List<Occasion> {
+  claim every occasion: Occasion {
+    result.has(occasion) == any day in days { is_earned(logbook, member, day, occasion) }
+  }
+
+  all = history(logbook, member)
+  proof history_has(logbook, member, all)
+  among(all, days)
+}
+
+fn among(all: [Dated], days: [Date]) -> List<Occasion> {
+  claim every occasion: Occasion {
+    result.has(occasion) == any day in days { all.has(Dated { day, occasion }) }
+  }
+
+  claim every later in 0..result.size { not result[..later].has(result[later]) }
+
   var found = List<Occasion>()
-  for dated in history(logbook, member) {
+  for at, dated in all {
+    invariant every occasion in found {
+      any it in all[..at] { it.occasion == occasion and days.has(it.day) }
+    }
+
+    invariant every it in all[..at] {
+      if days.has(it.day) { found.has(it.occasion) }
+    }
+
+    invariant every later in 0..found.size { not found[..later].has(found[later]) }
+
     if days.has(dated.day) and not found.has(dated.occasion) { found.push(dated.occasion) }
   }
 
