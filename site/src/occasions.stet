@@ -64,6 +64,34 @@ pub spec fn is_earned(logbook: Logbook, member: MemberId, day: Date, occasion: O
   earned_on(logbook, member, day).has(Dated { day, occasion })
 }
 
+// What a member earned on any of these days, in the order that they first earned it.
+pub spec fn earned_during(logbook: Logbook, member: MemberId, days: [Date]) -> [Occasion] {
+  opaque
+
+  first_times(logbook.days().flat_map(day => earned_on(logbook, member, day)), days)
+}
+
+spec fn first_times(all: [Dated], days: [Date]) -> [Occasion] {
+  last = all.last() else return []
+  earlier = first_times(all[..all.size - 1], days)
+  if days.has(last.day) and not earlier.has(last.occasion) {
+    earlier + [last.occasion]
+  } else {
+    earlier
+  }
+}
+
+// Dropping the repeats loses nobody's occasion, and brings in none from another day.
+pub proof fn none_is_lost(logbook: Logbook, member: MemberId, days: [Date], occasion: Occasion) {
+  claim earned_during(logbook, member, days).has(occasion)
+    == any day in days { is_earned(logbook, member, day, occasion) }
+
+  all = logbook.days().flat_map(day => earned_on(logbook, member, day))
+  prove earned_during(logbook, member, days) == first_times(all, days)
+  history_has(logbook, member, all)
+  first_times_has(all, days, occasion)
+}
+
 // Nobody is celebrated on a day when they weren't there. And nobody who came to the session before
 // is welcomed back, however long the pool was closed.
 pub proof fn is_never_mistaken(logbook: Logbook, member: MemberId, day: Date) {
@@ -138,33 +166,12 @@ fn is_return(last_seen: Date, day: Date, missed: Int) -> Bool {
 
 // A member's occasions on any of these days, with no repeats.
 pub fn on_days(logbook: Logbook, member: MemberId, days: [Date]) -> List<Occasion> {
-  claim every occasion: Occasion {
-    result.has(occasion) == any day in days { is_earned(logbook, member, day, occasion) }
-  }
-
-  all = history(logbook, member)
-  proof history_has(logbook, member, all)
-  among(all, days)
-}
-
-fn among(all: [Dated], days: [Date]) -> List<Occasion> {
-  claim every occasion: Occasion {
-    result.has(occasion) == any day in days { all.has(Dated { day, occasion }) }
-  }
-
-  claim every later in 0..result.size { not result[..later].has(result[later]) }
+  claim result == earned_during(logbook, member, days)
 
   var found = List<Occasion>()
+  all = history(logbook, member)
   for at, dated in all {
-    invariant every occasion in found {
-      any it in all[..at] { it.occasion == occasion and days.has(it.day) }
-    }
-
-    invariant every it in all[..at] {
-      if days.has(it.day) { found.has(it.occasion) }
-    }
-
-    invariant every later in 0..found.size { not found[..later].has(found[later]) }
+    invariant found == first_times(all[..at], days)
 
     if days.has(dated.day) and not found.has(dated.occasion) { found.push(dated.occasion) }
   }

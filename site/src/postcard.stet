@@ -3,7 +3,7 @@
 import time { Date }
 import ./crew { alphabetical }
 import ./logbook { MemberId }
-import ./occasions { Occasion }
+import ./occasions { Occasion, earned_during }
 import ./voyage { Voyage }
 
 pub data Mention { key member: MemberId, name: Text, occasions: List<Occasion> }
@@ -18,6 +18,23 @@ pub data Postcard {
 
 spec fn took_part(voyage: Voyage, leg: Size, member: MemberId) -> Bool {
   any _, session in voyage.logbook.sessions { session.leg == leg and session.check_ins.has(member) }
+}
+
+spec fn is_in_order(mentions: [Mention]) -> Bool {
+  every later in 0..mentions.size {
+    every earlier in 0..later {
+      (a, b) = (mentions[earlier], mentions[later])
+      a.member != b.member
+        and (alphabetical(a.name) < alphabetical(b.name)
+          or (alphabetical(a.name) == alphabetical(b.name) and a.member < b.member))
+    }
+  }
+}
+
+// A mention has its member's name, and all that they earned on these days, and nothing else.
+spec fn is_true_of(voyage: Voyage, mention: Mention, days: [Date]) -> Bool {
+  voyage.crew.members.get(mention.member)?.name == mention.name
+    and mention.occasions == earned_during(voyage.logbook, mention.member, days)
 }
 
 // The postcard for a leg that has ended.
@@ -38,6 +55,17 @@ pub fn of_leg(voyage: Voyage, leg: Size) -> Postcard {
     alphabetical(result.mentions[i - 1].name) <= alphabetical(result.mentions[i].name)
   }
 
+  // Nobody is named twice, and names that differ only by an accent are in the order of joining.
+  claim is_in_order(result.mentions)
+
+  claim every mention in result.mentions { is_true_of(voyage, mention, voyage.days_on(leg)) }
+
+  // Its figures are the whole class's.
+  spec start = if leg == 0 { 0 } else { voyage.islands[leg - 1].mile }
+  claim result.leg == leg and result.miles == voyage.islands[leg].mile - start
+  claim result.miles_to_spare == voyage.head_start(leg + 1)
+  claim result.landed_on == landfall_day(voyage, leg)
+
   days = voyage.days_on(leg)
   Postcard {
     leg,
@@ -50,7 +78,17 @@ pub fn of_leg(voyage: Voyage, leg: Size) -> Postcard {
 
 // The day of the leg's last session, even if the class went ashore later.
 pub fn landfall_day(voyage: Voyage, leg: Size) -> Date {
-  voyage.days_on(leg).last() else voyage.islands[leg + 1].announced_on
+  claim if voyage.logbook.sessions.any((_, it) => it.leg == leg) {
+    voyage.logbook.sessions.get(result)?.leg == leg
+      and every day, session in voyage.logbook.sessions { session.leg != leg or day <= result }
+  }
+
+  days = voyage.days_on(leg)
+  prove if days.last() is some(last) {
+    days.has(last) and every day in days { day <= last }
+  }
+
+  days.last() else voyage.islands[leg + 1].announced_on
 }
 
 fn taking_part(voyage: Voyage, leg: Size) -> List<MemberId> {
@@ -59,6 +97,14 @@ fn taking_part(voyage: Voyage, leg: Size) -> List<MemberId> {
 }
 
 fn mention_all(voyage: Voyage, members: [MemberId], days: [Date]) -> List<Mention> {
+  proved require every later in 0..members.size {
+    every earlier in 0..later { members[earlier] < members[later] }
+  }
+
+  claim every member: MemberId { result.any(it => it.member == member) == members.has(member) }
+  claim every mention in result { is_true_of(voyage, mention, days) }
+  claim is_in_order(result)
+
   var mentions = members.map(member => Mention {
     member,
     name: voyage.crew.members[member].name,
@@ -71,10 +117,20 @@ fn mention_all(voyage: Voyage, members: [MemberId], days: [Date]) -> List<Mentio
 
 // Everyone who was at one day's session, and what they had to celebrate.
 pub fn mentions_on(voyage: Voyage, day: Date) -> List<Mention> {
+  claim every member: MemberId {
+    result.any(it => it.member == member) == (voyage.logbook.check_in_of(day, member) is not none)
+  }
+
+  claim is_in_order(result) and every mention in result { is_true_of(voyage, mention, [day]) }
+
   present = voyage.crew.ids().filter(id => voyage.logbook.check_in_of(day, id) is not none)
   mention_all(voyage, present, [day])
 }
 
 pub fn names_with(mentions: [Mention], occasion: Occasion) -> List<Text> {
+  claim every name: Text {
+    result.has(name) == any it in mentions { it.name == name and it.occasions.has(occasion) }
+  }
+
   mentions.filter(it => it.occasions.has(occasion)).map(it => it.name)
 }

@@ -200,7 +200,9 @@ pub fn Voyage.names_on(self, day: Date) -> List<MemberId> {
 // The days of a leg's sessions, earliest first.
 pub fn Voyage.days_on(self, leg: Size) -> List<Date> {
   claim every day: Date { result.has(day) == (@logbook.sessions.get(day)?.leg == leg) }
-  claim every i in 1..result.size { result[i - 1] < result[i] }
+  claim every later in 0..result.size {
+    every earlier in 0..later { result[earlier] < result[later] }
+  }
 
   @logbook.days().filter(day => @logbook.sessions[day].leg == leg)
 }

@@ -59,3 +59,9 @@ proof fn history_has(logbook: Logbook, member: MemberId, all: [Dated]) {
     prove logbook.days().has(dated.day) == logbook.sessions.has(dated.day)
   }
 }
+
+proof fn first_times_has(all: [Dated], days: [Date], occasion: Occasion) {
+  claim first_times(all, days).has(occasion) == any day in days { all.has(Dated { day, occasion }) }
+
+  if all.size > 0 { first_times_has(all[..all.size - 1], days, occasion) }
+}
