@@ -2,6 +2,8 @@
 import json { Json }
 import time { Date }
 
+part proofs/logbook
+
 pub const miles_for_coming = 2
 pub const miles_for_meeting_target = 3
 
@@ -89,6 +91,38 @@ pub spec fn keeps_legs(was: Logbook, now: Logbook) -> Bool {
   every day, session in was.sessions {
     if now.sessions.get(day) is some(kept) { kept.leg == session.leg }
   }
+}
+
+// The same sessions on the same legs, with the same answers from the same people. Only the targets
+// may differ.
+pub spec fn have_same_answers(one: Logbook, other: Logbook) -> Bool {
+  every day: Date {
+    one.sessions.get(day)?.leg == other.sessions.get(day)?.leg and every member: MemberId {
+      one.check_in_of(day, member)?.is_met == other.check_in_of(day, member)?.is_met
+    }
+  }
+}
+
+// However the targets are worded, the boat is in the same place, and each leg has the same miles.
+pub proof fn miles_ignore_targets(one: Logbook, other: Logbook, leg: Int) {
+  require have_same_answers(one, other)
+  claim one.total() == other.total() and one.total_from(leg) == other.total_from(leg)
+
+  prove every day, session in one.sessions {
+    other.sessions.has(day) and session.total() == other.sessions[day].total()
+  } by {
+    prove other.sessions.get(day)?.leg == session.leg
+    prove every member: MemberId {
+      session.check_ins.get(member)?.is_met == other.sessions[day].check_ins.get(member)?.is_met
+    } by {
+      prove one.check_in_of(day, member)?.is_met == other.check_in_of(day, member)?.is_met
+    }
+
+    same_sum(session.check_ins, other.sessions[day].check_ins, it => it.miles())
+  }
+
+  same_sum(one.sessions, other.sessions, it => it.total())
+  same_sum(one.sessions, other.sessions, it => if it.leg >= leg { it.total() } else { 0 })
 }
 
 // A second answer on the same day replaces the first. `leg` is only used if the session is new.

@@ -108,6 +108,41 @@ pub proof fn is_never_mistaken(logbook: Logbook, member: MemberId, day: Date) {
   }
 }
 
+// The member's targets may have any words at all, as long as a new one is new in both logbooks.
+pub spec fn have_same_new_targets(one: Logbook, other: Logbook, member: MemberId) -> Bool {
+  every day: Date {
+    (target_met(one, member, day) is none) == (target_met(other, member, day) is none)
+      and every seen: Date {
+        (target_met(one, member, seen) == target_met(one, member, day))
+          == (target_met(other, member, seen) == target_met(other, member, day))
+      }
+  }
+}
+
+// What a member earns doesn't depend on what their targets say, or on how anyone else has done.
+pub proof fn is_their_own(one: Logbook, other: Logbook, member: MemberId, days: [Date]) {
+  require one.days() == other.days() and have_same_new_targets(one, other, member)
+  require every day: Date { came(one, member, day) == came(other, member, day) }
+  claim earned_during(one, member, days) == earned_during(other, member, days)
+
+  prove every day in one.days() {
+    earned_on(one, member, day) == earned_on(other, member, day)
+  } by {
+    before = one.days().filter(it => it < day)
+    count_same(before, it => came(one, member, it), it => came(other, member, it))
+    prove is_back(one, member, day, before) == is_back(other, member, day, before)
+    prove is_new_target(one, member, day, before) == is_new_target(other, member, day, before)
+    prove earned_after(one, member, day, before) == earned_after(other, member, day, before)
+  }
+
+  flat_map_same(
+    one.days(),
+    day => earned_on(one, member, day),
+    other.days(),
+    day => earned_on(other, member, day),
+  )
+}
+
 fn is_round_number(count: Int) -> Bool { count == 10 or count % 25 == 0 }
 
 // A member's occasions, earliest first.

@@ -2,9 +2,11 @@
 // their target, or a word about someone who wasn't there.
 import time { Date }
 import ./crew { alphabetical }
-import ./logbook { MemberId }
-import ./occasions { Occasion, earned_during }
+import ./logbook { MemberId, have_same_answers }
+import ./occasions { Occasion, earned_during, have_same_new_targets }
 import ./voyage { Voyage }
+
+part proofs/postcard
 
 pub data Mention { key member: MemberId, name: Text, occasions: List<Occasion> }
 
@@ -63,7 +65,8 @@ pub fn of_leg(voyage: Voyage, leg: Size) -> Postcard {
   // Its figures are the whole class's.
   spec start = if leg == 0 { 0 } else { voyage.islands[leg - 1].mile }
   claim result.leg == leg and result.miles == voyage.islands[leg].mile - start
-  claim result.miles_to_spare == voyage.head_start(leg + 1)
+  spec beyond = voyage.logbook.total() - voyage.islands[leg].mile
+  claim result.miles_to_spare == max(beyond - voyage.logbook.total_from(leg + 1), 0)
   claim result.landed_on == landfall_day(voyage, leg)
 
   days = voyage.days_on(leg)
@@ -73,6 +76,62 @@ pub fn of_leg(voyage: Voyage, leg: Size) -> Postcard {
     miles: voyage.leg_length(leg),
     miles_to_spare: voyage.miles_to_spare(leg),
     mentions: mention_all(voyage, taking_part(voyage, leg), days),
+  }
+}
+
+// A postcard gives nothing away about a target, or about anyone who wasn't there. Two voyages with
+// the same answers have the same postcard, whatever the targets say, whoever else is in the crew,
+// and whoever is on the list. So no change to the crew alters one, but for a name that's on it.
+pub proof fn gives_nothing_away(one: Voyage, other: Voyage, leg: Size) {
+  require leg < one.leg() and one.islands == other.islands
+  require have_same_answers(one.logbook, other.logbook)
+  require every member: MemberId {
+    if took_part(one, leg, member) {
+      one.crew.members.get(member)?.name == other.crew.members.get(member)?.name
+        and have_same_new_targets(one.logbook, other.logbook, member)
+    }
+  }
+
+  claim of_leg(one, leg) == of_leg(other, leg)
+
+  logbook.miles_ignore_targets(one.logbook, other.logbook, leg + 1)
+  same_days(one, other, leg)
+  same_people(one, other, leg)
+  days = one.days_on(leg)
+  prove every member: MemberId {
+    if took_part(one, leg, member) {
+      earned_during(one.logbook, member, days) == earned_during(other.logbook, member, days)
+    }
+  } by {
+    if took_part(one, leg, member) {
+      occasions.is_their_own(one.logbook, other.logbook, member, days)
+    }
+  }
+
+  if of_leg(one, leg) returns first and of_leg(other, leg) returns second {
+    prove every a in first.mentions {
+      any b in second.mentions { a.member == b.member }
+    } by {
+      prove took_part(one, leg, a.member)
+    }
+
+    prove every b in second.mentions {
+      any a in first.mentions { a.member == b.member }
+    } by {
+      prove took_part(other, leg, b.member)
+    }
+
+    prove every a in first.mentions {
+      every b in second.mentions {
+        if a.member == b.member { a == b }
+      }
+    } by {
+      prove took_part(one, leg, a.member)
+    }
+
+    same_mentions(first.mentions, second.mentions)
+    prove first.landed_on == second.landed_on
+    prove first.miles_to_spare == second.miles_to_spare
   }
 }
 

@@ -37,6 +37,15 @@ test "later sessions, and leaving the class, don't change a postcard" {
   ]
 }
 
+test "names that sort alike stay in the order of joining, whoever came more" {
+  var voyage = voyage_of(["Renée", "Renee"])
+  keener = each(0, 1)
+  for number in 0..3 { hold_session(edit voyage, number, [keener]) }
+  hold_session(edit voyage, 3, [1 - keener])
+  expect voyage.go_ashore(day(3))
+  expect of_leg(voyage, 0).mentions.map(it => it.name) == ["Renée", "Renee"]
+}
+
 test "a session's news is only that day's" {
   expect names_with(mentions_on(landed(), day(21)), :came_back) == ["Ada"]
   expect mentions_on(landed(), day(28)) == [Mention { member: 0, name: "Zoe", occasions: [] }]
