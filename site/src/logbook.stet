@@ -57,6 +57,8 @@ pub fn Logbook.new() -> Logbook { Logbook {} }
 
 pub spec fn Logbook.total(self) -> Int { @sessions.values().sum(it => it.total()) }
 
+pub spec fn Logbook.total_on(self, day: Date) -> Int { @sessions.get(day)?.total() else 0 }
+
 // The miles of the sessions on this leg and on later ones.
 pub spec fn Logbook.total_from(self, leg: Int) -> Int {
   @sessions.values().sum(it => if it.leg >= leg { it.total() } else { 0 })
@@ -91,6 +93,10 @@ pub spec fn keeps_legs(was: Logbook, now: Logbook) -> Bool {
   every day, session in was.sessions {
     if now.sessions.get(day) is some(kept) { kept.leg == session.leg }
   }
+}
+
+pub proof fn session_moves_boat(logbook: Logbook, day: Date) {
+  claim if logbook.sessions.has(day) { logbook.total_on(day) > 0 }
 }
 
 // The same sessions on the same legs, with the same answers from the same people. Only the targets

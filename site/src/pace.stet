@@ -1,6 +1,8 @@
 // How fast the class has been sailing, and so where its next island goes.
 import time { Date }
-import ./logbook { Logbook, miles_for_coming }
+import ./logbook { Logbook, miles_for_coming, session_moves_boat }
+
+part proofs/pace
 
 pub const weeks_ahead = 3
 pub const weeks_remembered = 4
@@ -18,15 +20,54 @@ pub fn expected_pace(members: Size, sessions_a_week: SessionsAWeek) -> Pace {
   members * sessions_a_week * miles_for_coming
 }
 
+spec fn is_in_week(day: Date, end: Date) -> Bool { end.day_number() - day.day_number() < 7 }
+
+// The miles of up to `count` weeks, latest first. Each week ends with the latest day that's left.
+spec fn weekly_miles(logbook: Logbook, days: [Date], count: Int) -> [Int] {
+  end = days.last() else return []
+  if count <= 0 { return [] }
+  [days.filter(it => is_in_week(it, end)).sum(it => logbook.total_on(it))]
+    + weekly_miles(logbook, days.filter(it => not is_in_week(it, end)), count - 1)
+}
+
 // The average of the last few weeks in which the class met, rounded up. A week is the seven days
 // that end with a session, so a holiday or a closed pool doesn't make the class look slow.
 pub fn recent_pace(logbook: Logbook, today: Date) -> Pace? {
+  spec recent = weekly_miles(logbook, logbook.days().filter(it => it <= today), 4)
+  claim (result is none) == every day, _ in logbook.sessions { day > today }
+  claim if result is some(pace) {
+    recent.size > 0 and pace == recent.sum().ceil_div(recent.size)
+  }
+
   var miles = 0, weeks = 0, week_end: Date? = none
-  for day in reverse logbook.days() {
+  days = logbook.days()
+  for at, day in reverse days {
+    invariant 0 <= weeks <= 4 and miles >= weeks and (week_end is none) == (weeks == 0)
+    invariant if week_end is some(end) {
+      end <= today
+        and days.has(end)
+        and (every it in days[..at] { it < end })
+        and adds_up(logbook, days[..at], end, miles, weeks, recent)
+    } else {
+      miles == 0
+        and (every it in days[at..] { it > today })
+        and recent == weekly_miles(logbook, days[..at].filter(it => it <= today), 4)
+    }
+
+    prove days[..at + 1] == days[..at] + [day]
+
     // A session can only be in the future if the device's clock was once wrong.
     if day > today { continue }
 
     is_same_week = week_end is some(end) and end.day_number() - day.day_number() < 7
+    proof session_moves_boat(logbook, day)
+    proof if week_end is some(end) {
+      step_back(logbook, days[..at], day, end, miles, weeks, recent)
+    } else {
+      filter_all(days[..at + 1], it => it <= today)
+      first_week(logbook, days[..at], day, recent)
+    }
+
     if not is_same_week {
       if weeks == weeks_remembered { break }
       weeks += 1
@@ -36,6 +77,7 @@ pub fn recent_pace(logbook: Logbook, today: Date) -> Pace? {
     miles += logbook.sessions[day].miles()
   }
 
+  prove recent.sum() == miles and recent.size == weeks
   if weeks == 0 { none } else { Pace.of(miles.ceil_div(weeks)) }
 }
 
