@@ -30,7 +30,9 @@ pub view Album() {
       }
     </div>
   </main>
-  if @opened is some(leg) {
+
+  // Another tab may have replaced the voyage since the postcard was opened.
+  if @opened is some(leg) and leg < @landfalls {
     <PostcardDialog
       leg={leg}
       title="From {atlas.island(leg).name}"

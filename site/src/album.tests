@@ -1,3 +1,4 @@
+import json
 import test_tabs { css }
 import ./helpers { day, hold_session, open_with, voyage_of }
 
@@ -28,4 +29,16 @@ test "every landfall's postcard is kept, with those who have since left the list
   tab.click("Close")
   tab.click("Postcard from Teapot Island")
   expect tab.texts(css(".aboard")) == ["Aboard: Bert."]
+}
+
+test "an open postcard closes if another tab restores an earlier voyage" {
+  var voyage = voyage_of(["Ada"])
+  for number in [-14, -7] { hold_session(edit voyage, number, [0]) }
+  earlier = json.encode(voyage)
+  expect voyage.go_ashore(day(-7))
+  tab = open_with(voyage, "/?screen=postcards")
+  tab.click("Postcard from Lantern Rock")
+  tab.store(:unsent, "class-voyage", earlier)
+  expect tab.count(css("dialog")) == 0
+  expect tab.is_visible("The first postcard will come from Lantern Rock.")
 }

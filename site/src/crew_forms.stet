@@ -116,5 +116,9 @@ pub view CrewList() {
       </ul>
     </details>
   }
-  if @changing is some(id) { <MemberDialog id={id} on.close={@changing = none}/> }
+
+  // Another tab may have replaced the voyage since the form was opened.
+  if @changing is some(id) and id < @roster.members.size {
+    <MemberDialog id={id} on.close={@changing = none}/>
+  }
 }

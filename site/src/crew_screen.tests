@@ -1,3 +1,4 @@
+import json
 import test_tabs { css }
 import ./helpers { answer, open_with, voyage_of }
 
@@ -16,4 +17,11 @@ test "the crew can change at sea, and the island stays where it is" with test_ta
   tab.click("Today")
   expect tab.texts(css(".names button")) == ["Ada", "Bert", "Cy"]
   expect tab.texts(css(".progress h2")) == ["15 miles to Lantern Rock"]
+}
+
+test "a member's form closes if another tab restores a voyage without them" with test_tabs {
+  tab = open_with(voyage_of(["Ada", "Bert"]), "/?screen=crew")
+  tab.click("Change Bert")
+  tab.store(:unsent, "class-voyage", json.encode(voyage_of(["Dot"])))
+  expect tab.count(css("dialog")) == 0 and tab.texts(css(".crew b")) == ["Dot"]
 }

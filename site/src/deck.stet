@@ -97,7 +97,9 @@ pub view Names(day: Date) {
   if @shown.is_empty() {
     <p class="empty">"Nobody is on the list. Add names under Crew."</p>
   }
-  if @asking is some(id) {
+
+  // Another tab may have replaced the voyage since the tap.
+  if @asking is some(id) and id < @members.size {
     <CheckInDialog day={day} id={id} on.close={@asking = none}/>
   }
 }

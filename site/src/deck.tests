@@ -1,3 +1,4 @@
+import json
 import test_tabs { css, open_tab, wait }
 import ./helpers { answer, day, hold_session, open_with, voyage_of }
 import ./voyage { Voyage }
@@ -172,4 +173,11 @@ test "an answer that has been given is still about the target of the time" {
   tab = open_with(voyage)
   tab.click("Ada")
   expect tab.texts(css("blockquote")) == ["Keep moving"]
+}
+
+test "a question closes if another tab restores a voyage without that member" {
+  tab = open_with(fresh())
+  tab.click("Bert")
+  tab.store(:unsent, "class-voyage", json.encode(voyage_of(["Dot"])))
+  expect tab.count(css("dialog")) == 0 and tab.texts(css(".names button")) == ["Dot"]
 }
