@@ -16,7 +16,9 @@ import ./ocean_chart { OceanScreen }
 // The screen is in the query and not the path, so the page works from any folder of any host.
 const config = site.Config { base: "./" }
 
+// The saved voyage is only replaced after a yes, and nothing writes to it behind club.stet's back.
 claim before club.replace_voyage(_) { dialog.confirm returned true }
+claim never uses Storage.set except [club.change, club.replace_voyage]
 
 table Screen | label: Str  | icon: icons.Drawing {
   today      | "Today"     | icons.sailboat
