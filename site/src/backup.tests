@@ -74,6 +74,14 @@ test "a voyage that was once restored with two Anns still opens, and one can be 
   expect tab.texts(css(".crew b")) == ["Ann", "Ann B"]
 }
 
+test "a backup whose island is absurdly far away can still be sailed" {
+  tab = open_tab("/")
+  choose(tab, json.encode(voyage_of(["Ada"])).replace(`"mile":6`, `"mile":9000000000000000000`))
+  tab.click("Restore")
+  answer(tab, "Ada", true)
+  expect tab.texts(css(".progress h2")) == ["8,999,999,999,999,999,997 miles to Lantern Rock"]
+}
+
 test "answers that the browser couldn't save are still in a backup" {
   tab = open_with(voyage_of(["Ada", "Bert"]))
   tab.set_storage_full(true)

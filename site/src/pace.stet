@@ -95,4 +95,11 @@ pub fn next_island_mile(last_island: Int, boat: Int, pace: Pace) -> Int {
 }
 
 // To the nearest week, so it's 0 once the island is half a week away.
-pub fn weeks_to_sail(miles: Int, pace: Pace) -> Int { (2 * miles + pace) / (2 * pace) }
+pub fn weeks_to_sail(miles: Int, pace: Pace) -> Int {
+  require miles >= 0
+  claim result == (2 * miles + pace) / (2 * pace)
+
+  // A backup can hold any distance, so doubling one could overflow.
+  left_over = miles % pace
+  miles / pace + if left_over >= pace - left_over { 1 } else { 0 }
+}
