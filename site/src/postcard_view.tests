@@ -2,7 +2,6 @@ import json
 import test_tabs { BrowserTab, css, open_tab }
 import time { Date }
 import ./helpers { day, open_with }
-import ./occasions { Occasion }
 import ./postcard { Mention }
 import ./voyage { Voyage }
 
@@ -54,20 +53,19 @@ fn voyage_after(term: [Meeting], bystanders: [Str], target: fn(Size, Int) -> Tex
   voyage
 }
 
-// The text of each postcard in the album, and how many dolphins it has.
-fn read_album(tab: BrowserTab, voyage: Voyage) -> List<(List<Text>, Int)> {
+// The text of a leg's postcard, and how many dolphins it has.
+fn read_postcard(tab: BrowserTab, voyage: Voyage, leg: Size) -> (List<Text>, Int) {
   tab.store(:unsent, "class-voyage", json.encode(voyage))
-  var cards = List<(List<Text>, Int)>()
-  for leg in 0..voyage.leg() {
-    tab.click("Postcard from {atlas.island(leg).name}")
-    cards.push((tab.texts(css("dialog")), tab.count(css("dialog .dolphin"))))
-    tab.click("Close")
-  }
-
-  cards
+  tab.click("Postcard from {atlas.island(leg).name}")
+  seen = (tab.texts(css("dialog")), tab.count(css("dialog .dolphin")))
+  tab.click("Close")
+  seen
 }
 
-test "postcards read the same whatever the targets say, and whoever has never come" (term: Term) {
+test "postcards read the same whatever the targets say, and whoever has never come" (
+  term: Term,
+  pick: u8,
+) {
   set_time_limit(180s)
   modest = voyage_after(term, [], (_, number) => "Float {number}")
   mixed = voyage_after(
@@ -75,9 +73,9 @@ test "postcards read the same whatever the targets say, and whoever has never co
     ["Abe", "Nell", "Zygmunt"],
     (who, number) => "Swim {who * 40} lengths by {-number}",
   )
-  expect modest.leg() >= 1
+  leg = Int(pick) % modest.leg()
   tab = open_tab("/?screen=postcards")
-  expect read_album(tab, modest) == read_album(tab, mixed)
+  expect read_postcard(tab, modest, leg) == read_postcard(tab, mixed, leg)
 }
 
 fn in_words(mentions: [Mention]) -> Text {
@@ -124,27 +122,24 @@ fn postmark(date: Date) -> Text {
   "{months[date.month - 1]} {date.day}, {date.year}"
 }
 
-test "a postcard has these sentences, and not a word more" (term: Term) {
+test "a postcard has these sentences, and not a word more" (term: Term, pick: u8) {
   set_time_limit(180s)
   voyage = voyage_after(term, ["Nell"], (_, number) => "Float {number}")
   tab = open_with(voyage, "/?screen=postcards")
-  for leg in 0..voyage.leg() {
-    card = postcard.of_leg(voyage, leg)
-    place = atlas.island(leg)
-    spare = if card.miles_to_spare == 0 {
-      ""
-    } else {
-      ", and arrived with {card.miles_to_spare} to spare"
-    }
-
-    story =
-      "Together we sailed {card.miles} miles from {atlas.origin(leg).name}{spare}. {place.lore}"
-    message = ["Dear all,", story] + lines_about_people(card) + ["With love from the whole crew"]
-    front = "Greetings from {place.name} Landfall {leg + 1} {postmark(card.landed_on)}"
-
-    tab.click("Postcard from {place.name}")
-    expect tab.texts(css(".message > p")) == message
-    expect tab.texts(css(".postcard")) == ["{front} {message.join(" ")}"]
-    tab.click("Close")
+  leg = Int(pick) % voyage.leg()
+  card = postcard.of_leg(voyage, leg)
+  place = atlas.island(leg)
+  spare = if card.miles_to_spare == 0 {
+    ""
+  } else {
+    ", and arrived with {card.miles_to_spare} to spare"
   }
+
+  story = "Together we sailed {card.miles} miles from {atlas.origin(leg).name}{spare}. {place.lore}"
+  message = ["Dear all,", story] + lines_about_people(card) + ["With love from the whole crew"]
+  front = "Greetings from {place.name} Landfall {leg + 1} {postmark(card.landed_on)}"
+
+  tab.click("Postcard from {place.name}")
+  expect tab.texts(css(".message > p")) == message
+  expect tab.texts(css(".postcard")) == ["{front} {message.join(" ")}"]
 }
