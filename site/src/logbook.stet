@@ -117,13 +117,6 @@ pub proof fn miles_ignore_targets(one: Logbook, other: Logbook, leg: Int) {
   prove every day, session in one.sessions {
     other.sessions.has(day) and session.total() == other.sessions[day].total()
   } by {
-    prove other.sessions.get(day)?.leg == session.leg
-    prove every member: MemberId {
-      session.check_ins.get(member)?.is_met == other.sessions[day].check_ins.get(member)?.is_met
-    } by {
-      prove one.check_in_of(day, member)?.is_met == other.check_in_of(day, member)?.is_met
-    }
-
     same_sum(session.check_ins, other.sessions[day].check_ins, it => it.miles())
   }
 

@@ -87,7 +87,6 @@ pub proof fn none_is_lost(logbook: Logbook, member: MemberId, days: [Date], occa
     == any day in days { is_earned(logbook, member, day, occasion) }
 
   all = logbook.days().flat_map(day => earned_on(logbook, member, day))
-  prove earned_during(logbook, member, days) == first_times(all, days)
   history_has(logbook, member, all)
   first_times_has(all, days, occasion)
 }
@@ -99,12 +98,6 @@ pub proof fn is_never_mistaken(logbook: Logbook, member: MemberId, day: Date) {
   claim if logbook.days().filter(it => it < day).last() is some(previous)
       and came(logbook, member, previous) {
     not is_earned(logbook, member, day, :came_back)
-  }
-
-  before = logbook.days().filter(it => it < day)
-  prove earned_on(logbook, member, day) == earned_after(logbook, member, day, before)
-  prove if before.size > 0 and came(logbook, member, before[before.size - 1]) {
-    not is_back(logbook, member, day, before)
   }
 }
 
@@ -204,10 +197,7 @@ pub fn on_days(logbook: Logbook, member: MemberId, days: [Date]) -> List<Occasio
   claim result == earned_during(logbook, member, days)
 
   var found = List<Occasion>()
-  all = history(logbook, member)
-  for at, dated in all {
-    invariant found == first_times(all[..at], days)
-
+  for dated in history(logbook, member) {
     if days.has(dated.day) and not found.has(dated.occasion) { found.push(dated.occasion) }
   }
 

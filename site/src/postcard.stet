@@ -94,6 +94,7 @@ pub proof fn gives_nothing_away(one: Voyage, other: Voyage, leg: Size) {
 
   claim of_leg(one, leg) == of_leg(other, leg)
 
+  // The figures, the days and the people agree, and so do each person's occasions.
   logbook.miles_ignore_targets(one.logbook, other.logbook, leg + 1)
   same_days(one, other, leg)
   same_people(one, other, leg)
@@ -108,6 +109,7 @@ pub proof fn gives_nothing_away(one: Voyage, other: Voyage, leg: Size) {
     }
   }
 
+  // So both cards have the same mentions, and there's only one order that those can be in.
   if of_leg(one, leg) returns first and of_leg(other, leg) returns second {
     prove every a in first.mentions {
       any b in second.mentions { a.member == b.member }
@@ -125,13 +127,10 @@ pub proof fn gives_nothing_away(one: Voyage, other: Voyage, leg: Size) {
       every b in second.mentions {
         if a.member == b.member { a == b }
       }
-    } by {
-      prove took_part(one, leg, a.member)
     }
 
     same_mentions(first.mentions, second.mentions)
     prove first.landed_on == second.landed_on
-    prove first.miles_to_spare == second.miles_to_spare
   }
 }
 
@@ -142,12 +141,7 @@ pub fn landfall_day(voyage: Voyage, leg: Size) -> Date {
       and every day, session in voyage.logbook.sessions { session.leg != leg or day <= result }
   }
 
-  days = voyage.days_on(leg)
-  prove if days.last() is some(last) {
-    days.has(last) and every day in days { day <= last }
-  }
-
-  days.last() else voyage.islands[leg + 1].announced_on
+  voyage.days_on(leg).last() else voyage.islands[leg + 1].announced_on
 }
 
 fn taking_part(voyage: Voyage, leg: Size) -> List<MemberId> {

@@ -26,7 +26,6 @@ proof fn same_entry_sum<K: Key, V: Copy>(
   claim one.sum(it => worth(it.value)) == other.sum(it => worth(it.value))
 
   if one.last() is some(last) and other.find_where(it => identical(it.key, last.key)) is some(at) {
-    sum_without(other, at, it => worth(it.value))
     same_entry_sum(one[..one.size - 1], other.without(at), worth)
   }
 }

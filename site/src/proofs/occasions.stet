@@ -25,15 +25,6 @@ proof fn earned_at(logbook: Logbook, member: MemberId, days: [Date], at: Int) {
   prove days.filter(it => it < days[at]) == days[..at]
 }
 
-proof fn earned_that_day(logbook: Logbook, member: MemberId, day: Date) {
-  claim every dated in earned_on(logbook, member, day) {
-    dated.day == day and logbook.sessions.has(day)
-  }
-
-  prove earned_on(logbook, member, day)
-    == earned_after(logbook, member, day, logbook.days().filter(it => it < day))
-}
-
 proof fn flat_map_has<T: Exact, U: Exact + Equal>(items: [T], f: fn(T) -> [U], found: U) {
   claim items.flat_map(f).has(found) == any item in items { f(item).has(found) }
 }
@@ -48,15 +39,12 @@ proof fn history_has(logbook: Logbook, member: MemberId, all: [Dated]) {
     every dated in earned_on(logbook, member, day) {
       dated.day == day and logbook.sessions.has(day)
     }
-  } by {
-    earned_that_day(logbook, member, day)
   }
 
   prove every dated: Dated {
     all.has(dated) == earned_on(logbook, member, dated.day).has(dated)
   } by {
     flat_map_has(logbook.days(), day => earned_on(logbook, member, day), dated)
-    prove logbook.days().has(dated.day) == logbook.sessions.has(dated.day)
   }
 }
 

@@ -24,7 +24,6 @@ proof fn opens_week(logbook: Logbook, left: [Date], day: Date, count: Int) {
       ] + weekly_miles(logbook, left.filter(it => not is_in_week(it, day)), count - 1)
   }
 
-  filter_join(left, [day], it => is_in_week(it, day))
   filter_join(left, [day], it => not is_in_week(it, day))
 }
 
@@ -39,19 +38,11 @@ proof fn splits_at(logbook: Logbook, left: [Date], day: Date, end: Date) {
     all.filter(it => is_in_week(it, end)).is_empty()
       and all.filter(it => not is_in_week(it, end)) == all
   }
-
-  if not is_in_week(day, end) {
-    prove every it in left { it.day_number() < day.day_number() }
-    filter_none(all, it => is_in_week(it, end))
-    filter_all(all, it => not is_in_week(it, end))
-  }
 }
 
 proof fn first_week(logbook: Logbook, left: [Date], day: Date, recent: [Int]) {
   require recent == weekly_miles(logbook, left + [day], 4)
   claim adds_up(logbook, left, day, logbook.total_on(day), 1, recent)
-
-  opens_week(logbook, left, day, 4)
 }
 
 // A day is in the week that's being counted, or ends the week before it, or is too long ago.

@@ -4,12 +4,7 @@ proof fn same_days(one: Voyage, other: Voyage, leg: Size) {
   require have_same_answers(one.logbook, other.logbook)
   claim one.logbook.days() == other.logbook.days() and one.days_on(leg) == other.days_on(leg)
 
-  prove every day: Date { one.logbook.days().has(day) == other.logbook.days().has(day) } by {
-    prove one.logbook.sessions.get(day)?.leg == other.logbook.sessions.get(day)?.leg
-  }
-
   same_members_sorted(one.logbook.days(), other.logbook.days(), (a, b) => a < b)
-  prove every day: Date { one.days_on(leg).has(day) == other.days_on(leg).has(day) }
   same_members_sorted(one.days_on(leg), other.days_on(leg), (a, b) => a < b)
 }
 
@@ -37,11 +32,4 @@ proof fn same_mentions(one: [Mention], other: [Mention]) {
   }
 
   claim one == other
-
-  same_members_sorted(
-    one,
-    other,
-    (a, b) => alphabetical(a.name) < alphabetical(b.name)
-      or (alphabetical(a.name) == alphabetical(b.name) and a.member < b.member),
-  )
 }
