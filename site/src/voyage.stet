@@ -92,6 +92,7 @@ pub fn Voyage.head_start(self, leg: Size) -> Int {
 }
 
 pub fn Voyage.add_member(edit self, name: Str, target: Str) {
+  claim succeeds == (old @crew).has_room_for(as_typed(name, target, true), none)
   claim if succeeds {
     @crew.members == old @crew.members + [as_typed(name, target, true)]
   }
@@ -104,6 +105,7 @@ pub fn Voyage.add_member(edit self, name: Str, target: Str) {
 pub fn Voyage.revise_member(edit self, id: MemberId, name: Str, target: Str) {
   require id < @crew.members.size
   spec revised = as_typed(name, target, (old @crew).members[id].is_listed)
+  claim succeeds == (old @crew).has_room_for(revised, id)
   claim if succeeds { changes_only(old @crew, @crew, id, revised) }
   claim if fails { identical(self, old self) }
 
