@@ -38,29 +38,70 @@ It's written in Stet, whose pages are experimental. It has been tried only in Ch
   where the class has landed. Postcards follow corrections and changes of name. There's one session
   a day, and a missed one can be entered for 90 days. It counts towards the leg being sailed.
 - **Can someone leave?** They can be taken off the list. Their miles and postcards stay.
+- **What if a backup has two members with one name?** It's refused with the reason, as is any other
+  crew that the forms would refuse.
 
 ## The rules, and how they're kept
 
-These are proved for every voyage, in `site/src/logbook.stet`, `pace.stet`, `voyage.stet` and
-`postcard.stet`.
+### Proved
+
+These hold for every voyage. The claims are beside the code, in the files of rules listed below.
 
 - **A modest target moves the boat as far as an ambitious one.** A check-in is worth 3 miles or 2, by
   its answer alone. A member's first answer of the day is never refused, a second replaces it, and
-  neither changes any other check-in.
-- **An island never moves once it's announced,** whatever is done to the voyage. The boat is never
-  behind an island where the class has landed. Restoring a backup or starting again replaces the
-  whole voyage, and it's proved that those are only done after a yes.
-- **Extra miles carry into the next leg,** every one of them. After a landfall, the new island is
-  from one to three weeks beyond the boat, at the pace that's announced with it. Working out that
-  pace, and noticing that the boat has arrived, are only tested.
-- **A postcard's list of who was aboard has everyone who came on that leg, and nobody else,** in
-  alphabetical order. Finding their milestones and returns is only tested, and so is the wording:
-  that it ranks nobody, and mentions no absence. The record that it's written from has no place for
-  a member's miles, their target or their time away.
+  neither changes any other check-in. A correction is refused only if it would put the boat behind
+  an island where the class has landed, and then nothing changes.
+- **An island never moves once it's announced,** whichever of the voyage's steps is taken. Restoring
+  a backup or starting again replaces the whole voyage, and those are only done after a yes.
+- **Each island goes where "a few weeks" above says:** the first by the size of the list, and the others
+  by the pace of the last four weeks. The class can go ashore exactly when the boat has reached the
+  island and the leg has a session.
+- **Extra miles carry into the next leg,** every one of them. Each comes off the three weeks to the
+  next island, until only a week is left. The figure for the miles carried over is the same before
+  the landfall, on the postcard and on the next leg. After that it follows the ended legs'
+  check-ins, and is 0 if corrections have left none to spare.
+- **A new session is on the leg being sailed,** and stays there for as long as anyone is in it. If a
+  landfall is overdue, a tap makes it first. That tap belongs to the new leg, and has no say in
+  where its island goes.
+- **A postcard has everyone who came on that leg, once, and nobody else,** in alphabetical order.
+  Names that sort alike are in the order of joining. Each has just the returns and milestones that
+  they earned on that leg, and so does the day's good news for its day.
+- **A postcard gives away no target, and nothing about anyone who has never come.** Two voyages with
+  the same islands and answers have the same postcards, whatever the targets say, whoever else is
+  in the crew and whoever is on the list. All that matters about a target is whether that member
+  has met it before. A member's returns and milestones don't depend on how anyone else did.
+- **A change to one member changes nobody else,** and no check-in or island. So it alters no
+  postcard, except to show their new name.
+- **Everyone has a name of their own and a target,** of at most 30 and 80 letters. Adding or changing
+  a member is accepted exactly when they fit that rule, and a backup that breaks it is never restored.
 
-Everything on the screen is only tested. Page tests read back the figures, the lists and the boat's
-position, and try second taps, half-filled forms, two tabs at once, midnight, a full browser, bad
-backups, a phone's width and printing. The boat's miles are also compared with a plain model.
+### Where the proofs stop
+
+- They're about the values that the screens are given, and not about what's drawn or printed.
+- They share three helpers with the code, which are only tested: dropping stray spaces, deciding that
+  two names or targets are the same, and putting two names in alphabetical order.
+- The compiler checks that only `change` and `replace_voyage` in `club.stet` write what's saved. That
+  `change` is given the right step, day and member is only tested.
+- The first leg's length comes from the size of the list, so its miles do count members who never
+  come.
+- A backup or a saved voyage is checked as it's read: its islands are in order, the boat isn't
+  behind a landfall, and each check-in has a member and a leg. Its islands are otherwise taken as
+  written.
+- The crew's rules are checked on a backup, but not on the voyage that's already in the browser. An
+  earlier version could restore two members with one name. That voyage still opens, so that one can
+  be renamed, and its backups are refused until then.
+- They say nothing of a call that panics, and they rest on Stet's experimental model of a page.
+
+### Only tested
+
+**A postcard's wording,** that it ranks nobody and mentions no absence, is tested on the page with
+generated terms. One test allows a fixed set of sentences and not a word more. Another reads the
+postcards of two classes that differ only in their targets and in members who never come.
+
+Everything else on the screen is tested by example. Page tests read back the figures, the lists and
+the boat's position, and try second taps, half-filled forms, two tabs at once, midnight, a full
+browser, bad backups, a phone's width and printing. The boat's miles are also compared with a plain
+model.
 
 ## The code
 
@@ -69,6 +110,7 @@ All of it is in `site/src`, with each file's tests beside it.
 | | |
 |-|-|
 | The rules | `logbook`, `crew`, `pace`, `voyage`, `occasions`, `postcard` |
+| Lemmas for their proofs | `proofs/` |
 | The invented world | `atlas`, `shapes`, `wording`, `sample` |
 | What's saved | `club`, with its layout recorded in the project's `saved/` |
 | The screens | `app`, `harbour`, `deck`, `check_in`, `landfall`, `ocean_chart`, `album`, `logbook_screen`, `backup`, `crew_screen`, `crew_forms` |
