@@ -53,8 +53,8 @@ These hold for every voyage. The claims are beside the code, in the files of rul
   an island where the class has landed, and then nothing changes.
 - **An island never moves once it's announced,** whichever of the voyage's steps is taken. Restoring
   a backup or starting again replaces the whole voyage, and those are only done after a yes.
-- **Each island goes where "a few weeks" above says:** the first by the size of the list, and the others
-  by the pace of the last four weeks. The class can go ashore exactly when the boat has reached the
+- **Each island is placed as described above:** the first by the size of the list, and the others by
+  the pace of the last four weeks. The class can go ashore exactly when the boat has reached the
   island and the leg has a session.
 - **Extra miles carry into the next leg,** every one of them. Each comes off the three weeks to the
   next island, until only a week is left. The figure for the miles carried over is the same before
@@ -69,11 +69,12 @@ These hold for every voyage. The claims are beside the code, in the files of rul
 - **A postcard gives away no target, and nothing about anyone who has never come.** Two voyages with
   the same islands and answers have the same postcards, whatever the targets say, whoever else is
   in the crew and whoever is on the list. All that matters about a target is whether that member
-  has met it before. A member's returns and milestones don't depend on how anyone else did.
+  has met it before. A member's returns and milestones depend only on their own check-ins, and on
+  which days the class met.
 - **A change to one member changes nobody else,** and no check-in or island. So it alters no
   postcard, except to show their new name.
 - **Everyone has a name of their own and a target,** of at most 30 and 80 letters. Adding or changing
-  a member is accepted exactly when they fit that rule, and a backup that breaks it is never restored.
+  a member is accepted exactly when they fit that rule, and a backup that breaks it is refused.
 
 ### Where the proofs stop
 
