@@ -1,14 +1,16 @@
-import test_tabs { BrowserTab, css, role }
-import ./helpers { answer, open_with, voyage_of }
+import test_tabs { BrowserTab, css, role, wait }
+import ./helpers { answer, hold_session, open_with, voyage_of }
 
 with test_tabs
 
 const window_height = 1024
 
-// An upright tablet whose browser is full. The class is too large for its names to fit the window.
+// An upright tablet whose browser is full. The class is too large for its names to fit the window,
+// and its boat has reached the island.
 fn full_tablet() -> BrowserTab {
   var large = voyage_of(["Ada", "Zoe"])
   for number in 1..=30 { large.add_member("Margaret {number}", "Float") }
+  hold_session(edit large, 0, [0, 2, 3, 4])
   tab = open_with(large)
   tab.resize(768, window_height)
   tab.set_storage_full(true)
@@ -31,4 +33,53 @@ test "someone at the foot of a long list sees that their answer wasn't saved" {
   tab = full_tablet()
   answer(tab, "Zoe", true)
   expect warnings_in_sight(tab).size == 1
+}
+
+type Change = answering | correcting | going_ashore | adding | renaming | taking_off
+
+fn make(tab: BrowserTab, change: Change) {
+  match change {
+    :answering => answer(tab, "Margaret 9", false)
+    :correcting => {
+      tab.click("Logbook")
+      tab.click("Open Mar 1, 2027")
+      answer(tab, "Ada", false)
+    }
+    :going_ashore => tab.click("Go ashore")
+    :adding => {
+      tab.click("Crew")
+      tab.type("Name", "Bert")
+      tab.click("Walk two widths")
+      tab.click("Add to the crew")
+    }
+    :renaming | :taking_off => {
+      tab.click("Crew")
+      tab.click("Change Zoe")
+      tab.type("Name on the button", "Zoë")
+      tab.click(if change == :renaming { "Save" } else { "Take off the list" })
+    }
+  }
+}
+
+test "whatever change isn't saved, a warning stays in sight, with nothing over it" {
+  set_time_limit(120s)
+  tab = full_tablet()
+  make(tab, each(Change.all))
+  wait(6s)  // A toast would have gone by now.
+  warnings = warnings_in_sight(tab)
+  expect not warnings.is_empty()
+
+  // This step fails if a dialog covers the warning.
+  tab.hover(css("[role=alert]", text: warnings[warnings.size - 1]))
+}
+
+test "the warnings go once the browser can save again, and no answer is lost" {
+  tab = full_tablet()
+  answer(tab, "Zoe", true)
+  tab.set_storage_full(false)
+  answer(tab, "Margaret 9", true)
+  expect tab.count(role(:alert)) == 0
+  tab.reload()
+  expect tab.texts(css(".names [aria-pressed=true]"))
+    == ["Ada", "Margaret 1", "Margaret 2", "Margaret 3", "Margaret 9", "Zoe"]
 }
