@@ -7,8 +7,9 @@ import ./pace { SessionsAWeek }
 import ./sample
 import ./voyage { Voyage }
 
-// The area `:unsent` outlasts a tablet that's switched off straight after the last tap.
-live saved = storage.slot("class-voyage", Voyage(), area: :unsent, shows_notice: false)
+// The area `:unsent` outlasts a tablet that's switched off straight after the last tap. If a save
+// fails, the slot's own notice says so above any dialog, however far the page has scrolled.
+live saved = storage.slot("class-voyage", Voyage(), area: :unsent)
 
 // While a visitor tries the sample class, it stands in for the saved one, and is never saved
 // itself.

@@ -83,3 +83,11 @@ test "the warnings go once the browser can save again, and no answer is lost" {
   expect tab.texts(css(".names [aria-pressed=true]"))
     == ["Ada", "Margaret 1", "Margaret 2", "Margaret 3", "Margaret 9", "Zoe"]
 }
+
+test "the notice that's above a postcard isn't printed on it" {
+  tab = full_tablet()
+  tab.click("Go ashore")
+  expect tab.is_visible("Dismiss")
+  tab.set_printing(true)
+  expect tab.is_visible("Dear all,") and not tab.is_visible("Dismiss")
+}
