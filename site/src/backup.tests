@@ -1,5 +1,5 @@
 import json
-import test_tabs { BrowserTab, css, open_tab }
+import test_tabs { BrowserTab, css, open_tab, role }
 import ./helpers { answer, hold_session, open_with, voyage_of }
 import ./voyage { Voyage }
 
@@ -72,6 +72,20 @@ test "a voyage that was once restored with two Anns still opens, and one can be 
   tab.type("Name on the button", "Ann B")
   tab.click("Save")
   expect tab.texts(css(".crew b")) == ["Ann", "Ann B"]
+}
+
+test "a class with two Anns is told that its backups won't restore, until one is renamed" {
+  tab = open_tab("/?screen=logbook")
+  tab.store(:unsent, "class-voyage", json.encode(voyage_of(["Ann", "Bert"])).replace("Bert", "ann"))
+  expect tab.texts(role(:alert)) == [
+    "This voyage has two members called ann, so a backup of it can't be restored. Put that right under Crew, and then download one.",
+  ]
+  tab.click("Crew")
+  tab.click("Change ann")
+  tab.type("Name on the button", "Ann B")
+  tab.click("Save")
+  tab.click("Logbook")
+  expect tab.count(role(:alert)) == 0
 }
 
 test "a backup whose island is absurdly far away can still be sailed" {
