@@ -88,6 +88,31 @@ test "a class with two Anns is told that its backups won't restore, until one is
   expect tab.count(role(:alert)) == 0
 }
 
+type Words = ann | shouted_ann | bert | blank | too_long
+
+table written(words: Words) -> Text {
+  :ann         => "Ann"
+  :shouted_ann => " ANN"
+  :bert        => "Bert"
+  :blank       => " "
+  :too_long    => "Swim and ".repeat(9)
+}
+
+test "whatever crew is saved, its backup restores exactly when it came with no warning" {
+  saved = json.encode(voyage_of(["Ann", "Someone"]))
+    .replace("Someone", written(each(Words.all)))
+    .replace("Keep moving", written(each(Words.all)))
+  tab = open_tab("/?screen=logbook")
+  tab.store(:unsent, "class-voyage", saved)
+  tab.click("Download a backup")
+  was_warned = tab.count(role(:alert)) > 0
+
+  other = open_tab("/", browser: "tablet")
+  choose(other, tab.downloads()[0].text())
+  if other.count(css("dialog")) > 0 { other.click("Restore") }
+  expect was_warned == (other.stored(:unsent, "class-voyage") != saved)
+}
+
 test "a backup whose island is absurdly far away can still be sailed" {
   tab = open_tab("/")
   choose(tab, json.encode(voyage_of(["Ada"])).replace(`"mile":6`, `"mile":9000000000000000000`))
