@@ -98,6 +98,12 @@ pub view Safekeeping() {
   <section class="card stack">
     <h2>"Safekeeping"</h2>
     <p>"The voyage is kept in this browser and nowhere else, so download a backup now and then."</p>
+    if club.voyage.crew.problem() is some(problem) {
+      <p class="alert warning" role="alert">
+        "This voyage has {explain(problem)}, so a backup of it can't be restored. "
+        "Put that right under Crew, and then download one."
+      </p>
+    }
     <div class="row">
       <button on.click={download()}><Icon name={icons.download}/>"Download a backup"</button>
       <RestoreButton/>
