@@ -25,3 +25,12 @@ test "a member's form closes if another tab restores a voyage without them" with
   tab.store(:unsent, "class-voyage", json.encode(voyage_of(["Dot"])))
   expect tab.count(css("dialog")) == 0 and tab.texts(css(".crew b")) == ["Dot"]
 }
+
+test "a form that was opened for Bert can't rename Cy, who has his place in a restored voyage"
+    with test_tabs {
+  tab = open_with(voyage_of(["Ada", "Bert"]), "/?screen=crew")
+  tab.click("Change Bert")
+  tab.store(:unsent, "class-voyage", json.encode(voyage_of(["Ada", "Cy"])))
+  if tab.count(css("dialog")) > 0 { tab.click("Save") }
+  expect tab.texts(css(".crew b")) == ["Ada", "Cy"]
+}
