@@ -53,9 +53,17 @@ pub view NewMemberForm(edit name: Text) {
 }
 
 pub view MemberDialog(id: MemberId, on.close) {
-  var name = club.voyage.crew.members[id].name
-  var target = club.voyage.crew.members[id].target
+  var shown = club.voyage.crew.members[id]
+  var name = @shown.name
+  var target = @shown.target
   var problem: Text? = none
+
+  // Another tab may change this member, or restore a voyage that has someone else in their place.
+  task close_when_out_of_date {
+    run while club.voyage.crew.members.get(id) != @shown
+
+    on.close()
+  }
 
   fn save() {
     club.revise_member(id, @name, @target) catch refusal {
@@ -73,7 +81,7 @@ pub view MemberDialog(id: MemberId, on.close) {
 
   <dialog.AlertDialog aria-label="Change a member" on.close={on.close()}>
     <form class="stack" on.submit={save()} on.input={@problem = none}>
-      <h2>{club.voyage.crew.members[id].name}</h2>
+      <h2>{@shown.name}</h2>
       <label>"Name on the button" <input autocomplete="off" value={edit @name}/></label>
       <TargetField target={edit @target}/>
       if @problem is some(message) { <p class="alert danger" role="alert">{message}</p> }
@@ -117,8 +125,7 @@ pub view CrewList() {
     </details>
   }
 
-  // Another tab may have replaced the voyage since the form was opened.
-  if @changing is some(id) and id < @roster.members.size {
+  if @changing is some(id) {
     <MemberDialog id={id} on.close={@changing = none}/>
   }
 }
