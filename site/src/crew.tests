@@ -25,6 +25,11 @@ test "a member needs a name of their own and a target, and neither can be too lo
   crew.add("é".repeat(30), "é".repeat(80))
 }
 
+test "a pasted name with a no-break space is the same name" {
+  var crew = crew_of(["Mary Lou"])
+  expect crew.add("Mary\u{a0}Lou", "Float") fails :name_taken(_)
+}
+
 test "a member may keep their own name, but not take another's" {
   var crew = crew_of(["Ada", "Bert"])
   crew.revise(1, "BERT", "Float")
