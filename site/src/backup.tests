@@ -64,6 +64,15 @@ test "a backup that breaks the crew's rules is refused, and changes nothing" {
   expect tab.stored(:unsent, "class-voyage") == backup
 }
 
+test "a backup from when the forms kept odd spaces is still restored" {
+  backup =
+    json.encode(voyage_of(["Mary Lou", "Bert"])).replace("Bert", each("Mary\u{a0}Lou", "\u{200b}"))
+  tab = open_tab("/")
+  choose(tab, backup)
+  tab.click("Restore")
+  expect tab.count(css(".names button")) == 2
+}
+
 test "a voyage that was once restored with two Anns still opens, and one can be renamed" {
   tab = open_tab("/?screen=crew")
   tab.store(:unsent, "class-voyage", json.encode(voyage_of(["Ann", "Bert"])).replace("Bert", "ann"))

@@ -30,6 +30,23 @@ test "a pasted name with a no-break space is the same name" {
   expect crew.add("Mary\u{a0}Lou", "Float") fails :name_taken(_)
 }
 
+// Unicode's white space, and then its two spaces that have no width.
+const spaces =
+  " \t\n\u{b}\u{c}\r\u{85}\u{a0}\u{1680}\u{2000}\u{2001}\u{2002}\u{2003}\u{2004}\u{2005}"
+    + "\u{2006}\u{2007}\u{2008}\u{2009}\u{200a}\u{2028}\u{2029}\u{202f}\u{205f}\u{3000}\u{200b}\u{feff}"
+
+test "any kind of space, anywhere in a name or a target, is just a space" {
+  for space in spaces.chars {
+    var crew = crew_of(["Ada"])
+    expect crew.add("{space} {space}", "Float") fails :no_name
+    expect crew.add("Bert", "{space}") fails :no_target
+    crew.add("{space}Mary{space}Lou{space}", "Walk {space}a{space}{space}width")
+    expect crew.members[1] == Member { name: "Mary Lou", target: "Walk a width" }
+    expect crew.add("Mary{space} Lou", "Float") fails :name_taken(_)
+    expect crew.revise(0, "Mary {space}Lou", "Float") fails :name_taken(_)
+  }
+}
+
 test "a member may keep their own name, but not take another's" {
   var crew = crew_of(["Ada", "Bert"])
   crew.revise(1, "BERT", "Float")
