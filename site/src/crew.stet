@@ -44,7 +44,7 @@ pub fn Crew.new() -> Crew { Crew {} }
 
 // The member that a form describes.
 pub spec fn as_typed(name: Str, target: Str, is_listed: Bool) -> Member {
-  Member { name: tidy(name), target: tidy(target), is_listed }
+  Member { name: plain_spaces(name), target: plain_spaces(target), is_listed }
 }
 
 // A change to one member leaves all the others as they were.
@@ -82,7 +82,7 @@ pub fn Crew.set_listed(edit self, id: MemberId, is_listed: Bool) {
 }
 
 fn Crew.checked(self, typed_name: Str, typed_target: Str, except: MemberId? = none) -> Member {
-  member = Member { name: tidy(typed_name), target: tidy(typed_target) }
+  member = Member { name: plain_spaces(typed_name), target: plain_spaces(typed_target) }
   if @problem_with(member, except) is some(problem) { fail problem }
   member
 }
@@ -117,7 +117,11 @@ pub fn Crew.problem(self) -> Problem? {
 // Names that differ only in case or in spaces are one name.
 fn name_key(name: Str) -> Text { unicode.name_key(tidy(name)) }
 
-fn tidy(typed: Str) -> Text { unicode.trim(typed).words().list().join(" ") }
+// The crew's rules use this. If it knew more kinds of space, they'd refuse backups that were good.
+fn tidy(saved: Str) -> Text { unicode.trim(saved).words().list().join(" ") }
+
+// How a form's text is kept. What's pasted may have any kind of space, even one with no width.
+fn plain_spaces(typed: Str) -> Text { unicode.words(typed.replace("\u{200b}", " ")).join(" ") }
 
 // What names are sorted by. It ignores case and accents, so Émile comes between Dot and Frank.
 pub fn alphabetical(name: Str) -> Text { text_search.fold(name) }
