@@ -71,3 +71,11 @@ test "a browser that can't save says so" {
   add(tab, "Ada", "Float")
   expect tab.has_text(role(:alert), "This browser couldn't save the last change.")
 }
+
+// Start again leaves the Logbook's address behind, and a bookmark may be for any screen.
+test "a voyage begins at the names, whichever screen the address was for" {
+  tab = open_tab("/?screen={each("logbook", "chart", "postcards", "crew")}")
+  add(tab, "Ada", "Float")
+  tab.click(each("Set sail", "Try a sample class"))
+  expect tab.texts(css("h1")) == ["Tap your name"]
+}
