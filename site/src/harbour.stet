@@ -1,11 +1,25 @@
 // The first screen, where a class gathers its crew and sets sail.
 import icons { Icon }
+import router
 import ./backup { RestoreButton }
 import ./club
 import ./crew_forms { CrewList, NewMemberForm }
 import ./leg_chart { LegChart }
 import ./logbook { miles_for_coming, miles_for_meeting_target }
 import ./pace { SessionsAWeek }
+
+// The address may be for another screen, as it is after Start again.
+fn show_today() { router.replace("?screen=today") }
+
+fn try_sample() {
+  club.open_sample()
+  show_today()
+}
+
+fn set_sail(sessions_a_week: SessionsAWeek) {
+  club.set_sail(sessions_a_week)
+  show_today()
+}
 
 pub view Harbour() {
   var name = ""
@@ -19,7 +33,7 @@ pub view Harbour() {
       </hgroup>
       <LegChart leg={0} sailed={0.0} sailors={@sailors}/>
       <div class="row">
-        <button class="inviting large" on.click={club.open_sample()}>"Try a sample class"</button>
+        <button class="inviting large" on.click={try_sample()}>"Try a sample class"</button>
         <div class="end"><RestoreButton/></div>
       </div>
       <ol class="how">
@@ -44,7 +58,7 @@ view SetSailForm(sailors: Size, unadded_name: Str) {
   var sessions_a_week: SessionsAWeek = 2
   live is_ready = sailors > 0 and unadded_name.is_empty()
 
-  <form class="stack set-sail" on.submit={if @is_ready { club.set_sail(@sessions_a_week) }}>
+  <form class="stack set-sail" on.submit={if @is_ready { set_sail(@sessions_a_week) }}>
     <label>
       "The class meets"
       <select value={edit @sessions_a_week}>
