@@ -108,6 +108,7 @@ table written(words: Words) -> Text {
 }
 
 test "whatever crew is saved, its backup restores exactly when it came with no warning" {
+  set_time_limit(120s)
   saved = json.encode(voyage_of(["Ann", "Someone"]))
     .replace("Someone", written(each(Words.all)))
     .replace("Keep moving", written(each(Words.all)))

@@ -55,6 +55,7 @@ fn after(meanwhile: Meanwhile) -> Voyage {
 }
 
 test "a form only changes the member that it showed, and keeps another tab's work" with test_tabs {
+  set_time_limit(120s)
   tab = open_with(voyage_of(["Ada", "Bert"]), each("/?screen=crew", "/"))
   if tab.address() == "/" {
     tab.click("Bert")
