@@ -21,12 +21,33 @@ pub fn hold_session(edit voyage: Voyage, number: Int, members: [Size]) {
   for member in members { voyage.check_in(day(number), member, true) }
 }
 
+// These members all come on one day, and say "Not this time".
+pub fn hold_hard_session(edit voyage: Voyage, number: Int, members: [Size]) {
+  for member in members { voyage.check_in(day(number), member, false) }
+}
+
+// Everyone comes on March 1, and Ann and Bo on March 8, 15 and 29. That's just the 18 miles to
+// Lantern Rock, and they haven't gone ashore yet.
+pub fn march_class() -> Voyage {
+  var voyage = voyage_of(["Ann", "Bo", "Dot"])
+  hold_hard_session(edit voyage, 0, [0, 1, 2])
+  for number in [7, 14, 28] { hold_hard_session(edit voyage, number, [0, 1]) }
+  voyage
+}
+
 // Opens the page in a browser that has this voyage saved.
 pub fn open_with(voyage: Voyage, address: Str = "/") -> BrowserTab {
   tab = open_tab(address)
   tab.store(:unsent, "class-voyage", json.encode(voyage))
   tab.reload()
   tab
+}
+
+// Closes the page, and opens it again on a later day.
+pub fn reopen(tab: BrowserTab, days_later: Int) -> BrowserTab {
+  tab.close()
+  wait(24h * days_later)
+  open_tab("/")
 }
 
 pub fn answer(tab: BrowserTab, name: Str, is_met: Bool) {

@@ -1,5 +1,5 @@
 import test_tabs { BrowserTab, css, role, wait }
-import ./helpers { answer, day, hold_session, open_with, voyage_of }
+import ./helpers { answer, day, hold_session, march_class, open_with, reopen, voyage_of }
 
 with test_tabs
 
@@ -74,4 +74,78 @@ test "a landfall that comes while catching up is celebrated there" {
   expect tab.texts(css(".postmark time")) == ["Feb 8, 2027"]
   tab.click("Sail on")
   expect tab.is_visible("Monday, February 15, 2027")
+}
+
+fn enter_late(tab: BrowserTab, name: Str, date: Str) {
+  tab.click("Logbook")
+  open_day(tab, date)
+  answer(tab, name, false)
+  tab.click("Done")
+}
+
+// A postcard's postmark, its first sentence, and who it names.
+fn postcard_from(tab: BrowserTab, island: Str) -> List<Text> {
+  tab.click("Postcards")
+  tab.click("Postcard from {island}")
+  lines = tab.texts(css(".postmark time, .story, .aboard, .returns"))
+  tab.click("Close")
+  lines.map(line => "{line.cut('.').0}")
+}
+
+fn progress(tab: BrowserTab) -> List<Text> {
+  tab.click("Today")
+  tab.texts(css(".progress h2, .progress mark"))
+}
+
+test "a forgotten session goes on the postcard of its time, and its miles carry on" {
+  var tab = reopen(open_with(march_class()), 28)
+  tab.click("Go ashore")
+  expect tab.has_text(css(".announcement"), "so it's 15 miles on.")
+  tab.click("Sail on")
+  enter_late(tab, "Dot", "2027-03-22")
+  expect postcard_from(tab, "Lantern Rock") == [
+    "Mar 29, 2027",
+    "Together we sailed 18 miles from Handrail Harbour, and arrived with 2 to spare",
+    "Aboard: Ann, Bo and Dot",
+    "Welcome back, Dot!",
+  ]
+  expect progress(tab) == ["13 miles to Teapot Island", "2 carried over"]
+
+  for _ in 0..4 {
+    tab = reopen(tab, 7)
+    for name in ["Ann", "Bo"] { answer(tab, name, false) }
+  }
+
+  tab.click("Go ashore")
+  expect tab.has_text(css(".announcement"), "so it's 12 miles on.")
+  tab.click("Sail on")
+  expect postcard_from(tab, "Teapot Island") == [
+    "Apr 26, 2027",
+    "Together we sailed 15 miles from Lantern Rock, and arrived with 3 to spare",
+    "Aboard: Ann and Bo",
+  ]
+
+  enter_late(tab, "Dot", "2027-04-13")
+  enter_late(tab, "Bo", "2027-02-22")
+  rows = tab.texts(css("tbody tr"))
+  expect rows.has("Tue, Apr 13, 2027 Teapot Island 1 2 Open")
+  expect rows.has("Mon, Feb 22, 2027 Lantern Rock 1 2 Open")
+  expect postcard_from(tab, "Lantern Rock")[1].ends_with("arrived with 4 to spare")
+  expect postcard_from(tab, "Teapot Island") == [
+    "Apr 26, 2027",
+    "Together we sailed 15 miles from Lantern Rock, and arrived with 7 to spare",
+    "Aboard: Ann, Bo and Dot",
+    "Welcome back, Dot!",
+  ]
+  expect progress(tab) == ["5 miles to Two Palms Cay", "7 carried over"]
+}
+
+test "a forgotten session after the postmark is on the next leg, however late the landfall was" {
+  tab = reopen(open_with(march_class()), 34)
+  tab.click("Go ashore")
+  tab.click("Sail on")
+  printed = postcard_from(tab, "Lantern Rock")
+  enter_late(tab, "Dot", "2027-03-31")
+  expect cells(tab)[..2] == ["Wed, Mar 31, 2027", "Teapot Island"]
+  expect postcard_from(tab, "Lantern Rock") == printed
 }
