@@ -3,7 +3,6 @@ import locale
 import ./atlas
 import ./club
 import ./landfall { PostcardDialog }
-import ./postcard
 import ./postcard_view { Picture }
 
 pub view Album() {
@@ -25,7 +24,7 @@ pub view Album() {
           on.click={@opened = leg}
         >
           <Picture leg={leg}/>
-          <time>{locale.date(postcard.landfall_day(club.voyage, leg), :long)}</time>
+          <time>{locale.date(club.voyage.landfall_day(leg), :long)}</time>
         </button>
       }
     </div>

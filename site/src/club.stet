@@ -76,7 +76,8 @@ pub fn set_sail(sessions_a_week: SessionsAWeek) {
 }
 
 pub fn check_in(day: Date, member: MemberId, is_met: Bool) {
-  if change(it => it.answer(day, member, is_met)) { @landfall = @voyage.leg() - 1 }
+  entered_on = @today
+  if change(it => it.answer(day, member, is_met, entered_on)) { @landfall = @voyage.leg() - 1 }
 }
 
 pub fn take_back(day: Date, member: MemberId) { change(it => it.take_back(day, member)) }

@@ -18,12 +18,12 @@ pub fn voyage_of(names: [Str]) -> Voyage {
 
 // These members all come on one day, and meet their targets.
 pub fn hold_session(edit voyage: Voyage, number: Int, members: [Size]) {
-  for member in members { voyage.check_in(day(number), member, true) }
+  for member in members { voyage.check_in(day(number), member, true, day(number)) }
 }
 
 // These members all come on one day, and say "Not this time".
 pub fn hold_hard_session(edit voyage: Voyage, number: Int, members: [Size]) {
-  for member in members { voyage.check_in(day(number), member, false) }
+  for member in members { voyage.check_in(day(number), member, false, day(number)) }
 }
 
 // Everyone comes on March 1, and Ann and Bo on March 8, 15 and 29. That's just the 18 miles to

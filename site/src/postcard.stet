@@ -67,12 +67,12 @@ pub fn of_leg(voyage: Voyage, leg: Size) -> Postcard {
   claim result.leg == leg and result.miles == voyage.islands[leg].mile - start
   spec beyond = voyage.logbook.total() - voyage.islands[leg].mile
   claim result.miles_to_spare == max(beyond - voyage.logbook.total_from(leg + 1), 0)
-  claim result.landed_on == landfall_day(voyage, leg)
+  claim result.landed_on == voyage.landfall_day(leg)
 
   days = voyage.days_on(leg)
   Postcard {
     leg,
-    landed_on: landfall_day(voyage, leg),
+    landed_on: voyage.landfall_day(leg),
     miles: voyage.leg_length(leg),
     miles_to_spare: voyage.miles_to_spare(leg),
     mentions: mention_all(voyage, taking_part(voyage, leg), days),
@@ -132,16 +132,6 @@ pub proof fn gives_nothing_away(one: Voyage, other: Voyage, leg: Size) {
     same_mentions(first.mentions, second.mentions)
     prove first.landed_on == second.landed_on
   }
-}
-
-// The day of the leg's last session, even if the class went ashore later.
-pub fn landfall_day(voyage: Voyage, leg: Size) -> Date {
-  claim if voyage.logbook.sessions.any((_, it) => it.leg == leg) {
-    voyage.logbook.sessions.get(result)?.leg == leg
-      and every day, session in voyage.logbook.sessions { session.leg != leg or day <= result }
-  }
-
-  voyage.days_on(leg).last() else voyage.islands[leg + 1].announced_on
 }
 
 fn taking_part(voyage: Voyage, leg: Size) -> List<MemberId> {

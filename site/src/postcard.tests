@@ -6,7 +6,7 @@ fn landed() -> Voyage {
   hold_session(edit voyage, 0, [0, 2])
   for number in [7, 14] { hold_session(edit voyage, number, [0]) }
   hold_session(edit voyage, 21, [0])
-  voyage.check_in(day(21), 2, false)
+  voyage.check_in(day(21), 2, false, day(21))
   hold_session(edit voyage, 28, [0])
   expect voyage.go_ashore(day(30))
   voyage

@@ -41,7 +41,7 @@ pub fn voyage_until(today: Date) -> Voyage {
     voyage.set_sail(2, day)
     for id, (name, _) in members {
       if is_away(name, days_ago) or not rng.chance(0.8) { continue }
-      voyage.check_in(day, id, rng.chance(0.7)) catch _ { panic("a first answer was refused") }
+      voyage.check_in(day, id, rng.chance(0.7), day) catch _ { panic("a first answer was refused") }
     }
 
     _ = voyage.go_ashore(day)

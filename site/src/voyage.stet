@@ -139,7 +139,7 @@ pub fn Voyage.set_sail(edit self, sessions_a_week: SessionsAWeek, today: Date) {
 }
 
 // Records a member's answer, in place of any that they've given that day.
-pub fn Voyage.check_in(edit self, day: Date, member: MemberId, is_met: Bool) {
+pub fn Voyage.check_in(edit self, day: Date, member: MemberId, is_met: Bool, today: Date) {
   require @has_sailed() and member < @crew.members.size
 
   // The boat moves by the answer alone, whoever gives it and whatever their target is.
@@ -207,6 +207,19 @@ pub fn Voyage.days_on(self, leg: Size) -> List<Date> {
   }
 
   @logbook.days().filter(day => @logbook.sessions[day].leg == leg)
+}
+
+// An ended leg's postmark. It's the day of its last session, even if the class went ashore later.
+pub fn Voyage.landfall_day(self, leg: Size) -> Date {
+  require leg < @leg()
+  claim if @logbook.sessions.any((_, it) => it.leg == leg) {
+    @logbook.sessions.get(result)?.leg == leg
+      and every day, session in @logbook.sessions { session.leg != leg or day <= result }
+  } else {
+    result == @islands[leg + 1].announced_on
+  }
+
+  @days_on(leg).last() else @islands[leg + 1].announced_on
 }
 
 // A leg needs a session of its own, or its postcard would have nobody on it.
@@ -285,7 +298,7 @@ fn Voyage.go_ashore_before(edit self, day: Date) -> Bool {
 }
 
 // All that a member's tap does. It returns true if the class went ashore first.
-pub fn Voyage.answer(edit self, day: Date, member: MemberId, is_met: Bool) -> Bool {
+pub fn Voyage.answer(edit self, day: Date, member: MemberId, is_met: Bool, today: Date) -> Bool {
   require @has_sailed() and member < @crew.members.size
 
   // A landfall neither adds to the answer's miles nor takes any away.
@@ -311,6 +324,6 @@ pub fn Voyage.answer(edit self, day: Date, member: MemberId, is_met: Bool) -> Bo
   }
 
   has_landed = @go_ashore_before(day)
-  @check_in(day, member, is_met)
+  @check_in(day, member, is_met, today)
   has_landed
 }

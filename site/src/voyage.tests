@@ -7,7 +7,7 @@ fn arrived() -> Voyage {
   hold_session(edit voyage, 0, [0, 1, 2])
   hold_session(edit voyage, 7, [0, 1])
   hold_session(edit voyage, 14, [0])
-  voyage.check_in(day(14), 1, false)
+  voyage.check_in(day(14), 1, false, day(14))
   voyage
 }
 
@@ -33,7 +33,7 @@ test "going ashore places the next island at the recent pace, and keeps the extr
 test "a latecomer joins the leg that has just ended, and their miles carry over" {
   var voyage = arrived()
   expect voyage.go_ashore(day(14))
-  voyage.check_in(day(14), 2, true)
+  voyage.check_in(day(14), 2, true, day(14))
   expect voyage.days_on(1) == [] and voyage.miles_to_spare(0) == 5
   expect voyage.islands.map(it => it.mile) == [18, 39]
 }
@@ -43,7 +43,7 @@ test "a correction can't take the boat back behind a landfall" {
   expect voyage.go_ashore(day(14))
   expect voyage.take_back(day(14), 0) fails :behind_landfall
   voyage.take_back(day(14), 1)
-  expect voyage.check_in(day(14), 0, false) fails :behind_landfall
+  expect voyage.check_in(day(14), 0, false, day(14)) fails :behind_landfall
   expect voyage.logbook.miles() == 18
 }
 
@@ -51,7 +51,7 @@ test "a correction to an ended leg comes off the miles that it carried over" {
   var voyage = arrived()
   expect voyage.go_ashore(day(14))
   hold_session(edit voyage, 21, [0, 1])
-  voyage.check_in(day(0), 0, false)
+  voyage.check_in(day(0), 0, false, day(0))
   expect voyage.head_start(1) == 1 and voyage.miles_into_leg() == 7
 
   // The new leg's own miles now make up the shortfall, and nothing is shown as carried.
@@ -67,8 +67,8 @@ test "only a new and later session goes ashore by itself" {
 
 test "the answer that takes the class ashore is the first of the next leg" {
   var voyage = arrived()
-  expect not voyage.answer(day(14), 2, false)
-  expect voyage.answer(day(21), 0, true) and not voyage.answer(day(21), 1, true)
+  expect not voyage.answer(day(14), 2, false, day(14))
+  expect voyage.answer(day(21), 0, true, day(21)) and not voyage.answer(day(21), 1, true, day(21))
 
   // The pace is that of the three weeks before: 22 miles, so 8 a week.
   expect voyage.islands[1] == Island { mile: 42, pace: 8, announced_on: day(21) }
@@ -90,7 +90,7 @@ test "latecomers alone can't make a landfall with nobody on its postcard" {
 test "a corrected answer keeps the target of its day" {
   var voyage = arrived()
   voyage.revise_member(1, "Bert", "Swim a length")
-  voyage.check_in(day(14), 1, true)
+  voyage.check_in(day(14), 1, true, day(14))
   expect voyage.logbook.check_in_of(day(14), 1)?.target == "Keep moving"
 }
 
@@ -113,7 +113,7 @@ test "the boat is where a plain list of the answers says" (steps: List<Step>) {
     match step {
       :answer(when, who, is_met) => {
         wanted[(when, who)] = if is_met { 3 } else { 2 }
-        voyage.check_in(day(when), who, is_met) catch _ {}
+        voyage.check_in(day(when), who, is_met, day(when)) catch _ {}
       }
       :take_back(when, who) => {
         wanted.swap_remove((when, who))
