@@ -32,12 +32,10 @@ pub type Voyage {
   claim every method {
     if old @crew.is_sound() { @crew.is_sound() }
   }
-  // A session keeps its leg, and a new one is on the leg that's being sailed.
+  // A session keeps its leg. Only two methods begin one, and each claims which leg it goes on.
   claim every method { keeps_legs(old @logbook, @logbook) }
-  claim every method {
-    every day, session in @logbook.sessions {
-      old @logbook.sessions.has(day) or session.leg == @islands.size - 1
-    }
+  claim every method except [check_in, answer] {
+    every day, _ in @logbook.sessions { old @logbook.sessions.has(day) }
   }
   // Each check-in is by a member and on a leg, so there's a postcard for it to go on.
   claim every _, session in @logbook.sessions {
@@ -138,6 +136,19 @@ pub fn Voyage.set_sail(edit self, sessions_a_week: SessionsAWeek, today: Date) {
   @islands.push(Island { mile, pace: expected, announced_on: today })
 }
 
+// The day has passed, and there's already a postcard from after it.
+spec fn Voyage.is_late(self, day: Date, today: Date) -> Bool {
+  day < today and any leg in 0..@leg() { day < @landfall_day(leg) }
+}
+
+// A late session goes on the first postcard from after it, and any other on the leg being sailed.
+spec fn Voyage.is_leg_for(self, leg: Size, day: Date, today: Date) -> Bool {
+  if not @is_late(day, today) { return leg == @leg() }
+  leg < @leg()
+    and day < @landfall_day(leg)
+    and every earlier in 0..leg { @landfall_day(earlier) <= day }
+}
+
 // Records a member's answer, in place of any that they've given that day.
 pub fn Voyage.check_in(edit self, day: Date, member: MemberId, is_met: Bool, today: Date) {
   require @has_sailed() and member < @crew.members.size
@@ -158,6 +169,10 @@ pub fn Voyage.check_in(edit self, day: Date, member: MemberId, is_met: Bool, tod
   claim if old @logbook.check_in_of(day, member) is none { never fails }
   claim if fails { identical(self, old self) }
   claim keeps_the_rest(old @logbook, @logbook, day, member)
+
+  claim if not old @logbook.sessions.has(day) {
+    (old self).is_leg_for(@logbook.sessions[day].leg, day, today)
+  }
 
   // Correcting an old answer doesn't change the target that it was about.
   target = @logbook.check_in_of(day, member)?.target else @crew.members[member].target
@@ -312,10 +327,30 @@ pub fn Voyage.answer(edit self, day: Date, member: MemberId, is_met: Bool, today
   claim if old @logbook.check_in_of(day, member) is none { never fails }
   claim if fails { identical(self, old self) }
 
+  spec is_new = not old @logbook.sessions.has(day)
+  claim if is_new {
+    (old self).is_leg_for(@logbook.sessions[day].leg, day, today)
+  }
+
+  // A forgotten session never puts anyone aboard for a leg that began after it. And no new session
+  // changes the date on a postcard that has anyone on it.
+  claim if is_new and day < today {
+    every leg in 0..old @leg() {
+      if day < (old self).landfall_day(leg) { @logbook.sessions[day].leg <= leg }
+    }
+  }
+
+  claim if is_new {
+    every leg in 0..old @leg() {
+      (old self).days_on(leg).is_empty() or @landfall_day(leg) == (old self).landfall_day(leg)
+    }
+  }
+
   // The answer comes after the landfall. It has no say in where the next island goes, and isn't on
-  // the postcard of the leg that has ended.
-  claim if succeeds { result == old @is_overdue(day) }
-  claim if old @is_overdue(day) {
+  // the postcard of the leg that has ended. A late session makes no landfall.
+  spec lands = old @is_overdue(day) and not old @is_late(day, today)
+  claim if succeeds { result == lands }
+  claim if lands {
     @islands.size == old @islands.size + 1
       and is_next_island(old self, @islands[@leg()], day)
       and @logbook.sessions.get(day)?.leg == @leg()

@@ -130,3 +130,36 @@ test "the boat is where a plain list of the answers says" (steps: List<Step>) {
     expect voyage.miles_into_leg() == answers.values().sum() - landed_at
   }
 }
+
+test "a late session makes no landfall, even if it's after all of this leg's" {
+  // An earlier version put days 1 to 3 on the second leg, and they reach its island.
+  var voyage = arrived()
+  expect voyage.go_ashore(day(14))
+  for number in 1..=3 { hold_session(edit voyage, number, [0, 1, 2]) }
+  expect voyage.has_arrived() and not voyage.answer(day(10), 0, true, day(21))
+  expect voyage.days_on(0) == [day(0), day(7), day(10), day(14)]
+  expect voyage.days_on(1) == [day(1), day(2), day(3)] and voyage.leg() == 1
+}
+
+test "a saved session keeps its leg when it's added to, whatever its date" {
+  var voyage = arrived()
+  expect voyage.go_ashore(day(14))
+  hold_session(edit voyage, 1, [0])
+  expect not voyage.answer(day(1), 1, true, day(21)) and voyage.days_on(1) == [day(1)]
+}
+
+test "today's session is on the leg being sailed, even if a postmark is in the future" {
+  var voyage = arrived()
+  expect voyage.go_ashore(day(10))
+  expect not voyage.answer(day(10), 0, true, day(10)) and voyage.days_on(1) == [day(10)]
+}
+
+test "an emptied session goes back on its postcard, unless it was the leg's last" {
+  (number, leg) = each((7, 0), (14, 1))
+  var voyage = arrived()
+  expect voyage.go_ashore(day(14))
+  hold_session(edit voyage, 21, [0, 1, 2])
+  for member in 0..2 { voyage.take_back(day(number), member) }
+  expect not voyage.answer(day(number), 0, true, day(21))
+  expect voyage.logbook.sessions[day(number)].leg == leg
+}
