@@ -20,24 +20,9 @@ It's written in Stet, whose pages are experimental. It has been tried only in Ch
     stet prove          # proves the claims
     stet release        # writes site/dist, which works from any folder of a static host
 
-## Questions for the owner
+## What's been decided
 
-1. **Which postcard should a late entry go on?** A missed session goes on the leg being sailed, even
-   if it was held before the last landfall. If Dot came back at that session, her welcome moves to
-   the next postcard, which names her even if she came to nothing else. The same happens if an old
-   session's only check-in is undone and tapped again. It could go on the leg of its date instead,
-   which would add to a postcard that may have been printed.
-2. **Should the first leg count everyone on the list?** It does. If 20 are listed and 8 come, it takes
-   five to eight weeks, and its postcard's miles count people who never came. Set sail could ask how
-   many usually come.
-3. **What about a session that a wrong clock dated in the future?** Until it's undone in the Logbook,
-   it dates its leg's postcard, and that landfall waits for someone to press Go ashore. It could be
-   ignored, but the page can't tell whether the clock was wrong then or is wrong now.
-4. **Should a saved voyage that can't be read be offered as a file?** The page says that it can't be
-   read, and the next change starts a new voyage without asking. The old text stays in the browser
-   under `class-voyage.unread`, where only a programmer would find it.
-
-## Where the brief was open
+The brief left these open, and they're now settled.
 
 - **Does someone who misses their target move the boat?** Yes. Coming is 2 miles, and meeting the
   target makes it 3. A return is celebrated, but earns no extra miles.
@@ -54,10 +39,17 @@ It's written in Stet, whose pages are experimental. It has been tried only in Ch
   leaves out first sessions, since everyone is new.
 - **Can a mistake be undone?** Any check-in can, unless that would put the boat back behind an island
   where the class has landed. Postcards follow corrections and changes of name. There's one session
-  a day, and a missed one can be entered for 90 days. It counts towards the leg being sailed.
+  a day, and a missed one can be entered for 90 days.
+- **Which postcard does a missed session go on?** The first whose postmark is later than its day, and
+  then it makes no landfall. If there's none, it's treated as today's would be. A postmark is the day
+  of the leg's last session. A saved session keeps its leg, but one that's emptied and entered again
+  is a new one, so a leg's last session may then go on the next leg.
+- **What about a session that a wrong clock dated in the future?** It counts until it's undone in the
+  Logbook. So it dates its leg's postcard, and that landfall waits for someone to press Go ashore.
 - **Can someone leave?** They can be taken off the list. Their miles and postcards stay.
 - **What if a backup has two members with one name?** It's refused with the reason, as is any other
-  crew that breaks the crew's rules, which are below.
+  crew that breaks the crew's rules, which are below. Those are checked on a backup, and not on the
+  voyage that's already in the browser.
 - **What if the browser can't save?** A notice says so at the foot of the window. The changes stay on
   the page, go into a backup, and are included in the next save that works.
 - **What if two tabs change one member?** A member's form closes, unsaved, when another tab changes
@@ -82,9 +74,12 @@ These hold for every voyage. The claims are beside the code, in the files of rul
   next island, until only a week is left. The figure for the miles carried over is the same before
   the landfall, on the postcard and on the next leg. After that it follows the ended legs'
   check-ins, and is 0 if corrections have left none to spare.
-- **A new session is on the leg being sailed,** and stays there for as long as anyone is in it. If the
-  boat has arrived, and the session is later than all of that leg's, its first tap makes the
-  landfall. That tap belongs to the new leg, and has no say in where its island goes.
+- **A new session for a past day goes on the first postcard with a later postmark,** if there is one.
+  It then makes no landfall, and its miles all count. No new session changes the postmark of a card
+  that has anyone on it, and every session keeps its leg for as long as anyone is in it.
+- **Any other new session is on the leg being sailed.** If the boat has arrived, and the session is
+  later than all of that leg's, its first tap makes the landfall. That tap belongs to the new leg,
+  and has no say in where its island goes.
 - **A postcard has everyone who came on that leg, once, and nobody else,** in alphabetical order.
   Names that sort alike are in the order of joining. Each has just the returns and milestones that
   they earned on that leg, and so does the day's good news for its day.
@@ -101,12 +96,13 @@ These hold for every voyage. The claims are beside the code, in the files of rul
 ### Where the proofs stop
 
 - They're about the values that the screens are given, and not about what's drawn or printed.
-- "On that leg" means at a session that belongs to the leg, whatever its date. See question 1.
+- "On that leg" means at a session that belongs to the leg, whatever its date. Earlier versions put
+  every missed session on the leg being sailed, and those stay there.
 - They share their helpers for text with the code, and those are only tested: dropping stray spaces,
   deciding that two names or targets are the same, and putting two names in alphabetical order. Names
   that only look alike, such as O'Neil and O’Neil, count as different.
 - The compiler checks that only `change` and `replace_voyage` in `club.stet` write what's saved. That
-  `change` is given the right step, day and member is only tested.
+  `change` is given the right step, days and member is only tested.
 - The first leg's length comes from the size of the list, so its miles do count members who never
   come.
 - A backup or a saved voyage is checked as it's read: its islands are in order, the boat isn't

@@ -127,9 +127,9 @@ test "a forgotten session goes on the postcard of its time, and its miles carry 
 
   enter_late(tab, "Dot", "2027-04-13")
   enter_late(tab, "Bo", "2027-02-22")
-  rows = tab.texts(css("tbody tr"))
-  expect rows.has("Tue, Apr 13, 2027 Teapot Island 1 2 Open")
-  expect rows.has("Mon, Feb 22, 2027 Lantern Rock 1 2 Open")
+  expect cells(tab)[8..10] == ["Tue, Apr 13, 2027", "Teapot Island"]
+  tab.click("Next page")
+  expect cells(tab) == ["Mon, Feb 22, 2027", "Lantern Rock", "1", "2"]
   expect postcard_from(tab, "Lantern Rock")[1].ends_with("arrived with 4 to spare")
   expect postcard_from(tab, "Teapot Island") == [
     "Apr 26, 2027",

@@ -5,6 +5,8 @@ import ./crew { Crew, Member, as_typed, changes_only }
 import ./logbook { CheckIn, Logbook, MemberId, keeps_legs, keeps_the_rest }
 import ./pace { Pace, SessionsAWeek }
 
+part proofs/voyage
+
 // `mile` is its distance from the harbour, and `pace` is the one that it was placed by.
 pub data Island is Json { mile: Int, pace: Pace, announced_on: Date }
 
@@ -136,9 +138,11 @@ pub fn Voyage.set_sail(edit self, sessions_a_week: SessionsAWeek, today: Date) {
   @islands.push(Island { mile, pace: expected, announced_on: today })
 }
 
-// The day has passed, and there's already a postcard from after it.
+// The day has passed with no session logged, and there's already a postcard from after it.
 spec fn Voyage.is_late(self, day: Date, today: Date) -> Bool {
-  day < today and any leg in 0..@leg() { day < @landfall_day(leg) }
+  day < today
+    and not @logbook.sessions.has(day)
+    and any leg in 0..@leg() { day < @landfall_day(leg) }
 }
 
 // A late session goes on the first postcard from after it, and any other on the leg being sailed.
@@ -147,6 +151,19 @@ spec fn Voyage.is_leg_for(self, leg: Size, day: Date, today: Date) -> Bool {
   leg < @leg()
     and day < @landfall_day(leg)
     and every earlier in 0..leg { @landfall_day(earlier) <= day }
+}
+
+// The ended leg that a new session belongs on, if it's late.
+fn Voyage.late_leg(self, day: Date, today: Date) -> Size? {
+  claim (result is not none) == @is_late(day, today)
+  claim @is_leg_for(result else @leg(), day, today)
+
+  if day >= today or @logbook.sessions.has(day) { return none }
+  for leg in 0..@leg() {
+    if day < @landfall_day(leg) { return leg }
+  }
+
+  none
 }
 
 // Records a member's answer, in place of any that they've given that day.
@@ -170,6 +187,10 @@ pub fn Voyage.check_in(edit self, day: Date, member: MemberId, is_met: Bool, tod
   claim if fails { identical(self, old self) }
   claim keeps_the_rest(old @logbook, @logbook, day, member)
 
+  claim every other: Date {
+    other == day or @logbook.sessions.get(other)?.leg == old @logbook.sessions.get(other)?.leg
+  }
+
   claim if not old @logbook.sessions.has(day) {
     (old self).is_leg_for(@logbook.sessions[day].leg, day, today)
   }
@@ -181,7 +202,7 @@ pub fn Voyage.check_in(edit self, day: Date, member: MemberId, is_met: Bool, tod
     fail Refusal.behind_landfall
   }
 
-  @logbook.record(day, member, check_in, @leg())
+  @logbook.record(day, member, check_in, @late_leg(day, today) else @leg())
 }
 
 // Takes back a check-in that was made by mistake.
@@ -328,7 +349,8 @@ pub fn Voyage.answer(edit self, day: Date, member: MemberId, is_met: Bool, today
   claim if fails { identical(self, old self) }
 
   spec is_new = not old @logbook.sessions.has(day)
-  claim if is_new {
+  spec lands = old @is_overdue(day) and not old @is_late(day, today)
+  claim if is_new and not lands {
     (old self).is_leg_for(@logbook.sessions[day].leg, day, today)
   }
 
@@ -348,7 +370,6 @@ pub fn Voyage.answer(edit self, day: Date, member: MemberId, is_met: Bool, today
 
   // The answer comes after the landfall. It has no say in where the next island goes, and isn't on
   // the postcard of the leg that has ended. A late session makes no landfall.
-  spec lands = old @is_overdue(day) and not old @is_late(day, today)
   claim if succeeds { result == lands }
   claim if lands {
     @islands.size == old @islands.size + 1
@@ -358,7 +379,14 @@ pub fn Voyage.answer(edit self, day: Date, member: MemberId, is_met: Bool, today
     @islands == old @islands
   }
 
-  has_landed = @go_ashore_before(day)
+  has_landed = @late_leg(day, today) is none and @go_ashore_before(day)
+
+  // The new postcard is from before this day, so a landfall doesn't make the session late.
+  proof keeps_postmarks(old self, self)
+  prove if has_landed { @landfall_day(old @leg()) < day and not @is_late(day, today) }
+
   @check_in(day, member, is_met, today)
+  prove every other, _ in @logbook.sessions { other == day or old @logbook.sessions.has(other) }
+  proof if is_new { keeps_postmarks(old self, self) }
   has_landed
 }
