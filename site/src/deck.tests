@@ -31,6 +31,14 @@ test "a modest target and an ambitious one move the boat equally, and coming mov
   expect tab.texts(css(".news li")) == ["Welcome aboard, Ada, Cy and Dot!"]
 }
 
+test "the thanks is the same whether or not the target was met" {
+  tab = open_with(voyage_of(["Ann", "Bo"]))
+  answer(tab, "Ann", true)
+  answer(tab, "Bo", false)
+  expect tab.is_visible("Welcome aboard, Ann! You moved the boat.")
+  expect tab.is_visible("Welcome aboard, Bo! You moved the boat.")
+}
+
 test "the boat and its wake are drawn where the miles put them" {
   var voyage = fresh()
   hold_session(edit voyage, -7, [0, 1, 2])
