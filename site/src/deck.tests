@@ -1,5 +1,5 @@
 import json
-import test_tabs { css, open_tab, wait }
+import test_tabs { BrowserTab, css, open_tab, wait }
 import ./helpers { answer, day, hold_session, open_with, voyage_of }
 import ./voyage { Voyage }
 
@@ -37,6 +37,37 @@ test "the thanks is the same whether or not the target was met" {
   answer(tab, "Bo", false)
   expect tab.is_visible("Welcome aboard, Ann! You moved the boat.")
   expect tab.is_visible("Welcome aboard, Bo! You moved the boat.")
+}
+
+// Every line on the screen, but for those with the chart's figures.
+fn seen_by_the_queue(tab: BrowserTab) -> List<Text> {
+  figures = tab.texts(css(".progress h2, .progress p"))
+  tab.screen()
+    .lines()
+    .filter(line => not figures.has(line) and not line.starts_with("(The boat is "))
+    .map(line => "{line}")
+}
+
+// Reaching a new target or an island is cheered, so none of these is such a day.
+test "whatever the occasion, only the chart's figures tell a yes from a no" {
+  (earlier, greeting): (List<Int>, Text) = each(
+    ([], "Welcome aboard, Dot!"),
+    ([-7], "Thank you, Dot!"),
+    ([-21], "Welcome back, Dot! It's lovely to see you."),
+    ([-9, -8, -7, -6, -5, -4, -3, -2, -1], "It's Dot's 10th session!"),
+  )
+  var voyage = voyage_of(["Dot", "Ada", "Bert", "Cy", "Eve", "Flo", "Gus"])
+  for number in [-14, -7] { hold_session(edit voyage, number, [1]) }
+  for number in earlier { hold_session(edit voyage, number, [0]) }
+
+  seen = [true, false].map(is_met => {
+    tab = open_with(voyage)
+    answer(tab, "Dot", is_met)
+    seen_by_the_queue(tab)
+  })
+
+  expect seen[0] == seen[1]
+  expect seen[0].any(line => line.starts_with("{greeting} You moved the boat."))
 }
 
 test "the boat and its wake are drawn where the miles put them" {
