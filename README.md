@@ -25,7 +25,8 @@ It's written in Stet, whose pages are experimental. It has been tried only in Ch
 The brief left these open, and they're now settled.
 
 - **Does someone who misses their target move the boat?** Yes. Coming is 2 miles, and meeting the
-  target makes it 3. A return is celebrated, but earns no extra miles.
+  target makes it 3. A return is celebrated, but earns no extra miles. The thanks says "You moved
+  the boat" for either answer, though the chart's figures still move by 2 or 3.
 - **How far is "a few weeks"?** Three weeks from the last island, at the average of the last four
   weeks in which the class met. Weeks with no session are skipped, so a closed pool doesn't shrink
   the leg. If the miles carried over would leave less than a week to sail, the island goes a week

@@ -79,10 +79,11 @@ pub view CheckInDialog(day: Date, id: MemberId, on.close) {
   }
 }
 
+// It leaves out the miles, which would tell the queue whether the target was met.
 fn thanks(day: Date, id: MemberId) -> Text {
   name = club.voyage.crew.members[id].name
   occasion = occasions.on_days(club.voyage.logbook, id, [day]).first()
   greeting = occasion.map(it => wording.cheer(name, it)) else "Thank you, {name}!"
-  moved = "{greeting} You moved the boat {wording.miles(club.voyage.logbook.miles_of(day, id))}."
+  moved = "{greeting} You moved the boat."
   if club.voyage.has_arrived() { "{moved} Land ho!" } else { moved }
 }

@@ -23,7 +23,7 @@ test "a modest target and an ambitious one move the boat equally, and coming mov
   answer(tab, "Ada", true)
   expect tab.texts(headline) == ["18 miles to Lantern Rock"]
   answer(tab, "Cy", false)
-  expect tab.is_visible("Welcome aboard, Cy! You moved the boat 2 miles.")
+  expect tab.is_visible("Welcome aboard, Cy! You moved the boat.")
   tab.reload()
   expect tab.texts(css(".progress p"))
     == ["About 2 weeks away, at our pace. We've sailed 8 of 24 miles."]
@@ -125,10 +125,10 @@ test "someone who comes back is welcomed, with dolphins and the usual miles" {
   for number in [-14, -7] { hold_session(edit voyage, number, [1]) }
   tab = open_with(voyage)
   answer(tab, "Ada", true)
-  expect tab.is_visible("Thank you, Ada! You moved the boat 3 miles.")
+  expect tab.is_visible("Thank you, Ada! You moved the boat.")
   expect tab.count(css(".dolphin")) == 0
   answer(tab, "Dot", false)
-  expect tab.is_visible("Welcome back, Dot! It's lovely to see you. You moved the boat 2 miles.")
+  expect tab.is_visible("Welcome back, Dot! It's lovely to see you. You moved the boat.")
   expect tab.texts(css(".news li")) == ["Welcome back, Dot! It's lovely to see you."]
   expect tab.count(css(".dolphin")) == 2
 }

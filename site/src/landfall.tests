@@ -23,7 +23,7 @@ test "the class goes ashore, gets its postcard, and sails on with the extra mile
   expect not tab.is_visible("Go ashore")
   answer(tab, "Zoe", true)
   expect tab.texts(headline) == ["Land ho! It's Lantern Rock"]
-  expect tab.is_visible("Thank you, Zoe! You moved the boat 3 miles. Land ho!")
+  expect tab.is_visible("Thank you, Zoe! You moved the boat. Land ho!")
   answer(tab, "Ada", false)
   expect tab.has_text(css(".land-ho"), " 2 miles will carry into the next leg.")
   tab.click("Go ashore")
