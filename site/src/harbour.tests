@@ -1,4 +1,6 @@
 import test_tabs { BrowserTab, css, open_tab, role }
+import ./helpers { answer, open_with }
+import ./voyage { Voyage }
 
 with test_tabs
 
@@ -23,6 +25,36 @@ test "a class gathers its crew, and sets sail" {
   expect tab.has_text(css(".set-sail"), "For a crew of 2, the first island will be 36 miles away.")
   tab.click("Set sail")
   expect not tab.is_visible("Set sail")
+}
+
+const turnout = "How many usually come?"
+
+fn in_harbour(listed: Int) -> BrowserTab {
+  var voyage = Voyage()
+  for name in ["Ann", "Bo"] { voyage.add_member(name, "Float") }
+  for number in 3..=listed { voyage.add_member("Margaret {number}", "Float") }
+  open_with(voyage)
+}
+
+fn previews(tab: BrowserTab, crew: Int, miles: Int) -> Bool {
+  tab.texts(css(".set-sail [role=status]")) == [
+    "For a crew of {crew}, the first island will be {miles} miles away. It won't move after that.",
+  ]
+}
+
+test "the first island is placed for those who usually come, and everyone sails" {
+  tab = in_harbour(20)
+  expect previews(tab, 20, 240)
+  tab.type(turnout, "8")
+  expect previews(tab, 8, 96)
+  add(tab, "Zoe", "Float")
+  expect previews(tab, 8, 96) and tab.value(turnout) == "8"
+  tab.click("Set sail")
+  expect tab.texts(css(".progress h2")) == ["96 miles to Lantern Rock"]
+  expect tab.count(css(".names button")) == 21
+  answer(tab, "Ann", true)
+  answer(tab, "Bo", false)
+  expect tab.texts(css(".progress h2")) == ["91 miles to Lantern Rock"]
 }
 
 test "a mistake is explained, and what was typed is kept" {
