@@ -12,6 +12,9 @@ pub type Pace = Int where it >= 1
 
 pub type SessionsAWeek = Int where 1 <= it <= 7
 
+// How many members come to a session.
+pub type Headcount = Size where it >= 1
+
 // The first leg has no turnout to go by. Counting everyone as coming and nobody as meeting their
 // target is about the same as three in four coming, and most of those meeting it.
 pub fn expected_pace(members: Size, sessions_a_week: SessionsAWeek) -> Pace {

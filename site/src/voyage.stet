@@ -3,7 +3,7 @@ import json { Json }
 import time { Date }
 import ./crew { Crew, Member, as_typed, changes_only }
 import ./logbook { CheckIn, Logbook, MemberId, keeps_legs, keeps_the_rest }
-import ./pace { Pace, SessionsAWeek }
+import ./pace { Pace, SessionsAWeek, Headcount }
 
 part proofs/voyage
 
@@ -120,14 +120,26 @@ pub fn Voyage.set_listed(edit self, id: MemberId, is_listed: Bool) {
 }
 
 // Announces the first island. It does nothing if that's been done, or if nobody is on the list.
-pub fn Voyage.set_sail(edit self, sessions_a_week: SessionsAWeek, today: Date) {
-  spec sailors = old @crew.members.count(it => it.is_listed)
-  claim if old @has_sailed() or sailors == 0 {
+// If the class hasn't said how many usually come, that's taken to be the whole list.
+pub fn Voyage.set_sail(
+  edit self,
+  sessions_a_week: SessionsAWeek,
+  today: Date,
+  usually_come: Headcount? = none,
+) {
+  spec listed = old @crew.members.count(it => it.is_listed)
+  spec sailors = if usually_come is some(count) and count < listed { count } else { listed }
+  claim if old @has_sailed() or listed == 0 {
     identical(self, old self)
   } else {
     @islands.size == 1
       and @islands[0].pace == 2 * sailors * sessions_a_week
       and @islands[0].mile == 3 * @islands[0].pace
+  }
+
+  // Those who usually come get there in three weeks, even if none of them ever meets a target.
+  claim if not old @has_sailed() and listed > 0 and usually_come is some(count) {
+    @islands[0].mile <= 3 * sessions_a_week * count * 2
   }
 
   members = @crew.listed().size
