@@ -30,7 +30,9 @@ The brief left these open, and they're now settled.
 - **How far is "a few weeks"?** Three weeks from the last island, at the average of the last four
   weeks in which the class met. Weeks with no session are skipped, so a closed pool doesn't shrink
   the leg. If the miles carried over would leave less than a week to sail, the island goes a week
-  beyond the boat. The first leg counts 2 miles for each member at each of three weeks' sessions.
+  beyond the boat. The first leg counts 2 miles for each member who usually comes, at each of three
+  weeks' sessions. Set sail asks how many that is. It follows the size of the list until someone
+  chooses, and is never more than that.
 - **When is a landfall?** When someone presses Go ashore, so that the whole class can check in
   first. If nobody does, the next session's first answer does it. A latecomer on the same day is
   still on the postcard.
@@ -68,8 +70,8 @@ These hold for every voyage. The claims are beside the code, in the files of rul
   an island where the class has landed, and then nothing changes.
 - **An island never moves once it's announced,** whichever of the voyage's steps is taken. Restoring
   a backup or starting again replaces the whole voyage, and those are only done after a yes.
-- **Each island is placed as described above:** the first by the size of the list, and the others by
-  the pace of the last four weeks. The class can go ashore exactly when the boat has reached the
+- **Each island is placed as described above:** the first by how many usually come, and the others
+  by the pace of the last four weeks. The class can go ashore exactly when the boat has reached the
   island and the leg has a session.
 - **Extra miles carry into the next leg,** every one of them. Each comes off the three weeks to the
   next island, until only a week is left. The figure for the miles carried over is the same before
@@ -104,8 +106,8 @@ These hold for every voyage. The claims are beside the code, in the files of rul
   that only look alike, such as O'Neil and O’Neil, count as different.
 - The compiler checks that only `change` and `replace_voyage` in `club.stet` write what's saved. That
   `change` is given the right step, days and member is only tested.
-- The first leg's length comes from the size of the list, so its miles do count members who never
-  come.
+- If nobody says how many usually come, the first leg's length comes from the size of the list, so
+  its miles do count members who never come.
 - A backup or a saved voyage is checked as it's read: its islands are in order, the boat isn't
   behind a landfall, and each check-in has a member and a leg. Its islands are otherwise taken as
   written, so a pace that's edited to an absurd figure can make Go ashore fail.

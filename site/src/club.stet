@@ -3,7 +3,7 @@ import locale
 import storage
 import time { Date }
 import ./logbook { MemberId }
-import ./pace { SessionsAWeek }
+import ./pace { Headcount, SessionsAWeek }
 import ./sample
 import ./voyage { Voyage }
 
@@ -70,9 +70,9 @@ pub fn revise_member(id: MemberId, name: Str, target: Str) {
 
 pub fn set_listed(id: MemberId, is_listed: Bool) { change(it => it.set_listed(id, is_listed)) }
 
-pub fn set_sail(sessions_a_week: SessionsAWeek) {
+pub fn set_sail(sessions_a_week: SessionsAWeek, usually_come: Headcount?) {
   day = @today
-  change(it => it.set_sail(sessions_a_week, day))
+  change(it => it.set_sail(sessions_a_week, day, usually_come))
 }
 
 pub fn check_in(day: Date, member: MemberId, is_met: Bool) {

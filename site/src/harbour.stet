@@ -6,7 +6,7 @@ import ./club
 import ./crew_forms { CrewList, NewMemberForm }
 import ./leg_chart { LegChart }
 import ./logbook { miles_for_coming, miles_for_meeting_target }
-import ./pace { SessionsAWeek }
+import ./pace { Headcount, SessionsAWeek }
 
 // The address may be for another screen, as it is after Start again.
 fn show_today() { router.replace("?screen=today") }
@@ -16,8 +16,8 @@ fn try_sample() {
   show_today()
 }
 
-fn set_sail(sessions_a_week: SessionsAWeek) {
-  club.set_sail(sessions_a_week)
+fn set_sail(sessions_a_week: SessionsAWeek, usually_come: Headcount?) {
+  club.set_sail(sessions_a_week, usually_come)
   show_today()
 }
 
@@ -56,9 +56,14 @@ pub view Harbour() {
 
 view SetSailForm(sailors: Size, unadded_name: Str) {
   var sessions_a_week: SessionsAWeek = 2
+  var usually_come: Headcount? = none
+  live headcount = pace.expected_headcount(sailors, @usually_come)
   live is_ready = sailors > 0 and unadded_name.is_empty()
 
-  <form class="stack set-sail" on.submit={if @is_ready { set_sail(@sessions_a_week) }}>
+  <form
+    class="stack set-sail"
+    on.submit={if @is_ready { set_sail(@sessions_a_week, @usually_come) }}
+  >
     <label>
       "The class meets"
       <select value={edit @sessions_a_week}>
@@ -67,6 +72,14 @@ view SetSailForm(sailors: Size, unadded_name: Str) {
         for count in 3..=7 { <option value="{count}">"{count} times a week"</option> }
       </select>
     </label>
+    if sailors > 0 {
+      <label>
+        "How many usually come?"
+        <select value={@headcount} on.change={@usually_come = value}>
+          for count in 1..=sailors { <option value="{count}">"{count}"</option> }
+        </select>
+      </label>
+    }
     <button class="primary large" disabled={not @is_ready}>
       <Icon name={icons.sailboat}/>"Set sail"
     </button>
@@ -76,8 +89,8 @@ view SetSailForm(sailors: Size, unadded_name: Str) {
       } else if sailors == 0 {
         "Add the crew first. More can join along the way."
       } else {
-        miles = pace.next_island_mile(0, 0, pace.expected_pace(sailors, @sessions_a_week))
-        "For a crew of {sailors}, the first island will be {miles} miles away. It won't move after that."
+        miles = pace.next_island_mile(0, 0, pace.expected_pace(@headcount, @sessions_a_week))
+        "For a crew of {@headcount}, the first island will be {miles} miles away. It won't move after that."
       }
     </p>
   </form>

@@ -57,6 +57,26 @@ test "the first island is placed for those who usually come, and everyone sails"
   expect tab.texts(css(".progress h2")) == ["91 miles to Lantern Rock"]
 }
 
+fn take_off(tab: BrowserTab, name: Str) {
+  tab.click("Change {name}")
+  tab.click("Take off the list")
+}
+
+test "how many usually come follows the list until it's chosen, and is never more than the list" {
+  tab = in_harbour(2)
+  expect tab.value(turnout) == "2"
+  for name in ["Cy", "Dot"] { add(tab, name, "Float") }
+  expect tab.value(turnout) == "4" and previews(tab, 4, 48)
+  expect tab.count(css(".set-sail label + label option")) == 4
+  tab.type(turnout, "1")
+  expect previews(tab, 1, 12)
+  tab.type(turnout, "3")
+  for name in ["Cy", "Dot"] { take_off(tab, name) }
+  expect tab.value(turnout) == "2" and previews(tab, 2, 24)
+  tab.click("Set sail")
+  expect tab.texts(css(".progress h2")) == ["24 miles to Lantern Rock"]
+}
+
 test "a mistake is explained, and what was typed is kept" {
   tab = open_tab("/")
   add(tab, "Ada", " ")

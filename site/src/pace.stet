@@ -15,8 +15,12 @@ pub type SessionsAWeek = Int where 1 <= it <= 7
 // How many members come to a session.
 pub type Headcount = Size where it >= 1
 
-// The first leg has no turnout to go by. Counting everyone as coming and nobody as meeting their
-// target is about the same as three in four coming, and most of those meeting it.
+// The whole list, until the class says how many usually come, and never more than that.
+pub fn expected_headcount(listed: Size, usually_come: Headcount?) -> Size {
+  min(usually_come else listed, listed)
+}
+
+// The first leg has no sessions to go by, so it doesn't count on anyone meeting their target.
 pub fn expected_pace(members: Size, sessions_a_week: SessionsAWeek) -> Pace {
   require members >= 1
 

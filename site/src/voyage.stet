@@ -142,7 +142,7 @@ pub fn Voyage.set_sail(
     @islands[0].mile <= 3 * sessions_a_week * count * 2
   }
 
-  members = @crew.listed().size
+  members = pace.expected_headcount(@crew.listed().size, usually_come)
   if @has_sailed() or members == 0 { return }
 
   expected = pace.expected_pace(members, sessions_a_week)
