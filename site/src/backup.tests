@@ -1,6 +1,6 @@
 import json
 import test_tabs { BrowserTab, css, open_tab, role }
-import ./helpers { answer, hold_session, open_with, voyage_of }
+import ./helpers { answer, hold_session, march_class, open_with, voyage_of }
 import ./voyage { Voyage }
 
 with test_tabs
@@ -158,4 +158,42 @@ test "a saved voyage that can't be read is reported" {
   tab.store(:unsent, "class-voyage", "\{\"crew\": 7")
   tab.reload()
   expect tab.has_text(css(".alert"), "couldn't be read") and tab.is_visible("Restore a backup")
+}
+
+const unread_button = "Download the unread voyage"
+
+fn cut_short() -> Text {
+  saved = json.encode(march_class())
+  saved[..saved.size - 9]
+}
+
+fn downloaded_by(tab: BrowserTab, button: Str) -> Text {
+  earlier = tab.downloads().size
+  tab.click(button)
+  tab.downloads()[earlier].text()
+}
+
+fn add_cy(tab: BrowserTab) {
+  tab.type("Name", "Cy")
+  tab.click("Walk two widths")
+  tab.click("Add to the crew")
+}
+
+test "an unread voyage can be downloaded, even after a new one has set sail" {
+  tab = open_tab("/")
+  tab.store(:unsent, "class-voyage", cut_short())
+  tab.reload()
+  expect tab.has_text(css(".alert"), unread_button)
+  expect downloaded_by(tab, unread_button) == cut_short()
+  add_cy(tab)
+  expect downloaded_by(tab, unread_button) == cut_short()
+  tab.click("Set sail")
+  tab.reload()
+  tab.click("Logbook")
+  expect downloaded_by(tab, unread_button) == cut_short()
+}
+
+test "a browser that never held an unread voyage doesn't offer one" {
+  expect not open_tab("/").is_visible(unread_button)
+  expect not at_sea().is_visible(unread_button)
 }
