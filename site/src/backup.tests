@@ -197,3 +197,66 @@ test "a browser that never held an unread voyage doesn't offer one" {
   expect not open_tab("/").is_visible(unread_button)
   expect not at_sea().is_visible(unread_button)
 }
+
+type Sequel =
+  | reloading
+  | trying_the_sample
+  | failing_to_save
+  | restoring
+  | starting_again
+  | other_tab_adding
+
+fn carry_on(tab: BrowserTab, sequel: Sequel) {
+  match sequel {
+    :reloading => tab.reload()
+    :trying_the_sample => tab.click("Try a sample class")
+    :failing_to_save => {
+      tab.set_storage_full(true)
+      add_cy(tab)
+    }
+    :restoring | :starting_again => {
+      choose(tab, json.encode(march_class()))
+      tab.click("Restore")
+      tab.click("Logbook")
+      tab.click("Start again")
+      tab.click(if sequel == :restoring { "Cancel" } else { "Erase it" })
+    }
+    :other_tab_adding => add_cy(open_tab("/"))
+  }
+}
+
+test "whatever the unread text is, and whatever happens next, it's offered unchanged" {
+  set_time_limit(120s)
+  off_the_chart = json.encode(march_class()).replace(`"leg":0`, `"leg":1`)
+  text = each(cut_short(), off_the_chart, " Zoë's log ⛵\r\n")
+  tab = open_tab("/")
+  tab.store(:unsent, "class-voyage", text)
+  carry_on(tab, each(Sequel.all))
+  expect downloaded_by(tab, unread_button) == text
+}
+
+test "a tab that only meets the unread text as it saves offers it too" {
+  tab = open_tab("/")
+  tab.store(:unsent, "class-voyage", cut_short(), is_heard: false)
+  add_cy(tab)
+  expect downloaded_by(tab, unread_button) == cut_short()
+}
+
+test "each unread voyage is offered for as long as the browser holds it" {
+  tab = open_tab("/")
+  for number in 1..=11 {
+    tab.store(:unsent, "class-voyage", "Text {number}")
+    add_cy(tab)
+    expect downloaded_by(tab, unread_button) == "Text {number}"
+  }
+
+  for number in 1..=10 {
+    expect downloaded_by(tab, "Download earlier voyage {number}") == "Text {number}"
+  }
+
+  for key in tab.stored_keys(:unsent) {
+    if key != "class-voyage" { tab.store(:unsent, key, none) }
+  }
+
+  expect not tab.is_visible(unread_button)
+}
