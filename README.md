@@ -53,6 +53,10 @@ The brief left these open, and they're now settled.
 - **What if a backup has two members with one name?** It's refused with the reason, as is any other
   crew that breaks the crew's rules, which are below. Those are checked on a backup, and not on the
   voyage that's already in the browser.
+- **What if the saved voyage can't be read?** The page says so, and the next change starts a new one.
+  **Download the unread voyage** gives the old text, unchanged. It's beside that notice, and then on
+  the first screen and under Safekeeping for as long as the browser holds the text, even after Start
+  again. If there are several such texts, each has a button.
 - **What if the browser can't save?** A notice says so at the foot of the window. The changes stay on
   the page, go into a backup, and are included in the next save that works.
 - **What if two tabs change one member?** A member's form closes, unsaved, when another tab changes

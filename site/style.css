@@ -131,5 +131,6 @@ button.inviting { background: var(--gold); color: var(--ink); font-weight: 700 }
 
 @media (width >= 56rem) { .logbook { grid-template-columns: minmax(0, 2fr) minmax(0, 1fr) } }
 .logbook td { height: 3.1rem }
+.unread button { white-space: normal }
 dialog.session { width: min(44rem, 100% - 1rem) }
 .session h2 { outline: none }

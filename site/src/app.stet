@@ -5,6 +5,7 @@ import site
 import widgets/dialog
 import widgets/toasts
 import ./album { Album }
+import ./backup { UnreadButtons }
 import ./club
 import ./crew_screen { CrewScreen }
 import ./deck { Deck }
@@ -84,9 +85,11 @@ view StorageWarning() {
     <p class="alert danger" role="alert">
       "This browser couldn't save the last change. Download a backup from the Logbook."
     </p>
-  } else if club.is_unreadable {
-    <p class="alert danger" role="alert">
-      "The voyage that was saved here couldn't be read. If you have a backup, restore it."
-    </p>
+  }
+  if club.is_unreadable {
+    <div class="alert danger row" role="alert">
+      <p>"The voyage that was saved here couldn't be read. If you have a backup, restore it."</p>
+      <UnreadButtons/>
+    </div>
   }
 }

@@ -94,6 +94,28 @@ pub view RestoreButton() {
   </uploads.FileButton>
 }
 
+// The files end in .json, so that one that has been repaired can be restored.
+pub view UnreadButtons() {
+  <div class="row unread">
+    for at, text in reverse club.unread_texts key at {
+      is_latest = at == club.unread_texts.size - 1
+      <button on.click={Files.download(File([text], "class-voyage-unread-{at + 1}.json"))}>
+        <Icon name={icons.download}/>
+        if is_latest { "Download the unread voyage" } else { "Download earlier voyage {at + 1}" }
+      </button>
+    }
+  </div>
+}
+
+pub view UnreadReminder() {
+  if not club.unread_texts.is_empty() {
+    <p>
+      "This browser still has a voyage that couldn't be read. Someone may be able to repair it."
+    </p>
+    <UnreadButtons/>
+  }
+}
+
 pub view Safekeeping() {
   <section class="card stack">
     <h2>"Safekeeping"</h2>
@@ -109,5 +131,6 @@ pub view Safekeeping() {
       <RestoreButton/>
       <button class="ghost" on.click={start_again()}>"Start again"</button>
     </div>
+    <UnreadReminder/>
   </section>
 }

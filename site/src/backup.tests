@@ -1,5 +1,5 @@
 import json
-import test_tabs { BrowserTab, css, open_tab, role }
+import test_tabs { BrowserTab, css, open_tab, role, wait }
 import ./helpers { answer, hold_session, march_class, open_with, voyage_of }
 import ./voyage { Voyage }
 
@@ -170,6 +170,7 @@ fn cut_short() -> Text {
 fn downloaded_by(tab: BrowserTab, button: Str) -> Text {
   earlier = tab.downloads().size
   tab.click(button)
+  wait(2s)  // A browser begins only a few downloads a second.
   tab.downloads()[earlier].text()
 }
 
@@ -243,9 +244,11 @@ test "a tab that only meets the unread text as it saves offers it too" {
 }
 
 test "each unread voyage is offered for as long as the browser holds it" {
+  set_time_limit(120s)
   tab = open_tab("/")
   for number in 1..=11 {
     tab.store(:unsent, "class-voyage", "Text {number}")
+    tab.reload()
     add_cy(tab)
     expect downloaded_by(tab, unread_button) == "Text {number}"
   }

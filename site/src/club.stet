@@ -7,9 +7,11 @@ import ./pace { Headcount, SessionsAWeek }
 import ./sample
 import ./voyage { Voyage }
 
+const saved_key = "class-voyage"
+
 // The area `:unsent` outlasts a tablet that's switched off straight after the last tap. If a save
 // fails, the slot's own notice says so above any dialog, however far the page has scrolled.
-live saved = storage.slot("class-voyage", Voyage(), area: :unsent)
+live saved = storage.slot(saved_key, Voyage(), area: :unsent)
 
 // While a visitor tries the sample class, it stands in for the saved one, and is never saved
 // itself.
@@ -19,6 +21,29 @@ pub live voyage = @trial else @saved.value
 pub live is_sample = @trial is not none
 pub live has_save_failed = @saved.has_failed
 pub live is_unreadable = @saved.is_unreadable
+
+// The saved texts that couldn't be read as a voyage, oldest first.
+pub var unread_texts: List<Text> = []
+
+live _other_tabs = storage.watch(saved_key, on.outside_change: @unread_texts = find_unread_texts())
+
+task follow_unread_texts {
+  restart on @saved.value, @is_unreadable
+
+  @unread_texts = find_unread_texts()
+}
+
+// Such a text stays under the slot's key until a save works. The slot then keeps it under
+// "class-voyage.unread", or if that's taken, "class-voyage.unread.2" and so on.
+fn find_unread_texts() -> List<Text> {
+  var texts = Storage.keys(:unsent)
+    .filter(key => key.starts_with("{saved_key}.unread"))
+    .sorted_by(key => key.size)
+    .filter_map(key => Storage.get(:unsent, key))
+  if @is_unreadable and Storage.get(:unsent, saved_key) is some(text) { texts.push(text) }
+
+  texts
+}
 
 // The leg whose landfall is being celebrated.
 pub var landfall: Size? = none

@@ -1,7 +1,7 @@
 // The first screen, where a class gathers its crew and sets sail.
 import icons { Icon }
 import router
-import ./backup { RestoreButton }
+import ./backup { RestoreButton, UnreadReminder }
 import ./club
 import ./crew_forms { CrewList, NewMemberForm }
 import ./leg_chart { LegChart }
@@ -36,6 +36,8 @@ pub view Harbour() {
         <button class="inviting large" on.click={try_sample()}>"Try a sample class"</button>
         <div class="end"><RestoreButton/></div>
       </div>
+      // Until a change is saved, the notice at the top of the page makes this offer.
+      if not club.is_unreadable { <UnreadReminder/> }
       <ol class="how">
         <li>
           <b>"Tap your name"</b>
