@@ -1,6 +1,6 @@
 import json
-import test_tabs { css }
-import ./helpers { answer, day, hold_session, open_with, voyage_of }
+import test_tabs { BoundingBox, BrowserTab, css }
+import ./helpers { answer, day, hold_hard_session, hold_session, open_with, voyage_of }
 import ./voyage { Voyage }
 
 with test_tabs
@@ -112,4 +112,56 @@ test "only the postcard is printed" {
   tab.set_printing(true)
   expect tab.is_visible(css(".picture")) and tab.is_visible("Dear all,")
   expect not tab.is_visible("Sail on") and not tab.is_visible("Tap your name")
+}
+
+// Names of 30 letters, which differ in their last two.
+fn long_names(count: Size, stem: Str) -> List<Text> {
+  List.filled_by(count, at => "{stem}{Char(u8(97 + at / 26))}{Char(u8(97 + at % 26))}")
+}
+
+// Everyone says no and then yes twice, so they're all both aboard and cheered.
+fn all_cheered(names: [Text]) -> Voyage {
+  var voyage = voyage_of(names.map(name => name[..]))
+  hold_hard_session(edit voyage, -14, voyage.crew.ids())
+  for number in [-7, 0] { hold_session(edit voyage, number, voyage.crew.ids()) }
+  voyage
+}
+
+fn ashore(voyage: Voyage) -> BrowserTab {
+  tab = open_with(voyage)
+  tab.resize(1024, 768)
+  tab.click("Go ashore")
+  tab
+}
+
+fn foot(box: BoundingBox) -> F64 { box.y + box.height }
+
+fn is_in_sight(tab: BrowserTab, target: Str) -> Bool {
+  (frame, box) = (tab.bounding_box(css("dialog")), tab.bounding_box(target))
+  0.0 <= frame.y <= box.y and foot(box) <= foot(frame) <= 768.0
+}
+
+// Between half-inch margins, A4 is the narrower at 698 pixels, and Letter the shorter at 960.
+fn fits_one_sheet(tab: BrowserTab) -> Bool {
+  tab.resize(698, 960)
+  tab.set_printing(true)
+  tab.bounding_boxes(css(".postcard, .message, .message > p"))
+    .all(box => foot(box) <= 960.0 and box.x + box.width <= 698.0)
+}
+
+test "forty long names, each named twice, print on one sheet" {
+  names = long_names(40, "Wilhelmina Featherstonehaugh")
+  tab = ashore(all_cheered(names))
+  for line in tab.texts(css(".aboard, .milestones")) {
+    expect names.all(name => line.contains(name))
+  }
+
+  expect fits_one_sheet(tab)
+}
+
+test "forty long names leave the picture and the buttons in sight" {
+  tab = ashore(all_cheered(long_names(40, "Wilhelmina Featherstonehaugh")))
+  for target in [css(".picture"), "Print the postcard", "Sail on"] {
+    expect is_in_sight(tab, target)
+  }
 }
