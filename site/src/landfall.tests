@@ -165,3 +165,43 @@ test "forty long names leave the picture and the buttons in sight" {
     expect is_in_sight(tab, target)
   }
 }
+
+// All but one are welcomed back, which is in bold.
+fn all_returned(names: [Text]) -> Voyage {
+  var voyage = voyage_of(names.map(name => name[..]))
+  for number in [-28, -7, 0] { hold_hard_session(edit voyage, number, voyage.crew.ids()) }
+  for number in [-21, -14] { hold_hard_session(edit voyage, number, [0]) }
+  voyage
+}
+
+test "any class of up to forty, named twice in any way, prints with its picture on one sheet" {
+  set_time_limit(240s)
+  stem = each("Wilhelmina Featherstonehaugh", "ROSAMUNDMONTGOMERYWOODHAMSON")
+  names = long_names(each(8, 16, 24, 40), stem)
+  tab = ashore(if each(true, false) { all_cheered(names) } else { all_returned(names) })
+  expect fits_one_sheet(tab)
+  picture = tab.bounding_box(css(".picture"))
+  expect picture.height >= 100.0 and foot(picture) <= tab.bounding_box(css(".salutation")).y
+}
+
+test "however long the message, the picture and the buttons are in sight, and it can all be read" {
+  set_time_limit(240s)
+  tab = ashore(all_cheered(long_names(each(1, 8, 150), "Wilhelmina Featherstonehaugh")))
+  close = each("Sail on", "Close")
+  if close == "Close" {
+    for button in ["Sail on", "Postcards", "Postcard from Lantern Rock"] { tab.click(button) }
+  }
+
+  for line in [".salutation", ".signature"] {
+    for target in [css("dialog .picture"), "Print the postcard", close, css(line)] {
+      expect is_in_sight(tab, target)
+    }
+
+    tab.scroll_by(css(line), 0.0, 100000.0)
+  }
+
+  // On paper nothing can be scrolled, so the dialog has to hold the whole message.
+  tab.set_printing(true)
+  expect foot(tab.bounding_box(css(".milestones"))) <= tab.bounding_box(css(".signature")).y
+  expect foot(tab.bounding_box(css(".signature"))) <= foot(tab.bounding_box(css("dialog")))
+}
