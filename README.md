@@ -40,6 +40,10 @@ The brief left these open, and they're now settled.
 - **What's a milestone?** A first session, a 10th, every 25th, and meeting a target for the first
   time, after one's first session. A postcard never says what the target was. The first postcard
   leaves out first sessions, since everyone is new.
+- **How much fits on a postcard?** Forty names of 30 letters, each named twice, print on one A4 or
+  Letter sheet, unless nearly every letter is as wide as a W. The picture shrinks to make room, and
+  the type is never under 10 points. A longer card runs on to more sheets. On a screen of 1024 by 768,
+  a long message scrolls beside the picture, and the buttons stay in sight.
 - **Can a mistake be undone?** Any check-in can, unless that would put the boat back behind an island
   where the class has landed. Postcards follow corrections and changes of name. There's one session
   a day, and a missed one can be entered for 90 days.
@@ -129,7 +133,8 @@ postcards of two classes that differ only in their targets and in members who ne
 Everything else on the screen is tested by example. Page tests read back the figures, the lists and
 the boat's position, and try second taps, half-filled forms, two tabs at once, midnight, a full
 browser, bad backups, a phone's width and printing. The boat's miles are also compared with a plain
-model.
+model. The tests measure a printed card, but can't count sheets or read the size of its type. Those
+were checked by hand, in Chromium.
 
 ## The code
 

@@ -4,7 +4,8 @@ dialog.postcard-dialog { width: min(66rem, 100% - 1rem); max-width: none; backgr
 .announcement { flex: 1 1 20rem }
 
 .postcard { display: grid; grid-template-columns: repeat(auto-fit, minmax(min(21rem, 100%), 1fr)); gap: 1.2rem }
-.picture, .message { background: var(--paper); box-shadow: 0 2px 10px #173a4f40 }
+.picture, .back { background: var(--paper); box-shadow: 0 2px 10px #173a4f40 }
+.back { display: grid }
 
 .picture { display: block; align-self: center; width: 100%; border: 10px solid var(--paper) }
 .picture .sky-0 { fill: #fde3b8 }
@@ -37,17 +38,30 @@ dialog.postcard-dialog { width: min(66rem, 100% - 1rem); max-width: none; backgr
 .stamp { width: 3.6em; border: 4px dotted var(--paper); background: var(--sea) }
 .postmark { display: grid; place-content: center; width: 7.2em; height: 7.2em; margin: 0 -0.8em 0 0; border: 3px double; border-radius: 50%; font-size: 0.65em; font-weight: 700; text-align: center; rotate: -10deg }
 
+/* Where the two sides are side by side, a long message scrolls, and all else stays in sight. */
+@media screen and (width >= 56rem) and (height >= 36rem) {
+  dialog.postcard-dialog[open] { display: flex; flex-direction: column }
+  .postcard { grid-template-rows: minmax(0, 1fr); min-height: 0; margin-top: 0 }
+  .postcard .picture { max-height: 100% }
+  .postcard .back { overflow-y: auto }
+}
+
 .album { display: grid; grid-template-columns: repeat(auto-fill, minmax(min(17rem, 100%), 1fr)); gap: 1.6rem }
 .album button { display: grid; grid-template-columns: 100%; gap: 0.5rem; font: italic 1.05rem var(--font-heading); text-align: center }
 .album .picture { height: auto; rotate: -1deg }
 .album button:nth-child(even) .picture { rotate: 1deg }
 
-/* On paper, the two sides are one above the other, to pin up or to cut out and fold. */
+/* On paper, the two sides are one above the other, to pin up or to cut out and fold. The picture
+   has the height that the message leaves, and the card only grows once that's down to 30mm. */
 @media print {
-  dialog.postcard-dialog { background: none }
+  dialog.postcard-dialog { width: 100%; margin: 0; padding: 0; background: none }
   .postcard-dialog > :not(.postcard), main:has(~ .postcard-dialog) { display: none }
-  .postcard { display: block; width: 168mm; margin: 0 auto; border: 1px dashed gray; print-color-adjust: exact }
-  .picture, .message { box-shadow: none }
+  .postcard { display: flex; flex-direction: column; gap: 0; width: 168mm; min-height: 228mm; margin: 0 auto; border: 1px dashed gray; print-color-adjust: exact }
+  .postcard:has(.crowded) { width: min(100%, 190mm); min-height: 240mm }
+  .postcard .picture { flex: 1 0 30mm; min-height: 0 }
+  .picture, .back { box-shadow: none }
   .message { min-height: 114mm; font-size: 14pt }
-  .message.crowded { font-size: 11pt }
+  .message.crowded { font-size: 11pt; line-height: 1.2 }
+  .message.packed { font-size: 10.1pt; line-height: 1.15 }
+  .postmark { font-size: 10.1pt }
 }

@@ -9,7 +9,7 @@ import ./wording
 pub view PostcardView(card: Postcard) {
   <article class="postcard">
     <Picture leg={card.leg} has_dolphins={card.mentions.any(it => it.occasions.has(:came_back))}/>
-    <Message card={card}/>
+    <div class="back" role="region" aria-label="Message" tabindex="0"><Message card={card}/></div>
   </article>
 }
 
@@ -38,22 +38,35 @@ pub view Picture(leg: Size, has_dolphins: Bool = false) {
 }
 
 view Message(card: Postcard) {
-  live newcomers = postcard.names_with(card.mentions, :first_session)
+  live aboard = card.mentions.map(it => it.name)
+
+  // On the first leg, everyone is a newcomer.
+  live newcomers: List<Text> = if card.leg > 0 {
+    postcard.names_with(card.mentions, :first_session)
+  } else {
+    []
+  }
+
   live returners = postcard.names_with(card.mentions, :came_back)
   live milestones = wording.milestones(card.mentions)
+  live letters = (@aboard + @returners + @newcomers + @milestones).join(", ").char_count()
 
-  <div class="message" class.crowded={card.mentions.size > 16}>
+  // On paper, a longer message has smaller type.
+  <div
+    class="message"
+    class.crowded={@aboard.size > 16 or @letters > 600}
+    class.packed={@letters > 1200}
+  >
     <Stamp card={card}/>
     <p class="salutation">"Dear all,"</p>
     <p class="story">"{wording.story(card)} " <i>{atlas.island(card.leg).lore}</i></p>
-    if not card.mentions.is_empty() {
-      <p class="aboard"><b>"Aboard: "</b>"{wording.names(card.mentions.map(it => it.name))}."</p>
+    if not @aboard.is_empty() {
+      <p class="aboard"><b>"Aboard: "</b>"{wording.names(@aboard)}."</p>
     }
     if not @returners.is_empty() {
       <p class="returns"><mark>"Welcome back, {wording.names(@returners)}!"</mark></p>
     }
-    // On the first leg, everyone is a newcomer.
-    if card.leg > 0 and not @newcomers.is_empty() {
+    if not @newcomers.is_empty() {
       <p class="newcomers">"Welcome aboard, {wording.names(@newcomers)}!"</p>
     }
     if not @milestones.is_empty() {
