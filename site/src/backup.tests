@@ -1,3 +1,4 @@
+import clock { FakeClock }
 import json
 import test_tabs { BrowserTab, css, open_tab, role, wait }
 import ./helpers { answer, hold_session, march_class, open_with, voyage_of }
@@ -129,6 +130,29 @@ test "a backup whose island is absurdly far away can still be sailed" {
   tab.click("Restore")
   answer(tab, "Ada", true)
   expect tab.texts(css(".progress h2")) == ["8,999,999,999,999,999,997 miles to Lantern Rock"]
+}
+
+// February 19, 2027. The March class's sessions are all in the future then, so its next island is
+// placed by the last one's pace.
+const before_march_ms = 1_803_027_600_000
+
+const too_fast = "an island whose pace is over 1,000,000 miles a week"
+
+fn march_backup(pace: Int) -> Text {
+  json.encode(march_class()).replace(`"pace":6`, "\"pace\":{pace}")
+}
+
+test "a backup with an absurd pace is refused, and one at the limit can go ashore"
+    with Clock = FakeClock { ms: before_march_ms } {
+  tab = at_sea()
+  saved = tab.stored(:unsent, "class-voyage")
+  choose(tab, march_backup(each(4_000_000_000_000_000_000, 1_000_001)))
+  expect tab.count(css("dialog")) == 0 and tab.stored(:unsent, "class-voyage") == saved
+  expect tab.has_text(css(".toasts"), "That backup can't be restored, since it has {too_fast}.")
+
+  choose(tab, march_backup(1_000_000))
+  for button in ["Restore", "Today", "Go ashore"] { tab.click(button) }
+  expect tab.has_text(css(".announcement"), "so it's 3,000,000 miles on.")
 }
 
 test "answers that the browser couldn't save are still in a backup" {
