@@ -1,7 +1,7 @@
 import clock { FakeClock }
 import json
 import test_tabs { BrowserTab, css, open_tab, role, wait }
-import ./helpers { answer, hold_session, march_class, open_with, voyage_of }
+import ./helpers { answer, day, hold_session, march_class, open_with, voyage_of }
 import ./voyage { Voyage }
 
 with test_tabs
@@ -153,6 +153,20 @@ test "a backup with an absurd pace is refused, and one at the limit can go ashor
   choose(tab, march_backup(1_000_000))
   for button in ["Restore", "Today", "Go ashore"] { tab.click(button) }
   expect tab.has_text(css(".announcement"), "so it's 3,000,000 miles on.")
+}
+
+test "a saved voyage with an absurd pace on any island opens, and warns of its backup" {
+  var voyage = march_class()
+  expect voyage.go_ashore(day(28))
+  saved = json.encode(voyage).replace(each(`"pace":6`, `"pace":5`), `"pace":1000001`)
+  tab = open_tab("/")
+  tab.store(:unsent, "class-voyage", saved)
+  expect tab.texts(css(".progress h2")) == ["15 miles to Teapot Island"]
+  tab.click("Logbook")
+  expect tab.texts(role(:alert))
+    == ["This voyage has {too_fast}, so a backup of it can't be restored."]
+  choose(tab, saved)
+  expect tab.count(css("dialog")) == 0 and tab.has_text(css(".toasts"), too_fast)
 }
 
 test "answers that the browser couldn't save are still in a backup" {

@@ -78,6 +78,7 @@ fn change<R: Owned, E>(make_change: pure fn(edit Voyage) -> R fails E) -> R fail
 // This is the only way to lose a voyage, and app.stet claims that it's always asked about first.
 pub fn replace_voyage(voyage: Voyage) {
   proved require voyage.crew.is_sound()
+  proved require every island in voyage.islands { island.pace <= 1_000_000 }
 
   @saved.set(voyage)
   @landfall = none
