@@ -57,6 +57,8 @@ The brief left these open, and they're now settled.
 - **What if a backup has two members with one name?** It's refused with the reason, as is any other
   crew that breaks the crew's rules, which are below. Those are checked on a backup, and not on the
   voyage that's already in the browser.
+- **What if a backup has an absurd pace?** It's refused with the reason if any island's pace is over
+  1,000,000 miles a week.
 - **What if the saved voyage can't be read?** The page says so, and the next change starts a new one.
   **Download the unread voyage** gives the old text, unchanged. It's beside that notice, and then on
   the first screen and under Safekeeping for as long as the browser holds the text, even after Start
@@ -103,6 +105,8 @@ These hold for every voyage. The claims are beside the code, in the files of rul
   postcard, except to show their new name.
 - **Everyone has a name of their own and a target,** of at most 30 and 80 letters. Adding or changing
   a member is accepted exactly when they fit that rule, and a backup that breaks it is refused.
+- **No backup with a pace of over 1,000,000 miles a week is restored.** That other backups are
+  accepted is only tested.
 
 ### Where the proofs stop
 
@@ -118,7 +122,9 @@ These hold for every voyage. The claims are beside the code, in the files of rul
   its miles do count members who never come.
 - A backup or a saved voyage is checked as it's read: its islands are in order, the boat isn't
   behind a landfall, and each check-in has a member and a leg. Its islands are otherwise taken as
-  written, so a pace that's edited to an absurd figure can make Go ashore fail.
+  written. The limit on the pace is only for backups, so a voyage that an earlier version restored
+  with an absurd one still opens. Go ashore can fail on it, and the Logbook says that its backups
+  can't be restored.
 - The crew's rules are checked on a backup, but not on the voyage that's already in the browser. An
   earlier version could restore two members with one name. That voyage still opens, so that one can
   be renamed. Its backups are refused until then, and the Logbook says so.

@@ -7,6 +7,7 @@ import widgets/dialog
 import widgets/toasts
 import ./club
 import ./crew { Problem }
+import ./pace { max_pace }
 import ./voyage { Voyage }
 import ./wording
 
@@ -18,10 +19,12 @@ fn describe(voyage: Voyage) -> Text {
   "a crew of {voyage.crew.listed().size} and {wording.miles(voyage.logbook.miles())}"
 }
 
-type Restorable = Voyage where it.crew.problem() is none
+type Restorable = Voyage where it.crew.problem() is none and not it.has_absurd_pace()
 
 // A backup that has been read, and is waiting for a yes or a no.
 var offered: Restorable? = none
+
+const absurd_pace = "an island whose pace is over {max_pace.with_commas()} miles a week"
 
 fn explain(problem: Problem) -> Text {
   match problem {
@@ -45,6 +48,8 @@ action read_backup(file: File) {
 
   if backup.crew.problem() is some(problem) {
     toasts.show("That backup can't be restored, since it has {explain(problem)}.", kind: :error)
+  } else if backup.has_absurd_pace() {
+    toasts.show("That backup can't be restored, since it has {absurd_pace}.", kind: :error)
   } else {
     @offered = backup
   }
@@ -124,6 +129,11 @@ pub view Safekeeping() {
       <p class="alert warning" role="alert">
         "This voyage has {explain(problem)}, so a backup of it can't be restored. "
         "Put that right under Crew, and then download one."
+      </p>
+    }
+    if club.voyage.has_absurd_pace() {
+      <p class="alert warning" role="alert">
+        "This voyage has {absurd_pace}, so a backup of it can't be restored."
       </p>
     }
     <div class="row">

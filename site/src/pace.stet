@@ -10,6 +10,10 @@ pub const weeks_remembered = 4
 // Miles a week.
 pub type Pace = Int where it >= 1
 
+// A backup with a faster pace is refused. This isn't on the type, since earlier versions restored
+// any pace, and a voyage that's already in the browser has to open.
+pub const max_pace = 1_000_000
+
 pub type SessionsAWeek = Int where 1 <= it <= 7
 
 // How many members come to a session.

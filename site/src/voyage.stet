@@ -62,6 +62,8 @@ pub fn Voyage.leg_start(self, leg: Size) -> Int { start_of(@islands, leg) }
 
 pub fn Voyage.leg_length(self, leg: Size) -> Int { @islands[leg].mile - @leg_start(leg) }
 
+pub fn Voyage.has_absurd_pace(self) -> Bool { @islands.any(it => it.pace > pace.max_pace) }
+
 // This passes the leg's length while the boat waits for the class to go ashore.
 pub fn Voyage.miles_into_leg(self) -> Int {
   claim result
