@@ -41,9 +41,10 @@ The brief left these open, and they're now settled.
   time, after one's first session. A postcard never says what the target was. The first postcard
   leaves out first sessions, since everyone is new.
 - **How much fits on a postcard?** Forty names of 30 letters, each named twice, print on one A4 or
-  Letter sheet, unless nearly every letter is as wide as a W. The picture shrinks to make room, and
-  the type is never under 10 points. A longer card runs on to more sheets. On a screen of 1024 by 768,
-  a long message scrolls beside the picture, and the buttons stay in sight.
+  Letter sheet with half-inch margins, unless most of the letters are as wide as a W. The picture
+  shrinks to make room, and the message's type is never under 10 points. A longer card runs on to
+  more sheets. On a screen of 1024 by 768, a long message scrolls beside the picture, and the buttons
+  stay in sight.
 - **Can a mistake be undone?** Any check-in can, unless that would put the boat back behind an island
   where the class has landed. Postcards follow corrections and changes of name. There's one session
   a day, and a missed one can be entered for 90 days.
