@@ -6,8 +6,8 @@ pool, with a goal that the frailest member of the class can help to reach.
 1. Add the crew, each with a target of their own, and **set sail**. Or choose **Try a sample
    class**, which is a few taps from an island.
 2. After each session, members **tap their names** and say whether they met their targets.
-3. When the boat reaches the island, **go ashore**. There's a postcard to print, and the next island
-   is announced.
+3. When the boat reaches the island, **go ashore**. There's a postcard for the noticeboard and a card
+   for each member, and the next island is announced.
 
 **Chart** shows the whole voyage, twelve islands to an ocean. **Logbook** corrects a session, enters
 one that was missed, and makes a backup. The voyage is kept in one browser and sent nowhere, so
@@ -38,8 +38,8 @@ The brief left these open, and they're now settled.
   still on the postcard.
 - **What's a return?** Coming after more than 14 days, in which the class met at least twice.
 - **What's a milestone?** A first session, a 10th, every 25th, and meeting a target for the first
-  time, after one's first session. A postcard never says what the target was. The first postcard
-  leaves out first sessions, since everyone is new.
+  time, after one's first session. The class's postcard never says what the target was. The first
+  postcard leaves out first sessions, since everyone is new.
 - **How much fits on a postcard?** Forty names of 30 letters, each named twice, print on one A4 or
   Letter sheet with half-inch margins, unless most of the letters are as wide as a W. The picture
   shrinks to make room, and the message's type is never under 10 points. A longer card runs on to
@@ -68,6 +68,33 @@ The brief left these open, and they're now settled.
   the page, go into a backup, and are included in the next save that works.
 - **What if two tabs change one member?** A member's form closes, unsaved, when another tab changes
   that member.
+
+## Members' cards, proud moments and No fuss
+
+- **Who has a card?** Everyone who came on that leg, and anyone else now on the list whose first
+  session was on or before its postmark. **Members' cards**, on any postcard, lists their names in
+  the order of Aboard. No card is shown until a name is tapped, since the whole class may be looking.
+- **What does it say?** The class card's opening, and the day of their first session. Then, from that
+  leg: "Welcome aboard!" (but not on the first leg), "Welcome back!" with the dolphin, their
+  milestone sessions, the targets that they reached, as worded that day, and their proud moments.
+  Lines of one kind go earliest first. Someone who was away gets the same card as someone with
+  nothing to celebrate. Cards follow corrections and changes of name.
+- **How do they print?** One at a time, or by **Print all**, which leaves out anyone who is off the
+  list. Each starts a fresh A4 or Letter sheet, in type of at least 14 points, and a long one runs on.
+- **What's a proud moment?** Up to 80 letters, which a member who has checked in writes by tapping
+  their name again. There's one for each check-in. Its spaces are tidied as a target's are, a blank
+  removes it, and a longer one is refused with the reason, in a backup too. It survives a change of
+  answer, and goes when its check-in is undone. Its words show only in its form and on their own card.
+- **Moments and targets are printed as typed, whatever they say.** So a member's own words may name
+  someone else, or mention an absence. Nothing else on their card does, and it ranks nobody.
+- **What does "No fuss, please" do?** It starts off. While it's on, that member is still Aboard. But
+  the class's postcards, old ones too, the good news, the thanks and the dolphins show nothing of
+  their first session, returns or milestones. Their own cards keep everything, and turning it off
+  brings it all back.
+- **Are they saved?** Both go into backups, and neither moves the boat or an island. Older voyages and
+  backups open with no moments, and No fuss off.
+- **What does Today show?** Only the latest thanks, which covers neither the chart nor the links. At
+  1024 by 768, the good news begins in sight, however long the list is.
 
 ## The rules, and how they're kept
 
