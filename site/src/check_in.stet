@@ -6,7 +6,7 @@ import ./atlas
 import ./club
 import ./crew_forms { MemberDialog }
 import ./logbook { MemberId }
-import ./occasions
+import ./postcard
 import ./wording
 
 // A tap outside doesn't close it, since that's often the second half of an unsteady tap on a name.
@@ -82,7 +82,7 @@ pub view CheckInDialog(day: Date, id: MemberId, on.close) {
 // It leaves out the miles, which would tell the queue whether the target was met.
 fn thanks(day: Date, id: MemberId) -> Text {
   name = club.voyage.crew.members[id].name
-  occasion = occasions.on_days(club.voyage.logbook, id, [day]).first()
+  occasion = postcard.public_occasions(club.voyage, id, [day]).first()
   greeting = occasion.map(it => wording.cheer(name, it)) else "Thank you, {name}!"
   moved = "{greeting} You moved the boat."
   if club.voyage.has_arrived() { "{moved} Land ho!" } else { moved }

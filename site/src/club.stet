@@ -88,10 +88,12 @@ pub fn open_sample() { @trial = sample.voyage_until(@today) }
 
 pub fn close_sample() { @trial = none }
 
-pub fn add_member(name: Str, target: Str) { change(it => it.add_member(name, target)) }
+pub fn add_member(name: Str, target: Str, wants_no_fuss: Bool) {
+  change(it => it.add_member(name, target, wants_no_fuss: wants_no_fuss))
+}
 
-pub fn revise_member(id: MemberId, name: Str, target: Str) {
-  change(it => it.revise_member(id, name, target))
+pub fn revise_member(id: MemberId, name: Str, target: Str, wants_no_fuss: Bool) {
+  change(it => it.revise_member(id, name, target, wants_no_fuss))
 }
 
 pub fn set_listed(id: MemberId, is_listed: Bool) { change(it => it.set_listed(id, is_listed)) }

@@ -9,7 +9,13 @@ pub const max_name_length = 30
 pub const max_target_length = 80
 
 // A member who is off the list has no button to tap, but keeps their miles and their postcards.
-pub data Member is Json { name: Text, target: Text, is_listed: Bool = true }
+// One who wants no fuss is celebrated only on their own cards.
+pub data Member is Json {
+  name: Text,
+  target: Text,
+  is_listed: Bool = true,
+  wants_no_fuss: Bool = false,
+}
 
 pub type Problem = no_name | long_name | no_target | long_target | name_taken(Member)
 
@@ -43,8 +49,8 @@ pub spec fn Crew.has_room_for(self, member: Member, except: MemberId?) -> Bool {
 pub fn Crew.new() -> Crew { Crew {} }
 
 // The member that a form describes.
-pub spec fn as_typed(name: Str, target: Str, is_listed: Bool) -> Member {
-  Member { name: plain_spaces(name), target: plain_spaces(target), is_listed }
+pub spec fn as_typed(name: Str, target: Str, is_listed: Bool, wants_no_fuss: Bool) -> Member {
+  Member { name: plain_spaces(name), target: plain_spaces(target), is_listed, wants_no_fuss }
 }
 
 // A change to one member leaves all the others as they were.
@@ -54,24 +60,25 @@ pub spec fn changes_only(was: Crew, now: Crew, id: MemberId, member: Member) -> 
   }
 }
 
-pub fn Crew.add(edit self, name: Str, target: Str) {
-  claim succeeds == old @has_room_for(as_typed(name, target, true), none)
-  claim if succeeds { @members == old @members + [as_typed(name, target, true)] }
+pub fn Crew.add(edit self, name: Str, target: Str, wants_no_fuss: Bool = false) {
+  spec added = as_typed(name, target, true, wants_no_fuss)
+  claim succeeds == old @has_room_for(added, none)
+  claim if succeeds { @members == old @members + [added] }
   claim if fails { identical(self, old self) }
 
   member = @checked(name, target, except: none)
-  @members.push(member)
+  @members.push(Member { ..member, wants_no_fuss })
 }
 
-pub fn Crew.revise(edit self, id: MemberId, name: Str, target: Str) {
+pub fn Crew.revise(edit self, id: MemberId, name: Str, target: Str, wants_no_fuss: Bool) {
   require id < @members.size
-  spec revised = as_typed(name, target, (old @members)[id].is_listed)
+  spec revised = as_typed(name, target, (old @members)[id].is_listed, wants_no_fuss)
   claim succeeds == old @has_room_for(revised, id)
   claim if succeeds { changes_only(old self, self, id, revised) }
   claim if fails { identical(self, old self) }
 
   member = @checked(name, target, except: id)
-  @members[id] = Member { ..member, is_listed: @members[id].is_listed }
+  @members[id] = Member { ..member, is_listed: @members[id].is_listed, wants_no_fuss }
 }
 
 pub fn Crew.set_listed(edit self, id: MemberId, is_listed: Bool) {

@@ -43,20 +43,20 @@ test "any kind of space, anywhere in a name or a target, is just a space" {
     crew.add("{space}Mary{space}Lou{space}", "Walk {space}a{space}{space}width")
     expect crew.members[1] == Member { name: "Mary Lou", target: "Walk a width" }
     expect crew.add("Mary{space} Lou", "Float") fails :name_taken(_)
-    expect crew.revise(0, "Mary {space}Lou", "Float") fails :name_taken(_)
+    expect crew.revise(0, "Mary {space}Lou", "Float", false) fails :name_taken(_)
   }
 }
 
 test "a member may keep their own name, but not take another's" {
   var crew = crew_of(["Ada", "Bert"])
-  crew.revise(1, "BERT", "Float")
+  crew.revise(1, "BERT", "Float", false)
   expect crew.members[1] == Member { name: "BERT", target: "Float" }
-  expect crew.revise(1, "Ada", "Float") fails :name_taken(_)
+  expect crew.revise(1, "Ada", "Float", false) fails :name_taken(_)
 }
 
 test "a member who is off the list stays off it when their details change" {
   var crew = crew_of(["Cy", "Ada", "Bert"])
   crew.set_listed(1, false)
-  crew.revise(1, "Ada", "Float")
+  crew.revise(1, "Ada", "Float", false)
   expect crew.listed() == [2, 0] and crew.unlisted() == [1]
 }

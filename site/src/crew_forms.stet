@@ -1,4 +1,4 @@
-// Adding members, and changing their names and targets.
+// Adding members, and changing their names, their targets and whether they want a fuss.
 import icons { Icon }
 import widgets/dialog
 import ./club
@@ -29,24 +29,33 @@ view TargetField(edit target: Text) {
   </div>
 }
 
+view NoFussField(edit wants_no_fuss: Bool) {
+  <div class="no-fuss">
+    <label><input type="checkbox" checked={edit @wants_no_fuss}/>"No fuss, please"</label>
+    <small class="muted">"Their welcomes and milestones go only on their own cards."</small>
+  </div>
+}
+
 // The caller keeps `name`, so that it can tell when someone has been typed in but not added.
 pub view NewMemberForm(edit name: Text) {
   var target = ""
+  var wants_no_fuss = false
   var problem: Text? = none
 
   fn add() {
-    club.add_member(@name, @target) catch refusal {
+    club.add_member(@name, @target, @wants_no_fuss) catch refusal {
       @problem = explain(refusal)
       return
     }
 
-    (@name, @target, @problem) = ("", "", none)
+    (@name, @target, @wants_no_fuss, @problem) = ("", "", false, none)
     Window.focus("new-name")
   }
 
   <form class="stack" on.submit={add()} on.input={@problem = none}>
     <label>"Name" <input id="new-name" autocomplete="off" value={edit @name}/></label>
     <TargetField target={edit @target}/>
+    <NoFussField wants_no_fuss={edit @wants_no_fuss}/>
     if @problem is some(message) { <p class="alert danger" role="alert">{message}</p> }
     <button><Icon name={icons.user_plus}/>"Add to the crew"</button>
   </form>
@@ -56,6 +65,7 @@ pub view MemberDialog(id: MemberId, on.close) {
   var shown = club.voyage.crew.members[id]
   var name = @shown.name
   var target = @shown.target
+  var wants_no_fuss = @shown.wants_no_fuss
   var problem: Text? = none
 
   // Another tab may change this member, or restore a voyage that has someone else in their place.
@@ -66,7 +76,7 @@ pub view MemberDialog(id: MemberId, on.close) {
   }
 
   fn save() {
-    club.revise_member(id, @name, @target) catch refusal {
+    club.revise_member(id, @name, @target, @wants_no_fuss) catch refusal {
       @problem = explain(refusal)
       return
     }
@@ -84,6 +94,7 @@ pub view MemberDialog(id: MemberId, on.close) {
       <h2>{@shown.name}</h2>
       <label>"Name on the button" <input autocomplete="off" value={edit @name}/></label>
       <TargetField target={edit @target}/>
+      <NoFussField wants_no_fuss={edit @wants_no_fuss}/>
       if @problem is some(message) { <p class="alert danger" role="alert">{message}</p> }
       <footer>
         <button class="primary">"Save"</button>

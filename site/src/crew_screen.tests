@@ -43,11 +43,11 @@ type Meanwhile = bert_renamed | new_target | other_crew | smaller_crew | ada_ren
 fn after(meanwhile: Meanwhile) -> Voyage {
   var voyage = voyage_of(["Ada", "Bert"])
   match meanwhile {
-    :bert_renamed => voyage.revise_member(1, "Albert", "Keep moving")
-    :new_target => voyage.revise_member(1, "Bert", "Swim a length")
+    :bert_renamed => voyage.revise_member(1, "Albert", "Keep moving", false)
+    :new_target => voyage.revise_member(1, "Bert", "Swim a length", false)
     :other_crew => voyage = voyage_of(["Bert", "Cy"])
     :smaller_crew => voyage = voyage_of(["Ada"])
-    :ada_renamed => voyage.revise_member(0, "Adela", "Float")
+    :ada_renamed => voyage.revise_member(0, "Adela", "Float", false)
     :bert_came => hold_session(edit voyage, 0, [1])
   }
 
@@ -73,7 +73,7 @@ test "a form only changes the member that it showed, and keeps another tab's wor
 
   if wanted.crew.members.get(1) == Member { name: "Bert", target: "Keep moving" } {
     if button == "Save" {
-      wanted.revise_member(1, "Bertie", "Keep moving")
+      wanted.revise_member(1, "Bertie", "Keep moving", false)
     } else {
       wanted.set_listed(1, false)
     }

@@ -13,8 +13,8 @@ const checked_in = css(".names [aria-pressed=true]")
 
 test "a modest target and an ambitious one move the boat equally, and coming moves it too" {
   var voyage = fresh()
-  voyage.revise_member(0, "Dot", "Get into the water")
-  voyage.revise_member(1, "Ada", "Swim forty lengths")
+  voyage.revise_member(0, "Dot", "Get into the water", false)
+  voyage.revise_member(1, "Ada", "Swim forty lengths", false)
   tab = open_with(voyage)
   expect tab.texts(css(".names button")) == ["Ada", "Bert", "Cy", "Dot"]
   expect tab.texts(headline) == ["24 miles to Lantern Rock"]
@@ -208,7 +208,7 @@ test "a later leg shows its own pace and head start, and the day's milestones" {
 test "an answer that has been given is still about the target of the time" {
   var voyage = fresh()
   hold_session(edit voyage, 0, [1])
-  voyage.revise_member(1, "Ada", "Swim a length")
+  voyage.revise_member(1, "Ada", "Swim a length", false)
   tab = open_with(voyage)
   tab.click("Ada")
   expect tab.texts(css("blockquote")) == ["Keep moving"]

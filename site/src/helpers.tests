@@ -55,3 +55,46 @@ pub fn answer(tab: BrowserTab, name: Str, is_met: Bool) {
   wait(1s)
   tab.click(if is_met { "Yes, I met it" } else { "Not this time" })
 }
+
+pub fn set_no_fuss(edit voyage: Voyage, id: Size, wants_no_fuss: Bool) {
+  member = voyage.crew.members[id]
+  voyage.revise_member(id, member.name, member.target, wants_no_fuss)
+}
+
+// Ann, Bo and Dot come on March 1, 8 and 15, and Eve never does. Dot meets two targets. They've
+// reached Lantern Rock, and haven't gone ashore yet.
+pub fn off_lantern_rock() -> Voyage {
+  var voyage = Voyage()
+  for name in ["Ann", "Bo", "Dot", "Eve"] { voyage.add_member(name, "Get into the water") }
+  voyage.set_sail(1, day(0), usually_come: 3)
+  for number in [0, 7, 14] { hold_hard_session(edit voyage, number, [0, 1]) }
+  hold_hard_session(edit voyage, 0, [2])
+  hold_session(edit voyage, 7, [2])
+  voyage.revise_member(2, "Dot", "Walk two widths", false)
+  hold_session(edit voyage, 14, [2])
+  voyage
+}
+
+// Then only Ann and Bo come, until they go ashore on April 19.
+pub fn at_teapot_island() -> Voyage {
+  var voyage = off_lantern_rock()
+  expect voyage.go_ashore(day(14))
+  for number in [21, 28, 35, 42, 49] { hold_hard_session(edit voyage, number, [0, 1]) }
+  expect voyage.go_ashore(day(49))
+  voyage
+}
+
+// Then Bo and Dot ask for no fuss, Dot comes back, and all four go ashore on May 3.
+pub fn at_two_palms_cay() -> Voyage {
+  var voyage = at_teapot_island()
+  for id in [1, 2] { set_no_fuss(edit voyage, id, true) }
+  hold_hard_session(edit voyage, 56, [0, 1, 2])
+  hold_hard_session(edit voyage, 63, [0, 1, 2, 3])
+  expect voyage.go_ashore(day(63))
+  voyage
+}
+
+// This goes to the Crew screen, and stays there.
+pub fn switch_no_fuss(tab: BrowserTab, name: Str) {
+  for target in ["Crew", "Change {name}", "No fuss, please", "Save"] { tab.click(target) }
+}

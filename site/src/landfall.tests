@@ -83,7 +83,7 @@ test "a later postcard has its newcomers and milestones, and nobody's target" {
   var voyage = nearly_there()
   hold_session(edit voyage, -2, [0])
   expect voyage.go_ashore(day(-2))
-  voyage.revise_member(3, "Bert", "Swim forty lengths")
+  voyage.revise_member(3, "Bert", "Swim forty lengths", false)
   for number in 1..=5 { hold_session(edit voyage, number, [0, 1, 3]) }
   tab = open_with(voyage)
   tab.click("Go ashore")

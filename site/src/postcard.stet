@@ -33,10 +33,19 @@ spec fn is_in_order(mentions: [Mention]) -> Bool {
   }
 }
 
-// A mention has its member's name, and all that they earned on these days, and nothing else.
+// The class is told all that a member earned on these days, unless they've asked for no fuss.
+spec fn told_of(voyage: Voyage, member: MemberId, days: [Date]) -> [Occasion] {
+  if is_quiet(voyage, member) { [] } else { earned_during(voyage.logbook, member, days) }
+}
+
+spec fn is_quiet(voyage: Voyage, member: MemberId) -> Bool {
+  voyage.crew.members.get(member)?.wants_no_fuss == true
+}
+
+// A mention has its member's name, and what the class is told of them, and nothing else.
 spec fn is_true_of(voyage: Voyage, mention: Mention, days: [Date]) -> Bool {
   voyage.crew.members.get(mention.member)?.name == mention.name
-    and mention.occasions == earned_during(voyage.logbook, mention.member, days)
+    and mention.occasions == told_of(voyage, mention.member, days)
 }
 
 // The postcard for a leg that has ended.
@@ -62,6 +71,11 @@ pub fn of_leg(voyage: Voyage, leg: Size) -> Postcard {
 
   claim every mention in result.mentions { is_true_of(voyage, mention, voyage.days_on(leg)) }
 
+  // Nobody who has asked for no fuss is ever singled out.
+  claim every mention in result.mentions {
+    mention.occasions.is_empty() or not voyage.crew.members[mention.member].wants_no_fuss
+  }
+
   // Its figures are the whole class's.
   spec start = if leg == 0 { 0 } else { voyage.islands[leg - 1].mile }
   claim result.leg == leg and result.miles == voyage.islands[leg].mile - start
@@ -81,14 +95,16 @@ pub fn of_leg(voyage: Voyage, leg: Size) -> Postcard {
 
 // A postcard gives nothing away about a target, or about anyone who wasn't there. Two voyages with
 // the same answers have the same postcard, whatever the targets say, whoever else is in the crew,
-// and whoever is on the list. So no change to the crew alters one, but for a name that's on it.
+// and whoever is on the list. So no change to the crew alters one, but for the name or the No fuss
+// of someone who's on it.
 pub proof fn gives_nothing_away(one: Voyage, other: Voyage, leg: Size) {
   require leg < one.leg() and one.islands == other.islands
   require have_same_answers(one.logbook, other.logbook)
   require every member: MemberId {
     if took_part(one, leg, member) {
       one.crew.members.get(member)?.name == other.crew.members.get(member)?.name
-        and have_same_new_targets(one.logbook, other.logbook, member)
+        and is_quiet(one, member) == is_quiet(other, member)
+        and (is_quiet(one, member) or have_same_new_targets(one.logbook, other.logbook, member))
     }
   }
 
@@ -100,11 +116,9 @@ pub proof fn gives_nothing_away(one: Voyage, other: Voyage, leg: Size) {
   same_people(one, other, leg)
   days = one.days_on(leg)
   prove every member: MemberId {
-    if took_part(one, leg, member) {
-      earned_during(one.logbook, member, days) == earned_during(other.logbook, member, days)
-    }
+    if took_part(one, leg, member) { told_of(one, member, days) == told_of(other, member, days) }
   } by {
-    if took_part(one, leg, member) {
+    if took_part(one, leg, member) and not is_quiet(one, member) {
       occasions.is_their_own(one.logbook, other.logbook, member, days)
     }
   }
@@ -139,6 +153,15 @@ fn taking_part(voyage: Voyage, leg: Size) -> List<MemberId> {
   voyage.crew.ids().filter(id => sessions.any((_, it) => it.leg == leg and it.check_ins.has(id)))
 }
 
+// Whatever celebrates a member in front of the class gets their occasions from here.
+pub fn public_occasions(voyage: Voyage, member: MemberId, days: [Date]) -> List<Occasion> {
+  require member < voyage.crew.members.size
+  claim result == told_of(voyage, member, days)
+
+  if voyage.crew.members[member].wants_no_fuss { return [] }
+  occasions.on_days(voyage.logbook, member, days)
+}
+
 fn mention_all(voyage: Voyage, members: [MemberId], days: [Date]) -> List<Mention> {
   proved require every later in 0..members.size {
     every earlier in 0..later { members[earlier] < members[later] }
@@ -151,14 +174,14 @@ fn mention_all(voyage: Voyage, members: [MemberId], days: [Date]) -> List<Mentio
   var mentions = members.map(member => Mention {
     member,
     name: voyage.crew.members[member].name,
-    occasions: occasions.on_days(voyage.logbook, member, days),
+    occasions: public_occasions(voyage, member, days),
   })
 
   mentions.sort_by(it => alphabetical(it.name))
   mentions
 }
 
-// Everyone who was at one day's session, and what they had to celebrate.
+// Everyone who was at one day's session, and what the class may celebrate with them.
 pub fn mentions_on(voyage: Voyage, day: Date) -> List<Mention> {
   claim every member: MemberId {
     result.any(it => it.member == member) == (voyage.logbook.check_in_of(day, member) is not none)

@@ -93,25 +93,23 @@ pub fn Voyage.head_start(self, leg: Size) -> Int {
   if leg == 0 { 0 } else { @miles_to_spare(leg - 1) }
 }
 
-pub fn Voyage.add_member(edit self, name: Str, target: Str) {
-  claim succeeds == (old @crew).has_room_for(as_typed(name, target, true), none)
-  claim if succeeds {
-    @crew.members == old @crew.members + [as_typed(name, target, true)]
-  }
-
+pub fn Voyage.add_member(edit self, name: Str, target: Str, wants_no_fuss: Bool = false) {
+  spec added = as_typed(name, target, true, wants_no_fuss)
+  claim succeeds == (old @crew).has_room_for(added, none)
+  claim if succeeds { @crew.members == old @crew.members + [added] }
   claim if fails { identical(self, old self) }
 
-  @crew.add(name, target)
+  @crew.add(name, target, wants_no_fuss: wants_no_fuss)
 }
 
-pub fn Voyage.revise_member(edit self, id: MemberId, name: Str, target: Str) {
+pub fn Voyage.revise_member(edit self, id: MemberId, name: Str, target: Str, wants_no_fuss: Bool) {
   require id < @crew.members.size
-  spec revised = as_typed(name, target, (old @crew).members[id].is_listed)
+  spec revised = as_typed(name, target, (old @crew).members[id].is_listed, wants_no_fuss)
   claim succeeds == (old @crew).has_room_for(revised, id)
   claim if succeeds { changes_only(old @crew, @crew, id, revised) }
   claim if fails { identical(self, old self) }
 
-  @crew.revise(id, name, target)
+  @crew.revise(id, name, target, wants_no_fuss)
 }
 
 pub fn Voyage.set_listed(edit self, id: MemberId, is_listed: Bool) {

@@ -89,7 +89,7 @@ test "latecomers alone can't make a landfall with nobody on its postcard" {
 
 test "a corrected answer keeps the target of its day" {
   var voyage = arrived()
-  voyage.revise_member(1, "Bert", "Swim a length")
+  voyage.revise_member(1, "Bert", "Swim a length", false)
   voyage.check_in(day(14), 1, true, day(14))
   expect voyage.logbook.check_in_of(day(14), 1)?.target == "Keep moving"
 }
