@@ -101,7 +101,7 @@ label, input, select { font-size: 1rem }
 .news svg { flex: none }
 .news .return { order: -1; background: var(--gold); font-weight: 700 }
 
-dialog.check-in { width: min(32rem, 100% - 1.5rem); text-align: center; overflow-wrap: anywhere }
+dialog.check-in { width: min(34rem, 100% - 1.5rem); text-align: center; overflow-wrap: anywhere }
 .check-in > * + * { margin-top: 0.8rem }
 .check-in h2 { font-size: 2rem; outline: none }
 .check-in > p:first-of-type { color: var(--ink); font-size: 1.2rem }

@@ -6,12 +6,14 @@ import ./atlas
 import ./club
 import ./crew_forms { MemberDialog }
 import ./logbook { MemberId }
+import ./moment_form { MomentDialog }
 import ./postcard
 import ./wording
 
 // A tap outside doesn't close it, since that's often the second half of an unsteady tap on a name.
 pub view CheckInDialog(day: Date, id: MemberId, on.close) {
   var is_changing_target = false
+  var is_writing_moment = false
   var is_refused = false
   var is_settled = false
   live member = club.voyage.crew.members[id]
@@ -45,6 +47,9 @@ pub view CheckInDialog(day: Date, id: MemberId, on.close) {
 
   if @is_changing_target {
     <MemberDialog id={id} on.close={@is_changing_target = false}/>
+  } else if @is_writing_moment {
+    // It doesn't come back to the question, where a bounce on Save could undo the check-in.
+    <MomentDialog day={day} id={id} on.close={on.close()}/>
   } else {
     <dialog.AlertDialog class="check-in" aria-label="Check in {@member.name}" on.close={on.close()}>
       <h2 tabindex="-1" autofocus>"Hello, {@member.name}"</h2>
@@ -71,6 +76,7 @@ pub view CheckInDialog(day: Date, id: MemberId, on.close) {
         if @earlier is none {
           <button on.click={@is_changing_target = true}>"Change my target"</button>
         } else {
+          <button on.click={@is_writing_moment = true}>"My proud moment"</button>
           <button on.click={take_back()}>"Undo this check-in"</button>
         }
         <button class="end" on.click={on.close()}>"Cancel"</button>

@@ -110,6 +110,10 @@ pub fn check_in(day: Date, member: MemberId, is_met: Bool) {
 
 pub fn take_back(day: Date, member: MemberId) { change(it => it.take_back(day, member)) }
 
+pub fn set_moment(day: Date, member: MemberId, typed: Str) {
+  change(it => it.set_moment(day, member, typed))
+}
+
 pub fn go_ashore() {
   day = @today
   if change(it => it.go_ashore(day)) { @landfall = @voyage.leg() - 1 }

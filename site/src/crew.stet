@@ -128,7 +128,7 @@ fn name_key(name: Str) -> Text { unicode.name_key(tidy(name)) }
 fn tidy(saved: Str) -> Text { unicode.trim(saved).words().list().join(" ") }
 
 // How a form's text is kept. What's pasted may have any kind of space, even one with no width.
-fn plain_spaces(typed: Str) -> Text { unicode.words(typed.replace("\u{200b}", " ")).join(" ") }
+pub fn plain_spaces(typed: Str) -> Text { unicode.words(typed.replace("\u{200b}", " ")).join(" ") }
 
 // What names are sorted by. It ignores case and accents, so Émile comes between Dot and Frank.
 pub fn alphabetical(name: Str) -> Text { text_search.fold(name) }

@@ -61,8 +61,8 @@ pub fn set_no_fuss(edit voyage: Voyage, id: Size, wants_no_fuss: Bool) {
   voyage.revise_member(id, member.name, member.target, wants_no_fuss)
 }
 
-// Ann, Bo and Dot come on March 1, 8 and 15, and Eve never does. Dot meets two targets. They've
-// reached Lantern Rock, and haven't gone ashore yet.
+// Ann, Bo and Dot come on March 1, 8 and 15, and Eve never does. Dot meets two targets, and
+// writes a proud moment. They've reached Lantern Rock, and haven't gone ashore yet.
 pub fn off_lantern_rock() -> Voyage {
   var voyage = Voyage()
   for name in ["Ann", "Bo", "Dot", "Eve"] { voyage.add_member(name, "Get into the water") }
@@ -70,6 +70,7 @@ pub fn off_lantern_rock() -> Voyage {
   for number in [0, 7, 14] { hold_hard_session(edit voyage, number, [0, 1]) }
   hold_hard_session(edit voyage, 0, [2])
   hold_session(edit voyage, 7, [2])
+  voyage.set_moment(day(7), 2, "  Managed   the steps ")
   voyage.revise_member(2, "Dot", "Walk two widths", false)
   hold_session(edit voyage, 14, [2])
   voyage
@@ -97,4 +98,16 @@ pub fn at_two_palms_cay() -> Voyage {
 // This goes to the Crew screen, and stays there.
 pub fn switch_no_fuss(tab: BrowserTab, name: Str) {
   for target in ["Crew", "Change {name}", "No fuss, please", "Save"] { tab.click(target) }
+}
+
+pub fn open_moment(tab: BrowserTab, name: Str) {
+  tab.click(name)
+  wait(1s)
+  tab.click("My proud moment")
+}
+
+pub fn write_moment(tab: BrowserTab, name: Str, words: Str) {
+  open_moment(tab, name)
+  tab.type("My proud moment", words)
+  tab.click("Save")
 }

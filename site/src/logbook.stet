@@ -6,12 +6,14 @@ part proofs/logbook
 
 pub const miles_for_coming = 2
 pub const miles_for_meeting_target = 3
+pub const max_moment_length = 80
 
 // A member's place in the crew list, which never changes.
 pub type MemberId = Size
 
-// One member's answer after one session, with the target that they had that day.
-pub data CheckIn is Json { target: Text, is_met: Bool }
+// One member's answer after one session, with the target that they had that day. `moment` is
+// their proud moment, if they wrote one.
+pub data CheckIn is Json { target: Text, is_met: Bool, moment: Text? = none }
 
 pub fn CheckIn.miles(self) -> Int {
   claim result == if @is_met { 3 } else { 2 }
@@ -100,7 +102,7 @@ pub proof fn session_moves_boat(logbook: Logbook, day: Date) {
 }
 
 // The same sessions on the same legs, with the same answers from the same people. Only the targets
-// may differ.
+// and the proud moments may differ.
 pub spec fn have_same_answers(one: Logbook, other: Logbook) -> Bool {
   every day: Date {
     one.sessions.get(day)?.leg == other.sessions.get(day)?.leg and every member: MemberId {
@@ -109,7 +111,7 @@ pub spec fn have_same_answers(one: Logbook, other: Logbook) -> Bool {
   }
 }
 
-// However the targets are worded, the boat is in the same place, and each leg has the same miles.
+// Whatever the targets and the moments say, the boat is in the same place, and each leg has the same miles.
 pub proof fn miles_ignore_targets(one: Logbook, other: Logbook, leg: Int) {
   require have_same_answers(one, other)
   claim one.total() == other.total() and one.total_from(leg) == other.total_from(leg)

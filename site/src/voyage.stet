@@ -1,8 +1,10 @@
 // The voyage: the crew, their logbook, and the islands that have been announced.
 import json { Json }
 import time { Date }
-import ./crew { Crew, Member, as_typed, changes_only }
-import ./logbook { CheckIn, Logbook, MemberId, keeps_legs, keeps_the_rest }
+import ./crew { Crew, Member, as_typed, changes_only, plain_spaces }
+import ./logbook {
+  CheckIn, Logbook, MemberId, have_same_answers, keeps_legs, keeps_the_rest, max_moment_length,
+}
 import ./pace { Pace, SessionsAWeek, Headcount }
 
 part proofs/voyage
@@ -11,6 +13,7 @@ part proofs/voyage
 pub data Island is Json { mile: Int, pace: Pace, announced_on: Date }
 
 pub type Refusal = behind_landfall
+pub type MomentProblem = not_checked_in | long_moment
 
 // The last island is the one that the boat is making for, and the class has landed on all the
 // others. There are none while the boat is in the harbour.
@@ -27,7 +30,9 @@ pub type Voyage {
   // Each part has its own few methods. So a change to the crew moves neither the boat nor an
   // island, and sailing changes no member.
   claim every method except [add_member, revise_member, set_listed] { identical(@crew, old @crew) }
-  claim every method except [check_in, take_back, answer] { identical(@logbook, old @logbook) }
+  claim every method except [check_in, take_back, answer, set_moment] {
+    identical(@logbook, old @logbook)
+  }
   claim every method except [set_sail, go_ashore, go_ashore_before, answer] {
     @islands == old @islands
   }
@@ -186,12 +191,13 @@ pub fn Voyage.check_in(edit self, day: Date, member: MemberId, is_met: Bool, tod
   spec earned = if is_met { 3 } else { 2 }
   spec asked =
     (old @logbook).check_in_of(day, member)?.target else (old @crew).members[member].target
+  spec written = (old @logbook).check_in_of(day, member)?.moment
   claim if succeeds {
     @logbook.total() == old @logbook.total() - old @logbook.miles_of(day, member) + earned
   }
 
   claim if succeeds {
-    @logbook.check_in_of(day, member) == CheckIn { target: asked, is_met }
+    @logbook.check_in_of(day, member) == CheckIn { target: asked, is_met, moment: written }
   }
 
   claim fails == (old @logbook.miles_of(day, member) - earned > old @miles_into_leg())
@@ -207,9 +213,10 @@ pub fn Voyage.check_in(edit self, day: Date, member: MemberId, is_met: Bool, tod
     (old self).is_leg_for(@logbook.sessions[day].leg, day, today)
   }
 
-  // Correcting an old answer doesn't change the target that it was about.
-  target = @logbook.check_in_of(day, member)?.target else @crew.members[member].target
-  check_in = CheckIn { target, is_met }
+  // Correcting an old answer doesn't change the target that it was about, or its proud moment.
+  earlier = @logbook.check_in_of(day, member)
+  target = earlier?.target else @crew.members[member].target
+  check_in = CheckIn { target, is_met, moment: earlier?.moment }
   if not @can_give_up(@logbook.miles_of(day, member) - check_in.miles()) {
     fail Refusal.behind_landfall
   }
@@ -231,6 +238,29 @@ pub fn Voyage.take_back(edit self, day: Date, member: MemberId) {
 
   if not @can_give_up(@logbook.miles_of(day, member)) { fail Refusal.behind_landfall }
   @logbook.erase(day, member)
+}
+
+// Gives a check-in its proud moment, in place of any that it had. A blank one removes it.
+pub fn Voyage.set_moment(edit self, day: Date, member: MemberId, typed: Str) {
+  spec tidied = plain_spaces(typed)
+  spec earlier = (old @logbook).check_in_of(day, member)
+  claim succeeds == (earlier is not none and tidied.char_count() <= 80)
+  claim if succeeds and earlier is some(was) {
+    @logbook.check_in_of(day, member)
+      == CheckIn { ..was, moment: if tidied.is_empty() { none } else { tidied } }
+  }
+
+  claim if fails { identical(self, old self) }
+  claim keeps_the_rest(old @logbook, @logbook, day, member)
+
+  // It doesn't move the boat, or change anything that a class's postcard is made from.
+  claim @logbook.total() == old @logbook.total() and have_same_answers(old @logbook, @logbook)
+
+  check_in = @logbook.check_in_of(day, member) else fail MomentProblem.not_checked_in
+  words = plain_spaces(typed)
+  if words.char_count() > max_moment_length { fail MomentProblem.long_moment }
+  moment: Text? = if words.is_empty() { none } else { words }
+  @logbook.record(day, member, CheckIn { ..check_in, moment }, @logbook.sessions[day].leg)
 }
 
 fn Voyage.can_give_up(self, miles: Int) -> Bool { miles <= @miles_into_leg() }
@@ -353,6 +383,7 @@ pub fn Voyage.answer(edit self, day: Date, member: MemberId, is_met: Bool, today
   spec gained = (if is_met { 3 } else { 2 }) - old @logbook.miles_of(day, member)
   claim if succeeds { @logbook.total() == old @logbook.total() + gained }
   claim if succeeds { @logbook.check_in_of(day, member)?.is_met == is_met }
+  claim @logbook.check_in_of(day, member)?.moment == (old @logbook).check_in_of(day, member)?.moment
   claim keeps_the_rest(old @logbook, @logbook, day, member)
 
   // Only a correction is ever refused, and then the class hasn't gone ashore either.

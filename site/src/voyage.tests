@@ -1,5 +1,5 @@
 import json
-import ./helpers { day, hold_session, voyage_of }
+import ./helpers { day, hold_session, set_no_fuss, voyage_of }
 
 // Three members have sailed 20 miles in three weeks, and their island is at mile 18.
 fn arrived() -> Voyage {
@@ -162,4 +162,44 @@ test "an emptied session goes back on its postcard, unless it was the leg's last
   for member in 0..2 { voyage.take_back(day(number), member) }
   expect not voyage.answer(day(number), 0, true, day(21))
   expect voyage.logbook.sessions[day(number)].leg == leg
+}
+
+fn moment_of(voyage: Voyage, number: Int, member: MemberId) -> Text? {
+  voyage.logbook.check_in_of(day(number), member)?.moment
+}
+
+test "a moment is tidied, has up to 80 letters, and is removed by a blank" {
+  var voyage = arrived()
+  voyage.set_moment(day(7), 1, "\u{a0} Managed \t the\u{200b}steps ")
+  expect voyage.set_moment(day(7), 1, "é".repeat(81)) fails :long_moment
+  expect voyage.set_moment(day(7), 2, "Wasn't there") fails :not_checked_in
+  expect moment_of(voyage, 7, 1) == "Managed the steps"
+  expect moment_of(voyage, 0, 1) is none and moment_of(voyage, 7, 0) is none
+  voyage.set_moment(day(7), 1, "  {"é".repeat(80)}  ")
+  expect moment_of(voyage, 7, 1) == "é".repeat(80)
+  voyage.set_moment(day(7), 1, " \u{200b} ")
+  expect voyage == arrived()
+}
+
+fn take_step(edit voyage: Voyage, step: Step) {
+  match step {
+    :answer(when, who, is_met) => _ = voyage.answer(day(when), who, is_met, day(9)) catch _ {
+      false
+    }
+    :take_back(when, who) => voyage.take_back(day(when), who) catch _ {}
+    :go_ashore(when) => _ = voyage.go_ashore(day(when))
+  }
+}
+
+test "moments and No fuss move neither the boat nor any later island" (steps: List<Step>) {
+  var plain = voyage_of(["Ada"])
+  plain.add_member("Bert", "Float")
+  var proud = copy plain
+  for at, step in steps {
+    take_step(edit plain, step)
+    take_step(edit proud, step)
+    set_no_fuss(edit proud, at % 2, at % 3 > 0)
+    if step is :answer(when, who, _) { proud.set_moment(day(when), who, "Step {at}") }
+    expect proud.islands == plain.islands and proud.logbook.miles() == plain.logbook.miles()
+  }
 }
