@@ -7,6 +7,7 @@ import widgets/dialog
 import widgets/toasts
 import ./club
 import ./crew { Problem }
+import ./logbook { max_moment_length }
 import ./pace { max_pace }
 import ./voyage { Voyage }
 import ./wording
@@ -19,12 +20,14 @@ fn describe(voyage: Voyage) -> Text {
   "a crew of {voyage.crew.listed().size} and {wording.miles(voyage.logbook.miles())}"
 }
 
-type Restorable = Voyage where it.crew.problem() is none and not it.has_absurd_pace()
+type Restorable = Voyage
+  where it.crew.problem() is none and not it.has_absurd_pace() and not it.logbook.has_long_moment()
 
 // A backup that has been read, and is waiting for a yes or a no.
 var offered: Restorable? = none
 
 const absurd_pace = "an island whose pace is over {max_pace.with_commas()} miles a week"
+const long_moment = "a proud moment of more than {max_moment_length} letters"
 
 fn explain(problem: Problem) -> Text {
   match problem {
@@ -50,6 +53,8 @@ action read_backup(file: File) {
     toasts.show("That backup can't be restored, since it has {explain(problem)}.", kind: :error)
   } else if backup.has_absurd_pace() {
     toasts.show("That backup can't be restored, since it has {absurd_pace}.", kind: :error)
+  } else if backup.logbook.has_long_moment() {
+    toasts.show("That backup can't be restored, since it has {long_moment}.", kind: :error)
   } else {
     @offered = backup
   }
@@ -134,6 +139,11 @@ pub view Safekeeping() {
     if club.voyage.has_absurd_pace() {
       <p class="alert warning" role="alert">
         "This voyage has {absurd_pace}, so a backup of it can't be restored."
+      </p>
+    }
+    if club.voyage.logbook.has_long_moment() {
+      <p class="alert warning" role="alert">
+        "This voyage has {long_moment}, so a backup of it can't be restored."
       </p>
     }
     <div class="row">

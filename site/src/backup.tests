@@ -1,7 +1,7 @@
 import clock { FakeClock }
 import json
 import test_tabs { BrowserTab, css, open_tab, role, wait }
-import ./helpers { answer, day, hold_session, march_class, open_with, voyage_of }
+import ./helpers { answer, at_two_palms_cay, day, hold_session, march_class, open_with, voyage_of }
 import ./voyage { Voyage }
 
 with test_tabs
@@ -167,6 +167,53 @@ test "a saved voyage with an absurd pace on any island opens, and warns of its b
     == ["This voyage has {too_fast}, so a backup of it can't be restored."]
   choose(tab, saved)
   expect tab.count(css("dialog")) == 0 and tab.has_text(css(".toasts"), too_fast)
+}
+
+const too_long = "a proud moment of more than 80 letters"
+
+fn backup_with_moment(words: Str) -> Text {
+  json.encode(at_two_palms_cay()).replace("Managed the steps", words)
+}
+
+test "a backup with a moment of 81 letters is refused, and one with 80 is restored" {
+  tab = at_sea()
+  saved = tab.stored(:unsent, "class-voyage")
+  choose(tab, backup_with_moment("é".repeat(81)))
+  expect tab.has_text(css(".toasts"), "That backup can't be restored, since it has {too_long}.")
+  expect tab.count(css("dialog")) == 0 and tab.stored(:unsent, "class-voyage") == saved
+
+  choose(tab, backup_with_moment("é".repeat(80)))
+  tab.click("Restore")
+  expect tab.stored(:unsent, "class-voyage") == backup_with_moment("é".repeat(80))
+}
+
+test "a saved voyage with a long moment opens, and warns of its backup" {
+  tab = open_tab("/?screen=logbook")
+  tab.store(:unsent, "class-voyage", backup_with_moment("é".repeat(81)))
+  expect tab.texts(role(:alert))
+    == ["This voyage has {too_long}, so a backup of it can't be restored."]
+}
+
+// The version before moments and No fuss wrote this.
+const older_backup: Str = embed "older_backup.json"
+
+test "a voyage or a backup from before moments and No fuss opens as it was" {
+  tab = open_tab("/?screen=postcards")
+  if each(true, false) {
+    tab.store(:unsent, "class-voyage", older_backup)
+  } else {
+    choose(tab, older_backup)
+    tab.click("Restore")
+  }
+
+  tab.click("Postcard from Teapot Island")
+  expect tab.texts(css(".message > p")) == [
+    "Dear all,",
+    "Together we sailed 18 miles from Lantern Rock. The springs here come out hot, and already brewed.",
+    "Aboard: Ann and Bo.",
+    "Welcome back, Bo!",
+    "With love from the whole crew",
+  ]
 }
 
 test "answers that the browser couldn't save are still in a backup" {

@@ -79,6 +79,7 @@ fn change<R: Owned, E>(make_change: pure fn(edit Voyage) -> R fails E) -> R fail
 pub fn replace_voyage(voyage: Voyage) {
   proved require voyage.crew.is_sound()
   proved require every island in voyage.islands { island.pace <= 1_000_000 }
+  proved require voyage.logbook.are_moments_short()
 
   @saved.set(voyage)
   @landfall = none

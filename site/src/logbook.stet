@@ -76,6 +76,24 @@ pub fn Logbook.check_in_of(self, day: Date, member: MemberId) -> CheckIn? {
   (try @sessions.get(day)).check_ins.get(member)
 }
 
+// A backup with such a moment is refused. The limit isn't on the type, which would make the file
+// unreadable and leave no reason to give.
+pub fn Logbook.has_long_moment(self) -> Bool {
+  claim result == not @are_moments_short()
+
+  @sessions.any((_, session) => session.check_ins.any((_, it) => {
+    it.moment is some(words) and words.char_count() > max_moment_length
+  }))
+}
+
+pub spec fn Logbook.are_moments_short(self) -> Bool {
+  every _, session in @sessions {
+    every _, check_in in session.check_ins {
+      if check_in.moment is some(words) { words.char_count() <= 80 }
+    }
+  }
+}
+
 pub fn Logbook.miles_of(self, day: Date, member: MemberId) -> Int {
   @check_in_of(day, member)?.miles() else 0
 }

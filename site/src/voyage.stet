@@ -39,6 +39,9 @@ pub type Voyage {
   claim every method {
     if old @crew.is_sound() { @crew.is_sound() }
   }
+  claim every method {
+    if old @logbook.are_moments_short() { @logbook.are_moments_short() }
+  }
   // A session keeps its leg. Only two methods begin one, and each claims which leg it goes on.
   claim every method { keeps_legs(old @logbook, @logbook) }
   claim every method except [check_in, answer] {
