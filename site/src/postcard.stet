@@ -18,7 +18,7 @@ pub data Postcard {
   mentions: List<Mention>,
 }
 
-spec fn took_part(voyage: Voyage, leg: Size, member: MemberId) -> Bool {
+pub spec fn took_part(voyage: Voyage, leg: Size, member: MemberId) -> Bool {
   any _, session in voyage.logbook.sessions { session.leg == leg and session.check_ins.has(member) }
 }
 
