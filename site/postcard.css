@@ -1,7 +1,7 @@
 dialog.postcard-dialog { width: min(66rem, 100% - 1rem); max-width: none; background: var(--background) }
 .postcard-dialog > * + * { margin-top: 1rem }
-.postcard-dialog h2 { font-size: clamp(1.4rem, 4vw, 2rem); outline: none }
-.announcement { flex: 1 1 20rem }
+.postcard-dialog h2 { font-size: clamp(1.4rem, 4vw, 2rem); outline: none; overflow-wrap: anywhere }
+.announcement { flex: 1 1 14rem }
 
 .postcard { display: grid; grid-template-columns: repeat(auto-fit, minmax(min(21rem, 100%), 1fr)); gap: 1.2rem }
 .picture, .back { background: var(--paper); box-shadow: 0 2px 10px #173a4f40 }
@@ -44,6 +44,7 @@ dialog.postcard-dialog { width: min(66rem, 100% - 1rem); max-width: none; backgr
   .postcard { grid-template-rows: minmax(0, 1fr); min-height: 0; margin-top: 0 }
   .postcard .picture { max-height: 100% }
   .postcard .back { overflow-y: auto }
+  .addressees { min-height: 0; padding: 4px; overflow-y: auto }
 }
 
 .album { display: grid; grid-template-columns: repeat(auto-fill, minmax(min(17rem, 100%), 1fr)); gap: 1.6rem }

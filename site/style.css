@@ -56,7 +56,7 @@ label, input, select { font-size: 1rem }
 .ideas { display: flex; flex-wrap: wrap; gap: 0.4rem }
 .ideas button { border-radius: 2rem; font-size: 0.8rem; font-weight: 400 }
 .no-fuss label { min-height: 2.75rem; align-items: center }
-.no-fuss input { width: 1.5rem; height: 1.5rem; min-height: 0 }
+.no-fuss input { width: 1.5rem; height: 1.5rem; min-height: 0; margin-block: 0 }
 .list li > div { min-width: 0; overflow-wrap: anywhere }
 .crew:empty { display: none }
 .set-sail { padding-top: 1rem; border-top: 1px solid var(--border) }

@@ -1,7 +1,9 @@
 import clock { FakeClock }
 import json
 import test_tabs { BrowserTab, css, open_tab, role, wait }
-import ./helpers { answer, at_two_palms_cay, day, hold_session, march_class, open_with, voyage_of }
+import ./helpers {
+  answer, at_two_palms_cay, day, hold_session, march_class, member_cards, open_with, voyage_of,
+}
 import ./voyage { Voyage }
 
 with test_tabs
@@ -214,6 +216,10 @@ test "a voyage or a backup from before moments and No fuss opens as it was" {
     "Welcome back, Bo!",
     "With love from the whole crew",
   ]
+  tab.click("Close")
+  for island in ["Lantern Rock", "Teapot Island"] {
+    expect member_cards(tab, island).map(it => it.lines[0]) == ["Dear Ann,", "Dear Bo,"]
+  }
 }
 
 test "answers that the browser couldn't save are still in a backup" {

@@ -1,5 +1,5 @@
 import json
-import test_tabs { BrowserTab, open_tab, wait }
+import test_tabs { BrowserTab, css, open_tab, wait }
 import time { Date }
 import ./voyage { Voyage }
 
@@ -110,4 +110,25 @@ pub fn write_moment(tab: BrowserTab, name: Str, words: Str) {
   open_moment(tab, name)
   tab.type("My proud moment", words)
   tab.click("Save")
+}
+
+pub fn choose_card(tab: BrowserTab, name: Str) {
+  wait(1s)
+  tab.click("Card for {name}")
+}
+
+pub data SeenCard { lines: List<Text>, has_dolphin: Bool }
+
+// Reads each member's card from an island, and ends on the Postcards screen.
+pub fn member_cards(tab: BrowserTab, island: Str) -> List<SeenCard> {
+  for target in ["Postcards", "Postcard from {island}", "Members' cards"] { tab.click(target) }
+  var cards = List<SeenCard>()
+  for name in tab.texts(css(".addressees button")) {
+    choose_card(tab, name)
+    cards.push(SeenCard { lines: tab.texts(css(".message > p")), has_dolphin: tab.count(css(".dolphin")) > 0 })
+    tab.click("Back to the names")
+  }
+
+  for target in ["Back to the postcard", "Close"] { tab.click(target) }
+  cards
 }

@@ -2,6 +2,7 @@
 import locale
 import ./atlas
 import ./island_art { IslandArt }
+import ./member_card { MemberCard }
 import ./postcard { Postcard }
 import ./sea_art { Boat, Dolphin }
 import ./wording
@@ -10,6 +11,25 @@ pub view PostcardView(card: Postcard) {
   <article class="postcard">
     <Picture leg={card.leg} has_dolphins={card.mentions.any(it => it.occasions.has(:came_back))}/>
     <div class="back" role="region" aria-label="Message" tabindex="0"><Message card={card}/></div>
+  </article>
+}
+
+// The class's card gives it the island, the postmark and the opening, but nothing about anyone.
+pub view MemberCardView(class_card: Postcard, card: MemberCard) {
+  <article class="postcard own">
+    <Picture leg={class_card.leg} has_dolphins={card.is_back}/>
+    <div class="back" role="region" aria-label="Message" tabindex="0">
+      <div class="message">
+        <Opening card={class_card} dear={card.name}/>
+        <p>"You've been part of the crew since {locale.date(card.since, :long)}."</p>
+        if card.is_new { <p>"Welcome aboard!"</p> }
+        if card.is_back { <p><mark>"Welcome back!"</mark></p> }
+        for count in card.round_numbers { <p>"You came to your {count}th session."</p> }
+        for target in card.targets { <p>"You reached your target: “{target.words}”"</p> }
+        for moment in card.moments { <p>"{locale.date(moment.day, :long)}: “{moment.words}”"</p> }
+        <Signature/>
+      </div>
+    </div>
   </article>
 }
 
@@ -57,9 +77,7 @@ view Message(card: Postcard) {
     class.crowded={@aboard.size > 16 or @letters > 600}
     class.packed={@letters > 1200}
   >
-    <Stamp card={card}/>
-    <p class="salutation">"Dear all,"</p>
-    <p class="story">"{wording.story(card)} " <i>{atlas.island(card.leg).lore}</i></p>
+    <Opening card={card} dear="all"/>
     if not @aboard.is_empty() {
       <p class="aboard"><b>"Aboard: "</b>"{wording.names(@aboard)}."</p>
     }
@@ -72,8 +90,18 @@ view Message(card: Postcard) {
     if not @milestones.is_empty() {
       <p class="milestones"><b>"Three cheers: "</b>{@milestones.join(" ")}</p>
     }
-    <p class="signature">"With love from the whole crew"</p>
+    <Signature/>
   </div>
+}
+
+view Opening(card: Postcard, dear: Str) {
+  <Stamp card={card}/>
+  <p class="salutation">"Dear {dear},"</p>
+  <p class="story">"{wording.story(card)} " <i>{atlas.island(card.leg).lore}</i></p>
+}
+
+view Signature() {
+  <p class="signature">"With love from the whole crew"</p>
 }
 
 view Stamp(card: Postcard) {

@@ -1,0 +1,185 @@
+import json
+import test_tabs { BrowserTab, css, open_tab, role, wait }
+import ./helpers {
+  SeenCard, answer, choose_card, at_teapot_island, at_two_palms_cay, day, member_cards,
+  off_lantern_rock, open_with, reopen, switch_no_fuss, write_moment,
+}
+
+with test_tabs
+
+const since_march = "You've been part of the crew since March 1, 2027."
+const first_target = "You reached your target: “Get into the water”"
+const second_target = "You reached your target: “Walk two widths”"
+const steps = "March 8, 2027: “Managed the steps”"
+
+fn card(name: Str, opening: Str, lines: List<Text>, has_dolphin: Bool = false) -> SeenCard {
+  top: List<Text> = ["Dear {name},", opening]
+  SeenCard { lines: top + lines + ["With love from the whole crew"], has_dolphin }
+}
+
+fn to_lantern_rock(spare: Int) -> Text {
+  "Together we sailed 18 miles from Handrail Harbour, and arrived with {spare} to spare. The keeper leaves the light on, and the kettle too."
+}
+
+fn to_teapot_island(spare: Int) -> Text {
+  "Together we sailed 21 miles from Lantern Rock, and arrived with {spare} to spare. The springs here come out hot, and already brewed."
+}
+
+fn to_two_palms_cay(spare: Int) -> Text {
+  "Together we sailed 12 miles from Teapot Island, and arrived with {spare} to spare. Just the right distance apart for a hammock."
+}
+
+test "at a landfall, those who came have cards, and only Dot's has her targets and her moment" {
+  tab = reopen(open_with(off_lantern_rock()), 14)
+  tab.click("Go ashore")
+  expect tab.texts(css(".milestones")) == ["Three cheers: Dot reached a personal target."]
+  for words in ["into the water", "two widths", "the steps"] {
+    expect not tab.screen().contains(words)
+  }
+
+  tab.click("Members' cards")
+  expect tab.texts(css(".addressees button")) == ["Ann", "Bo", "Dot"]
+  expect not tab.screen().contains("the steps")
+  expect tab.attribute(css(".addressees"), "inert") is not none
+  choose_card(tab, "Dot")
+  expect tab.screen().contains("the steps")
+  expect tab.texts(css(".postmark")) == ["Landfall 1 Mar 15, 2027"]
+  expect tab.texts(css(".picture .title")) == ["Lantern Rock"]
+  for target in ["Back to the names", "Back to the postcard", "Sail on"] { tab.click(target) }
+  expect member_cards(tab, "Lantern Rock") == [
+    card("Ann", to_lantern_rock(2), [since_march]),
+    card("Bo", to_lantern_rock(2), [since_march]),
+    card("Dot", to_lantern_rock(2), [since_march, first_target, second_target, steps]),
+  ]
+}
+
+// Does something in a session of the Logbook.
+fn on_session(tab: BrowserTab, date: Str, work: fn()) {
+  for target in ["Logbook", "Open {date}, 2027"] { tab.click(target) }
+  work()
+  tab.click("Done")
+}
+
+fn undo(tab: BrowserTab, name: Str) {
+  tab.click(name)
+  wait(1s)
+  tab.click("Undo this check-in")
+}
+
+test "cards follow corrections" {
+  tab = reopen(open_with(off_lantern_rock()), 14)
+  for target in ["Go ashore", "Sail on"] { tab.click(target) }
+  on_session(tab, "Mar 8", () => {
+    undo(tab, "Dot")
+    expect tab.has_text(role(:alert), "The boat needed those miles")
+    tab.click("Not this time")
+  })
+
+  expect member_cards(tab, "Lantern Rock")[2]
+    == card("Dot", to_lantern_rock(1), [since_march, second_target, steps])
+
+  on_session(tab, "Mar 8", () => answer(tab, "Dot", true))
+  on_session(tab, "Mar 15", () => {
+    write_moment(tab, "Ann", "a".repeat(81))
+    tab.type("My proud moment", "b".repeat(80))
+    tab.click("Save")
+  })
+
+  cards = member_cards(tab, "Lantern Rock")
+  expect cards[0]
+    == card("Ann", to_lantern_rock(2), [since_march, "March 15, 2027: “{"b".repeat(80)}”"])
+  expect cards[2]
+    == card("Dot", to_lantern_rock(2), [since_march, first_target, second_target, steps])
+
+  on_session(tab, "Mar 15", () => {
+    undo(tab, "Ann")
+    answer(tab, "Ann", false)
+  })
+
+  expect member_cards(tab, "Lantern Rock")[0] == card("Ann", to_lantern_rock(2), [since_march])
+}
+
+test "the card of someone who was away all leg differs only in the name" {
+  tab = open_with(at_teapot_island())
+  expect member_cards(tab, "Teapot Island")
+    == ["Ann", "Bo", "Dot"].map(name => card(name, to_teapot_island(1), [since_march]))
+}
+
+test "those who want no fuss keep everything on their own cards" {
+  tab = open_with(at_two_palms_cay())
+  tenth = "You came to your 10th session."
+  wanted: List<SeenCard> = [
+    card("Ann", to_two_palms_cay(3), [since_march, tenth]),
+    card("Bo", to_two_palms_cay(3), [since_march, tenth]),
+    card("Dot", to_two_palms_cay(3), [since_march, "Welcome back!"], has_dolphin: true),
+    card("Eve", to_two_palms_cay(3), [
+      "You've been part of the crew since May 3, 2027.",
+      "Welcome aboard!",
+    ]),
+  ]
+  expect member_cards(tab, "Two Palms Cay") == wanted
+  earlier = ["Lantern Rock", "Teapot Island"].map(island => member_cards(tab, island))
+  expect earlier.all(
+    cards => cards.map(it => it.lines[0]) == ["Dear Ann,", "Dear Bo,", "Dear Dot,"]
+  )
+
+  switch_no_fuss(tab, "Dot")
+  expect all_cards(tab) == earlier + [wanted]
+}
+
+fn all_cards(tab: BrowserTab) -> List<List<SeenCard>> {
+  ["Lantern Rock", "Teapot Island", "Two Palms Cay"].map(island => member_cards(tab, island))
+}
+
+// On May 3, Dot turns No fuss off, and Eve is entered for April 13.
+fn with_eve_entered_late() -> BrowserTab {
+  tab = reopen(open_with(at_two_palms_cay()), 63)
+  switch_no_fuss(tab, "Dot")
+  tab.click("Logbook")
+  tab.type("The day it was held", "2027-04-13")
+  tab.click("Open that day")
+  answer(tab, "Eve", false)
+  write_moment(tab, "Eve", "<b>Floated</b>")
+  tab.click("Done")
+  tab
+}
+
+test "a late entry gives Eve an earlier card, with her words as typed, and makes her next a return" {
+  tab = with_eve_entered_late()
+  since = "You've been part of the crew since April 13, 2027."
+  expect member_cards(tab, "Teapot Island")[3] == card("Eve", to_teapot_island(3), [
+    since,
+    "Welcome aboard!",
+    "April 13, 2027: “<b>Floated</b>”",
+  ])
+  expect member_cards(tab, "Two Palms Cay")[3]
+    == card("Eve", to_two_palms_cay(5), [since, "Welcome back!"], has_dolphin: true)
+}
+
+test "every card, and No fuss, is the same after a reload or in another browser" {
+  set_time_limit(120s)
+  tab = with_eve_entered_late()
+  wanted = all_cards(tab)
+  for target in ["Logbook", "Download a backup"] { tab.click(target) }
+  other = open_tab("/", browser: "tablet")
+  other.add_file("backup.json", "application/json", tab.downloads()[0].body)
+  other.type(css("input[type=file]"), "backup.json")
+  other.click("Restore")
+  tab.reload()
+  for each_tab in [tab, other] {
+    expect all_cards(each_tab) == wanted
+    for target in ["Crew", "Change Bo"] { each_tab.click(target) }
+    expect each_tab.is_checked("No fuss, please")
+  }
+}
+
+test "a card gives way to the names if another tab takes it away" {
+  var voyage = at_teapot_island()
+  tab = open_with(voyage, "/?screen=postcards")
+  for target in ["Postcard from Teapot Island", "Members' cards"] { tab.click(target) }
+
+  choose_card(tab, "Dot")
+  voyage.set_listed(2, false)
+  tab.store(:unsent, "class-voyage", json.encode(voyage))
+  expect tab.texts(css(".addressees button")) == ["Ann", "Bo"]
+}
