@@ -47,6 +47,8 @@ dialog.postcard-dialog { width: min(66rem, 100% - 1rem); max-width: none; backgr
   .addressees { min-height: 0; padding: 4px; overflow-y: auto }
 }
 
+@media screen { .print-run { display: none } }
+
 .album { display: grid; grid-template-columns: repeat(auto-fill, minmax(min(17rem, 100%), 1fr)); gap: 1.6rem }
 .album button { display: grid; grid-template-columns: 100%; gap: 0.5rem; font: italic 1.05rem var(--font-heading); text-align: center }
 .album .picture { height: auto; rotate: -1deg }
@@ -56,7 +58,7 @@ dialog.postcard-dialog { width: min(66rem, 100% - 1rem); max-width: none; backgr
    has the height that the message leaves, and the card only grows once that's down to 30mm. */
 @media print {
   dialog.postcard-dialog { width: 100%; margin: 0; padding: 0; background: none }
-  .postcard-dialog > :not(.postcard), main:has(~ .postcard-dialog) { display: none }
+  .postcard-dialog > :not(.postcard, .print-run), main:has(~ .postcard-dialog) { display: none }
   .postcard { display: flex; flex-direction: column; gap: 0; width: 168mm; min-height: 228mm; margin: 0 auto; border: 1px dashed gray; print-color-adjust: exact }
   .postcard:has(.crowded) { width: min(100%, 190mm); min-height: 240mm }
   .postcard .picture { flex: 1 0 30mm; min-height: 0 }
@@ -65,4 +67,11 @@ dialog.postcard-dialog { width: min(66rem, 100% - 1rem); max-width: none; backgr
   .message.crowded { font-size: 11pt; line-height: 1.2 }
   .message.packed { font-size: 10.1pt; line-height: 1.15 }
   .postmark { font-size: 10.1pt }
+
+  /* A browser rounds the size of its type down a little, and a member's mustn't be under 14pt. */
+  .own .message, .own .postmark { font-size: 14.1pt }
+  /* Without this, a card that runs on has its border drawn through each later sheet's first line. */
+  .own .message { box-decoration-break: clone }
+  .postcard-dialog .print-run { margin: 0 }
+  .print-run .postcard + .postcard { break-before: page }
 }

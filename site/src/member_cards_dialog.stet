@@ -27,9 +27,11 @@ pub view MemberCardsDialog(leg: Size, on.close) {
   }
 }
 
+// While this is open, the browser prints the cards of those on the list, and nothing else.
 view AllCards(class_card: Postcard, cards: List<MemberCard>, on.choose: MemberId, on.close) {
   var is_settled = false
   live title = "Members' cards from {atlas.island(class_card.leg).name}"
+  live to_print = member_card.of_listed(club.voyage, cards)
 
   // A finger that bounces on the way here mustn't show everyone the card whose name is under it.
   task settle {
@@ -48,8 +50,17 @@ view AllCards(class_card: Postcard, cards: List<MemberCard>, on.choose: MemberId
       }
     </div>
     if cards.is_empty() { <p class="empty">"Nobody has a card from this island."</p> }
+    <div class="print-run">
+      for card in @to_print { <MemberCardView class_card={class_card} card={card}/> }
+    </div>
     <div class="row">
-      <button class="large end" on.click={on.close()}>"Back to the postcard"</button>
+      if @to_print.size < cards.size {
+        <p class="announcement">"Print all leaves out anyone who is off the list."</p>
+      }
+      <button class="large end" disabled={@to_print.is_empty()} on.click={Window.print()}>
+        <Icon name={icons.printer}/>"Print all"
+      </button>
+      <button class="primary large" on.click={on.close()}>"Back to the postcard"</button>
     </div>
   </dialog.AlertDialog>
 }

@@ -1,9 +1,10 @@
 import json
-import test_tabs { BrowserTab, css, open_tab, role, wait }
+import test_tabs { BoundingBox, BrowserTab, css, open_tab, role, wait }
 import ./helpers {
-  SeenCard, answer, choose_card, at_teapot_island, at_two_palms_cay, day, member_cards,
-  off_lantern_rock, open_with, reopen, switch_no_fuss, write_moment,
+  SeenCard, hold_hard_session, voyage_of, answer, choose_card, at_teapot_island, at_two_palms_cay,
+  day, member_cards, off_lantern_rock, open_with, reopen, switch_no_fuss, write_moment,
 }
+import ./voyage { Voyage }
 
 with test_tabs
 
@@ -182,4 +183,102 @@ test "a card gives way to the names if another tab takes it away" {
   voyage.set_listed(2, false)
   tab.store(:unsent, "class-voyage", json.encode(voyage))
   expect tab.texts(css(".addressees button")) == ["Ann", "Bo"]
+}
+
+// Who the cards on paper are to. A4 is 698 pixels between half-inch margins, and Letter 960.
+fn printed_for(tab: BrowserTab) -> List<Text> {
+  tab.resize(698, 960)
+  tab.set_printing(true)
+  found = tab.texts(css(".salutation"))
+  expect not tab.is_visible(css("button")) and not tab.is_visible(css("h1, h2"))
+  tab.set_printing(false)
+  found
+}
+
+test "Print all leaves out those who are off the list, though their own cards can be printed" {
+  var voyage = at_teapot_island()
+  for id in [1, 2] { voyage.set_listed(id, false) }
+  tab = open_with(voyage, "/?screen=postcards")
+  for target in ["Postcard from Teapot Island", "Members' cards", "Print all"] { tab.click(target) }
+  expect tab.texts(css(".addressees button")) == ["Ann", "Bo"]
+  expect not tab.is_visible("Dear Ann,") and printed_for(tab) == ["Dear Ann,"]
+  choose_card(tab, "Bo")
+  tab.click("Print this card")
+  expect printed_for(tab) == ["Dear Bo,"]
+}
+
+test "there's nothing for Print all when nobody with a card is on the list" {
+  var voyage = at_teapot_island()
+  for id in 0..3 { voyage.set_listed(id, false) }
+  tab = open_with(voyage, "/?screen=postcards")
+  for target in ["Postcard from Teapot Island", "Members' cards"] { tab.click(target) }
+  expect tab.is_disabled("Print all")
+}
+
+const long_name = "Wilhelmina Featherstonehaugh 2"
+
+const long_moment =
+  "Walked the whole way across the shallow end and back without holding on to Marge"
+
+// Twenty-four have come to every session, and the last of them wrote a moment each time.
+fn large_class_ashore(sessions: Int) -> BrowserTab {
+  var voyage = voyage_of(["Member 10"])
+  for number in 11..33 { voyage.add_member("Member {number}", "Float") }
+  voyage.add_member(long_name, "Float")
+  for number in -sessions..0 {
+    hold_hard_session(edit voyage, number, voyage.crew.ids())
+    voyage.set_moment(day(number), 23, long_moment)
+  }
+
+  tab = open_with(voyage)
+  tab.resize(1024, 768)
+  for target in ["Go ashore", "Members' cards"] { tab.click(target) }
+  tab
+}
+
+fn foot(box: BoundingBox) -> F64 { box.y + box.height }
+
+test "twenty-four cards each fit a sheet, and each print has only its own cards" {
+  set_time_limit(120s)
+  expect long_name.char_count() == 30 and long_moment.char_count() == 80
+  tab = large_class_ashore(6)
+  tab.click("Print all")
+  expect printed_for(tab)
+    == List.filled_by(23, at => "Dear Member {at + 10},") + ["Dear {long_name},"]
+  tab.set_printing(true)
+  sheets = tab.bounding_boxes(css(".postcard"))
+  expect sheets.size == 24 and sheets.all(it => it.height <= 960.0 and it.x + it.width <= 698.0)
+  tab.set_printing(false)
+
+  choose_card(tab, long_name)
+  expect printed_for(tab) == ["Dear {long_name},"]
+  tab.set_printing(true)
+  expect foot(tab.bounding_box(css(".postcard"))) <= 960.0
+
+  // One line of 14-point type is 25.2 pixels high.
+  expect tab.bounding_box(css(".signature")).height >= 25.2
+  tab.set_printing(false)
+
+  for target in ["Back to the names", "Back to the postcard", "Print the postcard"] {
+    tab.click(target)
+  }
+
+  expect printed_for(tab) == ["Dear all,"]
+}
+
+test "a long card leaves its buttons in sight on a tablet, fits a phone, and prints every line" {
+  set_time_limit(120s)
+  tab = large_class_ashore(30)
+  expect foot(tab.bounding_box("Print all")) <= foot(tab.bounding_box(css("dialog")))
+  choose_card(tab, long_name)
+  expect foot(tab.bounding_box("Print this card")) <= foot(tab.bounding_box(css("dialog"))) <= 768.0
+  tab.resize(360, 740)
+  expect not tab.overflows_horizontally(css("dialog"))
+
+  tab.resize(698, 960)
+  tab.set_printing(true)
+  expect tab.texts(css(".message > p")).count(line => line.ends_with("“{long_moment}”")) == 30
+  lines = tab.bounding_boxes(css(".message > p"))
+  for at in 1..lines.size { expect foot(lines[at - 1]) <= lines[at].y }
+  expect foot(tab.bounding_box(css(".signature"))) <= foot(tab.bounding_box(css("dialog")))
 }
