@@ -28,6 +28,14 @@ table is_away(name: Str, days_ago: Int) -> Bool {
   _         | _        => false
 }
 
+table proud_moment(name: Str, days_ago: Int) -> Str? {
+  "Edna" | 7  => "Floated with my eyes shut"
+  "Gwen" | 10 => "Crossed the shallow end without the rail"
+  "Len"  | 14 => "Put my own socks on afterwards"
+  "Dot"  | 28 => "Managed the steps"
+  _      | _  => none
+}
+
 // The class has met twice a week, and is a few taps from an island.
 pub fn voyage_until(today: Date) -> Voyage {
   var voyage = Voyage(), rng = random.new(1)
@@ -42,6 +50,8 @@ pub fn voyage_until(today: Date) -> Voyage {
     for id, (name, _) in members {
       if is_away(name, days_ago) or not rng.chance(0.8) { continue }
       voyage.check_in(day, id, rng.chance(0.7), day) catch _ { panic("a first answer was refused") }
+      words = proud_moment(name, days_ago) else continue
+      voyage.set_moment(day, id, words) catch _ { panic("the sample's moment was refused") }
     }
 
     _ = voyage.go_ashore(day)
