@@ -61,9 +61,22 @@ label, input, select { font-size: 1rem }
 .crew:empty { display: none }
 .set-sail { padding-top: 1rem; border-top: 1px solid var(--border) }
 
-/* The boat stays in sight beside a long list of names, and leaves room for them on an upright tablet. */
-@media (width >= 56rem) { .progress { position: sticky; top: 4.5rem } }
-@media (width < 56rem) { .progress .chart { width: min(100%, max(20rem, 48dvh)); margin-inline: auto } }
+/* The boat and the good news stay in sight beside a long list of names, and a lot of news scrolls.
+   The chart shrinks to leave room for the thanks, and for Go ashore. */
+@media screen and (width >= 56rem) {
+  .alongside { position: sticky; top: 4.5rem; display: flex; flex-direction: column; max-height: calc(100dvh - 6rem) }
+  .progress { flex: none }
+  .progress .chart { width: min(100%, max(20rem, (100dvh - 11rem) * 1.5)); margin-inline: auto }
+  .progress:has(.land-ho) .chart { width: min(100%, max(20rem, (100dvh - 28rem) * 1.5)) }
+  .news { min-height: 4rem; overflow-y: auto; align-content: start }
+}
+
+/* An upright tablet leaves room for the names, and has the news below them so that they stay put. */
+@media (width < 56rem) {
+  .progress .chart { width: min(100%, max(20rem, 48dvh)); margin-inline: auto }
+  .alongside { display: contents }
+  .news { order: 1; margin-bottom: 4rem }
+}
 
 .progress h2 { font-size: clamp(1.4rem, 4vw, 1.9rem) }
 .progress h2 + p { margin-top: 0.2rem }
@@ -112,11 +125,17 @@ dialog.check-in { width: min(34rem, 100% - 1.5rem); text-align: center; overflow
 .answers button { min-height: 5rem; border: 2px solid var(--ink); background: var(--sea); box-shadow: 0 3px 0 var(--ink); color: var(--ink); font-size: 1.25rem; font-weight: 700; white-space: normal; touch-action: manipulation }
 .answers [aria-pressed="true"] { background: var(--deep); color: white }
 
-/* Thanks appear in the top corner, where they cover neither the boat nor the next person's name,
-   and they give way to the next person's question. */
-.toasts { --toasts-inset: 0.6rem auto auto 0.6rem; width: min(24rem, 100vw - 1.2rem) }
+/* Thanks appear in the bottom corner, where they cover neither the chart nor the links, and they
+   give way to the next person's question. */
+.toasts { --toasts-inset: auto auto calc(0.6rem + var(--over-links, 0rem) + var(--over-notice, 0rem)) 0.6rem; width: min(31rem, 100vw - 1.2rem) }
+.toasts.over-notice { --over-notice: 4.5rem }
 .toast { border: 2px solid var(--ink); color: var(--ink); font-size: 1.1rem; font-weight: 700 }
-dialog .toast[data-kind="success"] { display: none }
+.toast[data-kind="success"] { padding-block: 0.4rem; font-size: 1rem; line-height: 1.25; overflow-wrap: anywhere }
+.toast[data-kind="success"] button { flex: none }
+dialog .toast[data-kind="success"], .toast[data-kind="success"] .toast-dismiss { display: none }
+
+/* Here the look puts the links at the foot of the window. */
+@media (width <= 48rem) { .toasts { --over-links: 3.6rem; width: calc(100% - 1.2rem) } }
 
 .land-ho { display: flex; flex-wrap: wrap; align-items: center; gap: 0.6rem 1rem; padding: 0.8rem 1rem; border-radius: var(--radius); background: var(--gold) }
 .land-ho > div { flex: 1 1 16rem }

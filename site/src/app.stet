@@ -37,7 +37,7 @@ view Page() {
     if club.is_sample { <SampleNotice/> }
     if club.voyage.has_sailed() { <AtSea/> } else { <Harbour/> }
     <dialog.ConfirmDialog/>
-    <toasts.ToastList/>
+    <toasts.ToastList class.over-notice={club.has_save_failed}/>
   </div>
 }
 

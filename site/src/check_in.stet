@@ -32,7 +32,7 @@ pub view CheckInDialog(day: Date, id: MemberId, on.close) {
       return
     }
 
-    if is_first_answer { toasts.show(thanks(day, id), kind: :success) }
+    if is_first_answer { show_thanks(thanks(day, id)) }
     on.close()
   }
 
@@ -83,6 +83,20 @@ pub view CheckInDialog(day: Date, id: MemberId, on.close) {
       </div>
     </dialog.AlertDialog>
   }
+}
+
+// Only a toast with a button goes when its caller is stopped, which is how the latest replaces it.
+action show_thanks(text: Text) {
+  restart if running
+
+  _ = await toasts.show_with_button(text, "OK", kind: :success, duration: 5s)
+}
+
+// A cheer mustn't stay up for someone who has just asked for no fuss.
+task withdraw_thanks {
+  restart on club.voyage.crew
+
+  show_thanks.stop()
 }
 
 // It leaves out the miles, which would tell the queue whether the target was met.

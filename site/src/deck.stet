@@ -17,12 +17,11 @@ pub view Deck() {
   live present = postcard.mentions_on(club.voyage, @day)
 
   <main class="spread deck">
-    <Progress present={@present}/>
+    <div class="stack alongside"><Progress present={@present}/><GoodNews present={@present}/></div>
     <section class="stack">
       <hgroup><h1>"Tap your name"</h1><p>{locale.date(@day, :full)}</p></hgroup>
       // The key drops a question that was left open on another day.
       <Names key={@day.day_number()} day={@day}/>
-      <GoodNews present={@present}/>
     </section>
   </main>
 }

@@ -1,6 +1,6 @@
 import json
-import test_tabs { BrowserTab, css, open_tab, wait }
-import ./helpers { answer, day, hold_session, open_with, voyage_of }
+import test_tabs { BoundingBox, BrowserTab, css, open_tab, wait }
+import ./helpers { answer, day, hold_session, open_with, switch_no_fuss, voyage_of }
 import ./voyage { Voyage }
 
 with test_tabs
@@ -34,8 +34,8 @@ test "a modest target and an ambitious one move the boat equally, and coming mov
 test "the thanks is the same whether or not the target was met" {
   tab = open_with(voyage_of(["Ann", "Bo"]))
   answer(tab, "Ann", true)
-  answer(tab, "Bo", false)
   expect tab.is_visible("Welcome aboard, Ann! You moved the boat.")
+  answer(tab, "Bo", false)
   expect tab.is_visible("Welcome aboard, Bo! You moved the boat.")
 }
 
@@ -219,4 +219,76 @@ test "a question closes if another tab restores a voyage without that member" {
   tab.click("Bert")
   tab.store(:unsent, "class-voyage", json.encode(voyage_of(["Dot"])))
   expect tab.count(css("dialog")) == 0 and tab.texts(css(".names button")) == ["Dot"]
+}
+
+fn twenty_four(usually_come: Size = 24) -> Voyage {
+  var voyage = Voyage()
+  voyage.add_member("Wilhelmina Featherstonehaugh 2", "Float")
+  for number in 10..33 { voyage.add_member("Member {number}", "Float") }
+  voyage.set_sail(1, day(0), usually_come: usually_come)
+  voyage
+}
+
+fn foot(box: BoundingBox) -> F64 { box.y + box.height }
+
+fn thanks_covers(tab: BrowserTab, selector: Str) -> Bool {
+  thanks = tab.bounding_box(css(".toast"))
+  tab.bounding_boxes(css(selector)).any(it => it.overlaps(thanks))
+}
+
+test "only the latest thanks shows, and the good news is in sight beside twenty-four names" {
+  tab = open_with(twenty_four())
+  tab.resize(1024, 768)
+  for number in 10..13 { answer(tab, "Member {number}", false) }
+  expect tab.texts(css(".toast span")) == ["Welcome aboard, Member 12! You moved the boat."]
+  expect not thanks_covers(tab, ".chart, nav a, .names button, .news li")
+  expect tab.texts(css(".news li")) == ["Welcome aboard, Member 10, Member 11 and Member 12!"]
+  expect tab.bounding_box(css("h1")).y > 0.0 and foot(tab.bounding_box(css(".news li"))) <= 768.0
+}
+
+test "an earlier thanks doesn't come back when the latest goes" {
+  tab = open_with(fresh())
+  for name in ["Ada", "Bert"] { answer(tab, name, true) }
+  expect tab.count(css(".toast")) == 1
+  if each(true, false) { tab.click("OK") } else { wait(6s) }
+  expect tab.count(css(".toast")) == 0
+}
+
+test "a cheer goes at once when its member asks for no fuss" {
+  tab = open_with(fresh())
+  answer(tab, "Ada", true)
+  expect tab.count(css(".toast")) == 1
+  switch_no_fuss(tab, "Ada")
+  expect tab.count(css(".toast")) == 0
+}
+
+test "on any screen, the longest thanks covers neither the chart nor the links" {
+  set_time_limit(120s)
+  (width, height) = each((1024, 768), (1280, 620), (820, 1180), (768, 1024), (360, 740))
+  var voyage = twenty_four(usually_come: 2)
+  hold_session(edit voyage, -21, [0])
+  for number in [-14, -7] { hold_session(edit voyage, number, [1]) }
+  tab = open_with(voyage)
+  tab.resize(width, height)
+  answer(tab, "Wilhelmina Featherstonehaugh 2", true)
+  for distance in [-100000.0, 100000.0] {
+    tab.scroll_by(css("h1"), 0.0, distance)
+    expect tab.has_text(css(".toast"), "It's lovely to see you. You moved the boat. Land ho!")
+    expect not thanks_covers(tab, ".chart, nav a")
+    if width == 1024 {
+      expect not thanks_covers(tab, ".land-ho, .news li, .names button")
+    }
+  }
+}
+
+test "a lot of good news begins in sight, leaves the boat in sight, and can all be read" {
+  var voyage = twenty_four()
+  for number in -9..=0 { hold_session(edit voyage, number, voyage.crew.ids()) }
+  tab = open_with(voyage)
+  tab.resize(1024, 768)
+  expect tab.count(css(".news li")) == 24 and foot(tab.bounding_boxes(css(".news li"))[0]) <= 768.0
+  tab.scroll_by(css("h1"), 0.0, 100000.0)
+  tab.scroll_by(css(".news"), 0.0, 100000.0)
+  expect tab.bounding_box(css("h1")).y < 0.0 and tab.bounding_box(css(".chart")).y > 0.0
+  expect foot(tab.bounding_boxes(css(".news li"))[23]) <= 768.0
 }

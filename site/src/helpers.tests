@@ -125,7 +125,11 @@ pub fn member_cards(tab: BrowserTab, island: Str) -> List<SeenCard> {
   var cards = List<SeenCard>()
   for name in tab.texts(css(".addressees button")) {
     choose_card(tab, name)
-    cards.push(SeenCard { lines: tab.texts(css(".message > p")), has_dolphin: tab.count(css(".dolphin")) > 0 })
+    cards.push(SeenCard {
+      lines: tab.texts(css(".message > p")),
+      has_dolphin: tab.count(css(".dolphin")) > 0,
+    })
+
     tab.click("Back to the names")
   }
 

@@ -129,7 +129,8 @@ pub spec fn have_same_answers(one: Logbook, other: Logbook) -> Bool {
   }
 }
 
-// Whatever the targets and the moments say, the boat is in the same place, and each leg has the same miles.
+// Whatever the targets and the moments say, the boat is in the same place, and each leg has the
+// same miles.
 pub proof fn miles_ignore_targets(one: Logbook, other: Logbook, leg: Int) {
   require have_same_answers(one, other)
   claim one.total() == other.total() and one.total_from(leg) == other.total_from(leg)

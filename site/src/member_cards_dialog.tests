@@ -4,7 +4,6 @@ import ./helpers {
   SeenCard, hold_hard_session, voyage_of, answer, choose_card, at_teapot_island, at_two_palms_cay,
   day, member_cards, off_lantern_rock, open_with, reopen, switch_no_fuss, write_moment,
 }
-import ./voyage { Voyage }
 
 with test_tabs
 

@@ -45,7 +45,10 @@ fn voyage_after(term: [Meeting], bystanders: [Str], target: fn(Size, Int) -> Tex
     number += meeting.days_later
     for who, turnout in meeting.turnout {
       id = bystanders.size + who
-      if turnout == :met_new_target { voyage.revise_member(id, regulars[who], target(who, number), false) }
+      if turnout == :met_new_target {
+        voyage.revise_member(id, regulars[who], target(who, number), false)
+      }
+
       if turnout != :away {
         _ = voyage.answer(day(number), id, turnout != :tried, day(number))
       }
