@@ -1,7 +1,7 @@
 import json
 import test_tabs { BrowserTab, css, open_tab }
 import time { Date }
-import ./helpers { day, open_with }
+import ./helpers { SeenCard, day, member_cards, open_with, set_no_fuss }
 import ./postcard { Mention }
 import ./voyage { Voyage }
 
@@ -147,4 +147,102 @@ test "a postcard has these sentences, and not a word more" (term: Term, pick: u8
   tab.click("Postcard from {place.name}")
   expect tab.texts(css(".message > p")) == message
   expect tab.texts(css(".postcard")) == ["{front} {message.join(" ")}"]
+}
+
+// Some members ask for no fuss, some leave the list, and every third check-in gets a moment.
+fn with_private_lives(take voyage: Voyage, choices: u8) -> Voyage {
+  for id in voyage.crew.ids() {
+    set_no_fuss(edit voyage, id, (choices >> id) & 1 == 1)
+    voyage.set_listed(id, (choices >> (7 - id)) & 1 == 0)
+  }
+
+  for at, date in voyage.logbook.days() {
+    for id in voyage.crew.ids() {
+      if (at + id) % 3 == 0 and voyage.logbook.check_in_of(date, id) is not none {
+        voyage.set_moment(date, id, "Secret {id} of {at}")
+      }
+    }
+  }
+
+  voyage
+}
+
+fn in_full(date: Date) -> Text {
+  months = "January February March April May June July August September October November December"
+  "{months.words().list()[date.month - 1]} {date.day}, {date.year}"
+}
+
+// A member's lines, from the ticket's words and the logbook alone. It's none if they have no card.
+fn own_lines(voyage: Voyage, leg: Size, id: Size) -> List<Text>? {
+  sessions = voyage.logbook.sessions
+  held = sessions.keys().sorted()
+  visits = held.filter(date => sessions[date].check_ins.has(id))
+  first = try visits.first()
+  last_of_leg = try held.last_where(date => sessions[date].leg == leg)
+  is_aboard = visits.any(date => sessions[date].leg == leg)
+  if not is_aboard and not (voyage.crew.members[id].is_listed and first <= last_of_leg) {
+    return none
+  }
+
+  var lines: List<(Int, Text)> = [(1, "You've been part of the crew since {in_full(first)}.")]
+  for at, date in visits {
+    if sessions[date].leg != leg { continue }
+    check_in = sessions[date].check_ins[id]
+    if check_in.moment is some(words) { lines.push((6, "{in_full(date)}: “{words}”")) }
+    if at == 0 {
+      if leg > 0 { lines.push((2, "Welcome aboard!")) }
+      continue
+    }
+
+    is_back = date.day_number() - visits[at - 1].day_number() > 14
+      and held.count(other => visits[at - 1] < other < date) >= 2
+    if is_back and not lines.any(it => it.0 == 3) { lines.push((3, "Welcome back!")) }
+    if at + 1 is 10 | 25 { lines.push((4, "You came to your {at + 1}th session.")) }
+    was_met = visits[..at]
+      .map(other => sessions[other].check_ins[id])
+      .any(it => it.is_met and it.target == check_in.target)
+    if check_in.is_met and not was_met {
+      lines.push((5, "You reached your target: “{check_in.target}”"))
+    }
+  }
+
+  lines.sorted_by(it => it.0).map(it => it.1)
+}
+
+test "each member's card has their own lines, and not a word more" (
+  term: Term,
+  pick: u8,
+  choices: u8,
+) {
+  set_time_limit(180s)
+  voyage = with_private_lives(
+    voyage_after(term, ["Nell"], (who, number) => "Float {who} by {number}"),
+    choices,
+  )
+  leg = Int(pick) % voyage.leg()
+  island = atlas.island(leg).name
+  tab = open_with(voyage, "/?screen=postcards")
+  tab.click("Postcard from {island}")
+  opening = tab.texts(css(".story"))
+
+  // The class's card has no moment, and singles out nobody who asked for no fuss.
+  expect not tab.has_text(css("dialog"), "Secret")
+  for line in tab.texts(css(".returns, .newcomers, .milestones")) {
+    expect voyage.crew.members.all(it => not it.wants_no_fuss or not line.contains(it.name))
+  }
+
+  tab.click("Close")
+  var wanted = List<SeenCard>()
+  for id in voyage.crew.ids().sorted_by(it => voyage.crew.members[it].name[..]) {
+    lines = own_lines(voyage, leg, id) else continue
+    wanted.push(SeenCard {
+      lines: ["Dear {voyage.crew.members[id].name},"]
+        + opening
+        + lines
+        + ["With love from the whole crew"],
+      has_dolphin: lines.has("Welcome back!"),
+    })
+  }
+
+  expect member_cards(tab, island) == wanted
 }
