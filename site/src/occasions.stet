@@ -121,11 +121,7 @@ pub proof fn is_their_own(one: Logbook, other: Logbook, member: MemberId, days: 
   prove every day in one.days() {
     earned_on(one, member, day) == earned_on(other, member, day)
   } by {
-    before = one.days().filter(it => it < day)
-    count_same(before, it => came(one, member, it), it => came(other, member, it))
-    prove is_back(one, member, day, before) == is_back(other, member, day, before)
-    prove is_new_target(one, member, day, before) == is_new_target(other, member, day, before)
-    prove earned_after(one, member, day, before) == earned_after(other, member, day, before)
+    earns_the_same(one, other, member, day)
   }
 
   flat_map_same(
@@ -136,11 +132,26 @@ pub proof fn is_their_own(one: Logbook, other: Logbook, member: MemberId, days: 
   )
 }
 
+pub proof fn earns_the_same(one: Logbook, other: Logbook, member: MemberId, day: Date) {
+  require one.days() == other.days() and have_same_new_targets(one, other, member)
+  require every seen: Date { came(one, member, seen) == came(other, member, seen) }
+  claim earned_on(one, member, day) == earned_on(other, member, day)
+
+  before = one.days().filter(it => it < day)
+  count_same(before, it => came(one, member, it), it => came(other, member, it))
+  prove is_back(one, member, day, before) == is_back(other, member, day, before)
+  prove is_new_target(one, member, day, before) == is_new_target(other, member, day, before)
+  prove earned_after(one, member, day, before) == earned_after(other, member, day, before)
+}
+
 fn is_round_number(count: Int) -> Bool { count == 10 or count % 25 == 0 }
 
 // A member's occasions, earliest first.
 pub fn history(logbook: Logbook, member: MemberId) -> List<Dated> {
   claim result == logbook.days().flat_map(day => earned_on(logbook, member, day))
+  claim every dated: Dated {
+    result.has(dated) == earned_on(logbook, member, dated.day).has(dated)
+  }
 
   var found = List<Dated>(), targets_met = Set<Text>()
   var attended = 0, missed = 0, last_seen: Date? = none
@@ -185,6 +196,7 @@ pub fn history(logbook: Logbook, member: MemberId) -> List<Dated> {
     missed = 0
   }
 
+  proof history_has(logbook, member, found)
   found
 }
 
