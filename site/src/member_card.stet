@@ -144,8 +144,6 @@ pub proof fn shows_no_absence(voyage: Voyage, leg: Size, card: MemberCard) {
   prove if card.moments.first() is some(quote) { card.moments.has(quote) }
   prove every day: Date {
     not is_on(voyage.logbook, leg, day) or earned_on(voyage.logbook, card.member, day).is_empty()
-  } by {
-    occasions.is_never_mistaken(voyage.logbook, card.member, day)
   }
 }
 
