@@ -67,7 +67,8 @@ The brief left these open, and they're now settled.
 - **What if the browser can't save?** A notice says so at the foot of the window. The changes stay on
   the page, go into a backup, and are included in the next save that works.
 - **What if two tabs change one member?** A member's form closes, unsaved, when another tab changes
-  that member.
+  that member. A proud moment's form does the same when another tab changes that moment, undoes its
+  check-in or renames its member.
 
 ## Members' cards, proud moments and No fuss
 
@@ -93,8 +94,11 @@ The brief left these open, and they're now settled.
   brings it all back.
 - **Are they saved?** Both go into backups, and neither moves the boat or an island. Older voyages and
   backups open with no moments, and No fuss off.
-- **What does Today show?** Only the latest thanks, which covers neither the chart nor the links. At
-  1024 by 768, the good news begins in sight, however long the list is.
+- **What does Today show?** Only the latest thanks, at the foot of the window, where it covers neither
+  the chart nor the links. It goes after five seconds, on OK, or when the crew changes. On a wide
+  screen the good news is under the chart, and scrolls there if there's a lot. So at 1024 by 768 it
+  begins in sight, however long the list is. The chart shrinks to make room while Go ashore shows. On
+  a narrow screen the news stays below the names, so that they don't move.
 
 ## The rules, and how they're kept
 
@@ -123,14 +127,27 @@ These hold for every voyage. The claims are beside the code, in the files of rul
   and has no say in where its island goes.
 - **A postcard has everyone who came on that leg, once, and nobody else,** in alphabetical order.
   Names that sort alike are in the order of joining. Each has just the returns and milestones that
-  they earned on that leg, and so does the day's good news for its day.
-- **A postcard gives away no target, and nothing about anyone who has never come.** Two voyages with
-  the same islands and answers have the same postcards, whatever the targets say, whoever else is
-  in the crew and whoever is on the list. All that matters about a target is whether that member
-  has met it before. A member's returns and milestones depend only on their own check-ins, and on
-  which days the class met.
-- **A change to one member changes nobody else,** and no check-in or island. So it alters no
-  postcard, except to show their new name.
+  they earned on that leg, or none if they've asked for no fuss. So does the day's good news for its
+  day. That the thanks and the dolphins follow suit is only tested.
+- **A postcard gives away no target, no proud moment, and nothing about anyone who has never come.**
+  Two voyages with the same islands and answers, and the same names and No fuss for those aboard,
+  have the same postcards. That's whatever the targets and moments say, whoever else is in the crew
+  and whoever is on the list. All that matters about a target is whether that member has met it
+  before, and with No fuss, not even that. A member's returns and milestones depend only on their
+  own check-ins, and on which days the class met.
+- **Just those described above have a card of their own,** one each, in the order of Aboard. Print
+  all is given just the cards of those on the list.
+- **A member's card has their name and first session, and just their own welcomes, milestones,
+  targets and moments from that leg,** with or without No fuss. Someone who was away has none of
+  those from the leg. Nobody else's name, answers or words have any bearing on them. Targets and
+  moments are earliest first. That milestone sessions are too, and come once each, is only tested.
+- **A proud moment is accepted exactly when its member has checked in and it has at most 80 letters,**
+  once tidied. A blank removes it. It changes no answer, no other check-in, no island that has been
+  announced and none of the boat's miles. It survives a change of answer, and goes with its
+  check-in. No backup with a longer one is restored. That moments and No fuss have no say in where
+  later islands go is also tested, on generated voyages.
+- **A change to one member changes nobody else,** and no check-in or island. So it alters no class's
+  postcard, except to show their new name, or to follow their No fuss.
 - **Everyone has a name of their own and a target,** of at most 30 and 80 letters. Adding or changing
   a member is accepted exactly when they fit that rule, and a backup that breaks it is refused.
 - **No backup with a pace of over 1,000,000 miles a week is restored.** That other backups are
@@ -141,6 +158,8 @@ These hold for every voyage. The claims are beside the code, in the files of rul
 - They're about the values that the screens are given, and not about what's drawn or printed.
 - "On that leg" means at a session that belongs to the leg, whatever its date. Earlier versions put
   every missed session on the leg being sailed, and those stay there.
+- "Postcard" means the class's. A member's card takes its picture, postmark and opening from that
+  one, and that it takes nothing else is only tested.
 - They share their helpers for text with the code, and those are only tested: dropping stray spaces,
   deciding that two names or targets are the same, and putting two names in alphabetical order. Names
   that only look alike, such as O'Neil and O’Neil, count as different.
@@ -156,6 +175,8 @@ These hold for every voyage. The claims are beside the code, in the files of rul
 - The crew's rules are checked on a backup, but not on the voyage that's already in the browser. An
   earlier version could restore two members with one name. That voyage still opens, so that one can
   be renamed. Its backups are refused until then, and the Logbook says so.
+- The limit on a moment is checked in the same way. A longer one that was put into the browser by hand
+  opens, and the Logbook says that its backups can't be restored.
 - They say nothing of a call that panics, and they rest on Stet's experimental model of a page.
 
 ### Only tested
@@ -163,6 +184,9 @@ These hold for every voyage. The claims are beside the code, in the files of rul
 **A postcard's wording,** that it ranks nobody and mentions no absence, is tested on the page with
 generated terms. One test allows a fixed set of sentences and not a word more. Another reads the
 postcards of two classes that differ only in their targets and in members who never come.
+
+**A member's card's wording** is tested in the same way, against a plain model that allows not a word
+more. That no other screen shows a moment is tested by comparing the screens with and without one.
 
 Everything else on the screen is tested by example. Page tests read back the figures, the lists and
 the boat's position, and try second taps, half-filled forms, two tabs at once, midnight, a full
@@ -172,21 +196,23 @@ were checked by hand, in Chromium.
 
 ## The code
 
-All of it is in `site/src`, with each file's tests beside it.
+All of it is in `site/src`, with each file's tests beside it. `older_backup.json` is a test's backup
+from before moments and No fuss.
 
 | | |
 |-|-|
-| The rules | `logbook`, `crew`, `pace`, `voyage`, `occasions`, `postcard` |
+| The rules | `logbook`, `crew`, `pace`, `voyage`, `occasions`, `postcard`, `member_card` |
 | Lemmas for their proofs | `proofs/` |
 | The invented world | `atlas`, `shapes`, `wording`, `sample` |
 | What's saved | `club`, with its layout recorded in the project's `saved/` |
-| The screens | `app`, `harbour`, `deck`, `check_in`, `landfall`, `ocean_chart`, `album`, `logbook_screen`, `backup`, `crew_screen`, `crew_forms` |
+| The screens | `app`, `harbour`, `deck`, `check_in`, `moment_form`, `landfall`, `member_cards_dialog`, `ocean_chart`, `album`, `logbook_screen`, `backup`, `crew_screen`, `crew_forms` |
 | The drawings | `leg_chart`, `island_art`, `sea_art`, `postcard_view` |
 
 It uses Stet's look, dialogs, toasts, icons, file button, data table and zoomable frame. It leaves
 these parts out:
 
 - `widgets/tabs`, since the look's navigation links give each screen an address and a Back button.
+  Members' cards aren't tabs either, since one would always be showing.
 - `widgets/combobox`, since three large buttons suggest a target more easily than a list that opens.
 - `avatar`, since a name in full is easier to find than initials.
 - `extra/undo`, since going back to an earlier voyage could take an announced island away.
