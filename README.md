@@ -45,6 +45,8 @@ The brief left these open, and they're now settled.
   shrinks to make room, and the message's type is never under 10 points. A longer card runs on to
   more sheets. On a screen of 1024 by 768, a long message scrolls beside the picture, and the buttons
   stay in sight.
+- **How much fits on a name's button?** On a tablet held either way, it keeps an ordinary word of up
+  to 12 letters whole: on Today, in a Logbook session and under Members' cards.
 - **Can a mistake be undone?** Any check-in can, unless that would put the boat back behind an island
   where the class has landed. Postcards follow corrections and changes of name. There's one session
   a day, and a missed one can be entered for 90 days.
@@ -99,6 +101,20 @@ The brief left these open, and they're now settled.
   screen the good news is under the chart, and scrolls there if there's a lot. So at 1024 by 768 it
   begins in sight, however long the list is. The chart shrinks to make room while Go ashore shows. On
   a narrow screen the news stays below the names, so that they don't move.
+
+## On the horizon
+
+- **What does it say?** The class's postcard, old ones too, gives notice just above the signature:
+  "On the horizon: Ann and Dot are nearing their 25th session. Bo is nearing their 10th session."
+  That's for one, two or three sessions short of a 10th or a multiple of 25. Names and sentences are
+  ordered as in Three cheers, and with nobody to name there's no paragraph. Members' own cards, the
+  good news and the thanks don't have it.
+- **Which sessions count?** All of that member's, on any leg, up to and including the day of the
+  postmark. So it follows corrections and changes of name, and no later session changes it.
+- **Who is left out?** The ticket says "each member", but two standing rules come first. Someone with
+  No fuss isn't named, since the class is told nothing of their milestones. Nor is someone who didn't
+  come on that leg, since a name that's missing from Aboard would point to an absence. Someone who
+  came and has since left the list is still named, as they are in the rest of the postcard.
 
 ## The rules, and how they're kept
 
