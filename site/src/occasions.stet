@@ -10,6 +10,9 @@ part proofs/occasions
 pub const days_away = 14
 pub const sessions_away = 2
 
+// A milestone session is on the horizon when it's at most this many sessions off.
+const sessions_of_notice = 3
+
 // `came_back` doesn't hold how long they were away, so nothing that shows one can say.
 pub type Occasion = first_session | came_back | target_reached | sessions(count: Int)
 
@@ -214,4 +217,14 @@ pub fn on_days(logbook: Logbook, member: MemberId, days: [Date]) -> List<Occasio
   }
 
   found
+}
+
+// The milestone session that a member is a few sessions short of, at the end of a day.
+pub fn nearing(logbook: Logbook, member: MemberId, day: Date) -> Int? {
+  attended = logbook.days().count(it => it <= day and logbook.check_in_of(it, member) is not none)
+  for count in attended + 1..=attended + sessions_of_notice {
+    if is_round_number(count) { return count }
+  }
+
+  none
 }

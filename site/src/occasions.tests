@@ -50,3 +50,21 @@ test "a first session doesn't say whether the target was met" {
 
   expect history(logbook, 0) == [Dated { day: day(0), occasion: :first_session }]
 }
+
+test "a milestone is on the horizon from three sessions before it, until it's reached" {
+  var logbook = Logbook()
+  for number in 1..=101 { logbook.record(day(number), 0, tried, 0) }
+  var found = List<(Int, Int)>()
+  for number in 0..=101 {
+    found.push((number, nearing(logbook, 0, day(number)) else continue))
+  }
+
+  expect found == [
+    (7, 10), (8, 10), (9, 10),
+    (22, 25), (23, 25), (24, 25),
+    (47, 50), (48, 50), (49, 50),
+    (72, 75), (73, 75), (74, 75),
+    (97, 100), (98, 100), (99, 100),
+  ]
+  expect nearing(logbook, 1, day(9)) is none
+}

@@ -10,12 +10,16 @@ part proofs/postcard
 
 pub data Mention { key member: MemberId, name: Text, occasions: List<Occasion> }
 
+// It doesn't hold how many sessions they have to go, so nothing that shows one can say.
+pub data Notice { key member: MemberId, name: Text, milestone: Int }
+
 pub data Postcard {
   key leg: Size,
   landed_on: Date,
   miles: Int,
   miles_to_spare: Int,
   mentions: List<Mention>,
+  horizon: List<Notice>,
 }
 
 pub spec fn took_part(voyage: Voyage, leg: Size, member: MemberId) -> Bool {
@@ -83,13 +87,15 @@ pub fn of_leg(voyage: Voyage, leg: Size) -> Postcard {
   claim result.miles_to_spare == max(beyond - voyage.logbook.total_from(leg + 1), 0)
   claim result.landed_on == voyage.landfall_day(leg)
 
-  days = voyage.days_on(leg)
+  landed_on = voyage.landfall_day(leg)
+  mentions = mention_all(voyage, taking_part(voyage, leg), voyage.days_on(leg))
   Postcard {
     leg,
-    landed_on: voyage.landfall_day(leg),
+    landed_on,
     miles: voyage.leg_length(leg),
     miles_to_spare: voyage.miles_to_spare(leg),
-    mentions: mention_all(voyage, taking_part(voyage, leg), days),
+    mentions,
+    horizon: notices(voyage, mentions, landed_on),
   }
 }
 
@@ -179,6 +185,18 @@ fn mention_all(voyage: Voyage, members: [MemberId], days: [Date]) -> List<Mentio
 
   mentions.sort_by(it => alphabetical(it.name))
   mentions
+}
+
+// Only those aboard get a notice, since any other name would point to an absence.
+fn notices(voyage: Voyage, aboard: [Mention], postmark: Date) -> List<Notice> {
+  var found = List<Notice>()
+  for mention in aboard {
+    if voyage.crew.members[mention.member].wants_no_fuss { continue }
+    milestone = occasions.nearing(voyage.logbook, mention.member, postmark) else continue
+    found.push(Notice { member: mention.member, name: mention.name, milestone })
+  }
+
+  found
 }
 
 // Everyone who was at one day's session, and what the class may celebrate with them.

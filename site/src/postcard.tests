@@ -1,4 +1,4 @@
-import ./helpers { day, hold_session, voyage_of }
+import ./helpers { day, hold_session, set_no_fuss, voyage_of }
 
 // Zoe comes every week, Ada comes back after three, and Mo never comes.
 fn landed() -> Voyage {
@@ -22,6 +22,7 @@ test "a postcard recalls who took part and who came back, in alphabetical order"
       Mention { member: 2, name: "Ada", occasions: [:first_session, :came_back] },
       Mention { member: 0, name: "Zoe", occasions: [:first_session] },
     ],
+    horizon: [],
   }
 }
 
@@ -49,4 +50,40 @@ test "names that sort alike stay in the order of joining, whoever came more" {
 test "a session's news is only that day's" {
   expect names_with(mentions_on(landed(), day(21)), :came_back) == ["Ada"]
   expect mentions_on(landed(), day(28)) == [Mention { member: 0, name: "Zoe", occasions: [] }]
+}
+
+// Zoe and Ada come to seven sessions on the first leg, and only Zoe to one on the second.
+fn nearly_ten() -> Voyage {
+  var voyage = voyage_of(["Zoe", "Ada"])
+  for number in 0..7 { hold_session(edit voyage, number * 2, [0, 1]) }
+  expect voyage.go_ashore(day(12))
+  for number in 2..22 { voyage.add_member("Visitor {number}", "Float") }
+  hold_session(edit voyage, 14, voyage.crew.ids().filter(id => id != 1))
+  expect voyage.go_ashore(day(14))
+  voyage
+}
+
+const ada_nears_ten = Notice { member: 1, name: "Ada", milestone: 10 }
+const zoe_nears_ten = Notice { member: 0, name: "Zoe", milestone: 10 }
+
+test "the horizon counts earlier legs' sessions, and names nobody who was away for this one" {
+  expect of_leg(nearly_ten(), 0).horizon == [ada_nears_ten, zoe_nears_ten]
+  expect of_leg(nearly_ten(), 1).horizon == [zoe_nears_ten]
+}
+
+test "No fuss takes a member off the horizon, and leaving the list doesn't" {
+  var voyage = nearly_ten()
+  set_no_fuss(edit voyage, 0, true)
+  voyage.set_listed(1, false)
+  expect of_leg(voyage, 0).horizon == [ada_nears_ten]
+}
+
+test "the horizon counts a session by its day, whichever leg it's on" {
+  var voyage = voyage_of(["Zoe"])
+  for number in 1..=6 { hold_session(edit voyage, number, [0]) }
+  expect voyage.go_ashore(day(6)) and of_leg(voyage, 0).horizon.is_empty()
+
+  // The clock has been put back, so this goes on the leg being sailed.
+  hold_session(edit voyage, 0, [0])
+  expect voyage.days_on(1) == [day(0)] and of_leg(voyage, 0).horizon == [zoe_nears_ten]
 }
