@@ -69,6 +69,7 @@ view Message(card: Postcard) {
 
   live returners = postcard.names_with(card.mentions, :came_back)
   live milestones = wording.milestones(card.mentions)
+  live horizon = wording.horizon(card.horizon)
   live letters = (@aboard + @returners + @newcomers + @milestones).join(", ").char_count()
 
   // On paper, a longer message has smaller type.
@@ -89,6 +90,9 @@ view Message(card: Postcard) {
     }
     if not @milestones.is_empty() {
       <p class="milestones"><b>"Three cheers: "</b>{@milestones.join(" ")}</p>
+    }
+    if not @horizon.is_empty() {
+      <p class="horizon"><b>"On the horizon: "</b>{@horizon.join(" ")}</p>
     }
     <Signature/>
   </div>

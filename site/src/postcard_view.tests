@@ -1,7 +1,10 @@
 import json
-import test_tabs { BrowserTab, css, open_tab }
+import test_tabs { BrowserTab, css, open_tab, wait }
 import time { Date }
-import ./helpers { SeenCard, day, member_cards, open_with, set_no_fuss }
+import ./helpers {
+  SeenCard, answer, day, hold_hard_session, member_cards, open_with, reopen, set_no_fuss,
+  switch_no_fuss, voyage_of,
+}
 import ./postcard { Mention }
 import ./voyage { Voyage }
 
@@ -122,6 +125,34 @@ fn lines_about_people(card: Postcard) -> List<Text> {
   lines
 }
 
+// The notice, from README.md's words and the logbook alone. It has no line if there's nobody to
+// name.
+fn horizon_lines(voyage: Voyage, leg: Size) -> List<Text> {
+  sessions = voyage.logbook.sessions
+  last_of_leg = sessions.keys().filter(date => sessions[date].leg == leg).max() else return []
+  var nearing = List<(Int, Mention)>()
+  for id, member in voyage.crew.members {
+    visits = sessions.keys().filter(date => sessions[date].check_ins.has(id))
+    if member.wants_no_fuss or not visits.any(date => sessions[date].leg == leg) { continue }
+    so_far = visits.count(date => date <= last_of_leg)
+    next = if so_far < 10 { 10 } else { (so_far / 25 + 1) * 25 }
+    if next - so_far <= 3 {
+      nearing.push((next, Mention { member: id, name: member.name, occasions: [] }))
+    }
+  }
+
+  nearing.sort_by(it => it.1.name[..])
+  var sentences = List<Text>()
+  for (next, _) in nearing {
+    who = nearing.filter(it => it.0 == next).map(it => it.1)
+    sentence =
+      "{in_words(who)} {if who.size > 1 { "are" } else { "is" }} nearing their {next}th session."
+    if not sentences.has(sentence) { sentences.push(sentence) }
+  }
+
+  if sentences.is_empty() { [] } else { ["On the horizon: {sentences.join(" ")}"] }
+}
+
 fn postmark(date: Date) -> Text {
   months = "Jan Feb Mar Apr May Jun Jul Aug Sep Oct Nov Dec".words().list()
   "{months[date.month - 1]} {date.day}, {date.year}"
@@ -141,7 +172,10 @@ test "a postcard has these sentences, and not a word more" (term: Term, pick: u8
   }
 
   story = "Together we sailed {card.miles} miles from {atlas.origin(leg).name}{spare}. {place.lore}"
-  message = ["Dear all,", story] + lines_about_people(card) + ["With love from the whole crew"]
+  message = ["Dear all,", story]
+    + lines_about_people(card)
+    + horizon_lines(voyage, leg)
+    + ["With love from the whole crew"]
   front = "Greetings from {place.name} Landfall {leg + 1} {postmark(card.landed_on)}"
 
   tab.click("Postcard from {place.name}")
@@ -227,9 +261,11 @@ test "each member's card has their own lines, and not a word more" (
 
   // The class's card has no moment, and singles out nobody who asked for no fuss.
   expect not tab.has_text(css("dialog"), "Secret")
-  for line in tab.texts(css(".returns, .newcomers, .milestones")) {
+  for line in tab.texts(css(".returns, .newcomers, .milestones, .horizon")) {
     expect voyage.crew.members.all(it => not it.wants_no_fuss or not line.contains(it.name))
   }
+
+  expect tab.texts(css(".horizon")) == horizon_lines(voyage, leg)
 
   tab.click("Close")
   var wanted = List<SeenCard>()
@@ -245,4 +281,149 @@ test "each member's card has their own lines, and not a word more" (
   }
 
   expect member_cards(tab, island) == wanted
+}
+
+// They meet three times a week, and four usually come, so Lantern Rock is at 72 miles.
+fn five_set_sail() -> Voyage {
+  var voyage = Voyage()
+  for name in ["Ann", "Bo", "Cy", "Dot", "Eve"] { voyage.add_member(name, "Keep moving") }
+  voyage.set_sail(3, day(0), usually_come: 4)
+  voyage
+}
+
+// The class meets on Mondays, Wednesdays and Fridays, and each member comes to this many of the
+// latest sessions.
+fn after_sessions(attended: [Int]) -> Voyage {
+  var voyage = five_set_sail()
+  held = attended.max() else panic("nobody is in the class")
+  for at in 0..held {
+    present = voyage.crew.ids().filter(id => at >= held - attended[id])
+    hold_hard_session(edit voyage, at / 3 * 7 + at % 3 * 2, present)
+  }
+
+  voyage
+}
+
+// It's March 22, and they've just gone ashore after the class's tenth session.
+fn ashore_after_ten() -> BrowserTab {
+  tab = reopen(open_with(after_sessions([10, 9, 7, 6, 4])), 21)
+  expect tab.is_visible("Monday, March 22, 2027")
+  tab.click("Go ashore")
+  tab
+}
+
+fn lantern_rock_card(tab: BrowserTab) -> List<Text> {
+  for target in ["Postcards", "Postcard from Lantern Rock"] { tab.click(target) }
+  lines = tab.texts(css(".message > p"))
+  tab.click("Close")
+  lines
+}
+
+// What follows the salutation, the story and Aboard, up to the signature.
+fn cheers_and_notice(tab: BrowserTab) -> List<Text> {
+  lines = lantern_rock_card(tab)
+  lines[3..lines.size - 1]
+}
+
+fn enter(tab: BrowserTab, name: Str, date: Str) {
+  for target in ["Logbook", "Open {date}"] { tab.click(target) }
+  answer(tab, name, false)
+  tab.click("Done")
+}
+
+test "only the class's postcard says whose milestone is on the horizon" {
+  tab = ashore_after_ten()
+  lines = tab.texts(css(".message > p"))
+  expect lines[1].starts_with("Together we sailed 72 miles from Handrail Harbour. ")
+  expect lines[2..] == [
+    "Aboard: Ann, Bo, Cy, Dot and Eve.",
+    "Three cheers: Ann came to their 10th session.",
+    "On the horizon: Bo and Cy are nearing their 10th session.",
+    "With love from the whole crew",
+  ]
+  tab.click("Sail on")
+  expect tab.texts(css(".news li")) == ["It's Ann's 10th session!"]
+  cards = member_cards(tab, "Lantern Rock")
+  expect cards.size == 5
+  for card in cards {
+    expect not card.lines.any(line => line.contains("horizon") or line.contains("nearing"))
+  }
+}
+
+test "the thanks gives no notice of a milestone" {
+  tab = reopen(open_with(after_sessions([8, 0, 0, 0, 0])), 21)
+  answer(tab, "Ann", false)
+  expect tab.texts(css(".toast span")) == ["Thank you, Ann! You moved the boat."]
+}
+
+test "the notice follows corrections and changes of name, and no later session changes it" {
+  var tab = ashore_after_ten()
+  tab.click("Sail on")
+  enter(tab, "Dot", "Mar 5, 2027")
+  expect cheers_and_notice(tab) == [
+    "Three cheers: Ann came to their 10th session.",
+    "On the horizon: Bo, Cy and Dot are nearing their 10th session.",
+  ]
+  enter(tab, "Bo", "Mar 1, 2027")
+  cheers = "Three cheers: Ann and Bo came to their 10th session."
+  expect cheers_and_notice(tab)
+    == [cheers, "On the horizon: Cy and Dot are nearing their 10th session."]
+  for target in ["Logbook", "Open Mar 5, 2027", "Dot"] { tab.click(target) }
+  wait(1s)
+  for target in ["Undo this check-in", "Done"] { tab.click(target) }
+  expect cheers_and_notice(tab) == [cheers, "On the horizon: Cy is nearing their 10th session."]
+
+  card = lantern_rock_card(tab)
+  for days_later in [2, 2, 3] {
+    tab = reopen(tab, days_later)
+    for name in ["Ann", "Bo", "Cy", "Dot", "Eve"] { answer(tab, name, false) }
+  }
+
+  expect tab.is_visible("Monday, March 29, 2027")
+  expect tab.texts(css(".news li")) == ["It's Cy's 10th session!"]
+  expect lantern_rock_card(tab) == card
+
+  for target in ["Crew", "Change Cy"] { tab.click(target) }
+  tab.type("Name on the button", "Cyril")
+  tab.click("Save")
+  renamed: List<Text> = [cheers, "On the horizon: Cyril is nearing their 10th session."]
+  expect cheers_and_notice(tab) == renamed
+  tab.reload()
+  expect cheers_and_notice(tab) == renamed
+
+  for target in ["Logbook", "Download a backup"] { tab.click(target) }
+  other = open_tab("/", browser: "tablet")
+  other.add_file("backup.json", "application/json", tab.downloads()[0].text().bytes)
+  other.type(css("input[type=file]"), "backup.json")
+  other.click("Restore")
+  expect cheers_and_notice(other) == renamed
+}
+
+test "those nearing one milestone share a sentence, and the sentences follow the names" {
+  tab = open_with(after_sessions([23, 8, 49, 22, 21]))
+  tab.click("Go ashore")
+  expect tab.texts(css(".horizon")) == [
+    "On the horizon: Ann and Dot are nearing their 25th session. Bo is nearing their 10th session. Cy is nearing their 50th session.",
+  ]
+}
+
+test "with nobody near a milestone, there's no notice" {
+  var voyage = voyage_of(["Ann", "Bo"])
+  for number in [-14, -7, 0] { hold_hard_session(edit voyage, number, [0, 1]) }
+  tab = open_with(voyage)
+  tab.click("Go ashore")
+  expect tab.texts(css(".aboard")) == ["Aboard: Ann and Bo."]
+  expect not tab.has_text(css(".postcard"), "On the horizon")
+}
+
+test "the notice leaves out someone for as long as they ask for no fuss" {
+  tab = ashore_after_ten()
+  tab.click("Sail on")
+  cheers = "Three cheers: Ann came to their 10th session."
+  switch_no_fuss(tab, "Bo")
+  expect cheers_and_notice(tab) == [cheers, "On the horizon: Cy is nearing their 10th session."]
+  switch_no_fuss(tab, "Cy")
+  expect cheers_and_notice(tab) == [cheers]
+  switch_no_fuss(tab, "Bo")
+  expect cheers_and_notice(tab) == [cheers, "On the horizon: Bo is nearing their 10th session."]
 }

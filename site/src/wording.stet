@@ -1,7 +1,7 @@
 // Sentences that more than one screen uses, or that have several cases.
 import ./atlas
 import ./occasions { Occasion }
-import ./postcard { Mention, Postcard }
+import ./postcard { Mention, Notice, Postcard }
 import ./voyage { Voyage }
 
 pub fn miles(count: Int) -> Text { count.with_noun("mile", "miles") }
@@ -46,6 +46,17 @@ fn deed(occasion: Occasion) -> Text? {
     :target_reached => "reached a personal target"
     :first_session | :came_back => none
   }
+}
+
+// These sentences are shared and ordered as those of `milestones` are.
+pub fn horizon(notices: [Notice]) -> List<Text> {
+  var sharing = Map<Int, List<Text>>()
+  for notice in notices { sharing.get_or_insert(notice.milestone, []).push(notice.name) }
+
+  sharing.map((count, who) => {
+    verb = if who.size == 1 { "is" } else { "are" }
+    "{names(who)} {verb} nearing their {count}th session."
+  })
 }
 
 pub fn story(card: Postcard) -> Text {
