@@ -174,11 +174,31 @@ fn all_returned(names: [Text]) -> Voyage {
   voyage
 }
 
+// Everyone comes to nine sessions in three weeks, so they're nearing their 10th. To be cheered as
+// well, they meet their targets at the second.
+fn all_nearing(names: [Text], are_cheered: Bool = false) -> Voyage {
+  var voyage = Voyage()
+  for name in names { voyage.add_member(name, "Keep moving") }
+  voyage.set_sail(3, day(-21))
+  for at, number in [-21, -19, -17, -14, -12, -10, -7, -5, -3] {
+    for id in voyage.crew.ids() {
+      voyage.check_in(day(number), id, are_cheered and at == 1, day(number))
+    }
+  }
+
+  voyage
+}
+
 test "any class of up to forty, named twice in any way, prints with its picture on one sheet" {
   set_time_limit(240s)
   stem = each("Wilhelmina Featherstonehaugh", "ROSAMUNDMONTGOMERYWOODHAMSON")
   names = long_names(each(8, 16, 24, 40), stem)
-  tab = ashore(if each(true, false) { all_cheered(names) } else { all_returned(names) })
+  tab = ashore(match each("cheered", "returned", "nearing") {
+    "cheered" => all_cheered(names)
+    "returned" => all_returned(names)
+    else => all_nearing(names)
+  })
+
   expect fits_one_sheet(tab)
   picture = tab.bounding_box(css(".picture"))
   expect picture.height >= 100.0 and foot(picture) <= tab.bounding_box(css(".salutation")).y
@@ -204,4 +224,22 @@ test "however long the message, the picture and the buttons are in sight, and it
   tab.set_printing(true)
   expect foot(tab.bounding_box(css(".milestones"))) <= tab.bounding_box(css(".signature")).y
   expect foot(tab.bounding_box(css(".signature"))) <= foot(tab.bounding_box(css("dialog")))
+}
+
+test "up to twenty-four long names, each aboard, cheered and on the horizon, print on one sheet" {
+  set_time_limit(240s)
+  stem = each("Wilhelmina Featherstonehaugh", "ROSAMUND MONTGOMERY WOODHAMS")
+  names = long_names(each(8, 16, 24), stem)
+  tab = ashore(all_nearing(names, are_cheered: true))
+  lines = tab.texts(css(".aboard, .milestones, .horizon"))
+  expect lines.size == 3 and lines.all(line => names.all(name => line.contains(name)))
+  for target in [css(".picture"), "Print the postcard", "Sail on"] {
+    expect is_in_sight(tab, target)
+  }
+
+  expect fits_one_sheet(tab)
+  expect foot(tab.bounding_box(css(".horizon"))) <= tab.bounding_box(css(".signature")).y
+
+  // One line of 10-point type, at the closest spacing, is 15.33 pixels high.
+  expect tab.bounding_box(css(".signature")).height >= 15.33
 }
