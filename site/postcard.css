@@ -68,10 +68,11 @@ dialog.postcard-dialog { width: min(66rem, 100% - 1rem); max-width: none; backgr
   .message.packed { font-size: 10.1pt; line-height: 1.15 }
   .postmark { font-size: 10.1pt }
 
+  /* Without this, a card that runs on has its border drawn through each later sheet's first line. */
+  .message { box-decoration-break: clone }
+
   /* A browser rounds the size of its type down a little, and a member's mustn't be under 14pt. */
   .own .message, .own .postmark { font-size: 14.1pt }
-  /* Without this, a card that runs on has its border drawn through each later sheet's first line. */
-  .own .message { box-decoration-break: clone }
   .postcard-dialog .print-run { margin: 0 }
   .print-run .postcard + .postcard { break-before: page }
 }
