@@ -105,6 +105,16 @@ label, input, select { font-size: 1rem }
   touch-action: manipulation;
 }
 
+/* On a tablet, a button has room for a word of 12 letters. A wide one goes under the icon rather
+   than being split, and Today always has room for two columns. */
+@media (width >= 32rem) {
+  .names { grid-template-columns: repeat(auto-fill, minmax(10.7rem, 1fr)) }
+  .names button { flex-wrap: wrap; align-content: center; gap: 0 0.4rem; padding-inline: 0.45rem; overflow-wrap: break-word }
+  .names span { flex: 1 1 min-content; min-width: 0 }
+}
+
+@media (width >= 56rem) { .deck { grid-template-columns: minmax(0, 4fr) minmax(22.05rem, 3fr) } }
+
 .names svg { flex: none; color: var(--coral) }
 .names [aria-pressed="true"] { background: var(--deep); color: white }
 .names [aria-pressed="true"] svg { color: var(--gold) }
@@ -153,5 +163,5 @@ button.inviting { background: var(--gold); color: var(--ink); font-weight: 700 }
 @media (width >= 56rem) { .logbook { grid-template-columns: minmax(0, 2fr) minmax(0, 1fr) } }
 .logbook td { height: 3.1rem }
 .unread button { white-space: normal }
-dialog.session { width: min(44rem, 100% - 1rem) }
+dialog.session { width: min(50rem, 100% - 1rem) }
 .session h2 { outline: none }

@@ -1,4 +1,4 @@
-import test_tabs { css, open_tab }
+import test_tabs { BrowserTab, css, open_tab }
 import ./helpers { day, hold_session, open_with, voyage_of }
 import ./voyage { Voyage }
 
@@ -30,6 +30,43 @@ test "the logbook's buttons aren't cut off on a tablet" {
   table = tab.bounding_box(css(".logbook > section"))
   button = tab.bounding_box("Open Mar 1, 2027")
   expect button.x + button.width <= table.x + table.width
+}
+
+// A line of a name is 23 pixels high, so a name with a split word has more lines than words.
+fn expect_whole_words(tab: BrowserTab, list: Str) {
+  names = tab.texts(css("{list} span"))
+  boxes = tab.bounding_boxes(css("{list} span"))
+  buttons = tab.bounding_boxes(css("{list} button"))
+  expect names.size == 24 and boxes.size == 24
+  for at, name in names {
+    expect boxes[at].height <= 23.0 * F64(name.words().list().size)
+    expect boxes[at].x + boxes[at].width <= buttons[at].x + buttons[at].width
+  }
+
+  // That isn't at the cost of a single long column.
+  expect buttons[0].y == buttons[1].y
+}
+
+test "on a tablet held either way, a name's button keeps a word of 12 letters whole" {
+  set_time_limit(180s)
+  var voyage =
+    voyage_of(["Bartholomew Papadopoulos", "Mohammadpour", "Commonwealth", "WOLSTENHOLME"])
+  for number in 10..30 { voyage.add_member("Member {number}", "Float") }
+  hold_session(edit voyage, 0, voyage.crew.ids())
+  tab = open_with(voyage)
+  (short, long) = each((768, 1024), (600, 960), (800, 1280), (820, 1180))
+  if each(true, false) { tab.resize(long, short) } else { tab.resize(short, long) }
+
+  expect_whole_words(tab, ".deck .names")
+  for target in ["Logbook", "Open Mar 1, 2027"] { tab.click(target) }
+  expect_whole_words(tab, ".session .names")
+  if short == 768 {
+    (frame, done) = (tab.bounding_box(css("dialog")), tab.bounding_box("Done"))
+    expect done.y + done.height <= frame.y + frame.height
+  }
+
+  for target in ["Done", "Today", "Go ashore", "Members' cards"] { tab.click(target) }
+  expect_whole_words(tab, ".addressees")
 }
 
 test "a large class's postcard fits on one sheet of paper" {
