@@ -219,8 +219,54 @@ pub fn on_days(logbook: Logbook, member: MemberId, days: [Date]) -> List<Occasio
   found
 }
 
+// How many sessions a member has come to, up to and including a day.
+pub spec fn sessions_by(logbook: Logbook, member: MemberId, day: Date) -> Int {
+  logbook.days().count(it => it <= day and came(logbook, member, it))
+}
+
+pub spec fn is_nearing(logbook: Logbook, member: MemberId, day: Date, milestone: Int) -> Bool {
+  (milestone == 10 or milestone % 25 == 0)
+    and 1 <= milestone - sessions_by(logbook, member, day) <= 3
+}
+
+// The notice and the cheers count alike. So the cake is never for a session that's been cheered.
+pub proof fn counts_as_cheers_do(
+  logbook: Logbook,
+  member: MemberId,
+  postmark: Date,
+  day: Date,
+  count: Int,
+) {
+  claim is_earned(logbook, member, day, :sessions(count))
+    == (came(logbook, member, day)
+      and count == sessions_by(logbook, member, day)
+      and (count == 10 or count % 25 == 0))
+  claim if is_nearing(logbook, member, postmark, count) and day <= postmark {
+    not is_earned(logbook, member, day, :sessions(count))
+  }
+}
+
+// Only the member's own sessions up to that day count, whatever else is in the logbook.
+pub proof fn counts_nothing_later(one: Logbook, other: Logbook, member: MemberId, day: Date) {
+  require every seen: Date {
+    seen > day or came(one, member, seen) == came(other, member, seen)
+  }
+
+  claim sessions_by(one, member, day) == sessions_by(other, member, day)
+
+  same_members_sorted(
+    one.days().filter(it => it <= day and came(one, member, it)),
+    other.days().filter(it => it <= day and came(other, member, it)),
+    (a, b) => a < b,
+  )
+}
+
 // The milestone session that a member is a few sessions short of, at the end of a day.
 pub fn nearing(logbook: Logbook, member: MemberId, day: Date) -> Int? {
+  claim every milestone: Int {
+    (result == milestone) == is_nearing(logbook, member, day, milestone)
+  }
+
   attended = logbook.days().count(it => it <= day and logbook.check_in_of(it, member) is not none)
   for count in attended + 1..=attended + sessions_of_notice {
     if is_round_number(count) { return count }

@@ -3,7 +3,7 @@
 import time { Date }
 import ./crew { alphabetical }
 import ./logbook { MemberId, have_same_answers }
-import ./occasions { Occasion, earned_during, have_same_new_targets }
+import ./occasions { Occasion, earned_during, have_same_new_targets, is_nearing }
 import ./voyage { Voyage }
 
 part proofs/postcard
@@ -52,6 +52,24 @@ spec fn is_true_of(voyage: Voyage, mention: Mention, days: [Date]) -> Bool {
     and mention.occasions == told_of(voyage, mention.member, days)
 }
 
+spec fn is_due(voyage: Voyage, notice: Notice, postmark: Date) -> Bool {
+  voyage.crew.members.get(notice.member)?.name == notice.name
+    and not is_quiet(voyage, notice.member)
+    and is_nearing(voyage.logbook, notice.member, postmark, notice.milestone)
+}
+
+// This is the order of Aboard, and has nothing to do with who is nearest.
+spec fn are_in_order(notices: [Notice]) -> Bool {
+  every later in 0..notices.size {
+    every earlier in 0..later {
+      (a, b) = (notices[earlier], notices[later])
+      a.member != b.member
+        and (alphabetical(a.name) < alphabetical(b.name)
+          or (alphabetical(a.name) == alphabetical(b.name) and a.member < b.member))
+    }
+  }
+}
+
 // The postcard for a leg that has ended.
 pub fn of_leg(voyage: Voyage, leg: Size) -> Postcard {
   require leg < voyage.leg()
@@ -78,6 +96,17 @@ pub fn of_leg(voyage: Voyage, leg: Size) -> Postcard {
   // Nobody who has asked for no fuss is ever singled out.
   claim every mention in result.mentions {
     mention.occasions.is_empty() or not voyage.crew.members[mention.member].wants_no_fuss
+  }
+
+  claim are_in_order(result.horizon) and every notice: Notice {
+    result.horizon.has(notice)
+      == (took_part(voyage, leg, notice.member) and is_due(voyage, notice, result.landed_on))
+  }
+
+  // No notice points to an absence, or makes a fuss of someone who has asked for none.
+  claim every notice in result.horizon {
+    result.mentions.any(it => it.member == notice.member and it.name == notice.name)
+      and not voyage.crew.members[notice.member].wants_no_fuss
   }
 
   // Its figures are the whole class's.
@@ -114,7 +143,7 @@ pub proof fn gives_nothing_away(one: Voyage, other: Voyage, leg: Size) {
     }
   }
 
-  claim of_leg(one, leg) == of_leg(other, leg)
+  claim if of_leg(one, leg) returns first and of_leg(other, leg) returns second { first == second }
 
   // The figures, the days and the people agree, and so do each person's occasions.
   logbook.miles_ignore_targets(one.logbook, other.logbook, leg + 1)
@@ -151,7 +180,25 @@ pub proof fn gives_nothing_away(one: Voyage, other: Voyage, leg: Size) {
 
     same_mentions(first.mentions, second.mentions)
     prove first.landed_on == second.landed_on
+    same_horizon(one, other, leg)
   }
+}
+
+// Whatever is logged for the days after its postmark, a postcard gives the same notice.
+pub proof fn notice_ignores_later_sessions(one: Voyage, other: Voyage, leg: Size) {
+  require leg < one.leg() and leg < other.leg() and one.crew == other.crew
+  require one.landfall_day(leg) == other.landfall_day(leg)
+  require every day: Date {
+    day > one.landfall_day(leg) or one.logbook.sessions.get(day) == other.logbook.sessions.get(day)
+  }
+
+  claim if of_leg(one, leg) returns first and of_leg(other, leg) returns second {
+    first.horizon == second.horizon
+  }
+
+  same_people_by_postmark(one, other, leg)
+  same_people_by_postmark(other, one, leg)
+  same_horizon(one, other, leg)
 }
 
 fn taking_part(voyage: Voyage, leg: Size) -> List<MemberId> {
@@ -189,14 +236,11 @@ fn mention_all(voyage: Voyage, members: [MemberId], days: [Date]) -> List<Mentio
 
 // Only those aboard get a notice, since any other name would point to an absence.
 fn notices(voyage: Voyage, aboard: [Mention], postmark: Date) -> List<Notice> {
-  var found = List<Notice>()
-  for mention in aboard {
-    if voyage.crew.members[mention.member].wants_no_fuss { continue }
-    milestone = occasions.nearing(voyage.logbook, mention.member, postmark) else continue
-    found.push(Notice { member: mention.member, name: mention.name, milestone })
-  }
-
-  found
+  aboard.filter_map(mention => {
+    if voyage.crew.members[mention.member].wants_no_fuss { return none }
+    milestone = try occasions.nearing(voyage.logbook, mention.member, postmark)
+    Notice { member: mention.member, name: mention.name, milestone }
+  })
 }
 
 // Everyone who was at one day's session, and what the class may celebrate with them.

@@ -70,7 +70,8 @@ view Message(card: Postcard) {
   live returners = postcard.names_with(card.mentions, :came_back)
   live milestones = wording.milestones(card.mentions)
   live horizon = wording.horizon(card.horizon)
-  live letters = (@aboard + @returners + @newcomers + @milestones + @horizon).join(", ").char_count()
+  live letters =
+    (@aboard + @returners + @newcomers + @milestones + @horizon).join(", ").char_count()
 
   // On paper, a longer message has smaller type.
   <div

@@ -51,7 +51,9 @@ fn deed(occasion: Occasion) -> Text? {
 // These sentences are shared and ordered as those of `milestones` are.
 pub fn horizon(notices: [Notice]) -> List<Text> {
   var sharing = Map<Int, List<Text>>()
-  for notice in notices { sharing.get_or_insert(notice.milestone, []).push(notice.name) }
+  for notice in notices {
+    sharing.get_or_insert(notice.milestone, []).push(notice.name)
+  }
 
   sharing.map((count, who) => {
     verb = if who.size == 1 { "is" } else { "are" }

@@ -33,3 +33,64 @@ proof fn same_mentions(one: [Mention], other: [Mention]) {
 
   claim one == other
 }
+
+proof fn same_horizon(one: Voyage, other: Voyage, leg: Size) {
+  require leg < one.leg() and leg < other.leg() and one.landfall_day(leg) == other.landfall_day(leg)
+  require every member: MemberId { took_part(one, leg, member) == took_part(other, leg, member) }
+  require every member: MemberId {
+    if took_part(one, leg, member) {
+      one.crew.members.get(member)?.name == other.crew.members.get(member)?.name
+        and is_quiet(one, member) == is_quiet(other, member)
+    }
+  }
+
+  require every member: MemberId {
+    every day: Date {
+      day > one.landfall_day(leg)
+        or (one.logbook.check_in_of(day, member) is none)
+          == (other.logbook.check_in_of(day, member) is none)
+    }
+  }
+
+  claim if of_leg(one, leg) returns first and of_leg(other, leg) returns second {
+    first.horizon == second.horizon
+  }
+
+  postmark = one.landfall_day(leg)
+  prove every member: MemberId {
+    occasions.sessions_by(one.logbook, member, postmark)
+      == occasions.sessions_by(other.logbook, member, postmark)
+  } by {
+    occasions.counts_nothing_later(one.logbook, other.logbook, member, postmark)
+  }
+
+  if of_leg(one, leg) returns first and of_leg(other, leg) returns second {
+    prove every notice: Notice { first.horizon.has(notice) == second.horizon.has(notice) }
+    same_notices(first.horizon, second.horizon)
+  }
+}
+
+proof fn same_notices(one: [Notice], other: [Notice]) {
+  require are_in_order(one) and are_in_order(other)
+  require every notice: Notice { one.has(notice) == other.has(notice) }
+  claim one == other
+}
+
+proof fn same_people_by_postmark(one: Voyage, other: Voyage, leg: Size) {
+  require leg < one.leg() and every day: Date {
+    day > one.landfall_day(leg) or one.logbook.sessions.get(day) == other.logbook.sessions.get(day)
+  }
+
+  claim every member: MemberId {
+    if took_part(one, leg, member) { took_part(other, leg, member) }
+  }
+
+  prove every day, session in one.logbook.sessions {
+    every member, _ in session.check_ins {
+      if session.leg == leg { took_part(other, leg, member) }
+    }
+  } by {
+    prove session.leg != leg or day <= one.landfall_day(leg)
+    prove session.leg != leg or other.logbook.sessions.get(day) == session
+  }
+}
