@@ -65,7 +65,6 @@ proof fn same_horizon(one: Voyage, other: Voyage, leg: Size) {
   }
 
   if of_leg(one, leg) returns first and of_leg(other, leg) returns second {
-    prove every notice: Notice { first.horizon.has(notice) == second.horizon.has(notice) }
     same_notices(first.horizon, second.horizon)
   }
 }
