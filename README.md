@@ -41,12 +41,14 @@ The brief left these open, and they're now settled.
   time, after one's first session. The class's postcard never says what the target was. The first
   postcard leaves out first sessions, since everyone is new.
 - **How much fits on a postcard?** Forty names of 30 letters, each named twice, print on one A4 or
-  Letter sheet with half-inch margins, unless most of the letters are as wide as a W. The picture
-  shrinks to make room, and the message's type is never under 10 points. A longer card runs on to
-  more sheets. On a screen of 1024 by 768, a long message scrolls beside the picture, and the buttons
-  stay in sight.
+  Letter sheet with half-inch margins, unless most of the letters are as wide as a W. So do 24, each
+  named under Aboard, Three cheers and On the horizon. The picture shrinks to make room, and the
+  message's type is never under 10 points. A longer card runs on to more sheets. On a screen of 1024
+  by 768, a long message scrolls beside the picture, and the buttons stay in sight.
 - **How much fits on a name's button?** On a tablet held either way, it keeps an ordinary word of up
-  to 12 letters whole: on Today, in a Logbook session and under Members' cards.
+  to 12 letters whole: on Today, in a Logbook session and under Members' cards. A word that's too
+  wide to go beside the icon goes under it. One that's wider than the button is still split, as 12
+  very wide capitals may be.
 - **Can a mistake be undone?** Any check-in can, unless that would put the boat back behind an island
   where the class has landed. Postcards follow corrections and changes of name. There's one session
   a day, and a missed one can be entered for 90 days.
@@ -145,6 +147,12 @@ These hold for every voyage. The claims are beside the code, in the files of rul
   Names that sort alike are in the order of joining. Each has just the returns and milestones that
   they earned on that leg, or none if they've asked for no fuss. So does the day's good news for its
   day. That the thanks and the dolphins follow suit is only tested.
+- **On the horizon has just those who came on that leg and are one to three sessions short of a
+  milestone,** apart from anyone with No fuss. Each is there once, with that milestone, in the order
+  of Aboard. Putting them into sentences is only tested.
+- **The notice counts sessions as the cheers do,** so it's never of a session that was cheered on or
+  before the postmark. For as long as the postmark stays the same, nothing that's logged for a later
+  day changes it.
 - **A postcard gives away no target, no proud moment, and nothing about anyone who has never come.**
   Two voyages with the same islands and answers, and the same names and No fuss for those aboard,
   have the same postcards. That's whatever the targets and moments say, whoever else is in the crew
@@ -199,16 +207,17 @@ These hold for every voyage. The claims are beside the code, in the files of rul
 
 **A postcard's wording,** that it ranks nobody and mentions no absence, is tested on the page with
 generated terms. One test allows a fixed set of sentences and not a word more. Another reads the
-postcards of two classes that differ only in their targets and in members who never come.
+postcards of two classes that differ only in their targets and in members who never come. On the
+horizon is compared with a plain model that reads the logbook.
 
 **A member's card's wording** is tested in the same way, against a plain model that allows not a word
 more. That no other screen shows a moment is tested by comparing the screens with and without one.
 
 Everything else on the screen is tested by example. Page tests read back the figures, the lists and
 the boat's position, and try second taps, half-filled forms, two tabs at once, midnight, a full
-browser, bad backups, a phone's width and printing. The boat's miles are also compared with a plain
-model. The tests measure a printed card, but can't count sheets or read the size of its type. Those
-were checked by hand, in Chromium.
+browser, bad backups, a phone's width, long words on a tablet's buttons, and printing. The boat's
+miles are also compared with a plain model. The tests measure a printed card, but can't count sheets
+or read the size of its type. Those were checked by hand, in Chromium.
 
 ## The code
 
