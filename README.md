@@ -122,86 +122,99 @@ The brief left these open, and they're now settled.
 
 ### Proved
 
-These hold for every voyage. The claims are beside the code, in the files of rules listed below.
+These are proved of the rules, for every voyage. What's shown, printed and saved is only tested, and
+the next section has the other limits. The claims are in the files of rules listed under The code.
+
+**The boat and the islands**
 
 - **A modest target moves the boat as far as an ambitious one.** A check-in is worth 3 miles or 2, by
-  its answer alone. A member's first answer of the day is never refused, a second replaces it, and
-  neither changes any other check-in. A correction is refused only if it would put the boat behind
-  an island where the class has landed, and then nothing changes.
-- **An island never moves once it's announced,** whichever of the voyage's steps is taken. Restoring
-  a backup or starting again replaces the whole voyage, and those are only done after a yes.
+  its answer alone.
+- **A member's first answer of the day is never refused.** A second replaces it, and neither changes
+  any other check-in. A correction is refused only if it would put the boat behind an island where
+  the class has landed, and then nothing changes.
+- **An island never moves once it's announced.** Restoring a backup or starting again replaces the
+  whole voyage, and those are only done after a yes.
 - **Each island is placed as described above:** the first by how many usually come, and the others
-  by the pace of the last four weeks. The class can go ashore exactly when the boat has reached the
-  island and the leg has a session.
-- **Extra miles carry into the next leg,** every one of them. Each comes off the three weeks to the
-  next island, until only a week is left. The figure for the miles carried over is the same before
-  the landfall, on the postcard and on the next leg. After that it follows the ended legs'
-  check-ins, and is 0 if corrections have left none to spare.
-- **A new session for a past day goes on the first postcard with a later postmark,** if there is one.
-  It then makes no landfall, and its miles all count. No new session changes the postmark of a card
-  that has anyone on it, and every session keeps its leg for as long as anyone is in it.
+  by the average of the last four weeks in which the class met. A week is the seven days that end
+  with a session, and counts in full even if the class met for only part of it.
+- **The class can go ashore exactly when the boat has reached the island** and the leg has a session.
+- **Every extra mile carries into the next leg.** Each comes off the three weeks to the next island,
+  until only a week is left. The number carried over is the same before the landfall, on the
+  postcard and on the next leg. Later corrections can change it, but never to less than 0.
+- **A missed session goes on the first postcard with a later postmark,** if there is one. It then
+  makes no landfall, and its miles all count.
 - **Any other new session is on the leg being sailed.** If the boat has arrived, and the session is
   later than all of that leg's, its first tap makes the landfall. That tap belongs to the new leg,
   and has no say in where its island goes.
-- **A postcard has everyone who came on that leg, once, and nobody else,** in alphabetical order.
-  Names that sort alike are in the order of joining. Each has just the returns and milestones that
-  they earned on that leg, or none if they've asked for no fuss. So does the day's good news for its
-  day. That the thanks and the dolphins follow suit is only tested.
+- **A session keeps its leg for as long as anyone is in it.** No new session changes the postmark of
+  a postcard that has anyone on it.
+
+**The class's postcard**
+
+- **It has everyone who came on that leg, once, and nobody else,** in alphabetical order. Names that
+  sort alike are in the order of joining.
+- **Each has just the returns and milestones that they earned on that leg,** or none with No fuss. The
+  same goes for each day's good news. What a member earns depends only on their own check-ins, and on
+  which days the class met. A target that's met at a first session earns no cheer, then or later.
 - **On the horizon has just those who came on that leg and are one to three sessions short of a
   milestone,** apart from anyone with No fuss. Each is there once, with that milestone, in the order
-  of Aboard. Putting them into sentences is only tested.
-- **The notice counts sessions as the cheers do,** so it's never of a session that was cheered on or
-  before the postmark. For as long as the postmark stays the same, nothing that's logged for a later
-  day changes it.
-- **A postcard gives away no target, no proud moment, and nothing about anyone who has never come.**
-  Two voyages with the same islands and answers, and the same names and No fuss for those aboard,
-  have the same postcards. That's whatever the targets and moments say, whoever else is in the crew
-  and whoever is on the list. All that matters about a target is whether that member has met it
-  before, and with No fuss, not even that. A member's returns and milestones depend only on their
-  own check-ins, and on which days the class met.
-- **Just those described above have a card of their own,** one each, in the order of Aboard. Print
-  all is given just the cards of those on the list.
-- **A member's card has their name and first session, and just their own welcomes, milestones,
-  targets and moments from that leg,** with or without No fuss. Someone who was away has none of
-  those from the leg. Nobody else's name, answers or words have any bearing on them. Targets and
-  moments are earliest first. That milestone sessions are too, and come once each, is only tested.
+  of Aboard.
+- **On the horizon counts sessions as the cheers do,** so it never gives notice of one that was cheered
+  on or before the postmark. While the postmark stays the same, no later session changes it.
+- **It gives away no proud moment, and no target's words.** It can tell that a member met a target for
+  the first time, and with No fuss, not even that. It's the same whoever is on or off the list, and
+  whoever has joined but never come.
+
+**Members' cards and proud moments**
+
+- **There's one card for each member who came on that leg,** and for anyone else on the list whose
+  first session was on or before its postmark. They're in the order of Aboard. Print all is given
+  just the cards of those on the list.
+- **A card has its member's name and first session, and just their own welcomes, milestones, targets
+  and moments from that leg,** with or without No fuss. Someone who was away has only the name and
+  first session. Other members have no bearing on these, except through which days the class met.
+  Targets and moments are earliest first.
 - **A proud moment is accepted exactly when its member has checked in and it has at most 80 letters,**
-  once tidied. A blank removes it. It changes no answer, no other check-in, no island that has been
-  announced and none of the boat's miles. It survives a change of answer, and goes with its
-  check-in. No backup with a longer one is restored. That moments and No fuss have no say in where
-  later islands go is also tested, on generated voyages.
-- **A change to one member changes nobody else,** and no check-in or island. So it alters no class's
-  postcard, except to show their new name, or to follow their No fuss.
-- **Everyone has a name of their own and a target,** of at most 30 and 80 letters. Adding or changing
-  a member is accepted exactly when they fit that rule, and a backup that breaks it is refused.
-- **No backup with a pace of over 1,000,000 miles a week is restored.** That other backups are
-  accepted is only tested.
+  once its spaces are tidied. A blank removes it. It survives a change of answer, and goes with its
+  check-in. It changes no answer, no other check-in, no announced island and none of the boat's miles.
+
+**The crew and backups**
+
+- **A change to one member changes nobody else,** and no check-in or island. So it alters none of the
+  class's postcards, except to show their new name, or to follow their No fuss.
+- **A member is added or changed exactly when they'd have a name of their own and a target,** of at
+  most 30 and 80 letters.
+- **No backup is restored that breaks that rule,** or has a proud moment of over 80 letters, or a pace
+  of over 1,000,000 miles a week.
 
 ### Where the proofs stop
 
-- They're about the values that the screens are given, and not about what's drawn or printed.
-- "On that leg" means at a session that belongs to the leg, whatever its date. Earlier versions put
-  every missed session on the leg being sailed, and those stay there.
-- "Postcard" means the class's. A member's card takes its picture, postmark and opening from that
-  one, and that it takes nothing else is only tested.
-- They share their helpers for text with the code, and those are only tested: dropping stray spaces,
-  deciding that two names or targets are the same, and putting two names in alphabetical order. Names
-  that only look alike, such as O'Neil and O’Neil, count as different.
-- The compiler checks that only `change` and `replace_voyage` in `club.stet` write what's saved. That
-  `change` is given the right step, days and member is only tested.
-- If nobody says how many usually come, the first leg's length comes from the size of the list, so
-  its miles do count members who never come.
-- A backup or a saved voyage is checked as it's read: its islands are in order, the boat isn't
-  behind a landfall, and each check-in has a member and a leg. Its islands are otherwise taken as
-  written. The limit on the pace is only for backups, so a voyage that an earlier version restored
-  with an absurd one still opens. Go ashore can fail on it, and the Logbook says that its backups
-  can't be restored.
-- The crew's rules are checked on a backup, but not on the voyage that's already in the browser. An
-  earlier version could restore two members with one name. That voyage still opens, so that one can
-  be renamed. Its backups are refused until then, and the Logbook says so.
-- The limit on a moment is checked in the same way. A longer one that was put into the browser by hand
-  opens, and the Logbook says that its backups can't be restored.
-- They say nothing of a call that panics, and they rest on Stet's experimental model of a page.
+- **The screens.** The proofs are about what the screens are given. Putting that into sentences,
+  drawing it and printing it are only tested, and so are the thanks and the dolphins. So is passing
+  each tap to the rules, with the right day and member.
+- **Saving.** The compiler checks that only two functions, both in `club.stet`, write what's saved.
+  That a change is really kept is only tested. One that the browser couldn't save is lost on a
+  reload, even a landfall and its new island. REVIEWS.md has two ways in which saving gets stuck.
+- **Text.** Tidying spaces, deciding that two names or targets are the same, and alphabetical order
+  are only tested, and the proofs rely on them. Names that only look alike, such as O'Neil and
+  O’Neil, count as different.
+- **Targets.** Cheers and cards go by the target that's saved with each check-in. It isn't proved that
+  this is the one that the member had on the day, and for a missed session it may not be (see
+  REVIEWS.md).
+- **Members' cards.** A card takes its picture, postmark and opening from the class's postcard. That
+  it takes nothing else is only tested, as is that its milestone sessions come once each, in order.
+- **Legs.** "On that leg" means at a session that belongs to the leg, whatever its date. Earlier
+  versions put every missed session on the leg being sailed, and those stay there. If nobody says
+  how many usually come, the first leg's length counts the whole list, even those who never come.
+- **Backups.** That a good one is accepted is only tested. A backup or a saved voyage is checked as
+  it's read: its islands are in order, the boat isn't behind a landfall, and each check-in has a
+  member and a leg. Where its islands lie is otherwise taken on trust.
+- **The voyage that's already in the browser** isn't held to a backup's limits. An earlier version or
+  an edit by hand may have left two members with one name, a long moment or an absurd pace. It still
+  opens, and the Logbook says that its backups can't be restored. Renaming a member or shortening
+  the moment mends those two. With an absurd pace, Go ashore can fail.
+- **Errors.** The proofs say nothing of a step that ends in "Something went wrong", and they rest on
+  Stet's experimental model of a page.
 
 ### Only tested
 
@@ -212,6 +225,8 @@ horizon is compared with a plain model that reads the logbook.
 
 **A member's card's wording** is tested in the same way, against a plain model that allows not a word
 more. That no other screen shows a moment is tested by comparing the screens with and without one.
+
+**That moments and No fuss have no say in where later islands go** is tested on generated voyages.
 
 Everything else on the screen is tested by example. Page tests read back the figures, the lists and
 the boat's position, and try second taps, half-filled forms, two tabs at once, midnight, a full
