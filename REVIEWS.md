@@ -72,3 +72,62 @@ I saw each of these. They follow README.md, or it leaves them open, but they cou
   invisible mark (U+200E). A name that's only U+2060 is accepted too.
 - **Twelve capitals can still split on a button.** RAMACHANDRAN does on Today, at 960 by 600 and at
   912 by 1368.
+
+## 9 January 2027, a second look, at 48eafe5
+
+The code is the same as above, so those three bugs stand. I drove the built page in Chromium, by
+touch, mouse and keyboard, and looked where that review didn't. I found nothing wrong in these:
+
+- **Cards and paper.** In 24 random voyages, 2,428 members' cards matched a separate model, and each
+  of 144 postcards printed on one Letter sheet. In the PDFs, the message of the ticket's case 6 is
+  10.09 points and a member's is 14.09. A card that runs on keeps all its lines. I also printed from
+  the sample, from a landfall in the Logbook, in dark mode and after a failed save.
+- **Taps.** I tried 31 steps with every tap doubled, Escape and Back with dialogs open, midnight,
+  waking a week later, a frozen tab, and about 2,500 random presses in two tabs.
+- **The rest.** I tried the chart and the album at 143 landfalls, the Logbook's pages and sorting,
+  the 90-day limit, four locales, blocked storage, and backups with odd text or a byte order mark.
+
+### Bugs, worst first
+
+**1. In a wide, short window, the good news and Go ashore can't be scrolled into sight.**
+
+- Input: in a window of 1366 by 650, as on a small laptop, have 24 on the list. All come on
+  1 February 2027, and only Ann on the 15th and 22nd. On 1 March, check in Dot, and scroll down.
+- Right: "Welcome back, Dot! It's lovely to see you." can be read. README.md says that on a wide
+  screen the good news is under the chart, and SPEC.md is about celebrating returns.
+- Seen: the names scroll, but the chart stays put, and the news stays below the window's edge. Only
+  the five-second thanks says it. It's the same at 1536 by 730, and with 12 members at 1280 by 600.
+- Input: at 915 by 412, as on a phone held sideways, choose Try a sample class. Check in Dot, Arthur,
+  Beryl and Clive with "Yes, I met it", and scroll down.
+- Right: Go ashore can be pressed. README.md says that the chart shrinks to make room for it.
+- Seen: "Land ho!" is at the foot of the window, and no swipe brings the button up. It's the same
+  for a real class of 12 or 24, and at 960 by 464. With the device upright, it can be reached.
+
+**2. A name that ends in an initial puts two full stops on the postcard.** This one is small.
+
+- Input: add Ann and Margaret, and then another Margaret. The form says "An initial would tell them
+  apart", so add "Margaret T.". They meet once a week, and one usually comes. All three check in
+  and go ashore.
+- Right: "Aboard: Ann, Margaret and Margaret T."
+- Seen: "Aboard: Ann, Margaret and Margaret T..", on the card for the noticeboard.
+
+### For the owner to decide
+
+I saw each of these. They follow README.md, or it leaves them open, but they could hurt someone.
+
+- **A forgotten check-in can cost someone their cheer.** The printed postcard says "Bo is nearing
+  their 10th session". Then a session that Bo forgot is entered, and the 10th moves on to that old
+  postcard. Neither that entry nor Bo's next tap says more than "Thank you, Bo!", so the class hears
+  of it only if someone opens the old postcard again.
+- **Two copies of the page on one host share one voyage.** With copies in /monday/ and /friday/ and
+  one tablet, the Friday class sees Monday's crew. Its Start again erases Monday's voyage.
+- **Going ashore before everyone has tapped shortens the next leg for good.** A weekly class of eight
+  that goes ashore after the day's first tap gets a leg of 36 miles, and after all eight taps, 48.
+  The only guard is "Go ashore once everyone has tapped".
+- **Undo this check-in erases a proud moment without asking.** It's next to My proud moment, and
+  nothing says that the words will go.
+- **Mending a target's spelling makes it a new target.** Ann has twice met "Walk two widhts". She
+  changes it to "Walk two widths", meets it, and is cheered for reaching a personal target.
+- **A missed session can take the boat past the next island, with no Go ashore.** If it belongs to
+  the last leg and the new leg has no session yet, Today can say "0 miles to Teapot Island. Nearly
+  there! We've sailed 30 of 26 miles".
