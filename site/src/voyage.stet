@@ -186,21 +186,35 @@ fn Voyage.late_leg(self, day: Date, today: Date) -> Size? {
   none
 }
 
+// The target that an answer is about. A saved check-in keeps its own. A new one for an earlier day
+// takes that of the member's latest visit before it, or else of their earliest after it.
+spec fn Voyage.is_target_for(self, target: Str?, day: Date, member: MemberId, today: Date) -> Bool {
+  if @logbook.check_in_of(day, member) is some(saved) { return target == saved.target }
+  visits = @logbook.days().filter(it => @logbook.check_in_of(it, member) is not none)
+  if day >= today or visits.is_empty() { return target == @crew.members[member].target }
+  any visit in visits {
+    target == @logbook.check_in_of(visit, member)?.target and every other in visits {
+      if visit < day { not (visit < other < day) } else { visit <= other }
+    }
+  }
+}
+
 // Records a member's answer, in place of any that they've given that day.
 pub fn Voyage.check_in(edit self, day: Date, member: MemberId, is_met: Bool, today: Date) {
   require @has_sailed() and member < @crew.members.size
 
   // The boat moves by the answer alone, whoever gives it and whatever their target is.
   spec earned = if is_met { 3 } else { 2 }
-  spec asked =
-    (old @logbook).check_in_of(day, member)?.target else (old @crew).members[member].target
   spec written = (old @logbook).check_in_of(day, member)?.moment
   claim if succeeds {
     @logbook.total() == old @logbook.total() - old @logbook.miles_of(day, member) + earned
   }
 
   claim if succeeds {
-    @logbook.check_in_of(day, member) == CheckIn { target: asked, is_met, moment: written }
+    @logbook.check_in_of(day, member) is some(saved)
+      and (old self).is_target_for(saved.target, day, member, today)
+      and saved.is_met == is_met
+      and saved.moment == written
   }
 
   claim fails == (old @logbook.miles_of(day, member) - earned > old @miles_into_leg())
@@ -388,6 +402,20 @@ pub fn Voyage.answer(edit self, day: Date, member: MemberId, is_met: Bool, today
   claim if succeeds { @logbook.check_in_of(day, member)?.is_met == is_met }
   claim @logbook.check_in_of(day, member)?.moment == (old @logbook).check_in_of(day, member)?.moment
   claim keeps_the_rest(old @logbook, @logbook, day, member)
+
+  claim (old self).is_target_for(@logbook.check_in_of(day, member)?.target, day, member, today)
+
+  // A forgotten day credits nobody with a target that they only took up after it.
+  claim if day < today and old @logbook.check_in_of(day, member) is none {
+    every seen, session in old @logbook.sessions {
+      if seen < day and session.check_ins.has(member) {
+        any other, earlier in old @logbook.sessions {
+          other < day
+            and earlier.check_ins.get(member)?.target == @logbook.check_in_of(day, member)?.target
+        }
+      }
+    }
+  }
 
   // Only a correction is ever refused, and then the class hasn't gone ashore either.
   claim fails == (old @miles_into_leg() + gained < 0)
