@@ -56,6 +56,9 @@ The brief left these open, and they're now settled.
   then it makes no landfall. If there's none, it's treated as today's would be. A postmark is the day
   of the leg's last session. A saved session keeps its leg, but one that's emptied and entered again
   is a new one, so a leg's last session may then go on the next leg.
+- **Which target is a missed check-in about?** A new check-in for a day before today takes the target
+  of that member's latest earlier check-in, or else their earliest later one, or else their present
+  target. A saved check-in keeps its target when its answer changes.
 - **What about a session that a wrong clock dated in the future?** It counts until it's undone in the
   Logbook. So it dates its leg's postcard, and that landfall waits for someone to press Go ashore.
 - **Can someone leave?** They can be taken off the list. Their miles and postcards stay.

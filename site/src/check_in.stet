@@ -54,7 +54,7 @@ pub view CheckInDialog(day: Date, id: MemberId, on.close) {
     <dialog.AlertDialog class="check-in" aria-label="Check in {@member.name}" on.close={on.close()}>
       <h2 tabindex="-1" autofocus>"Hello, {@member.name}"</h2>
       <p>"Did you meet your own target?"</p>
-      <blockquote>{@earlier?.target else @member.target}</blockquote>
+      <blockquote>{club.voyage.target_for(day, id, club.today)}</blockquote>
       <div class="answers" inert={not @is_settled}>
         <button aria-pressed={@earlier?.is_met == true} on.click={answer(true)}>
           "Yes, I met it"

@@ -199,6 +199,19 @@ spec fn Voyage.is_target_for(self, target: Str?, day: Date, member: MemberId, to
   }
 }
 
+// The question shows this, and the answer saves it.
+pub fn Voyage.target_for(self, day: Date, member: MemberId, today: Date) -> Text {
+  require member < @crew.members.size
+  claim @is_target_for(result, day, member, today)
+
+  if @logbook.check_in_of(day, member) is some(saved) { return saved.target }
+  present = @crew.members[member].target
+  if day >= today { return present }
+  visits = @logbook.days().filter(it => @logbook.check_in_of(it, member) is not none)
+  visit = visits.last_where(it => it < day) else visits.first() else return present
+  @logbook.sessions[visit].check_ins[member].target
+}
+
 // Records a member's answer, in place of any that they've given that day.
 pub fn Voyage.check_in(edit self, day: Date, member: MemberId, is_met: Bool, today: Date) {
   require @has_sailed() and member < @crew.members.size
@@ -231,9 +244,8 @@ pub fn Voyage.check_in(edit self, day: Date, member: MemberId, is_met: Bool, tod
   }
 
   // Correcting an old answer doesn't change the target that it was about, or its proud moment.
-  earlier = @logbook.check_in_of(day, member)
-  target = earlier?.target else @crew.members[member].target
-  check_in = CheckIn { target, is_met, moment: earlier?.moment }
+  moment = @logbook.check_in_of(day, member)?.moment
+  check_in = CheckIn { target: @target_for(day, member, today), is_met, moment }
   if not @can_give_up(@logbook.miles_of(day, member) - check_in.miles()) {
     fail Refusal.behind_landfall
   }

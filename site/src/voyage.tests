@@ -94,6 +94,28 @@ test "a corrected answer keeps the target of its day" {
   expect voyage.logbook.check_in_of(day(14), 1)?.target == "Keep moving"
 }
 
+test "an earlier day takes the latest target before it, or the earliest after, or the present" {
+  // Ada's visits are entered out of order, and Bert has never come.
+  var voyage = voyage_of(["Ada", "Bert"])
+  for number in [21, 7, 14] {
+    voyage.revise_member(0, "Ada", "From day {number}", false)
+    hold_session(edit voyage, number, [0])
+  }
+
+  voyage.revise_member(0, "Ada", "Swim a length", false)
+  (member, number, target): (Size, Int, Text) = each(
+    (0, 0, "From day 7"),
+    (0, 13, "From day 7"),
+    (0, 20, "From day 14"),
+    (0, 27, "From day 21"),
+    (0, 28, "Swim a length"),
+    (0, 365, "Swim a length"),
+    (1, 13, "Keep moving"),
+  )
+  _ = voyage.answer(day(number), member, true, day(28))
+  expect voyage.logbook.check_in_of(day(number), member)?.target == target
+}
+
 test "a saved voyage reads back, unless it breaks the rules" {
   saved = json.encode(arrived())
   expect json.try_decode<Voyage>(saved) == arrived()
