@@ -58,7 +58,9 @@ The brief left these open, and they're now settled.
   is a new one, so a leg's last session may then go on the next leg.
 - **Which target is a missed check-in about?** A new check-in for a day before today takes the target
   of that member's latest earlier check-in, or else their earliest later one, or else their present
-  target. A saved check-in keeps its target when its answer changes.
+  target. That can be wrong, so for such a day **Change my target** changes the target of that
+  check-in alone, with a target's usual limits. It's saved with the answer, and forgotten on Cancel. A
+  saved check-in keeps its target, so to mend one, undo it and enter it again.
 - **What about a session that a wrong clock dated in the future?** It counts until it's undone in the
   Logbook. So it dates its leg's postcard, and that landfall waits for someone to press Go ashore.
 - **Can someone leave?** They can be taken off the list. Their miles and postcards stay.
@@ -75,7 +77,8 @@ The brief left these open, and they're now settled.
   the page, go into a backup, and are included in the next save that works.
 - **What if two tabs change one member?** A member's form closes, unsaved, when another tab changes
   that member. A proud moment's form does the same when another tab changes that moment, undoes its
-  check-in or renames its member.
+  check-in or renames its member. A target for an earlier day is dropped when another tab renames its
+  member, and gives way to a check-in that another tab has saved for that day.
 
 ## Members' cards, proud moments and No fuss
 

@@ -4,7 +4,8 @@ import widgets/dialog
 import widgets/toasts
 import ./atlas
 import ./club
-import ./crew_forms { MemberDialog }
+import ./crew { Target }
+import ./crew_forms { DayTargetDialog, MemberDialog }
 import ./logbook { MemberId }
 import ./moment_form { MomentDialog }
 import ./postcard
@@ -16,8 +17,12 @@ pub view CheckInDialog(day: Date, id: MemberId, on.close) {
   var is_writing_moment = false
   var is_refused = false
   var is_settled = false
+
+  // A target for an earlier day alone, which isn't saved until the question is answered.
+  var chosen: Target? = none
   live member = club.voyage.crew.members[id]
   live earlier = club.voyage.logbook.check_in_of(day, id)
+  live target = club.voyage.target_for(day, id, club.today, @chosen)
 
   // A finger that bounces on a name mustn't answer the question that opens under it.
   task settle {
@@ -25,9 +30,16 @@ pub view CheckInDialog(day: Date, id: MemberId, on.close) {
     @is_settled = true
   }
 
+  // Another tab may restore a voyage that has someone else in this member's place.
+  task forget_choice {
+    restart on @member.name
+
+    (@chosen, @is_changing_target) = (none, false)
+  }
+
   fn answer(is_met: Bool) {
     is_first_answer = @earlier is none
-    club.check_in(day, id, is_met) catch :behind_landfall {
+    club.check_in(day, id, is_met, @chosen) catch :behind_landfall {
       @is_refused = true
       return
     }
@@ -45,7 +57,15 @@ pub view CheckInDialog(day: Date, id: MemberId, on.close) {
     on.close()
   }
 
-  if @is_changing_target {
+  if @is_changing_target and day < club.today {
+    <DayTargetDialog
+      name={@member.name}
+      day={day}
+      shown={@target}
+      on.choose={@chosen = value}
+      on.close={@is_changing_target = false}
+    />
+  } else if @is_changing_target {
     <MemberDialog id={id} on.close={@is_changing_target = false}/>
   } else if @is_writing_moment {
     // It doesn't come back to the question, where a bounce on Save could undo the check-in.
@@ -54,7 +74,7 @@ pub view CheckInDialog(day: Date, id: MemberId, on.close) {
     <dialog.AlertDialog class="check-in" aria-label="Check in {@member.name}" on.close={on.close()}>
       <h2 tabindex="-1" autofocus>"Hello, {@member.name}"</h2>
       <p>"Did you meet your own target?"</p>
-      <blockquote>{club.voyage.target_for(day, id, club.today)}</blockquote>
+      <blockquote>{@target}</blockquote>
       <div class="answers" inert={not @is_settled}>
         <button aria-pressed={@earlier?.is_met == true} on.click={answer(true)}>
           "Yes, I met it"

@@ -1,5 +1,6 @@
-import test_tabs { BrowserTab, css, wait }
-import ./helpers { day, hold_hard_session, member_cards, open_with, reopen }
+import json
+import test_tabs { BrowserTab, css, open_tab, role, wait }
+import ./helpers { day, hold_hard_session, member_cards, open_with, reopen, voyage_of }
 import ./voyage { Voyage }
 
 with test_tabs
@@ -64,4 +65,85 @@ test "a forgotten check-in is about the target of its time, and a new target kee
   for button in ["Cancel", "Done"] { tab.click(button) }
   ask_about(tab, "Dot", "2027-03-17")
   expect tab.texts(question) == ["Swim a length"]
+}
+
+// It's left at the question about March 8.
+fn with_target_for_march_8(tab: BrowserTab, target: Str) {
+  ask_about(tab, "Dot", "2027-03-08")
+  tab.click("Change my target")
+  give_target(tab, target)
+}
+
+fn expect_two_widths_once(tab: BrowserTab) {
+  expect targets_on_dots_card(tab) == ["You reached your target: “Walk two widths”"]
+  tab.click("Crew")
+  expect tab.texts(css(".crew small")) == ["Get into the water", "Swim a length"]
+}
+
+test "for an earlier day, Change my target changes that check-in alone" {
+  tab = after_dots_new_target()
+  with_target_for_march_8(tab, " \u{200b}")
+  expect tab.texts(role(:alert)) == ["Please give a target. Any size will do."]
+  give_target(tab, "é".repeat(81))
+  expect tab.texts(role(:alert)) == ["Please shorten the target to 80 letters."]
+  give_target(tab, "é".repeat(80))
+  tab.click("Change my target")
+  expect tab.value("Their own target for a session") == "é".repeat(80)
+  give_target(tab, " Walk  two widths ")
+  expect tab.texts(question) == ["Walk two widths"]
+  for button in ["Yes, I met it", "Done", "Today", "Go ashore", "Sail on"] { tab.click(button) }
+  expect_two_widths_once(tab)
+  tab.reload()
+  expect_two_widths_once(tab)
+
+  for target in ["Logbook", "Download a backup"] { tab.click(target) }
+  other = open_tab("/", browser: "tablet")
+  other.add_file("backup.json", "application/json", tab.downloads()[0].text().bytes)
+  other.type(css("input[type=file]"), "backup.json")
+  other.click("Restore")
+  expect_two_widths_once(other)
+}
+
+test "a target for an earlier day is forgotten if the question is cancelled" {
+  tab = after_dots_new_target()
+  saved = tab.stored(:unsent, "class-voyage")
+  with_target_for_march_8(tab, "Walk two widths")
+  if each(true, false) { tab.click("Cancel") } else { tab.press("escape") }
+  expect tab.stored(:unsent, "class-voyage") == saved
+  ask(tab, "Dot")
+  expect tab.texts(question) == ["Get into the water"]
+}
+
+test "a target for an earlier day doesn't replace one that another tab has saved meanwhile" {
+  tab = after_dots_new_target()
+  with_target_for_march_8(tab, "Walk two widths")
+  other = open_tab("/")
+  ask_about(other, "Dot", "2027-03-08")
+  other.click("Not this time")
+  expect tab.texts(question) == ["Get into the water"]
+  for button in ["Yes, I met it", "Done", "Today", "Go ashore", "Sail on"] { tab.click(button) }
+  expect targets_on_dots_card(tab) == ["You reached your target: “Get into the water”"]
+}
+
+test "a target that was chosen for Dot isn't given to Cy, who has her place in a restored voyage" {
+  tab = after_dots_new_target()
+  with_target_for_march_8(tab, "Walk two widths")
+  if each(true, false) { tab.click("Change my target") }
+  tab.store(:unsent, "class-voyage", json.encode(voyage_of(["Ann", "Cy"])))
+  expect tab.texts(question) == ["Keep moving"]
+}
+
+test "in the Logbook, Change my target changes the member only while the day is today" {
+  tab = after_dots_new_target()
+  ask_about(tab, "Dot", "2027-03-15")
+  tab.click("Undo this check-in")
+  ask(tab, "Dot")
+  tab.click("Change my target")
+  is_past_midnight = each(true, false)
+  if is_past_midnight { wait(16h) }
+  give_target(tab, "Float")
+  expect tab.texts(question) == ["Float"]
+  for button in ["Not this time", "Done", "Crew"] { tab.click(button) }
+  expect tab.texts(css(".crew small"))[1]
+    == if is_past_midnight { "Swim a length" } else { "Float" }
 }

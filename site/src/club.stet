@@ -2,6 +2,7 @@
 import locale
 import storage
 import time { Date }
+import ./crew { Target }
 import ./logbook { MemberId }
 import ./pace { Headcount, SessionsAWeek }
 import ./sample
@@ -104,9 +105,9 @@ pub fn set_sail(sessions_a_week: SessionsAWeek, usually_come: Headcount?) {
   change(it => it.set_sail(sessions_a_week, day, usually_come))
 }
 
-pub fn check_in(day: Date, member: MemberId, is_met: Bool) {
+pub fn check_in(day: Date, member: MemberId, is_met: Bool, chosen: Target?) {
   entered_on = @today
-  if change(it => it.answer(day, member, is_met, entered_on)) { @landfall = @voyage.leg() - 1 }
+  if change(it => it.answer(day, member, is_met, entered_on, chosen: chosen)) { @landfall = @voyage.leg() - 1 }
 }
 
 pub fn take_back(day: Date, member: MemberId) { change(it => it.take_back(day, member)) }

@@ -19,6 +19,25 @@ pub data Member is Json {
 
 pub type Problem = no_name | long_name | no_target | long_target | name_taken(Member)
 
+pub type Target = Text where not tidy(it).is_empty() and it.char_count() <= 80
+
+// A target that's for one check-in has the same limits as a member's.
+pub fn checked_target(typed: Str) -> Target {
+  spec tidied = plain_spaces(typed)
+  claim succeeds == (not tidy(tidied).is_empty() and tidied.char_count() <= 80)
+  claim if succeeds { result == tidied }
+
+  target = plain_spaces(typed)
+  if problem_with_target(target) is some(problem) { fail problem }
+  target
+}
+
+fn problem_with_target(target: Str) -> Problem? {
+  if tidy(target).is_empty() { return :no_target }
+  if target.char_count() > max_target_length { return :long_target }
+  none
+}
+
 // Nobody is ever removed, so an id in the logbook always means the same person.
 pub type Crew { pub readonly members: List<Member> = [] }
   claim every method { @members.size >= old @members.size }
@@ -105,9 +124,7 @@ fn Crew.problem_with(self, member: Member, except: MemberId?) -> Problem? {
     if id != except and name_key(other.name) == key { return :name_taken(other) }
   }
 
-  if tidy(member.target).is_empty() { return :no_target }
-  if member.target.char_count() > max_target_length { return :long_target }
-  none
+  problem_with_target(member.target)
 }
 
 // What's wrong with a crew that didn't come through the forms, such as a backup's.

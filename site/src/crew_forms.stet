@@ -1,8 +1,10 @@
 // Adding members, and changing their names, their targets and whether they want a fuss.
 import icons { Icon }
+import locale
+import time { Date }
 import widgets/dialog
 import ./club
-import ./crew { Problem }
+import ./crew { Problem, Target }
 import ./logbook { MemberId }
 
 const ideas: List<Text> = ["Get into the water", "Walk two widths", "Do the whole class"]
@@ -100,6 +102,35 @@ pub view MemberDialog(id: MemberId, on.close) {
         <button class="primary">"Save"</button>
         <button type="button" on.click={on.close()}>"Cancel"</button>
         <button type="button" class="ghost end" on.click={take_off()}>"Take off the list"</button>
+      </footer>
+    </form>
+  </dialog.AlertDialog>
+}
+
+// It only passes the target on, and changes nothing about the member.
+pub view DayTargetDialog(name: Str, day: Date, shown: Text, on.choose: Target, on.close) {
+  var target = shown
+  var problem: Text? = none
+
+  fn save() {
+    checked = crew.checked_target(@target) catch refusal {
+      @problem = explain(refusal)
+      return
+    }
+
+    on.choose(checked)
+    on.close()
+  }
+
+  <dialog.AlertDialog aria-label="A target for one day" on.close={on.close()}>
+    <form class="stack" on.submit={save()} on.input={@problem = none}>
+      <hgroup><h2>{name}</h2><p>{locale.date(day, :full)}</p></hgroup>
+      <TargetField target={edit @target}/>
+      <p class="muted">"This is only for that day's check-in. It's kept once you've answered."</p>
+      if @problem is some(message) { <p class="alert danger" role="alert">{message}</p> }
+      <footer>
+        <button class="primary">"Save"</button>
+        <button type="button" on.click={on.close()}>"Cancel"</button>
       </footer>
     </form>
   </dialog.AlertDialog>

@@ -1,7 +1,7 @@
 // The voyage: the crew, their logbook, and the islands that have been announced.
 import json { Json }
 import time { Date }
-import ./crew { Crew, Member, as_typed, changes_only, plain_spaces }
+import ./crew { Crew, Member, Target, as_typed, changes_only, plain_spaces }
 import ./logbook {
   CheckIn, Logbook, MemberId, have_same_answers, keeps_legs, keeps_the_rest, max_moment_length,
 }
@@ -187,9 +187,18 @@ fn Voyage.late_leg(self, day: Date, today: Date) -> Size? {
 }
 
 // The target that an answer is about. A saved check-in keeps its own. A new one for an earlier day
-// takes that of the member's latest visit before it, or else of their earliest after it.
-spec fn Voyage.is_target_for(self, target: Str?, day: Date, member: MemberId, today: Date) -> Bool {
+// takes the one that was chosen for it, or else that of the member's latest visit before it, or
+// else that of their earliest after it.
+spec fn Voyage.is_target_for(
+  self,
+  target: Str?,
+  day: Date,
+  member: MemberId,
+  today: Date,
+  chosen: Target?,
+) -> Bool {
   if @logbook.check_in_of(day, member) is some(saved) { return target == saved.target }
+  if day < today and chosen is some(words) { return target == words }
   visits = @logbook.days().filter(it => @logbook.check_in_of(it, member) is not none)
   if day >= today or visits.is_empty() { return target == @crew.members[member].target }
   any visit in visits {
@@ -200,20 +209,28 @@ spec fn Voyage.is_target_for(self, target: Str?, day: Date, member: MemberId, to
 }
 
 // The question shows this, and the answer saves it.
-pub fn Voyage.target_for(self, day: Date, member: MemberId, today: Date) -> Text {
+pub fn Voyage.target_for(self, day: Date, member: MemberId, today: Date, chosen: Target?) -> Text {
   require member < @crew.members.size
-  claim @is_target_for(result, day, member, today)
+  claim @is_target_for(result, day, member, today, chosen)
 
   if @logbook.check_in_of(day, member) is some(saved) { return saved.target }
   present = @crew.members[member].target
   if day >= today { return present }
+  if chosen is some(words) { return words }
   visits = @logbook.days().filter(it => @logbook.check_in_of(it, member) is not none)
   visit = visits.last_where(it => it < day) else visits.first() else return present
   @logbook.sessions[visit].check_ins[member].target
 }
 
 // Records a member's answer, in place of any that they've given that day.
-pub fn Voyage.check_in(edit self, day: Date, member: MemberId, is_met: Bool, today: Date) {
+pub fn Voyage.check_in(
+  edit self,
+  day: Date,
+  member: MemberId,
+  is_met: Bool,
+  today: Date,
+  chosen: Target? = none,
+) {
   require @has_sailed() and member < @crew.members.size
 
   // The boat moves by the answer alone, whoever gives it and whatever their target is.
@@ -225,7 +242,7 @@ pub fn Voyage.check_in(edit self, day: Date, member: MemberId, is_met: Bool, tod
 
   claim if succeeds {
     @logbook.check_in_of(day, member) is some(saved)
-      and (old self).is_target_for(saved.target, day, member, today)
+      and (old self).is_target_for(saved.target, day, member, today, chosen)
       and saved.is_met == is_met
       and saved.moment == written
   }
@@ -245,7 +262,7 @@ pub fn Voyage.check_in(edit self, day: Date, member: MemberId, is_met: Bool, tod
 
   // Correcting an old answer doesn't change the target that it was about, or its proud moment.
   moment = @logbook.check_in_of(day, member)?.moment
-  check_in = CheckIn { target: @target_for(day, member, today), is_met, moment }
+  check_in = CheckIn { target: @target_for(day, member, today, chosen), is_met, moment }
   if not @can_give_up(@logbook.miles_of(day, member) - check_in.miles()) {
     fail Refusal.behind_landfall
   }
@@ -405,7 +422,14 @@ fn Voyage.go_ashore_before(edit self, day: Date) -> Bool {
 }
 
 // All that a member's tap does. It returns true if the class went ashore first.
-pub fn Voyage.answer(edit self, day: Date, member: MemberId, is_met: Bool, today: Date) -> Bool {
+pub fn Voyage.answer(
+  edit self,
+  day: Date,
+  member: MemberId,
+  is_met: Bool,
+  today: Date,
+  chosen: Target? = none,
+) -> Bool {
   require @has_sailed() and member < @crew.members.size
 
   // A landfall neither adds to the answer's miles nor takes any away.
@@ -415,10 +439,17 @@ pub fn Voyage.answer(edit self, day: Date, member: MemberId, is_met: Bool, today
   claim @logbook.check_in_of(day, member)?.moment == (old @logbook).check_in_of(day, member)?.moment
   claim keeps_the_rest(old @logbook, @logbook, day, member)
 
-  claim (old self).is_target_for(@logbook.check_in_of(day, member)?.target, day, member, today)
+  claim (old self).is_target_for(
+    @logbook.check_in_of(day, member)?.target,
+    day,
+    member,
+    today,
+    chosen,
+  )
 
-  // A forgotten day credits nobody with a target that they only took up after it.
-  claim if day < today and old @logbook.check_in_of(day, member) is none {
+  // Someone who had come before a forgotten day isn't given a target that they took up after it,
+  // unless it's chosen for that day.
+  claim if day < today and chosen is none and old @logbook.check_in_of(day, member) is none {
     every seen, session in old @logbook.sessions {
       if seen < day and session.check_ins.has(member) {
         any other, earlier in old @logbook.sessions {
@@ -471,7 +502,7 @@ pub fn Voyage.answer(edit self, day: Date, member: MemberId, is_met: Bool, today
   proof keeps_postmarks(old self, self)
   prove if has_landed { @landfall_day(old @leg()) < day and not @is_late(day, today) }
 
-  @check_in(day, member, is_met, today)
+  @check_in(day, member, is_met, today, chosen: chosen)
   prove every other, _ in @logbook.sessions { other == day or old @logbook.sessions.has(other) }
   proof if is_new { keeps_postmarks(old self, self) }
   has_landed
