@@ -1,6 +1,8 @@
 import json
 import test_tabs { BoundingBox, BrowserTab, css, open_tab, wait }
-import ./helpers { answer, day, hold_session, open_with, switch_no_fuss, voyage_of }
+import ./helpers {
+  answer, day, hold_hard_session, hold_session, open_with, reopen, switch_no_fuss, voyage_of,
+}
 import ./voyage { Voyage }
 
 with test_tabs
@@ -291,4 +293,58 @@ test "a lot of good news begins in sight, leaves the boat in sight, and can all 
   tab.scroll_by(css(".news"), 0.0, 100000.0)
   expect tab.bounding_box(css("h1")).y < 0.0 and tab.bounding_box(css(".chart")).y > 0.0
   expect foot(tab.bounding_boxes(css(".news li"))[23]) <= 768.0
+}
+
+// The links are always in sight, and a wheel over them scrolls the page.
+fn scroll_page(tab: BrowserTab, distance: F64) { tab.scroll_by(css("nav"), 0.0, distance) }
+
+// The top and the foot of the part of the window that the bars don't cover.
+fn clear_part(tab: BrowserTab, height: Int) -> (F64, F64) {
+  (header, links) = (tab.bounding_box(css("header")), tab.bounding_box(css("nav")))
+  (max(foot(header), 0.0), if links.y > foot(header) { links.y } else { F64(height) })
+}
+
+// Whether scrolling the page, a little at a time, ever shows the whole of the target.
+fn can_be_seen(tab: BrowserTab, target: Str, height: Int) -> Bool {
+  scroll_page(tab, -100000.0)
+  for _ in 0..20 {
+    (top, bottom) = clear_part(tab, height)
+    box = tab.bounding_box(target)
+    if top <= box.y and foot(box) <= bottom { return true }
+    scroll_page(tab, 100.0)
+  }
+
+  false
+}
+
+test "on a laptop, a welcome back can be read beside twenty-four names" {
+  set_time_limit(120s)
+  var voyage = twenty_four()
+  voyage.revise_member(1, "Dot", "Float", false)
+  hold_hard_session(edit voyage, 0, voyage.crew.ids())
+  for number in [14, 21] { hold_hard_session(edit voyage, number, [0]) }
+  tab = reopen(open_with(voyage), 28)
+  answer(tab, "Dot", false)
+  expect tab.texts(css(".news li")) == ["Welcome back, Dot! It's lovely to see you."]
+  for (width, height) in [(1366, 650), (1536, 730), (1280, 600), (1024, 768)] {
+    tab.resize(width, height)
+    expect can_be_seen(tab, css(".news li"), height)
+  }
+}
+
+test "on a phone held sideways, the sample's good news and Go ashore can be reached" {
+  set_time_limit(120s)
+  (width, height) = each((915, 412), (960, 464))
+  tab = open_tab("/")
+  tab.resize(width, height)
+  tab.click("Try a sample class")
+  for name in ["Dot", "Arthur", "Beryl", "Clive"] { answer(tab, name, true) }
+  wait(6s)
+  for line in tab.texts(css(".news li")) {
+    expect can_be_seen(tab, css(".news li", text: line), height)
+  }
+
+  expect can_be_seen(tab, "Go ashore", height)
+  tab.click("Go ashore")
+  expect tab.is_visible("Landfall at Second Wind!")
 }
