@@ -348,3 +348,51 @@ test "on a phone held sideways, the sample's good news and Go ashore can be reac
   tab.click("Go ashore")
   expect tab.is_visible("Landfall at Second Wind!")
 }
+
+// Twenty-three are at their 10th session, so there's a lot of news. The last is a newcomer.
+fn day_of_much_news(has_arrived: Bool) -> Voyage {
+  var voyage = Voyage()
+  for number in 10..34 {
+    voyage.add_member("Wilhelmina Featherstonehaugh{number}", "Float")
+  }
+
+  voyage.set_sail(if has_arrived { 1 } else { 7 }, day(0))
+  for number in -9..0 { hold_session(edit voyage, number, voyage.crew.ids()[1..]) }
+  hold_session(edit voyage, 0, voyage.crew.ids())
+  voyage
+}
+
+fn day_of_little_news(has_arrived: Bool) -> Voyage {
+  var voyage = voyage_of(["Ada"])
+  if has_arrived { hold_hard_session(edit voyage, -7, [0]) }
+  if has_arrived { hold_hard_session(edit voyage, -14, [0]) }
+  hold_session(edit voyage, 0, [0])
+  voyage
+}
+
+// What starts below the top bar, and ends above the foot of the window, has passed through sight.
+test "in any window, scrolling brings Go ashore and every line of the news into sight" {
+  set_time_limit(300s)
+  has_arrived = each(true, false)
+  tab = open_with(
+    if each(true, false) { day_of_much_news(has_arrived) } else { day_of_little_news(has_arrived) }
+  )
+  wanted = css(".land-ho button, .news, .news li")
+  expect tab.is_visible("Go ashore") == has_arrived and tab.count(css(".news li")) > 0
+  var too_small = List<(Int, Int)>()
+  for width in [360, 800, 896, 1280, 1920] {
+    for height in [360, 480, 576, 680, 1080] {
+      tab.resize(width, height)
+      for distance in [-100000.0, 100000.0] {
+        tab.scroll_by(css(".news"), 0.0, distance)
+        scroll_page(tab, distance)
+        (top, bottom) = clear_part(tab, height)
+        is_past_edge = tab.bounding_boxes(wanted)
+          .any(box => if distance < 0.0 { box.y < top } else { foot(box) > bottom })
+        if is_past_edge { too_small.push((width, height)) }
+      }
+    }
+  }
+
+  expect too_small == []
+}
