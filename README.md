@@ -107,8 +107,10 @@ The brief left these open, and they're now settled.
 - **What does Today show?** Only the latest thanks, at the foot of the window, where it covers neither
   the chart nor the links. It goes after five seconds, on OK, or when the crew changes. On a wide
   screen the good news is under the chart, and scrolls there if there's a lot. So at 1024 by 768 it
-  begins in sight, however long the list is. The chart shrinks to make room while Go ashore shows. On
-  a narrow screen the news stays below the names, so that they don't move.
+  begins in sight, however long the list is. The chart shrinks to make room for the news, and further
+  while Go ashore shows. In a window under 576 pixels high, they all scroll with the page. On a
+  narrow screen the news stays below the names, so that they don't move. In any window of at least
+  360 by 360, Go ashore and every line of the news can be brought into sight.
 
 ## On the horizon
 

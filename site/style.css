@@ -61,14 +61,17 @@ label, input, select { font-size: 1rem }
 .crew:empty { display: none }
 .set-sail { padding-top: 1rem; border-top: 1px solid var(--border) }
 
-/* The boat and the good news stay in sight beside a long list of names, and a lot of news scrolls.
-   The chart shrinks to leave room for the thanks, and for Go ashore. */
+/* The chart shrinks to leave room for the good news and the thanks, and for Go ashore. */
 @media screen and (width >= 56rem) {
-  .alongside { position: sticky; top: 4.5rem; display: flex; flex-direction: column; max-height: calc(100dvh - 6rem) }
-  .progress { flex: none }
-  .progress .chart { width: min(100%, max(20rem, (100dvh - 11rem) * 1.5)); margin-inline: auto }
+  .progress .chart { width: min(100%, max(20rem, (100dvh - 18rem) * 1.5)); margin-inline: auto }
   .progress:has(.land-ho) .chart { width: min(100%, max(20rem, (100dvh - 28rem) * 1.5)) }
-  .news { min-height: 4rem; overflow-y: auto; align-content: start }
+}
+
+/* The boat and the good news stay in sight beside a long list of names, and a lot of news scrolls.
+   The column grows if they don't fit, since the page can't be scrolled to what spills out of it. */
+@media screen and (width >= 56rem) and (height >= 36rem) {
+  .alongside { position: sticky; top: 4.5rem; display: flex; flex-direction: column; min-height: calc(100dvh - 7rem) }
+  .news { flex: 1 0 4rem; overflow-y: auto; align-content: start }
 }
 
 /* An upright tablet leaves room for the names, and has the news below them so that they stay put. */
