@@ -107,7 +107,9 @@ pub fn set_sail(sessions_a_week: SessionsAWeek, usually_come: Headcount?) {
 
 pub fn check_in(day: Date, member: MemberId, is_met: Bool, chosen: Target?) {
   entered_on = @today
-  if change(it => it.answer(day, member, is_met, entered_on, chosen: chosen)) { @landfall = @voyage.leg() - 1 }
+  if change(it => it.answer(day, member, is_met, entered_on, chosen: chosen)) {
+    @landfall = @voyage.leg() - 1
+  }
 }
 
 pub fn take_back(day: Date, member: MemberId) { change(it => it.take_back(day, member)) }

@@ -1,4 +1,4 @@
-import test_tabs { BrowserTab, css, role, wait }
+import test_tabs { BrowserTab, css, open_tab, role, wait }
 import ./helpers { answer, hold_session, open_with, voyage_of }
 
 with test_tabs
@@ -90,4 +90,46 @@ test "the notice that's above a postcard isn't printed on it" {
   expect tab.is_visible("Dismiss")
   tab.set_printing(true)
   expect tab.is_visible("Dear all,") and not tab.is_visible("Dismiss")
+}
+
+const checked_in = css(".names [aria-pressed=true]")
+const advice = css(".alert")
+
+const usual_warning =
+  "This browser couldn't save the last change. Download a backup from the Logbook."
+
+const overtaken_warning = "Another tab has changed the voyage, so this tab's own changes can't be saved. Reload the page, and enter them again."
+
+// Ann and Bo were checked in while the browser was full, and now it has room again.
+fn with_two_unsaved() -> BrowserTab {
+  tab = open_with(voyage_of(["Ann", "Bo", "Cy", "Dot"]))
+  tab.set_storage_full(true)
+  for name in ["Ann", "Bo"] { answer(tab, name, false) }
+  expect tab.texts(advice) == [usual_warning]
+  tab.set_storage_full(false)
+  tab
+}
+
+fn check_in_elsewhere(name: Str) {
+  other = open_tab("/")
+  answer(other, name, false)
+  other.close()
+}
+
+test "a tab with unsaved changes says to reload, once another tab has saved" {
+  tab = with_two_unsaved()
+  check_in_elsewhere("Cy")
+  expect tab.texts(advice) == [overtaken_warning]
+  tab.reload()
+  expect tab.texts(checked_in) == ["Cy"] and tab.count(role(:alert)) == 0
+  answer(tab, "Ann", false)
+  tab.reload()
+  expect tab.texts(checked_in) == ["Ann", "Cy"]
+}
+
+test "with no other tab, the next check-in saves the unsaved ones" {
+  tab = with_two_unsaved()
+  answer(tab, "Dot", false)
+  tab.reload()
+  expect tab.texts(checked_in) == ["Ann", "Bo", "Dot"]
 }
