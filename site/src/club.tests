@@ -133,3 +133,45 @@ test "with no other tab, the next check-in saves the unsaved ones" {
   tab.reload()
   expect tab.texts(checked_in) == ["Ann", "Bo", "Dot"]
 }
+
+type Deed = tap | tap_while_full | reload
+data Turn { is_first_tab: Bool, deed: Deed }
+type Turns = List<Turn> where it.size <= 7
+
+// Who a tab shows as checked in, and who was saved when it last agreed with the browser.
+data TabModel { shown: List<Text> = [], based_on: List<Text> = [] }
+
+test "whatever two tabs do, each is saved, or gives the advice that would keep everyone" (
+  turns: Turns,
+) {
+  set_time_limit(180s)
+  names = ["Ann", "Bo", "Cy", "Dot", "Eve", "Flo", "Gus"]
+  tabs = [open_with(voyage_of(names)), open_tab("/")]
+  var kept = List<Text>(), models = [TabModel {}, TabModel {}]
+  for at, turn in turns {
+    who = if turn.is_first_tab { 0 } else { 1 }
+    tabs[who].set_storage_full(turn.deed == :tap_while_full)
+    if turn.deed == :reload {
+      tabs[who].reload()
+      models[who] = TabModel { shown: kept, based_on: kept }
+    } else {
+      answer(tabs[who], names[at], false)
+      models[who].shown.push(names[at])
+      if turn.deed == :tap and models[who].based_on == kept {
+        kept = models[who].shown
+        models[who].based_on = kept
+      }
+    }
+
+    tabs[who].set_storage_full(false)
+    for i, tab in tabs {
+      is_saved = models[i].shown == models[i].based_on
+      if is_saved { models[i] = TabModel { shown: kept, based_on: kept } }
+      warning = if models[i].based_on == kept { usual_warning } else { overtaken_warning }
+      expect tab.texts(checked_in) == models[i].shown
+      expect tab.texts(advice) == if is_saved { [] } else { [warning] }
+    }
+  }
+
+  expect open_tab("/").texts(checked_in) == kept
+}
