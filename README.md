@@ -74,7 +74,9 @@ The brief left these open, and they're now settled.
   the first screen and under Safekeeping for as long as the browser holds the text, even after Start
   again. If there are several such texts, each has a button.
 - **What if the browser can't save?** A notice says so at the foot of the window. The changes stay on
-  the page, go into a backup, and are included in the next save that works.
+  the page, go into a backup, and are included in the next save that works. But if another tab saves
+  first, the two aren't merged. The first tab then says that its own changes can't be saved, and to
+  reload and enter them again. Until it's reloaded, neither it nor its backups have the other's.
 - **What if two tabs change one member?** A member's form closes, unsaved, when another tab changes
   that member. A proud moment's form does the same when another tab changes that moment, undoes its
   check-in or renames its member. A target for an earlier day is dropped when another tab renames its

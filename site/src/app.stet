@@ -80,8 +80,20 @@ view SampleNotice() {
   </aside>
 }
 
+const overtaken_advice =
+  "Another tab has changed the voyage, so this tab's own changes can't be saved. Reload the page, and enter them again."
+
 view StorageWarning() {
-  if club.has_save_failed {
+  // The top of the page may be out of sight, or behind a dialog, while people go on tapping.
+  task warn_in_sight {
+    run while club.is_overtaken
+
+    _ = await toasts.show_with_button(overtaken_advice, "OK", kind: :warning, duration: 0s)
+  }
+
+  if club.is_overtaken {
+    <p class="alert danger" role="alert">{overtaken_advice}</p>
+  } else if club.has_save_failed {
     <p class="alert danger" role="alert">
       "This browser couldn't save the last change. Download a backup from the Logbook."
     </p>

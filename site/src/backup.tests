@@ -354,3 +354,15 @@ test "each unread voyage is offered for as long as the browser holds it" {
 
   expect not tab.is_visible(unread_button)
 }
+
+test "another tab's good voyage isn't offered as unread by a tab that it has overtaken" {
+  tab = open_tab("/")
+  tab.store(:unsent, "class-voyage", cut_short())
+  tab.set_storage_full(true)
+  add_cy(tab)
+  tab.set_storage_full(false)
+  add_cy(open_tab("/"))
+  expect tab.count(css(".alert")) == 1 and tab.has_text(css(".alert"), "Another tab has changed")
+  expect tab.count(css(".unread button")) == 1
+  expect downloaded_by(tab, unread_button) == cut_short()
+}

@@ -21,17 +21,33 @@ var trial: Voyage? = none
 pub live voyage = @trial else @saved.value
 pub live is_sample = @trial is not none
 pub live has_save_failed = @saved.has_failed
-pub live is_unreadable = @saved.is_unreadable
+pub live is_unreadable = @saved.is_unreadable and not @is_overtaken
+
+// The slot only saves unsaved changes over the text that they were made to, and reads nothing new
+// until then. So once another tab has saved, this one is overtaken, and can't save them.
+var text_at_failure: Text? = none
+pub var is_overtaken = false
 
 // The saved texts that couldn't be read as a voyage, oldest first.
 pub var unread_texts: List<Text> = []
 
-live _other_tabs = storage.watch(saved_key, on.outside_change: @unread_texts = find_unread_texts())
+live _other_tabs = storage.watch(saved_key, on.outside_change: look_at_storage())
 
-task follow_unread_texts {
-  restart on @saved.value, @is_unreadable
+task follow_storage {
+  restart on @saved.value, @saved.is_unreadable, @has_save_failed
 
+  look_at_storage()
+}
+
+fn look_at_storage() {
+  @is_overtaken = @has_save_failed and Storage.get(:unsent, saved_key) != @text_at_failure
   @unread_texts = find_unread_texts()
+}
+
+fn note_any_failure() {
+  if not @has_save_failed { return }
+  @text_at_failure = Storage.get(:unsent, saved_key)
+  look_at_storage()
 }
 
 // Such a text stays under the slot's key until a save works. The slot then keeps it under
@@ -73,7 +89,10 @@ task notice_waking {
 
 fn change<R: Owned, E>(make_change: pure fn(edit Voyage) -> R fails E) -> R fails E {
   if edit @trial is some(voyage) { return make_change(edit voyage) }
-  @saved.change(make_change)
+  was_saved = not @has_save_failed
+  outcome = @saved.change(make_change)
+  if was_saved { note_any_failure() }
+  outcome
 }
 
 // This is the only way to lose a voyage, and app.stet claims that it's always asked about first.
@@ -83,6 +102,7 @@ pub fn replace_voyage(voyage: Voyage) {
   proved require voyage.logbook.are_moments_short()
 
   @saved.set(voyage)
+  note_any_failure()
   @landfall = none
 }
 

@@ -1,3 +1,4 @@
+import json
 import test_tabs { BrowserTab, css, open_tab, role, wait }
 import ./helpers { answer, hold_session, open_with, voyage_of }
 
@@ -174,4 +175,35 @@ test "whatever two tabs do, each is saved, or gives the advice that would keep e
   }
 
   expect open_tab("/").texts(checked_in) == kept
+}
+
+test "the advice to reload is in sight at the foot of a long list, and isn't printed on a postcard" {
+  tab = full_tablet()
+  answer(tab, "Zoe", true)
+  tab.store(:unsent, "class-voyage", json.encode(voyage_of(["Cy"])))
+  wait(10m)
+  reminder = css(".toast", showing: "Another tab has changed the voyage")
+  expect tab.bounding_box(css(".alert")).y < 0.0
+  expect 0.0 < tab.bounding_box(reminder).y < F64(window_height)
+  tab.click("Go ashore")
+  expect tab.is_visible(reminder)
+  tab.set_printing(true)
+  expect tab.is_visible("Dear all,") and not tab.is_visible(reminder)
+}
+
+test "a tab that slept through the other tab's save finds out at its next change" {
+  tab = with_two_unsaved()
+  tab.store(:unsent, "class-voyage", json.encode(voyage_of(["Cy"])), is_heard: false)
+  answer(tab, "Dot", false)
+  expect tab.texts(advice) == [overtaken_warning]
+}
+
+test "an overtaken tab can still start again, even if that isn't saved at once" {
+  tab = with_two_unsaved()
+  check_in_elsewhere("Cy")
+  is_full = each(true, false)
+  tab.set_storage_full(is_full)
+  for button in ["Logbook", "Start again", "Erase it"] { tab.click(button) }
+  expect tab.texts(advice) == if is_full { [usual_warning] } else { [] }
+  expect not tab.has_text(css("body"), "Another tab")
 }
