@@ -366,3 +366,46 @@ test "another tab's good voyage isn't offered as unread by a tab that it has ove
   expect tab.count(css(".unread button")) == 1
   expect downloaded_by(tab, unread_button) == cut_short()
 }
+
+const discard_button = "Discard the unread voyage"
+const discard_hint = "Discarding the unread voyage may help"
+
+// Forty members at 1,400 sessions, which take more than half of the browser's room.
+fn long_voyage() -> Text {
+  members =
+    List.filled_by(40, id => "\{\"name\":\"Member {id}\",\"target\":\"Get into the water\"}")
+  check_ins = List
+    .filled_by(40, id => "[{id},\{\"target\":\"Get into the water\",\"is_met\":false}]")
+    .join(",")
+  sessions =
+    List.filled_by(1400, at => "\"{day(-1 - at)}\":\{\"leg\":0,\"check_ins\":[{check_ins}]}")
+  `{"crew":{"members":[MEMBERS]},"logbook":{"sessions":{SESSIONS}},"islands":[{"mile":112240,"pace":80,"announced_on":"2023-05-01"}]}`
+    .replace("MEMBERS", members.join(","))
+    .replace("SESSIONS", sessions.join(","))
+}
+
+test "a long voyage that became unreadable can be discarded, to make room for its backup" {
+  set_time_limit(300s)
+  backup = long_voyage()
+  unread = backup[..backup.size - 9]
+  tab = open_tab("/")
+  tab.store(:unsent, "class-voyage", unread)
+  tab.reload()
+  tab.click(discard_button)
+  expect tab.has_text(css("dialog"), "Download it first")
+  tab.click("Cancel")
+  expect downloaded_by(tab, unread_button) == unread
+
+  choose(tab, backup)
+  tab.click("Restore")
+  expect tab.has_text(css(".alert"), discard_hint)
+  expect downloaded_by(tab, unread_button) == unread
+  for button in [discard_button, "Discard it", "Logbook"] { tab.click(button) }
+  expect tab.count(role(:alert)) == 0 and not tab.is_visible(unread_button)
+  choose(tab, backup)
+  tab.click("Restore")
+  tab.visit("/?screen=chart")
+  tab.reload()
+  expect tab.texts(css(".totals dd")) == ["112,000", "0", "1400"]
+  expect tab.count(role(:alert)) == 0
+}
