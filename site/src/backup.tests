@@ -409,3 +409,56 @@ test "a long voyage that became unreadable can be discarded, to make room for it
   expect tab.texts(css(".totals dd")) == ["112,000", "0", "1400"]
   expect tab.count(role(:alert)) == 0
 }
+
+// The keys that hold the text to discard, and any that holds another, with the label of its button.
+const holdings: List<(List<Text>, Text?, Text)> = [
+  (["class-voyage"], none, "Discard the unread voyage"),
+  (["class-voyage.unread"], none, "Discard the unread voyage"),
+  (["class-voyage.unread", "class-voyage"], none, "Discard the unread voyage"),
+  (["class-voyage"], "class-voyage.unread", "Discard the unread voyage"),
+  (["class-voyage.unread"], "class-voyage", "Discard earlier voyage 1"),
+  (["class-voyage.unread.2"], "class-voyage.unread", "Discard the unread voyage"),
+  (["class-voyage.unread"], "class-voyage.unread.2", "Discard earlier voyage 1"),
+]
+
+fn is_held(tab: BrowserTab, text: Str) -> Bool {
+  tab.stored_keys(:unsent).any(key => tab.stored(:unsent, key) == text)
+}
+
+test "wherever a text is held, a yes frees its room, loses nothing else, and lets saving go on" {
+  set_time_limit(180s)
+  (keys, other_key, button) = each(holdings)
+  tab = open_tab("/")
+  if other_key is some(key) { tab.store(:unsent, key, "Wanted") }
+  for key in keys { tab.store(:unsent, key, "Unwanted") }
+  has_unsaved = each(false, true)
+  if has_unsaved {
+    tab.set_storage_full(true)
+    add_cy(tab)
+    expect tab.has_text(css(".alert"), discard_hint)
+    tab.set_storage_full(false)
+  }
+
+  for step in [button, "Cancel", button] { tab.click(step) }
+  expect is_held(tab, "Unwanted")
+
+  // Another tab may save a good voyage in the text's place while the question is open.
+  is_other_saving = each(false, true)
+  if is_other_saving {
+    other = open_tab("/")
+    other.type("Name", "Dot")
+    for step in ["Walk two widths", "Add to the crew"] { other.click(step) }
+  }
+
+  tab.click("Discard it")
+  expect not is_held(tab, "Unwanted") and not tab.has_text(css("body"), discard_hint)
+  expect tab.has_text(css("body"), "Another tab") == (has_unsaved and is_other_saving)
+  expect tab.count(css(".unread button", text: unread_button))
+    == if other_key is none { 0 } else { 1 }
+  if other_key is not none { expect downloaded_by(tab, unread_button) == "Wanted" }
+
+  tab.reload()
+  crew: List<Text> = if is_other_saving { ["Dot"] } else if has_unsaved { ["Cy"] } else { [] }
+  expect tab.texts(css(".crew b")) == crew
+  expect is_held(tab, "Wanted") == (other_key is not none) and not is_held(tab, "Unwanted")
+}
