@@ -73,6 +73,11 @@ The brief left these open, and they're now settled.
   **Download the unread voyage** gives the old text, unchanged. It's beside that notice, and then on
   the first screen and under Safekeeping for as long as the browser holds the text, even after Start
   again. If there are several such texts, each has a button.
+- **What if an unread text takes up the room?** One that takes over half of it stops every save. A
+  save that fails while any is held says that discarding it may help. Beside each download button is
+  one to discard that text, which asks first and advises downloading it. After a yes its room is
+  free, and any unsaved changes are tried again. Nothing on the page repairs such a text. Another tab
+  whose unsaved changes were made over it has to be reloaded, or its next change may put the text back.
 - **What if the browser can't save?** A notice says so at the foot of the window. The changes stay on
   the page, go into a backup, and are included in the next save that works. But if another tab saves
   first, the two aren't merged. The first tab then says that its own changes can't be saved, and to

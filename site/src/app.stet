@@ -17,9 +17,11 @@ import ./ocean_chart { OceanScreen }
 // The screen is in the query and not the path, so the page works from any folder of any host.
 const config = site.Config { base: "./" }
 
-// The saved voyage is only replaced after a yes, and nothing writes to it behind club.stet's back.
+// The saved voyage is only replaced after a yes, and an unread one is only discarded after one.
+// Nothing writes to either behind club.stet's back.
 claim before club.replace_voyage(_) { dialog.confirm returned true }
-claim never uses Storage.set except [club.change, club.replace_voyage]
+claim before club.discard_unread(_) { dialog.confirm returned true }
+claim never uses Storage.set except [club.change, club.replace_voyage, club.discard_unread]
 
 table Screen | label: Str  | icon: icons.Drawing {
   today      | "Today"     | icons.sailboat
@@ -96,6 +98,9 @@ view StorageWarning() {
   } else if club.has_save_failed {
     <p class="alert danger" role="alert">
       "This browser couldn't save the last change. Download a backup from the Logbook."
+      if not club.unread_texts.is_empty() {
+        " Discarding the unread voyage may help, since it takes up room."
+      }
     </p>
   }
   if club.is_unreadable {

@@ -104,17 +104,32 @@ pub view RestoreButton() {
   </uploads.FileButton>
 }
 
+action ask_to_discard(text: Text) {
+  skip if running
+
+  detail = "Download it first, since it will be erased from this browser for good."
+  if await dialog.confirm(
+    "Discard this unread voyage?",
+    detail: detail,
+    accept: "Discard it",
+    is_destructive: true,
+  ) {
+    club.discard_unread(text)
+  }
+}
+
 // The files end in .json, so that one that has been repaired can be restored.
 pub view UnreadButtons() {
-  <div class="row unread">
-    for at, text in reverse club.unread_texts key at {
-      is_latest = at == club.unread_texts.size - 1
+  for at, text in reverse club.unread_texts key at {
+    is_latest = at == club.unread_texts.size - 1
+    which: Text = if is_latest { "the unread voyage" } else { "earlier voyage {at + 1}" }
+    <div class="row unread">
       <button on.click={Files.download(File([text], "class-voyage-unread-{at + 1}.json"))}>
-        <Icon name={icons.download}/>
-        if is_latest { "Download the unread voyage" } else { "Download earlier voyage {at + 1}" }
+        <Icon name={icons.download}/>"Download {which}"
       </button>
-    }
-  </div>
+      <button on.click={ask_to_discard(text)}><Icon name={icons.trash_2}/>"Discard {which}"</button>
+    </div>
+  }
 }
 
 pub view UnreadReminder() {

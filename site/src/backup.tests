@@ -363,7 +363,7 @@ test "another tab's good voyage isn't offered as unread by a tab that it has ove
   tab.set_storage_full(false)
   add_cy(open_tab("/"))
   expect tab.count(css(".alert")) == 1 and tab.has_text(css(".alert"), "Another tab has changed")
-  expect tab.count(css(".unread button")) == 1
+  expect tab.texts(css(".unread button")) == [unread_button, discard_button]
   expect downloaded_by(tab, unread_button) == cut_short()
 }
 
@@ -461,4 +461,47 @@ test "wherever a text is held, a yes frees its room, loses nothing else, and let
   crew: List<Text> = if is_other_saving { ["Dot"] } else if has_unsaved { ["Cy"] } else { [] }
   expect tab.texts(css(".crew b")) == crew
   expect is_held(tab, "Wanted") == (other_key is not none) and not is_held(tab, "Unwanted")
+}
+
+test "after a discard, the latest unread voyage is still listed as the latest" {
+  tab = open_tab("/")
+  for number in 1..=4 {
+    tab.store(:unsent, "class-voyage", "Text {number}")
+    tab.reload()
+    add_cy(tab)
+    if number == 3 {
+      for button in ["Discard earlier voyage 1", "Discard it"] { tab.click(button) }
+    }
+  }
+
+  buttons = ["Download earlier voyage 1", "Download earlier voyage 2", unread_button]
+  expect buttons.map(it => downloaded_by(tab, it)) == ["Text 2", "Text 3", "Text 4"]
+}
+
+test "an unread text is discarded from Safekeeping, and the voyage stays, even if it reads the same" {
+  tab = at_sea()
+  saved = tab.stored(:unsent, "class-voyage")
+  tab.store(:unsent, "class-voyage.unread", if each(true, false) { saved } else { cut_short() })
+  for button in [discard_button, "Discard it"] { tab.click(button) }
+  expect tab.stored(:unsent, "class-voyage.unread") is none and not tab.is_visible(unread_button)
+  expect tab.stored(:unsent, "class-voyage") == saved
+}
+
+test "a voyage that's still on the page is kept when the text that replaced it is discarded" {
+  tab = open_with(march_class())
+  tab.store(:unsent, "class-voyage", cut_short())
+  for button in [discard_button, "Discard it"] { tab.click(button) }
+  expect tab.stored(:unsent, "class-voyage") == json.encode(march_class())
+  expect not is_held(tab, cut_short())
+}
+
+test "a discard doesn't undo another tab's save that this tab slept through" {
+  tab = open_with(march_class())
+  tab.store(:unsent, "class-voyage", cut_short())
+  tab.click(discard_button)
+  newer = json.encode(voyage_of(["Cy"]))
+  tab.store(:unsent, "class-voyage.unread", cut_short(), is_heard: false)
+  tab.store(:unsent, "class-voyage", newer, is_heard: false)
+  tab.click("Discard it")
+  expect tab.stored(:unsent, "class-voyage") == newer and not is_held(tab, cut_short())
 }

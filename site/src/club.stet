@@ -9,6 +9,7 @@ import ./sample
 import ./voyage { Voyage }
 
 const saved_key = "class-voyage"
+const put_aside_key = "{saved_key}.unread"
 
 // The area `:unsent` outlasts a tablet that's switched off straight after the last tap. If a save
 // fails, the slot's own notice says so above any dialog, however far the page has scrolled.
@@ -52,14 +53,53 @@ fn note_any_failure() {
 
 // Such a text stays under the slot's key until a save works. The slot then keeps it under
 // "class-voyage.unread", or if that's taken, "class-voyage.unread.2" and so on.
+fn put_aside_keys() -> List<Text> {
+  Storage.keys(:unsent).filter(key => key.starts_with(put_aside_key)).sorted_by(key => key.size)
+}
+
+fn unread_keys() -> List<Text> {
+  if @is_unreadable { put_aside_keys() + [saved_key] } else { put_aside_keys() }
+}
+
+// A text is in two places if there was room to put it aside, but not for the save.
 fn find_unread_texts() -> List<Text> {
-  var texts = Storage.keys(:unsent)
-    .filter(key => key.starts_with("{saved_key}.unread"))
-    .sorted_by(key => key.size)
-    .filter_map(key => Storage.get(:unsent, key))
-  if @is_unreadable and Storage.get(:unsent, saved_key) is some(text) { texts.push(text) }
+  var texts = List<Text>()
+  for key in unread_keys() {
+    if Storage.get(:unsent, key) is some(text) and not texts.has(text) { texts.push(text) }
+  }
 
   texts
+}
+
+// This is the only way to lose an unread text, and app.stet claims that it's always asked about
+// first. It's found by its words, since another tab's save may have moved it during the question.
+pub fn discard_unread(text: Str) {
+  @saved.read_again()
+  look_at_storage()
+
+  // What's on the page may be waiting to be saved over that text, and mustn't go with it.
+  is_waiting = (@has_save_failed or @is_unreadable) and not @is_overtaken
+  unsaved: Voyage? = if is_waiting { @saved.found } else { none }
+  for key in unread_keys() {
+    if Storage.get(:unsent, key) == text { _ = Storage.set(:unsent, key, none) }
+  }
+
+  close_gaps()
+  if unsaved is some(voyage) {
+    @saved.set(voyage)
+    note_any_failure()
+  }
+
+  look_at_storage()
+}
+
+// The slot takes the first free key, so a gap would have a newer text listed as an earlier one.
+fn close_gaps() {
+  for at, key in put_aside_keys() {
+    text = Storage.get(:unsent, key) else continue
+    place: Text = if at == 0 { put_aside_key } else { "{put_aside_key}.{at + 1}" }
+    if Storage.set_if_unchanged(:unsent, place, none, text) { _ = Storage.set(:unsent, key, none) }
+  }
 }
 
 // The leg whose landfall is being celebrated.
