@@ -396,3 +396,31 @@ test "in any window, scrolling brings Go ashore and every line of the news into 
 
   expect too_small == []
 }
+
+fn outlook(tab: BrowserTab) -> List<Text> {
+  tab.texts(css(".progress h2, .progress p")).map(it => "{it.cut('.').0}")
+}
+
+fn away(miles: Int, weeks: Int) -> List<Text> {
+  ["{miles} miles to Lantern Rock", "About {weeks} weeks away, at our pace"]
+}
+
+test "after four weeks, our pace is that of the sessions before today" {
+  var voyage =
+    voyage_of(["Ann", "Bo", "Cy", "Dot", "Eve", "Flo", "Gus", "Hal", "Ivy", "Jo", "Kit", "Len"])
+  for number in [0, 7, 14] { hold_hard_session(edit voyage, number, [0, 1]) }
+  var tab = reopen(open_with(voyage), 21)
+  for name in ["Ann", "Bo"] { answer(tab, name, false) }
+  expect outlook(tab) == away(56, 2)
+
+  tab = reopen(tab, 7)
+  expect outlook(tab) == away(56, 14)
+  for name in ["Ann", "Bo"] { answer(tab, name, false) }
+  expect outlook(tab) == away(52, 13)
+
+  tab = reopen(tab, 7)
+  for name in ["Ann", "Bo"] { answer(tab, name, false) }
+  expect outlook(tab) == away(48, 12)
+  tab.click("Chart")
+  expect tab.texts(css(".mile")) == ["Mile 0", "Mile 72"]
+}
