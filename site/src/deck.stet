@@ -7,7 +7,6 @@ import ./check_in { CheckInDialog }
 import ./club
 import ./leg_chart { LegChart }
 import ./logbook { MemberId }
-import ./pace
 import ./postcard { Mention }
 import ./shapes { share_of }
 import ./wording
@@ -47,7 +46,7 @@ view Progress(present: List<Mention>) {
       <div>
         <h2>"{wording.miles(@to_go)} to {atlas.island(@leg).name}"</h2>
         <p>
-          "{wording.time_to_go(pace.weeks_to_sail(@to_go, club.voyage.islands[@leg].pace))} "
+          "{wording.time_to_go(club.voyage.weeks_to_go(club.today))} "
           "We've sailed {@sailed} of {wording.miles(@length)}"
           if @head_start > 0 {
             ", with " <mark>"{@head_start} carried over"</mark> " from the last leg"

@@ -34,7 +34,7 @@ pub fn expected_pace(members: Size, sessions_a_week: SessionsAWeek) -> Pace {
 spec fn is_in_week(day: Date, end: Date) -> Bool { end.day_number() - day.day_number() < 7 }
 
 // The miles of up to `count` weeks, latest first. Each week ends with the latest day that's left.
-spec fn weekly_miles(logbook: Logbook, days: [Date], count: Int) -> [Int] {
+pub spec fn weekly_miles(logbook: Logbook, days: [Date], count: Int) -> [Int] {
   end = days.last() else return []
   if count <= 0 { return [] }
   [days.filter(it => is_in_week(it, end)).sum(it => logbook.total_on(it))]

@@ -80,6 +80,19 @@ pub fn Voyage.miles_into_leg(self) -> Int {
   @logbook.miles() - @leg_start(@leg())
 }
 
+// How many weeks away the island is, at the average of the last four weeks before today. Until
+// there are four, it's at the pace that the island was announced with.
+pub fn Voyage.weeks_to_go(self, today: Date) -> Int {
+  require @has_sailed()
+  spec recent = pace.weekly_miles(@logbook, @logbook.days().filter(it => it < today), 4)
+  spec ours = if recent.size == 4 { recent.sum().ceil_div(4) } else { @islands[@leg()].pace }
+  spec left = max(@islands[@leg()].mile - @logbook.total(), 0)
+  claim result == (2 * left + ours) / (2 * ours)
+
+  island = @islands[@leg()]
+  pace.weeks_to_sail(max(island.mile - @logbook.miles(), 0), island.pace)
+}
+
 // How far beyond its island the sessions up to the end of a leg took the boat.
 pub fn Voyage.miles_to_spare(self, leg: Size) -> Int {
   require leg < @islands.size

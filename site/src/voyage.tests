@@ -225,3 +225,26 @@ test "moments and No fuss move neither the boat nor any later island" (steps: Li
     expect proud.islands == plain.islands and proud.logbook.miles() == plain.logbook.miles()
   }
 }
+
+type Regulars = Int where 1 <= it <= 4
+type WeeksSailed = Int where 4 <= it <= 6
+
+test "a class that keeps up its turnout arrives when it was told, to the nearest week" (
+  regulars: Regulars,
+  weeks_sailed: WeeksSailed,
+  has_tapped_today: Bool,
+) {
+  var voyage = Voyage()
+  for number in 0..12 { voyage.add_member("Member {number}", "Float") }
+  voyage.set_sail(2, day(0))
+  present = voyage.crew.ids()[..regulars]
+  for week in 0..weeks_sailed { hold_session(edit voyage, 7 * week, present) }
+  if has_tapped_today { hold_session(edit voyage, 7 * weeks_sailed, [0]) }
+
+  told = voyage.weeks_to_go(day(7 * weeks_sailed))
+  for week in 1..=told {
+    hold_session(edit voyage, 7 * (weeks_sailed + week), present)
+  }
+
+  expect 2 * (voyage.logbook.miles() - voyage.islands[0].mile).abs() <= 3 * regulars
+}
