@@ -33,6 +33,10 @@ The brief left these open, and they're now settled.
   beyond the boat. The first leg counts 2 miles for each member who usually comes, at each of three
   weeks' sessions. Set sail asks how many that is. It follows the size of the list until someone
   chooses, and is never more than that.
+- **What's "at our pace"?** That same average, of the sessions before today, rounded up to a whole
+  mile. While those make fewer than four weeks, it's the pace that the island was announced with,
+  however few have come. The time is to the nearest week. It takes four weeks to catch up with a
+  change in turnout, and it never moves an island.
 - **When is a landfall?** When someone presses Go ashore, so that the whole class can check in
   first. If nobody does, the next session's first answer does it. A latecomer on the same day is
   still on the postcard.

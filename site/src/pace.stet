@@ -50,6 +50,30 @@ pub fn recent_pace(logbook: Logbook, today: Date) -> Pace? {
     recent.size > 0 and pace == recent.sum().ceil_div(recent.size)
   }
 
+  (miles, weeks) = recent_weeks(logbook, today)
+  if weeks == 0 { none } else { Pace.of(miles.ceil_div(weeks)) }
+}
+
+// The same average, once the sessions before today make a full four weeks. Today's is left out,
+// since it would look small until everyone had tapped.
+pub fn settled_pace(logbook: Logbook, today: Date) -> Pace? {
+  spec recent = weekly_miles(logbook, logbook.days().filter(it => it < today), 4)
+  claim (result is none) == (recent.size != 4)
+  claim if result is some(pace) { pace == recent.sum().ceil_div(4) }
+
+  latest = try logbook.days().last_where(it => it < today)
+  prove logbook.days().filter(it => it < today) == logbook.days().filter(it => it <= latest)
+  (miles, weeks) = recent_weeks(logbook, latest)
+  if weeks < weeks_remembered { none } else { Pace.of(miles.ceil_div(weeks)) }
+}
+
+// The miles of the last few weeks in which the class met, and how many such weeks there are.
+fn recent_weeks(logbook: Logbook, today: Date) -> (Int, Int) {
+  spec recent = weekly_miles(logbook, logbook.days().filter(it => it <= today), 4)
+  claim result.0 == recent.sum() and result.1 == recent.size
+  claim 0 <= result.1 <= 4 and result.0 >= result.1
+  claim (result.1 == 0) == every day, _ in logbook.sessions { day > today }
+
   var miles = 0, weeks = 0, week_end: Date? = none
   days = logbook.days()
   for at, day in reverse days {
@@ -89,7 +113,7 @@ pub fn recent_pace(logbook: Logbook, today: Date) -> Pace? {
   }
 
   prove recent.sum() == miles and recent.size == weeks
-  if weeks == 0 { none } else { Pace.of(miles.ceil_div(weeks)) }
+  (miles, weeks)
 }
 
 // Where the next island goes, in miles from the harbour. It's measured from the last island and not

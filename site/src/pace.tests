@@ -34,6 +34,13 @@ test "sessions that were entered out of order, or dated in the future, don't ups
   expect recent_pace(logbook_of([(7, 3), (9000, 40), (0, 1), (3, 2)]), day(8)) == 6
 }
 
+test "the pace is settled by four weeks before today, and not by four sessions" {
+  logbook = logbook_of([(0, 9), (7, 1), (10, 1), (14, 1), (21, 1), (28, 40), (9000, 40)])
+  expect settled_pace(logbook, day(0)) is none and settled_pace(logbook, day(21)) is none
+  expect settled_pace(logbook, day(22)) == 7  // That's 26 miles in 4 weeks, rounded up.
+  expect settled_pace(logbook, day(28)) == 7
+}
+
 type Turnout = Int where 1 <= it <= 6
 type Weekday = Int where 0 <= it <= 6
 type Weeks = Int where 1 <= it <= 9

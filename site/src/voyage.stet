@@ -90,7 +90,8 @@ pub fn Voyage.weeks_to_go(self, today: Date) -> Int {
   claim result == (2 * left + ours) / (2 * ours)
 
   island = @islands[@leg()]
-  pace.weeks_to_sail(max(island.mile - @logbook.miles(), 0), island.pace)
+  our_pace = pace.settled_pace(@logbook, today) else island.pace
+  pace.weeks_to_sail(max(island.mile - @logbook.miles(), 0), our_pace)
 }
 
 // How far beyond its island the sessions up to the end of a leg took the boat.
