@@ -1,5 +1,6 @@
-import test_tabs { BrowserTab, css, role }
-import ./helpers { answer, day, open_with }
+import json
+import test_tabs { BrowserTab, css, open_blank_tab, role }
+import ./helpers { answer, day, hold_session, member_cards, open_with, voyage_of }
 import ./voyage { Voyage }
 
 fn try_adding(tab: BrowserTab, name: Str) {
@@ -21,4 +22,44 @@ test "a sentence that ends in an initial has one full stop" with test_tabs {
   try_adding(tab, "Margaret T.")
   expect tab.texts(role(:alert))
     == ["There's already someone called Margaret T. An initial would tell them apart."]
+}
+
+fn has_doubled_stop(tab: BrowserTab) -> Bool {
+  tab.texts(css("body")).any(it => it.contains("..") or it.contains(". ."))
+}
+
+// It passes through every screen, and every sentence that has a name in it.
+fn tour(tab: BrowserTab, name: Str) {
+  answer(tab, name, true)
+  tab.click("Go ashore")
+  expect tab.count(css(".aboard, .returns, .milestones, .horizon")) == 4
+  tab.click("Sail on")
+  expect member_cards(tab, "Lantern Rock").size == 2
+  try_adding(tab, name)
+  expect tab.has_text(role(:alert), "already someone called")
+  for button in ["Change {name}", "Take off the list", "Add to the crew"] { tab.click(button) }
+  expect tab.has_text(role(:alert), "Off the list")
+
+  for screen in ["Chart", "Logbook"] { tab.click(screen) }
+  twins =
+    (tab.stored(:unsent, "class-voyage") else panic("nothing is saved")).replace("Ann B.", name)
+  tab.add_file("backup.json", "application/json", twins.bytes)
+  tab.type(css("input[type=file]"), "backup.json")
+  expect tab.has_text(css(".toasts"), "two members called")
+  tab.store(:unsent, "class-voyage", twins)
+  expect tab.has_text(css(".alert"), "two members called")
+}
+
+// A date in Russian ends in a full stop too, and a backup may have a space after a name.
+test "no screen or card doubles a full stop, whatever a name or a date ends in" with test_tabs {
+  set_time_limit(120s)
+  (saved_name, language) = each(("Margaret T.", "en"), ("Margaret T. ", "en"), ("Margaret", "ru"))
+  var voyage = voyage_of(["Ann B.", "Someone"])
+  for number in -30..-21 { hold_session(edit voyage, number, [1]) }
+  for number in -7..=0 { hold_session(edit voyage, number, [0]) }
+  tab = open_blank_tab()
+  tab.set_language(language)
+  tab.visit("/")
+  tab.store(:unsent, "class-voyage", json.encode(voyage).replace("Someone", saved_name))
+  always(() => not has_doubled_stop(tab), () => tour(tab, saved_name.trim()))
 }
