@@ -50,7 +50,8 @@ action read_backup(file: File) {
   }
 
   if backup.crew.problem() is some(problem) {
-    toasts.show("That backup can't be restored, since it has {explain(problem)}.", kind: :error)
+    reason = wording.full_stop(explain(problem))
+    toasts.show("That backup can't be restored, since it has {reason}", kind: :error)
   } else if backup.has_absurd_pace() {
     toasts.show("That backup can't be restored, since it has {absurd_pace}.", kind: :error)
   } else if backup.logbook.has_long_moment() {

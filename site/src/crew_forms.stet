@@ -6,6 +6,7 @@ import widgets/dialog
 import ./club
 import ./crew { Problem, Target }
 import ./logbook { MemberId }
+import ./wording
 
 const ideas: List<Text> = ["Get into the water", "Walk two widths", "Do the whole class"]
 
@@ -16,7 +17,7 @@ fn explain(problem: Problem) -> Text {
     :no_target => "Please give a target. Any size will do."
     :long_target => "Please shorten the target to {crew.max_target_length} letters."
     :name_taken(other) if other.is_listed =>
-      "There's already someone called {other.name}. An initial would tell them apart."
+      "There's already someone called {wording.full_stop(other.name)} An initial would tell them apart."
     :name_taken(other) =>
       "There's someone called {other.name} under “Off the list”. Put them back, or add an initial."
   }

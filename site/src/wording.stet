@@ -1,4 +1,5 @@
 // Sentences that more than one screen uses, or that have several cases.
+import unicode
 import ./atlas
 import ./occasions { Occasion }
 import ./postcard { Mention, Notice, Postcard }
@@ -9,6 +10,11 @@ pub fn miles(count: Int) -> Text { count.with_noun("mile", "miles") }
 pub fn names(all: [Text]) -> Text {
   last = all.last() else return ""
   if all.size == 1 { last } else { "{all[..all.size - 1].join(", ")} and {last}" }
+}
+
+// A name may end in a full stop of its own, as "Margaret T." does, and so may a date.
+pub fn full_stop(words: Str) -> Text {
+  if unicode.trim(words).ends_with(".") { words } else { "{words}." }
 }
 
 pub table time_to_go(weeks: Int) -> Text {
