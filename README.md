@@ -80,8 +80,9 @@ The brief left these open, and they're now settled.
 - **What if an unread text takes up the room?** One that takes over half of it stops every save. A
   save that fails while any is held says that discarding it may help. Beside each download button is
   one to discard that text, which asks first and advises downloading it. After a yes its room is
-  free, and any unsaved changes are tried again. Nothing on the page repairs such a text. Another tab
-  whose unsaved changes were made over it has to be reloaded, or its next change may put the text back.
+  free, and any unsaved changes are tried again. Nothing on the page repairs such a text. Another
+  tab whose unsaved changes were made over it has to be reloaded, or its next change may put the
+  text back.
 - **What if the browser can't save?** A notice says so at the foot of the window. The changes stay on
   the page, go into a backup, and are included in the next save that works. But if another tab saves
   first, the two aren't merged. The first tab then says that its own changes can't be saved, and to
@@ -137,6 +138,28 @@ The brief left these open, and they're now settled.
   come on that leg, since a name that's missing from Aboard would point to an absence. Someone who
   came and has since left the list is still named, as they are in the rest of the postcard.
 
+## Known limits
+
+These are staying as they are, as are those given above.
+
+- **A forgotten check-in can cost someone their cheer.** It may move their 10th session on to a
+  postcard that's already printed, and nothing announces it.
+- **A missed session can take the boat past the next island.** If the new leg has no session yet,
+  Today says "0 miles", and there's no Go ashore until it has one.
+- **Going ashore before everyone has tapped shortens the next leg for good.** The pace is also too low
+  if the last week is only part done, and too high if a session was held a day early.
+- **Undoing a session's only check-in can move it off its postcard,** with no warning, and the
+  postmark then goes back. So to mend a wrong name, enter the right one first.
+- **A finished leg whose check-ins have all been undone keeps its postcard,** with nobody aboard. Its
+  postmark is then the day of the landfall.
+- **A session that a wrong clock dated in the future draws missed sessions on to its postcard.** One
+  that's dated in the past can become the day of a member's first session.
+- **Mending a target's spelling makes it a new target,** which is cheered again.
+- **Undo this check-in erases its proud moment without asking.**
+- **Take off the list drops the form's other changes,** such as No fuss.
+- **Two copies of the page on one host share one voyage,** even in different folders. So Start again
+  in one erases the other's.
+
 ## The rules, and how they're kept
 
 ### Proved
@@ -151,11 +174,17 @@ the next section has the other limits. The claims are in the files of rules list
 - **A member's first answer of the day is never refused.** A second replaces it, and neither changes
   any other check-in. A correction is refused only if it would put the boat behind an island where
   the class has landed, and then nothing changes.
+- **An answer is saved with the target described above:** today's with the present one, and an earlier
+  day's with the one chosen for it, or else that of the visit before, or else the visit after, or else
+  the present one. A change of answer keeps its target. A chosen one is accepted exactly when it isn't
+  blank and has at most 80 letters.
+- **Entering or correcting a day changes no member's present target,** and no other check-in's.
 - **An island never moves once it's announced.** Restoring a backup or starting again replaces the
   whole voyage, and those are only done after a yes.
 - **Each island is placed as described above:** the first by how many usually come, and the others
   by the average of the last four weeks in which the class met. A week is the seven days that end
   with a session, and counts in full even if the class met for only part of it.
+- **The weeks to the island are worked out as described above,** from the sessions before today.
 - **The class can go ashore exactly when the boat has reached the island** and the leg has a session.
 - **Every extra mile carries into the next leg.** Each comes off the three weeks to the next island,
   until only a week is left. The number carried over is the same before the landfall, on the
@@ -178,8 +207,8 @@ the next section has the other limits. The claims are in the files of rules list
 - **On the horizon has just those who came on that leg and are one to three sessions short of a
   milestone,** apart from anyone with No fuss. Each is there once, with that milestone, in the order
   of Aboard.
-- **On the horizon counts sessions as the cheers do,** so it never gives notice of one that was cheered
-  on or before the postmark. While the postmark stays the same, no later session changes it.
+- **On the horizon counts sessions as the cheers do,** so it never gives notice of one that was
+  cheered on or before the postmark. While the postmark stays the same, no later session changes it.
 - **It gives away no proud moment, and no target's words.** It can tell that a member met a target for
   the first time, and with No fuss, not even that. It's the same whoever is on or off the list, and
   whoever has joined but never come.
@@ -205,21 +234,24 @@ the next section has the other limits. The claims are in the files of rules list
   most 30 and 80 letters.
 - **No backup is restored that breaks that rule,** or has a proud moment of over 80 letters, or a pace
   of over 1,000,000 miles a week.
+- **An unread text is only discarded after a yes.**
 
 ### Where the proofs stop
 
 - **The screens.** The proofs are about what the screens are given. Putting that into sentences,
   drawing it and printing it are only tested, and so are the thanks and the dolphins. So is passing
   each tap to the rules, with the right day and member.
-- **Saving.** The compiler checks that only two functions, both in `club.stet`, write what's saved.
+- **Saving.** The compiler checks that only three functions, all in `club.stet`, write what's saved.
   That a change is really kept is only tested. One that the browser couldn't save is lost on a
-  reload, even a landfall and its new island. REVIEWS.md has two ways in which saving gets stuck.
+  reload, even a landfall and its new island. It's also only tested that a save keeps an unread text,
+  that a discard takes just the one that was asked about, and that a tab notices another's save.
 - **Text.** Tidying spaces, deciding that two names or targets are the same, and alphabetical order
   are only tested, and the proofs rely on them. Names that only look alike, such as O'Neil and
-  O’Neil, count as different.
-- **Targets.** Cheers and cards go by the target that's saved with each check-in. It isn't proved that
-  this is the one that the member had on the day, and for a missed session it may not be (see
-  REVIEWS.md).
+  O’Neil, count as different. So do names that differ by an invisible mark, and a name may be only
+  that.
+- **Targets.** Cheers and cards go by the target that's saved with each check-in. The page keeps no
+  other record of when a target changed, so a missed session's is a guess unless someone changes it.
+  Earlier versions gave such a check-in the present target, and those stay as they were saved.
 - **Members' cards.** A card takes its picture, postmark and opening from the class's postcard. That
   it takes nothing else is only tested, as is that its milestone sessions come once each, in order.
 - **Legs.** "On that leg" means at a session that belongs to the leg, whatever its date. Earlier
@@ -247,11 +279,14 @@ more. That no other screen shows a moment is tested by comparing the screens wit
 
 **That moments and No fuss have no say in where later islands go** is tested on generated voyages.
 
+**Two tabs and a browser that's sometimes full** are compared with a plain model, on generated turns.
+**That Go ashore and the news can be reached** is tested in 25 sizes of window, from 360 by 360 up.
+
 Everything else on the screen is tested by example. Page tests read back the figures, the lists and
 the boat's position, and try second taps, half-filled forms, two tabs at once, midnight, a full
-browser, bad backups, a phone's width, long words on a tablet's buttons, and printing. The boat's
-miles are also compared with a plain model. The tests measure a printed card, but can't count sheets
-or read the size of its type. Those were checked by hand, in Chromium.
+browser, bad backups, doubled full stops, a phone's width, long words on a tablet's buttons, and
+printing. The boat's miles are also compared with a plain model. The tests measure a printed card,
+but can't count sheets or read the size of its type. Those were checked by hand, in Chromium.
 
 ## The code
 

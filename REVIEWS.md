@@ -1,5 +1,8 @@
 # Reviews
 
+The bugs below have since been fixed. The owner has kept the other points as they are, and README.md
+gives them.
+
 ## 9 January 2027, at 09d193b
 
 I drove the built page in Chromium, with its real storage, and counted the sheets of real PDFs.
