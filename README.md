@@ -77,7 +77,7 @@ The brief left these open, and they're now settled.
   **Download the unread voyage** gives the old text, unchanged. It's beside that notice, and then on
   the first screen and under Safekeeping for as long as the browser holds the text, even after Start
   again. If there are several such texts, each has a button.
-- **What if an unread text takes up the room?** One that takes over half of it stops every save. A
+- **What if an unread text takes up the room?** One that takes over half of it can stop every save. A
   save that fails while any is held says that discarding it may help. Beside each download button is
   one to discard that text, which asks first and advises downloading it. After a yes its room is
   free, and any unsaved changes are tried again. Nothing on the page repairs such a text. Another
