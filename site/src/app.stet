@@ -82,8 +82,7 @@ view SampleNotice() {
   </aside>
 }
 
-const overtaken_advice =
-  "Another tab has changed the voyage, so this tab's own changes can't be saved. Reload the page, and enter them again."
+const overtaken_advice = "Another tab has changed the voyage, so this tab's own changes can't be saved. Reload the page, and enter them again."
 
 view StorageWarning() {
   // The top of the page may be out of sight, or behind a dialog, while people go on tapping.

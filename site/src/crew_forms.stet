@@ -16,8 +16,7 @@ fn explain(problem: Problem) -> Text {
     :long_name => "Please shorten the name to {crew.max_name_length} letters."
     :no_target => "Please give a target. Any size will do."
     :long_target => "Please shorten the target to {crew.max_target_length} letters."
-    :name_taken(other) if other.is_listed =>
-      "There's already someone called {wording.full_stop(other.name)} An initial would tell them apart."
+    :name_taken(other) if other.is_listed => "There's already someone called {wording.full_stop(other.name)} An initial would tell them apart."
     :name_taken(other) =>
       "There's someone called {other.name} under “Off the list”. Put them back, or add an initial."
   }

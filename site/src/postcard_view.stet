@@ -21,7 +21,9 @@ pub view MemberCardView(class_card: Postcard, card: MemberCard) {
     <div class="back" role="region" aria-label="Message" tabindex="0">
       <div class="message">
         <Opening card={class_card} dear={card.name}/>
-        <p>"You've been part of the crew since {wording.full_stop(locale.date(card.since, :long))}"</p>
+        <p>
+          "You've been part of the crew since {wording.full_stop(locale.date(card.since, :long))}"
+        </p>
         if card.is_new { <p>"Welcome aboard!"</p> }
         if card.is_back { <p><mark>"Welcome back!"</mark></p> }
         for count in card.round_numbers { <p>"You came to your {count}th session."</p> }
