@@ -1,6 +1,7 @@
 import json
 import test_tabs { css }
-import ./helpers { day, hold_session, open_with, voyage_of }
+import ./fixtures { day, log_met, voyage_of }
+import ./page_steps { open_with }
 
 with test_tabs
 
@@ -14,9 +15,9 @@ test "before the first landfall, the album says where a postcard will come from"
 
 test "every landfall's postcard is kept, with those who have since left the list" {
   var voyage = voyage_of(["Ada", "Bert"])
-  for number in [-35, -28] { hold_session(edit voyage, number, [0, 1]) }
+  for number in [-35, -28] { log_met(edit voyage, number, [0, 1]) }
   expect voyage.go_ashore(day(-28))
-  for number in -6..0 { hold_session(edit voyage, number, [1]) }
+  for number in -6..0 { log_met(edit voyage, number, [1]) }
   expect voyage.go_ashore(day(0))
 
   tab = open_with(voyage, "/?screen=crew")
@@ -33,7 +34,7 @@ test "every landfall's postcard is kept, with those who have since left the list
 
 test "an open postcard closes if another tab restores an earlier voyage" {
   var voyage = voyage_of(["Ada"])
-  for number in [-14, -7] { hold_session(edit voyage, number, [0]) }
+  for number in [-14, -7] { log_met(edit voyage, number, [0]) }
   earlier = json.encode(voyage)
   expect voyage.go_ashore(day(-7))
   tab = open_with(voyage, "/?screen=postcards")

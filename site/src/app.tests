@@ -1,5 +1,6 @@
 import test_tabs { BrowserTab, css, open_tab }
-import ./helpers { day, hold_session, open_with, voyage_of }
+import ./fixtures { log_met, voyage_of }
+import ./page_steps { open_with }
 import ./voyage { Voyage }
 
 with test_tabs
@@ -8,7 +9,7 @@ with test_tabs
 fn large_class() -> Voyage {
   var voyage = voyage_of(["Wilhelmina Featherstonehaugh"])
   for number in 1..30 { voyage.add_member("Margaret Smith {number}", "Float") }
-  for number in -9..=0 { hold_session(edit voyage, number, voyage.crew.ids()) }
+  for number in -9..=0 { log_met(edit voyage, number, voyage.crew.ids()) }
   voyage
 }
 
@@ -52,7 +53,7 @@ test "on a tablet held either way, a name's button keeps a word of 12 letters wh
   var voyage =
     voyage_of(["Bartholomew Papadopoulos", "Mohammadpour", "Commonwealth", "WOLSTENHOLME"])
   for number in 10..30 { voyage.add_member("Member {number}", "Float") }
-  hold_session(edit voyage, 0, voyage.crew.ids())
+  log_met(edit voyage, 0, voyage.crew.ids())
   tab = open_with(voyage)
   (short, long) = each((768, 1024), (600, 960), (800, 1280), (820, 1180))
   if each(true, false) { tab.resize(long, short) } else { tab.resize(short, long) }
@@ -84,6 +85,6 @@ test "random taps break nothing, in the harbour or at sea" {
   set_time_limit(120s)
   open_tab("/", browser: "new").run_random_steps(100)
   var voyage = voyage_of(["Ada", "Bert"])
-  for number in [-14, -7] { hold_session(edit voyage, number, [0, 1]) }
+  for number in [-14, -7] { log_met(edit voyage, number, [0, 1]) }
   open_with(voyage).run_random_steps(200)
 }

@@ -1,16 +1,15 @@
 import clock { FakeClock }
 import json
 import test_tabs { BrowserTab, css, open_tab, role, wait }
-import ./helpers {
-  answer, at_two_palms_cay, day, hold_session, march_class, member_cards, open_with, voyage_of,
-}
+import ./fixtures { at_two_palms_cay, day, log_met, march_class, voyage_of }
+import ./page_steps { answer, member_cards, open_with }
 import ./voyage { Voyage }
 
 with test_tabs
 
 fn at_sea() -> BrowserTab {
   var voyage = voyage_of(["Ada", "Bert"])
-  hold_session(edit voyage, 0, [1])
+  log_met(edit voyage, 0, [1])
   open_with(voyage, "/?screen=logbook")
 }
 

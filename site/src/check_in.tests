@@ -1,6 +1,7 @@
 import json
 import test_tabs { BrowserTab, css, open_tab, role, wait }
-import ./helpers { day, hold_hard_session, member_cards, open_with, reopen, voyage_of }
+import ./fixtures { day, log_not_met, voyage_of }
+import ./page_steps { member_cards, open_with, reopen }
 import ./voyage { Voyage }
 
 with test_tabs
@@ -13,8 +14,8 @@ fn after_dots_new_target() -> BrowserTab {
   var voyage = Voyage()
   for name in ["Ann", "Dot"] { voyage.add_member(name, "Get into the water") }
   voyage.set_sail(1, day(0))
-  for number in [0, 7, 14] { hold_hard_session(edit voyage, number, [0]) }
-  hold_hard_session(edit voyage, 0, [1])
+  for number in [0, 7, 14] { log_not_met(edit voyage, number, [0]) }
+  log_not_met(edit voyage, 0, [1])
 
   tab = reopen(open_with(voyage), 14)
   ask(tab, "Dot")

@@ -1,6 +1,7 @@
 import json
 import test_tabs { BrowserTab, css, open_tab, role, wait }
-import ./helpers { answer, hold_session, open_with, voyage_of }
+import ./fixtures { log_met, voyage_of }
+import ./page_steps { answer, open_with }
 
 with test_tabs
 
@@ -11,7 +12,7 @@ const window_height = 1024
 fn full_tablet() -> BrowserTab {
   var large = voyage_of(["Ada", "Zoe"])
   for number in 1..=30 { large.add_member("Margaret {number}", "Float") }
-  hold_session(edit large, 0, [0, 2, 3, 4])
+  log_met(edit large, 0, [0, 2, 3, 4])
   tab = open_with(large)
   tab.resize(768, window_height)
   tab.set_storage_full(true)

@@ -1,8 +1,6 @@
 import test_tabs { BrowserTab, css, wait }
-import ./helpers {
-  answer, at_teapot_island, at_two_palms_cay, hold_session, open_with, reopen, set_no_fuss,
-  switch_no_fuss, voyage_of,
-}
+import ./fixtures { at_teapot_island, at_two_palms_cay, log_met, set_no_fuss, voyage_of }
+import ./page_steps { answer, open_with, reopen, switch_no_fuss }
 
 with test_tabs
 
@@ -86,8 +84,8 @@ test "turning No fuss off brings it all back" {
 test "with No fuss, the day of any occasion looks like any other day" {
   earlier: List<Int> = each([], [-21], [-9, -8, -7, -6, -5, -4, -3, -2, -1], [-7])
   var voyage = voyage_of(["Dot", "Ada", "Bert", "Cy", "Eve", "Flo", "Gus"])
-  for number in [-14, -7] { hold_session(edit voyage, number, [1]) }
-  for number in earlier { hold_session(edit voyage, number, [0]) }
+  for number in [-14, -7] { log_met(edit voyage, number, [1]) }
+  for number in earlier { log_met(edit voyage, number, [0]) }
   if earlier == [-7] { voyage.revise_member(0, "Dot", "Swim a length", false) }
   set_no_fuss(edit voyage, 0, true)
 

@@ -1,7 +1,8 @@
 import json
 import test_tabs { css, wait }
 import ./crew { Member }
-import ./helpers { answer, hold_session, open_with, voyage_of }
+import ./fixtures { log_met, voyage_of }
+import ./page_steps { answer, open_with }
 import ./voyage { Voyage }
 
 test "the crew can change at sea, and the island stays where it is" with test_tabs {
@@ -48,7 +49,7 @@ fn after(meanwhile: Meanwhile) -> Voyage {
     :other_crew => voyage = voyage_of(["Bert", "Cy"])
     :smaller_crew => voyage = voyage_of(["Ada"])
     :ada_renamed => voyage.revise_member(0, "Adela", "Float", false)
-    :bert_came => hold_session(edit voyage, 0, [1])
+    :bert_came => log_met(edit voyage, 0, [1])
   }
 
   voyage

@@ -1,8 +1,7 @@
 import json
 import test_tabs { BoundingBox, BrowserTab, css, open_tab, wait }
-import ./helpers {
-  answer, day, hold_hard_session, hold_session, open_with, reopen, switch_no_fuss, voyage_of,
-}
+import ./fixtures { day, log_met, log_not_met, voyage_of }
+import ./page_steps { answer, open_with, reopen, switch_no_fuss }
 import ./voyage { Voyage }
 
 with test_tabs
@@ -59,8 +58,8 @@ test "whatever the occasion, only the chart's figures tell a yes from a no" {
     ([-9, -8, -7, -6, -5, -4, -3, -2, -1], "It's Dot's 10th session!"),
   )
   var voyage = voyage_of(["Dot", "Ada", "Bert", "Cy", "Eve", "Flo", "Gus"])
-  for number in [-14, -7] { hold_session(edit voyage, number, [1]) }
-  for number in earlier { hold_session(edit voyage, number, [0]) }
+  for number in [-14, -7] { log_met(edit voyage, number, [1]) }
+  for number in earlier { log_met(edit voyage, number, [0]) }
 
   seen = [true, false].map(is_met => {
     tab = open_with(voyage)
@@ -74,7 +73,7 @@ test "whatever the occasion, only the chart's figures tell a yes from a no" {
 
 test "the boat and its wake are drawn where the miles put them" {
   var voyage = fresh()
-  hold_session(edit voyage, -7, [0, 1, 2])
+  log_met(edit voyage, -7, [0, 1, 2])
   tab = open_with(voyage)
   answer(tab, "Ada", true)
   expect tab.attribute(css(".under-way"), "style") == "translate: 450px 390px;"
@@ -108,7 +107,7 @@ test "a wrong name can be left without answering" {
 
 test "a member changes their own target, and is celebrated on first meeting it" {
   var voyage = fresh()
-  hold_session(edit voyage, -7, [1])
+  log_met(edit voyage, -7, [1])
   tab = open_with(voyage)
   tab.click("Ada")
   wait(1s)
@@ -123,8 +122,8 @@ test "a member changes their own target, and is celebrated on first meeting it" 
 
 test "someone who comes back is welcomed, with dolphins and the usual miles" {
   var voyage = fresh()
-  hold_session(edit voyage, -21, [0, 1])
-  for number in [-14, -7] { hold_session(edit voyage, number, [1]) }
+  log_met(edit voyage, -21, [0, 1])
+  for number in [-14, -7] { log_met(edit voyage, number, [1]) }
   tab = open_with(voyage)
   answer(tab, "Ada", true)
   expect tab.is_visible("Thank you, Ada! You moved the boat.")
@@ -191,11 +190,11 @@ test "one person's thanks don't cover the next person's question" {
 test "a later leg shows its own pace and head start, and the day's milestones" {
   // The islands are at miles 12, 30 and 84. The last was placed at 18 a week, with 6 to spare.
   var voyage = voyage_of(["Ada", "Bert"])
-  for number in [-28, -21] { hold_session(edit voyage, number, [0, 1]) }
+  for number in [-28, -21] { log_met(edit voyage, number, [0, 1]) }
   expect voyage.go_ashore(day(-21))
-  for number in -20..=-17 { hold_session(edit voyage, number, [0, 1]) }
+  for number in -20..=-17 { log_met(edit voyage, number, [0, 1]) }
   expect voyage.go_ashore(day(-17))
-  for number in -3..0 { hold_session(edit voyage, number, [0]) }
+  for number in -3..0 { log_met(edit voyage, number, [0]) }
 
   tab = open_with(voyage)
   answer(tab, "Ada", true)
@@ -209,7 +208,7 @@ test "a later leg shows its own pace and head start, and the day's milestones" {
 
 test "an answer that has been given is still about the target of the time" {
   var voyage = fresh()
-  hold_session(edit voyage, 0, [1])
+  log_met(edit voyage, 0, [1])
   voyage.revise_member(1, "Ada", "Swim a length", false)
   tab = open_with(voyage)
   tab.click("Ada")
@@ -268,8 +267,8 @@ test "on any screen, the longest thanks covers neither the chart nor the links" 
   set_time_limit(120s)
   (width, height) = each((1024, 768), (1280, 620), (820, 1180), (768, 1024), (360, 740))
   var voyage = twenty_four(usually_come: 2)
-  hold_session(edit voyage, -21, [0])
-  for number in [-14, -7] { hold_session(edit voyage, number, [1]) }
+  log_met(edit voyage, -21, [0])
+  for number in [-14, -7] { log_met(edit voyage, number, [1]) }
   tab = open_with(voyage)
   tab.resize(width, height)
   answer(tab, "Wilhelmina Featherstonehaugh 2", true)
@@ -285,7 +284,7 @@ test "on any screen, the longest thanks covers neither the chart nor the links" 
 
 test "a lot of good news begins in sight, leaves the boat in sight, and can all be read" {
   var voyage = twenty_four()
-  for number in -9..=0 { hold_session(edit voyage, number, voyage.crew.ids()) }
+  for number in -9..=0 { log_met(edit voyage, number, voyage.crew.ids()) }
   tab = open_with(voyage)
   tab.resize(1024, 768)
   expect tab.count(css(".news li")) == 24 and foot(tab.bounding_boxes(css(".news li"))[0]) <= 768.0
@@ -321,8 +320,8 @@ test "on a laptop, a welcome back can be read beside twenty-four names" {
   set_time_limit(120s)
   var voyage = twenty_four()
   voyage.revise_member(1, "Dot", "Float", false)
-  hold_hard_session(edit voyage, 0, voyage.crew.ids())
-  for number in [14, 21] { hold_hard_session(edit voyage, number, [0]) }
+  log_not_met(edit voyage, 0, voyage.crew.ids())
+  for number in [14, 21] { log_not_met(edit voyage, number, [0]) }
   tab = reopen(open_with(voyage), 28)
   answer(tab, "Dot", false)
   expect tab.texts(css(".news li")) == ["Welcome back, Dot! It's lovely to see you."]
@@ -357,16 +356,16 @@ fn day_of_much_news(has_arrived: Bool) -> Voyage {
   }
 
   voyage.set_sail(if has_arrived { 1 } else { 7 }, day(0))
-  for number in -9..0 { hold_session(edit voyage, number, voyage.crew.ids()[1..]) }
-  hold_session(edit voyage, 0, voyage.crew.ids())
+  for number in -9..0 { log_met(edit voyage, number, voyage.crew.ids()[1..]) }
+  log_met(edit voyage, 0, voyage.crew.ids())
   voyage
 }
 
 fn day_of_little_news(has_arrived: Bool) -> Voyage {
   var voyage = voyage_of(["Ada"])
-  if has_arrived { hold_hard_session(edit voyage, -7, [0]) }
-  if has_arrived { hold_hard_session(edit voyage, -14, [0]) }
-  hold_session(edit voyage, 0, [0])
+  if has_arrived { log_not_met(edit voyage, -7, [0]) }
+  if has_arrived { log_not_met(edit voyage, -14, [0]) }
+  log_met(edit voyage, 0, [0])
   voyage
 }
 
@@ -408,7 +407,7 @@ fn away(miles: Int, weeks: Int) -> List<Text> {
 test "after four weeks, our pace is that of the sessions before today" {
   var voyage =
     voyage_of(["Ann", "Bo", "Cy", "Dot", "Eve", "Flo", "Gus", "Hal", "Ivy", "Jo", "Kit", "Len"])
-  for number in [0, 7, 14] { hold_hard_session(edit voyage, number, [0, 1]) }
+  for number in [0, 7, 14] { log_not_met(edit voyage, number, [0, 1]) }
   var tab = reopen(open_with(voyage), 21)
   for name in ["Ann", "Bo"] { answer(tab, name, false) }
   expect outlook(tab) == away(56, 2)

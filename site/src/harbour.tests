@@ -1,5 +1,5 @@
 import test_tabs { BrowserTab, css, open_tab, role }
-import ./helpers { answer, open_with }
+import ./page_steps { answer, open_with }
 import ./voyage { Voyage }
 
 with test_tabs

@@ -1,6 +1,7 @@
 import json
 import test_tabs { BoundingBox, BrowserTab, css }
-import ./helpers { answer, day, hold_hard_session, hold_session, open_with, voyage_of }
+import ./fixtures { day, log_met, log_not_met, voyage_of }
+import ./page_steps { answer, open_with }
 import ./voyage { Voyage }
 
 with test_tabs
@@ -9,10 +10,10 @@ with test_tabs
 // the first, Bert to two, and Mo to none.
 fn nearly_there() -> Voyage {
   var voyage = voyage_of(["Zoe", "Mo", "Ada", "Bert"])
-  hold_session(edit voyage, -21, [0, 2])
-  hold_session(edit voyage, -14, [0])
-  hold_session(edit voyage, -7, [0, 3])
-  hold_session(edit voyage, -3, [0, 3])
+  log_met(edit voyage, -21, [0, 2])
+  log_met(edit voyage, -14, [0])
+  log_met(edit voyage, -7, [0, 3])
+  log_met(edit voyage, -3, [0, 3])
   voyage
 }
 
@@ -70,7 +71,7 @@ test "after going ashore, the miles that reached the island can't be taken back"
 
 test "if nobody goes ashore, the next session's first answer does it" {
   var voyage = nearly_there()
-  hold_session(edit voyage, -1, [0])
+  log_met(edit voyage, -1, [0])
   tab = open_with(voyage)
   answer(tab, "Mo", true)
   expect tab.texts(css(".aboard")) == ["Aboard: Ada, Bert and Zoe."]
@@ -81,10 +82,10 @@ test "if nobody goes ashore, the next session's first answer does it" {
 
 test "a later postcard has its newcomers and milestones, and nobody's target" {
   var voyage = nearly_there()
-  hold_session(edit voyage, -2, [0])
+  log_met(edit voyage, -2, [0])
   expect voyage.go_ashore(day(-2))
   voyage.revise_member(3, "Bert", "Swim forty lengths", false)
-  for number in 1..=5 { hold_session(edit voyage, number, [0, 1, 3]) }
+  for number in 1..=5 { log_met(edit voyage, number, [0, 1, 3]) }
   tab = open_with(voyage)
   tab.click("Go ashore")
   expect tab.texts(css(".aboard, .returns, .newcomers, .milestones")) == [
@@ -122,8 +123,8 @@ fn long_names(count: Size, stem: Str) -> List<Text> {
 // Everyone says no and then yes twice, so they're all both aboard and cheered.
 fn all_cheered(names: [Text]) -> Voyage {
   var voyage = voyage_of(names.map(name => name[..]))
-  hold_hard_session(edit voyage, -14, voyage.crew.ids())
-  for number in [-7, 0] { hold_session(edit voyage, number, voyage.crew.ids()) }
+  log_not_met(edit voyage, -14, voyage.crew.ids())
+  for number in [-7, 0] { log_met(edit voyage, number, voyage.crew.ids()) }
   voyage
 }
 
@@ -169,8 +170,8 @@ test "forty long names leave the picture and the buttons in sight" {
 // All but one are welcomed back, which is in bold.
 fn all_returned(names: [Text]) -> Voyage {
   var voyage = voyage_of(names.map(name => name[..]))
-  for number in [-28, -7, 0] { hold_hard_session(edit voyage, number, voyage.crew.ids()) }
-  for number in [-21, -14] { hold_hard_session(edit voyage, number, [0]) }
+  for number in [-28, -7, 0] { log_not_met(edit voyage, number, voyage.crew.ids()) }
+  for number in [-21, -14] { log_not_met(edit voyage, number, [0]) }
   voyage
 }
 

@@ -1,4 +1,4 @@
-import ./helpers { day }
+import ./fixtures { day }
 
 const met = CheckIn { target: "Walk one width", is_met: true }
 const not_met = CheckIn { target: "Walk one width", is_met: false }

@@ -1,5 +1,6 @@
 import test_tabs { BrowserTab, css, role, wait }
-import ./helpers { answer, day, hold_session, march_class, open_with, reopen, voyage_of }
+import ./fixtures { day, log_met, march_class, voyage_of }
+import ./page_steps { answer, open_with, reopen }
 
 with test_tabs
 
@@ -12,9 +13,9 @@ fn cells(tab: BrowserTab) -> List<Text> { tab.texts(css("tbody td")).filter(it =
 
 test "the logbook lists the sessions, newest first, and one can be corrected" {
   var voyage = voyage_of(["Ada", "Bert"])
-  for number in [-7, -28] { hold_session(edit voyage, number, [0, 1]) }
+  for number in [-7, -28] { log_met(edit voyage, number, [0, 1]) }
   expect voyage.go_ashore(day(-7))
-  hold_session(edit voyage, -3, [0, 1])
+  log_met(edit voyage, -3, [0, 1])
   tab = open_with(voyage)
   tab.click("Logbook")
   tab.click("Open Feb 26, 2027")
@@ -53,7 +54,7 @@ test "a day that's missing, to come or long past is refused" {
 
 test "a session that a wrong clock put in the future can be undone" {
   var voyage = voyage_of(["Ada"])
-  hold_session(edit voyage, 365, [0])
+  log_met(edit voyage, 365, [0])
   tab = open_with(voyage, "/?screen=logbook")
   tab.click("Open Feb 29, 2028")
   tab.click("Ada")

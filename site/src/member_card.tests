@@ -1,7 +1,5 @@
 import json
-import ./helpers {
-  at_teapot_island, at_two_palms_cay, day, hold_hard_session, hold_session, set_no_fuss, voyage_of,
-}
+import ./fixtures { at_teapot_island, at_two_palms_cay, day, log_met, set_no_fuss, voyage_of }
 
 fn plain_card(member: MemberId, name: Str, since: Int) -> MemberCard {
   MemberCard {
@@ -57,7 +55,7 @@ test "lines of one kind go earliest first, in whatever order they were entered" 
   var voyage = voyage_of(["Ada"])
   for number in reverse 0..25 {
     voyage.revise_member(0, "Ada", "Target {number / 10}", false)
-    hold_session(edit voyage, number, [0])
+    log_met(edit voyage, number, [0])
     if number % 12 == 0 { voyage.set_moment(day(number), 0, "Moment {30 - number}") }
   }
 
@@ -70,7 +68,7 @@ test "lines of one kind go earliest first, in whatever order they were entered" 
 
 test "cards are in the order of Aboard, and follow a change of name" {
   var voyage = voyage_of(["Renée", "frank", "Renee", "Émile", "Ada"])
-  for number in [0, 7] { hold_session(edit voyage, number, [4, 3, 2, 1, 0]) }
+  for number in [0, 7] { log_met(edit voyage, number, [4, 3, 2, 1, 0]) }
   expect voyage.go_ashore(day(7))
   voyage.revise_member(4, "Zoe", "Float", false)
   expect names(of_leg(voyage, 0)) == ["Émile", "frank", "Renée", "Renee", "Zoe"]
@@ -81,10 +79,10 @@ test "cards are in the order of Aboard, and follow a change of name" {
 test "a first session that's on a later leg gives a card only if it's before the postmark" {
   (number, wanted): (Int, List<Text>) = each((6, ["Ada", "Bert"]), (8, ["Ada"]))
   var voyage = voyage_of(["Ada"])
-  for held in [0, 7] { hold_session(edit voyage, held, [0]) }
+  for held in [0, 7] { log_met(edit voyage, held, [0]) }
   expect voyage.go_ashore(day(7))
   voyage.add_member("Bert", "Float")
-  hold_session(edit voyage, number, [1])
+  log_met(edit voyage, number, [1])
   expect names(of_leg(voyage, 0)) == wanted and not of_leg(voyage, 0).any(it => it.is_new)
 }
 

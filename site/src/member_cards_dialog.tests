@@ -1,8 +1,10 @@
 import json
 import test_tabs { BoundingBox, BrowserTab, css, open_tab, role, wait }
-import ./helpers {
-  SeenCard, hold_hard_session, voyage_of, answer, choose_card, at_teapot_island, at_two_palms_cay,
-  day, member_cards, off_lantern_rock, open_with, reopen, switch_no_fuss, write_moment,
+import ./fixtures {
+  at_teapot_island, at_two_palms_cay, day, log_not_met, off_lantern_rock, voyage_of,
+}
+import ./page_steps {
+  SeenCard, answer, choose_card, member_cards, open_with, reopen, switch_no_fuss, write_moment,
 }
 
 with test_tabs
@@ -225,7 +227,7 @@ fn large_class_ashore(sessions: Int) -> BrowserTab {
   for number in 11..33 { voyage.add_member("Member {number}", "Float") }
   voyage.add_member(long_name, "Float")
   for number in -sessions..0 {
-    hold_hard_session(edit voyage, number, voyage.crew.ids())
+    log_not_met(edit voyage, number, voyage.crew.ids())
     voyage.set_moment(day(number), 23, long_moment)
   }
 

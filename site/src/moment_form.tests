@@ -1,6 +1,7 @@
 import json
-import test_tabs { BrowserTab, css, open_tab, role, wait }
-import ./helpers { answer, day, hold_session, open_moment, open_with, voyage_of, write_moment }
+import test_tabs { BrowserTab, css, role, wait }
+import ./fixtures { day, log_met, voyage_of }
+import ./page_steps { answer, open_moment, open_with, write_moment }
 import ./voyage { Voyage }
 
 with test_tabs
@@ -8,8 +9,8 @@ with test_tabs
 // Ada and Bert came last week, and Bert has checked in today.
 fn checked_in() -> Voyage {
   var voyage = voyage_of(["Ada", "Bert", "Cy"])
-  hold_session(edit voyage, -7, [0, 1])
-  hold_session(edit voyage, 0, [1])
+  log_met(edit voyage, -7, [0, 1])
+  log_met(edit voyage, 0, [1])
   voyage
 }
 
@@ -66,7 +67,7 @@ test "a moment in the Logbook belongs to that day's check-in" {
 
 test "no screen that the class sees is any different for a moment" {
   var voyage = checked_in()
-  for number in [-14, -21] { hold_session(edit voyage, number, [0, 1]) }
+  for number in [-14, -21] { log_met(edit voyage, number, [0, 1]) }
   expect voyage.go_ashore(day(0))
   seen = ["Managed the steps", ""].map(words => {
     tab = open_with(voyage)
@@ -105,7 +106,7 @@ fn after(meanwhile: Meanwhile) -> Voyage {
     :other_crew => voyage.revise_member(1, "Dot", "Keep moving", false)
     :smaller_crew => voyage = voyage_of(["Ada"])
     :other_answer => voyage.check_in(day(0), 1, false, day(0))
-    :ada_came => hold_session(edit voyage, 0, [0])
+    :ada_came => log_met(edit voyage, 0, [0])
   }
 
   voyage

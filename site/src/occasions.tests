@@ -1,4 +1,4 @@
-import ./helpers { day }
+import ./fixtures { day }
 import ./logbook { CheckIn }
 
 const tried = CheckIn { target: "Float", is_met: false }

@@ -1,14 +1,15 @@
 import test_tabs { css }
-import ./helpers { day, hold_session, open_with, voyage_of }
+import ./fixtures { day, log_met, voyage_of }
+import ./page_steps { open_with }
 
 with test_tabs
 
 test "the chart has the islands that were announced, the boat and the totals" {
   var voyage = voyage_of(["Ada", "Bert"])
-  for number in [-14, -7] { hold_session(edit voyage, number, [0, 1]) }
+  for number in [-14, -7] { log_met(edit voyage, number, [0, 1]) }
   expect voyage.go_ashore(day(-7))
-  hold_session(edit voyage, -3, [0, 1])
-  hold_session(edit voyage, 0, [0])
+  log_met(edit voyage, -3, [0, 1])
+  log_met(edit voyage, 0, [0])
 
   tab = open_with(voyage)
   tab.click("Chart")
@@ -22,7 +23,7 @@ test "the chart has the islands that were announced, the boat and the totals" {
 test "the twelfth landfall crosses the ocean, and starts a new sheet" {
   var voyage = voyage_of(["Ada"])
   for week in -35..0 {
-    hold_session(edit voyage, 7 * week, [0])
+    log_met(edit voyage, 7 * week, [0])
     _ = voyage.go_ashore(day(7 * week))
   }
 

@@ -1,4 +1,4 @@
-import ./helpers { day }
+import ./fixtures { day }
 import ./logbook { CheckIn }
 
 // Each session is its day and the number who came. Nobody meets their target, so each is 2 miles.

@@ -1,13 +1,13 @@
-import ./helpers { day, hold_session, set_no_fuss, voyage_of }
+import ./fixtures { day, log_met, set_no_fuss, voyage_of }
 
 // Zoe comes every week, Ada comes back after three, and Mo never comes.
 fn landed() -> Voyage {
   var voyage = voyage_of(["Zoe", "Mo", "Ada"])
-  hold_session(edit voyage, 0, [0, 2])
-  for number in [7, 14] { hold_session(edit voyage, number, [0]) }
-  hold_session(edit voyage, 21, [0])
+  log_met(edit voyage, 0, [0, 2])
+  for number in [7, 14] { log_met(edit voyage, number, [0]) }
+  log_met(edit voyage, 21, [0])
   voyage.check_in(day(21), 2, false, day(21))
-  hold_session(edit voyage, 28, [0])
+  log_met(edit voyage, 28, [0])
   expect voyage.go_ashore(day(30))
   voyage
 }
@@ -29,7 +29,7 @@ test "a postcard recalls who took part and who came back, in alphabetical order"
 test "later sessions, and leaving the class, don't change a postcard" {
   var voyage = landed()
   voyage.set_listed(2, false)
-  for number in 35..45 { hold_session(edit voyage, number, [0, 1]) }
+  for number in 35..45 { log_met(edit voyage, number, [0, 1]) }
   expect of_leg(voyage, 0) == of_leg(landed(), 0)
   expect voyage.go_ashore(day(45))
   expect of_leg(voyage, 1).mentions == [
@@ -41,8 +41,8 @@ test "later sessions, and leaving the class, don't change a postcard" {
 test "names that sort alike stay in the order of joining, whoever came more" {
   var voyage = voyage_of(["Renée", "Renee"])
   keener = each(0, 1)
-  for number in 0..3 { hold_session(edit voyage, number, [keener]) }
-  hold_session(edit voyage, 3, [1 - keener])
+  for number in 0..3 { log_met(edit voyage, number, [keener]) }
+  log_met(edit voyage, 3, [1 - keener])
   expect voyage.go_ashore(day(3))
   expect of_leg(voyage, 0).mentions.map(it => it.name) == ["Renée", "Renee"]
 }
@@ -55,10 +55,10 @@ test "a session's news is only that day's" {
 // Zoe and Ada come to seven sessions on the first leg, and only Zoe to one on the second.
 fn nearly_ten() -> Voyage {
   var voyage = voyage_of(["Zoe", "Ada"])
-  for number in 0..7 { hold_session(edit voyage, number * 2, [0, 1]) }
+  for number in 0..7 { log_met(edit voyage, number * 2, [0, 1]) }
   expect voyage.go_ashore(day(12))
   for number in 2..22 { voyage.add_member("Visitor {number}", "Float") }
-  hold_session(edit voyage, 14, voyage.crew.ids().filter(id => id != 1))
+  log_met(edit voyage, 14, voyage.crew.ids().filter(id => id != 1))
   expect voyage.go_ashore(day(14))
   voyage
 }
@@ -80,10 +80,10 @@ test "No fuss takes a member off the horizon, and leaving the list doesn't" {
 
 test "the horizon counts a session by its day, whichever leg it's on" {
   var voyage = voyage_of(["Zoe"])
-  for number in 1..=6 { hold_session(edit voyage, number, [0]) }
+  for number in 1..=6 { log_met(edit voyage, number, [0]) }
   expect voyage.go_ashore(day(6)) and of_leg(voyage, 0).horizon.is_empty()
 
   // The clock has been put back, so this goes on the leg being sailed.
-  hold_session(edit voyage, 0, [0])
+  log_met(edit voyage, 0, [0])
   expect voyage.days_on(1) == [day(0)] and of_leg(voyage, 0).horizon == [zoe_nears_ten]
 }

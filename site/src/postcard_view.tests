@@ -1,10 +1,8 @@
 import json
 import test_tabs { BrowserTab, css, open_tab, wait }
 import time { Date }
-import ./helpers {
-  SeenCard, answer, day, hold_hard_session, member_cards, open_with, reopen, set_no_fuss,
-  switch_no_fuss, voyage_of,
-}
+import ./fixtures { day, log_not_met, set_no_fuss, voyage_of }
+import ./page_steps { SeenCard, answer, member_cards, open_with, reopen, switch_no_fuss }
 import ./postcard { Mention }
 import ./voyage { Voyage }
 
@@ -298,7 +296,7 @@ fn after_sessions(attended: [Int]) -> Voyage {
   held = attended.max() else panic("nobody is in the class")
   for at in 0..held {
     present = voyage.crew.ids().filter(id => at >= held - attended[id])
-    hold_hard_session(edit voyage, at / 3 * 7 + at % 3 * 2, present)
+    log_not_met(edit voyage, at / 3 * 7 + at % 3 * 2, present)
   }
 
   voyage
@@ -409,7 +407,7 @@ test "those nearing one milestone share a sentence, and the sentences follow the
 
 test "with nobody near a milestone, there's no notice" {
   var voyage = voyage_of(["Ann", "Bo"])
-  for number in [-14, -7, 0] { hold_hard_session(edit voyage, number, [0, 1]) }
+  for number in [-14, -7, 0] { log_not_met(edit voyage, number, [0, 1]) }
   tab = open_with(voyage)
   tab.click("Go ashore")
   expect tab.texts(css(".aboard")) == ["Aboard: Ann and Bo."]

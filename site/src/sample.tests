@@ -1,5 +1,5 @@
 import test_tabs { css, open_tab }
-import ./helpers { answer, member_cards }
+import ./page_steps { answer, member_cards }
 
 test "the sample has a return and a landfall within five taps, and saves nothing" with test_tabs {
   tab = open_tab("/")

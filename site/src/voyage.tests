@@ -1,12 +1,12 @@
 import json
-import ./helpers { day, hold_session, set_no_fuss, voyage_of }
+import ./fixtures { day, log_met, set_no_fuss, voyage_of }
 
 // Three members have sailed 20 miles in three weeks, and their island is at mile 18.
 fn arrived() -> Voyage {
   var voyage = voyage_of(["Ada", "Bert", "Cy"])
-  hold_session(edit voyage, 0, [0, 1, 2])
-  hold_session(edit voyage, 7, [0, 1])
-  hold_session(edit voyage, 14, [0])
+  log_met(edit voyage, 0, [0, 1, 2])
+  log_met(edit voyage, 7, [0, 1])
+  log_met(edit voyage, 14, [0])
   voyage.check_in(day(14), 1, false, day(14))
   voyage
 }
@@ -50,7 +50,7 @@ test "a correction can't take the boat back behind a landfall" {
 test "a correction to an ended leg comes off the miles that it carried over" {
   var voyage = arrived()
   expect voyage.go_ashore(day(14))
-  hold_session(edit voyage, 21, [0, 1])
+  log_met(edit voyage, 21, [0, 1])
   voyage.check_in(day(0), 0, false, day(0))
   expect voyage.head_start(1) == 1 and voyage.miles_into_leg() == 7
 
@@ -77,13 +77,13 @@ test "the answer that takes the class ashore is the first of the next leg" {
 
 test "latecomers alone can't make a landfall with nobody on its postcard" {
   var voyage = voyage_of(["Ada"])
-  for number in [0, 7] { hold_session(edit voyage, number, [0]) }
+  for number in [0, 7] { log_met(edit voyage, number, [0]) }
   expect voyage.go_ashore(day(7))
   for name in ["Bert", "Cy", "Dot"] { voyage.add_member(name, "Float") }
-  hold_session(edit voyage, 7, [1, 2, 3])
+  log_met(edit voyage, 7, [1, 2, 3])
   expect voyage.miles_into_leg() == voyage.leg_length(1) and not voyage.has_arrived()
   expect not voyage.go_ashore_before(day(14))
-  hold_session(edit voyage, 14, [0])
+  log_met(edit voyage, 14, [0])
   expect voyage.has_arrived()
 }
 
@@ -99,7 +99,7 @@ test "an earlier day takes the latest target before it, or the earliest after, o
   var voyage = voyage_of(["Ada", "Bert"])
   for number in [21, 7, 14] {
     voyage.revise_member(0, "Ada", "From day {number}", false)
-    hold_session(edit voyage, number, [0])
+    log_met(edit voyage, number, [0])
   }
 
   voyage.revise_member(0, "Ada", "Swim a length", false)
@@ -157,7 +157,7 @@ test "a late session makes no landfall, even if it's after all of this leg's" {
   // An earlier version put days 1 to 3 on the second leg, and they reach its island.
   var voyage = arrived()
   expect voyage.go_ashore(day(14))
-  for number in 1..=3 { hold_session(edit voyage, number, [0, 1, 2]) }
+  for number in 1..=3 { log_met(edit voyage, number, [0, 1, 2]) }
   expect voyage.has_arrived() and not voyage.answer(day(10), 0, true, day(21))
   expect voyage.days_on(0) == [day(0), day(7), day(10), day(14)]
   expect voyage.days_on(1) == [day(1), day(2), day(3)] and voyage.leg() == 1
@@ -166,7 +166,7 @@ test "a late session makes no landfall, even if it's after all of this leg's" {
 test "a saved session keeps its leg when it's added to, whatever its date" {
   var voyage = arrived()
   expect voyage.go_ashore(day(14))
-  hold_session(edit voyage, 1, [0])
+  log_met(edit voyage, 1, [0])
   expect not voyage.answer(day(1), 1, true, day(21)) and voyage.days_on(1) == [day(1)]
 }
 
@@ -180,7 +180,7 @@ test "an emptied session goes back on its postcard, unless it was the leg's last
   (number, leg) = each((7, 0), (14, 1))
   var voyage = arrived()
   expect voyage.go_ashore(day(14))
-  hold_session(edit voyage, 21, [0, 1, 2])
+  log_met(edit voyage, 21, [0, 1, 2])
   for member in 0..2 { voyage.take_back(day(number), member) }
   expect not voyage.answer(day(number), 0, true, day(21))
   expect voyage.logbook.sessions[day(number)].leg == leg
@@ -238,13 +238,11 @@ test "a class that keeps up its turnout arrives when it was told, to the nearest
   for number in 0..12 { voyage.add_member("Member {number}", "Float") }
   voyage.set_sail(2, day(0))
   present = voyage.crew.ids()[..regulars]
-  for week in 0..weeks_sailed { hold_session(edit voyage, 7 * week, present) }
-  if has_tapped_today { hold_session(edit voyage, 7 * weeks_sailed, [0]) }
+  for week in 0..weeks_sailed { log_met(edit voyage, 7 * week, present) }
+  if has_tapped_today { log_met(edit voyage, 7 * weeks_sailed, [0]) }
 
   told = voyage.weeks_to_go(day(7 * weeks_sailed))
-  for week in 1..=told {
-    hold_session(edit voyage, 7 * (weeks_sailed + week), present)
-  }
+  for week in 1..=told { log_met(edit voyage, 7 * (weeks_sailed + week), present) }
 
   expect 2 * (voyage.logbook.miles() - voyage.islands[0].mile).abs() <= 3 * regulars
 }

@@ -1,6 +1,7 @@
 import json
 import test_tabs { BrowserTab, css, open_blank_tab, role }
-import ./helpers { answer, day, hold_session, member_cards, open_with, voyage_of }
+import ./fixtures { day, log_met, voyage_of }
+import ./page_steps { answer, member_cards, open_with }
 import ./voyage { Voyage }
 
 fn try_adding(tab: BrowserTab, name: Str) {
@@ -55,8 +56,8 @@ test "no screen or card doubles a full stop, whatever a name or a date ends in" 
   set_time_limit(120s)
   (saved_name, language) = each(("Margaret T.", "en"), ("Margaret T. ", "en"), ("Margaret", "ru"))
   var voyage = voyage_of(["Ann B.", "Someone"])
-  for number in -30..-21 { hold_session(edit voyage, number, [1]) }
-  for number in -7..=0 { hold_session(edit voyage, number, [0]) }
+  for number in -30..-21 { log_met(edit voyage, number, [1]) }
+  for number in -7..=0 { log_met(edit voyage, number, [0]) }
   tab = open_blank_tab()
   tab.set_language(language)
   tab.visit("/")
