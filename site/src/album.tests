@@ -1,7 +1,7 @@
 import json
 import test_tabs { css }
 import ./fixtures { day, log_met, voyage_of }
-import ./page_steps { open_with }
+import ./page_steps { open_with, take_off }
 
 with test_tabs
 
@@ -21,8 +21,7 @@ test "every landfall's postcard is kept, with those who have since left the list
   expect voyage.go_ashore(day(0))
 
   tab = open_with(voyage, "/?screen=crew")
-  tab.click("Change Ada")
-  tab.click("Take off the list")
+  take_off(tab, "Ada")
   tab.click("Postcards")
   expect tab.texts(css(".album time")) == ["February 28, 2027", "February 1, 2027"]
   tab.click("Postcard from Lantern Rock")

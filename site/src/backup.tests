@@ -2,7 +2,10 @@ import clock { FakeClock }
 import json
 import test_tabs { BrowserTab, css, open_tab, role, wait }
 import ./fixtures { at_two_palms_cay, day, log_met, march_class, voyage_of }
-import ./page_steps { answer, member_cards, open_with }
+import ./page_steps {
+  add_to_crew, answer, checked_in, choose_backup, headline, member_cards, open_with, rename,
+  restore,
+}
 import ./voyage { Voyage }
 
 with test_tabs
@@ -13,11 +16,6 @@ fn at_sea() -> BrowserTab {
   open_with(voyage, "/?screen=logbook")
 }
 
-fn choose(tab: BrowserTab, contents: Str) {
-  tab.add_file("backup.json", "application/json", contents.bytes)
-  tab.type(css("input[type=file]"), "backup.json")
-}
-
 test "a backup moves the voyage to another device" {
   tab = at_sea()
   tab.click("Download a backup")
@@ -25,18 +23,18 @@ test "a backup moves the voyage to another device" {
   expect file.name == "class-voyage-2027-03-01.json"
 
   other = open_tab("/", browser: "tablet")
-  choose(other, file.text())
+  choose_backup(other, file.text())
   expect other.has_text(css("dialog"), "It has a crew of 2 and 3 miles.")
   other.click("Restore")
-  expect other.texts(css(".progress h2")) == ["9 miles to Lantern Rock"]
-  expect other.texts(css(".names [aria-pressed=true]")) == ["Bert"]
+  expect other.texts(headline) == ["9 miles to Lantern Rock"]
+  expect other.texts(checked_in) == ["Bert"]
 }
 
 test "a file that isn't a backup changes nothing" {
   tab = at_sea()
   saved = tab.stored(:unsent, "class-voyage")
   for text in ["Dear diary", "\{}", `{"name": "Shopping list"}`] {
-    choose(tab, text)
+    choose_backup(tab, text)
     expect tab.count(css("dialog")) == 0
   }
 
@@ -57,12 +55,11 @@ test "a backup that breaks the crew's rules is refused, and changes nothing" {
   tab = at_sea()
   saved = tab.stored(:unsent, "class-voyage")
   backup = json.encode(voyage_of(["Ann", "Bert", "Mary Lou"]))
-  choose(tab, backup.replace(good, bad))
+  choose_backup(tab, backup.replace(good, bad))
   expect tab.has_text(css(".toasts"), "That backup can't be restored, since it has {reason}")
   expect tab.count(css("dialog")) == 0 and tab.stored(:unsent, "class-voyage") == saved
 
-  choose(tab, backup)
-  tab.click("Restore")
+  restore(tab, backup)
   expect tab.stored(:unsent, "class-voyage") == backup
 }
 
@@ -70,8 +67,7 @@ test "a backup from when the forms kept odd spaces is still restored" {
   backup =
     json.encode(voyage_of(["Mary Lou", "Bert"])).replace("Bert", each("Mary\u{a0}Lou", "\u{200b}"))
   tab = open_tab("/")
-  choose(tab, backup)
-  tab.click("Restore")
+  restore(tab, backup)
   expect tab.count(css(".names button")) == 2
 }
 
@@ -79,9 +75,7 @@ test "a voyage that was once restored with two Anns still opens, and one can be 
   tab = open_tab("/?screen=crew")
   tab.store(:unsent, "class-voyage", json.encode(voyage_of(["Ann", "Bert"])).replace("Bert", "ann"))
   tab.reload()
-  tab.click("Change ann")
-  tab.type("Name on the button", "Ann B")
-  tab.click("Save")
+  rename(tab, "ann", "Ann B")
   expect tab.texts(css(".crew b")) == ["Ann", "Ann B"]
 }
 
@@ -91,10 +85,7 @@ test "a class with two Anns is told that its backups won't restore, until one is
   expect tab.texts(role(:alert)) == [
     "This voyage has two members called ann, so a backup of it can't be restored. Put that right under Crew, and then download one.",
   ]
-  tab.click("Crew")
-  tab.click("Change ann")
-  tab.type("Name on the button", "Ann B")
-  tab.click("Save")
+  rename(tab, "ann", "Ann B")
   tab.click("Logbook")
   expect tab.count(role(:alert)) == 0
 }
@@ -120,17 +111,16 @@ test "whatever crew is saved, its backup restores exactly when it came with no w
   was_warned = tab.count(role(:alert)) > 0
 
   other = open_tab("/", browser: "tablet")
-  choose(other, tab.downloads()[0].text())
+  choose_backup(other, tab.downloads()[0].text())
   if other.count(css("dialog")) > 0 { other.click("Restore") }
   expect was_warned == (other.stored(:unsent, "class-voyage") != saved)
 }
 
 test "a backup whose island is absurdly far away can still be sailed" {
   tab = open_tab("/")
-  choose(tab, json.encode(voyage_of(["Ada"])).replace(`"mile":6`, `"mile":9000000000000000000`))
-  tab.click("Restore")
+  restore(tab, json.encode(voyage_of(["Ada"])).replace(`"mile":6`, `"mile":9000000000000000000`))
   answer(tab, "Ada", true)
-  expect tab.texts(css(".progress h2")) == ["8,999,999,999,999,999,997 miles to Lantern Rock"]
+  expect tab.texts(headline) == ["8,999,999,999,999,999,997 miles to Lantern Rock"]
 }
 
 // February 19, 2027. The March class's sessions are all in the future then, so its next island is
@@ -147,11 +137,11 @@ test "a backup with an absurd pace is refused, and one at the limit can go ashor
     with Clock = FakeClock { ms: before_march_ms } {
   tab = at_sea()
   saved = tab.stored(:unsent, "class-voyage")
-  choose(tab, march_backup(each(4_000_000_000_000_000_000, 1_000_001)))
+  choose_backup(tab, march_backup(each(4_000_000_000_000_000_000, 1_000_001)))
   expect tab.count(css("dialog")) == 0 and tab.stored(:unsent, "class-voyage") == saved
   expect tab.has_text(css(".toasts"), "That backup can't be restored, since it has {too_fast}.")
 
-  choose(tab, march_backup(1_000_000))
+  choose_backup(tab, march_backup(1_000_000))
   for button in ["Restore", "Today", "Go ashore"] { tab.click(button) }
   expect tab.has_text(css(".announcement"), "so it's 3,000,000 miles on.")
 }
@@ -162,11 +152,11 @@ test "a saved voyage with an absurd pace on any island opens, and warns of its b
   saved = json.encode(voyage).replace(each(`"pace":6`, `"pace":5`), `"pace":1000001`)
   tab = open_tab("/")
   tab.store(:unsent, "class-voyage", saved)
-  expect tab.texts(css(".progress h2")) == ["15 miles to Teapot Island"]
+  expect tab.texts(headline) == ["15 miles to Teapot Island"]
   tab.click("Logbook")
   expect tab.texts(role(:alert))
     == ["This voyage has {too_fast}, so a backup of it can't be restored."]
-  choose(tab, saved)
+  choose_backup(tab, saved)
   expect tab.count(css("dialog")) == 0 and tab.has_text(css(".toasts"), too_fast)
 }
 
@@ -179,12 +169,11 @@ fn backup_with_moment(words: Str) -> Text {
 test "a backup with a moment of 81 letters is refused, and one with 80 is restored" {
   tab = at_sea()
   saved = tab.stored(:unsent, "class-voyage")
-  choose(tab, backup_with_moment("é".repeat(81)))
+  choose_backup(tab, backup_with_moment("é".repeat(81)))
   expect tab.has_text(css(".toasts"), "That backup can't be restored, since it has {too_long}.")
   expect tab.count(css("dialog")) == 0 and tab.stored(:unsent, "class-voyage") == saved
 
-  choose(tab, backup_with_moment("é".repeat(80)))
-  tab.click("Restore")
+  restore(tab, backup_with_moment("é".repeat(80)))
   expect tab.stored(:unsent, "class-voyage") == backup_with_moment("é".repeat(80))
 }
 
@@ -203,8 +192,7 @@ test "a voyage or a backup from before moments and No fuss opens as it was" {
   if each(true, false) {
     tab.store(:unsent, "class-voyage", older_backup)
   } else {
-    choose(tab, older_backup)
-    tab.click("Restore")
+    restore(tab, older_backup)
   }
 
   tab.click("Postcard from Teapot Island")
@@ -264,19 +252,13 @@ fn downloaded_by(tab: BrowserTab, button: Str) -> Text {
   tab.downloads()[earlier].text()
 }
 
-fn add_cy(tab: BrowserTab) {
-  tab.type("Name", "Cy")
-  tab.click("Walk two widths")
-  tab.click("Add to the crew")
-}
-
 test "an unread voyage can be downloaded, even after a new one has set sail" {
   tab = open_tab("/")
   tab.store(:unsent, "class-voyage", cut_short())
   tab.reload()
   expect tab.has_text(css(".alert"), unread_button)
   expect downloaded_by(tab, unread_button) == cut_short()
-  add_cy(tab)
+  add_to_crew(tab, "Cy")
   expect downloaded_by(tab, unread_button) == cut_short()
   tab.click("Set sail")
   tab.reload()
@@ -303,16 +285,15 @@ fn carry_on(tab: BrowserTab, sequel: Sequel) {
     :trying_the_sample => tab.click("Try a sample class")
     :failing_to_save => {
       tab.set_storage_full(true)
-      add_cy(tab)
+      add_to_crew(tab, "Cy")
     }
     :restoring | :starting_again => {
-      choose(tab, json.encode(march_class()))
-      tab.click("Restore")
+      restore(tab, json.encode(march_class()))
       tab.click("Logbook")
       tab.click("Start again")
       tab.click(if sequel == :restoring { "Cancel" } else { "Erase it" })
     }
-    :other_tab_adding => add_cy(open_tab("/"))
+    :other_tab_adding => add_to_crew(open_tab("/"), "Cy")
   }
 }
 
@@ -329,7 +310,7 @@ test "whatever the unread text is, and whatever happens next, it's offered uncha
 test "a tab that only meets the unread text as it saves offers it too" {
   tab = open_tab("/")
   tab.store(:unsent, "class-voyage", cut_short(), is_heard: false)
-  add_cy(tab)
+  add_to_crew(tab, "Cy")
   expect downloaded_by(tab, unread_button) == cut_short()
 }
 
@@ -339,7 +320,7 @@ test "each unread voyage is offered for as long as the browser holds it" {
   for number in 1..=11 {
     tab.store(:unsent, "class-voyage", "Text {number}")
     tab.reload()
-    add_cy(tab)
+    add_to_crew(tab, "Cy")
     expect downloaded_by(tab, unread_button) == "Text {number}"
   }
 
@@ -358,9 +339,9 @@ test "another tab's good voyage isn't offered as unread by a tab that it has ove
   tab = open_tab("/")
   tab.store(:unsent, "class-voyage", cut_short())
   tab.set_storage_full(true)
-  add_cy(tab)
+  add_to_crew(tab, "Cy")
   tab.set_storage_full(false)
-  add_cy(open_tab("/"))
+  add_to_crew(open_tab("/"), "Cy")
   expect tab.count(css(".alert")) == 1 and tab.has_text(css(".alert"), "Another tab has changed")
   expect tab.texts(css(".unread button")) == [unread_button, discard_button]
   expect downloaded_by(tab, unread_button) == cut_short()
@@ -395,14 +376,12 @@ test "a long voyage that became unreadable can be discarded, to make room for it
   tab.click("Cancel")
   expect downloaded_by(tab, unread_button) == unread
 
-  choose(tab, backup)
-  tab.click("Restore")
+  restore(tab, backup)
   expect tab.has_text(css(".alert"), discard_hint)
   expect downloaded_by(tab, unread_button) == unread
   for button in [discard_button, "Discard it", "Logbook"] { tab.click(button) }
   expect tab.count(role(:alert)) == 0 and not tab.is_visible(unread_button)
-  choose(tab, backup)
-  tab.click("Restore")
+  restore(tab, backup)
   tab.visit("/?screen=chart")
   tab.reload()
   expect tab.texts(css(".totals dd")) == ["112,000", "0", "1400"]
@@ -433,7 +412,7 @@ test "wherever a text is held, a yes frees its room, loses nothing else, and let
   has_unsaved = each(false, true)
   if has_unsaved {
     tab.set_storage_full(true)
-    add_cy(tab)
+    add_to_crew(tab, "Cy")
     expect tab.has_text(css(".alert"), discard_hint)
     tab.set_storage_full(false)
   }
@@ -443,11 +422,7 @@ test "wherever a text is held, a yes frees its room, loses nothing else, and let
 
   // Another tab may save a good voyage in the text's place while the question is open.
   is_other_saving = each(false, true)
-  if is_other_saving {
-    other = open_tab("/")
-    other.type("Name", "Dot")
-    for step in ["Walk two widths", "Add to the crew"] { other.click(step) }
-  }
+  if is_other_saving { add_to_crew(open_tab("/"), "Dot") }
 
   tab.click("Discard it")
   expect not is_held(tab, "Unwanted") and not tab.has_text(css("body"), discard_hint)
@@ -467,7 +442,7 @@ test "after a discard, the latest unread voyage is still listed as the latest" {
   for number in 1..=4 {
     tab.store(:unsent, "class-voyage", "Text {number}")
     tab.reload()
-    add_cy(tab)
+    add_to_crew(tab, "Cy")
     if number == 3 {
       for button in ["Discard earlier voyage 1", "Discard it"] { tab.click(button) }
     }

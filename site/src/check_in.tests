@@ -1,7 +1,9 @@
 import json
 import test_tabs { BrowserTab, css, open_tab, role, wait }
 import ./fixtures { day, log_not_met, voyage_of }
-import ./page_steps { member_cards, open_with, reopen }
+import ./page_steps {
+  answer_on, ask, copy_to_other_browser, member_cards, open_day, open_with, reopen, undo,
+}
 import ./voyage { Voyage }
 
 with test_tabs
@@ -25,18 +27,6 @@ fn after_dots_new_target() -> BrowserTab {
   tab
 }
 
-fn ask(tab: BrowserTab, name: Str) {
-  tab.click(name)
-  wait(1s)
-}
-
-fn ask_about(tab: BrowserTab, name: Str, date: Str) {
-  tab.click("Logbook")
-  tab.type("The day it was held", date)
-  tab.click("Open that day")
-  ask(tab, name)
-}
-
 fn give_target(tab: BrowserTab, target: Str) {
   tab.type("Their own target for a session", target)
   tab.click("Save")
@@ -48,7 +38,8 @@ fn targets_on_dots_card(tab: BrowserTab) -> List<Text> {
 
 test "a forgotten check-in is about the target of its time, and a new target keeps its cheer" {
   var tab = after_dots_new_target()
-  ask_about(tab, "Dot", "2027-03-08")
+  open_day(tab, "2027-03-08")
+  ask(tab, "Dot")
   expect tab.texts(question) == ["Get into the water"]
   for button in ["Yes, I met it", "Done", "Today", "Go ashore", "Sail on"] { tab.click(button) }
   expect targets_on_dots_card(tab) == ["You reached your target: “Get into the water”"]
@@ -59,18 +50,20 @@ test "a forgotten check-in is about the target of its time, and a new target kee
   tab.click("Yes, I met it")
   expect tab.texts(css(".news li")) == ["Dot has reached a personal target!"]
 
-  ask_about(tab, "Dot", "2027-03-01")
-  tab.click("Undo this check-in")
+  open_day(tab, "2027-03-01")
+  undo(tab, "Dot")
   ask(tab, "Dot")
   expect tab.texts(question) == ["Get into the water"]
   for button in ["Cancel", "Done"] { tab.click(button) }
-  ask_about(tab, "Dot", "2027-03-17")
+  open_day(tab, "2027-03-17")
+  ask(tab, "Dot")
   expect tab.texts(question) == ["Swim a length"]
 }
 
 // It's left at the question about March 8.
 fn with_target_for_march_8(tab: BrowserTab, target: Str) {
-  ask_about(tab, "Dot", "2027-03-08")
+  open_day(tab, "2027-03-08")
+  ask(tab, "Dot")
   tab.click("Change my target")
   give_target(tab, target)
 }
@@ -96,13 +89,7 @@ test "for an earlier day, Change my target changes that check-in alone" {
   expect_two_widths_once(tab)
   tab.reload()
   expect_two_widths_once(tab)
-
-  for target in ["Logbook", "Download a backup"] { tab.click(target) }
-  other = open_tab("/", browser: "tablet")
-  other.add_file("backup.json", "application/json", tab.downloads()[0].text().bytes)
-  other.type(css("input[type=file]"), "backup.json")
-  other.click("Restore")
-  expect_two_widths_once(other)
+  expect_two_widths_once(copy_to_other_browser(tab))
 }
 
 test "a target for an earlier day is forgotten if the question is cancelled" {
@@ -118,9 +105,7 @@ test "a target for an earlier day is forgotten if the question is cancelled" {
 test "a target for an earlier day doesn't replace one that another tab has saved meanwhile" {
   tab = after_dots_new_target()
   with_target_for_march_8(tab, "Walk two widths")
-  other = open_tab("/")
-  ask_about(other, "Dot", "2027-03-08")
-  other.click("Not this time")
+  answer_on(open_tab("/"), "2027-03-08", "Dot", false)
   expect tab.texts(question) == ["Get into the water"]
   for button in ["Yes, I met it", "Done", "Today", "Go ashore", "Sail on"] { tab.click(button) }
   expect targets_on_dots_card(tab) == ["You reached your target: “Get into the water”"]
@@ -136,8 +121,8 @@ test "a target that was chosen for Dot isn't given to Cy, who has her place in a
 
 test "in the Logbook, Change my target changes the member only while the day is today" {
   tab = after_dots_new_target()
-  ask_about(tab, "Dot", "2027-03-15")
-  tab.click("Undo this check-in")
+  open_day(tab, "2027-03-15")
+  undo(tab, "Dot")
   ask(tab, "Dot")
   tab.click("Change my target")
   is_past_midnight = each(true, false)

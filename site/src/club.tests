@@ -1,7 +1,7 @@
 import json
 import test_tabs { BrowserTab, css, open_tab, role, wait }
 import ./fixtures { log_met, voyage_of }
-import ./page_steps { answer, open_with }
+import ./page_steps { add_to_crew, answer, checked_in, open_with }
 
 with test_tabs
 
@@ -50,9 +50,7 @@ fn make(tab: BrowserTab, change: Change) {
     :going_ashore => tab.click("Go ashore")
     :adding => {
       tab.click("Crew")
-      tab.type("Name", "Bert")
-      tab.click("Walk two widths")
-      tab.click("Add to the crew")
+      add_to_crew(tab, "Bert")
     }
     :renaming | :taking_off => {
       tab.click("Crew")
@@ -82,7 +80,7 @@ test "the warnings go once the browser can save again, and no answer is lost" {
   answer(tab, "Margaret 9", true)
   expect tab.count(role(:alert)) == 0
   tab.reload()
-  expect tab.texts(css(".names [aria-pressed=true]"))
+  expect tab.texts(checked_in)
     == ["Ada", "Margaret 1", "Margaret 2", "Margaret 3", "Margaret 9", "Zoe"]
 }
 
@@ -94,7 +92,6 @@ test "the notice that's above a postcard isn't printed on it" {
   expect tab.is_visible("Dear all,") and not tab.is_visible("Dismiss")
 }
 
-const checked_in = css(".names [aria-pressed=true]")
 const advice = css(".alert")
 
 const usual_warning =

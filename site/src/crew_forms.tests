@@ -1,18 +1,10 @@
-import test_tabs { BrowserTab, css, wait }
+import test_tabs { css, wait }
 import ./fixtures { at_teapot_island, at_two_palms_cay, log_met, set_no_fuss, voyage_of }
-import ./page_steps { answer, open_with, reopen, switch_no_fuss }
+import ./page_steps { SeenCard, answer, open_with, read_postcard, reopen, switch_no_fuss }
 
 with test_tabs
 
-const about_people = css(".aboard, .returns, .newcomers, .milestones")
-
-// What the class's postcard says about people, and how many dolphins it has.
-fn class_card(tab: BrowserTab, island: Str) -> (List<Text>, Int) {
-  for target in ["Postcards", "Postcard from {island}"] { tab.click(target) }
-  seen = (tab.texts(about_people), tab.count(css(".dolphin")))
-  tab.click("Close")
-  seen
-}
+const about_people = ".aboard, .returns, .newcomers, .milestones"
 
 test "No fuss starts off for each new member, and stays on through other changes" {
   tab = open_with(voyage_of(["Ada"]), "/?screen=crew")
@@ -51,33 +43,36 @@ test "Bo and Dot ask for no fuss, and are aboard with no welcome or cheer" {
   may.click("Go ashore")
   expect may.has_text(css(".story"), "and arrived with 3 to spare.")
   may.click("Sail on")
-  expect class_card(may, "Two Palms Cay")
-    == (
-      [
-        "Aboard: Ann, Bo, Dot and Eve.",
-        "Welcome aboard, Eve!",
-        "Three cheers: Ann came to their 10th session.",
-      ],
-      0,
-    )
-  expect class_card(may, "Lantern Rock") == (["Aboard: Ann, Bo and Dot."], 0)
+  expect read_postcard(may, "Two Palms Cay", parts: about_people) == SeenCard {
+    lines: [
+      "Aboard: Ann, Bo, Dot and Eve.",
+      "Welcome aboard, Eve!",
+      "Three cheers: Ann came to their 10th session.",
+    ],
+    dolphins: 0,
+  }
+
+  expect read_postcard(may, "Lantern Rock", parts: about_people)
+    == SeenCard { lines: ["Aboard: Ann, Bo and Dot."], dolphins: 0 }
 }
 
 test "turning No fuss off brings it all back" {
   tab = open_with(at_two_palms_cay())
   switch_no_fuss(tab, "Dot")
-  expect class_card(tab, "Two Palms Cay")
-    == (
-      [
-        "Aboard: Ann, Bo, Dot and Eve.",
-        "Welcome back, Dot!",
-        "Welcome aboard, Eve!",
-        "Three cheers: Ann came to their 10th session.",
-      ],
-      1,
-    )
-  expect class_card(tab, "Lantern Rock")
-    == (["Aboard: Ann, Bo and Dot.", "Three cheers: Dot reached a personal target."], 0)
+  expect read_postcard(tab, "Two Palms Cay", parts: about_people) == SeenCard {
+    lines: [
+      "Aboard: Ann, Bo, Dot and Eve.",
+      "Welcome back, Dot!",
+      "Welcome aboard, Eve!",
+      "Three cheers: Ann came to their 10th session.",
+    ],
+    dolphins: 1,
+  }
+
+  expect read_postcard(tab, "Lantern Rock", parts: about_people) == SeenCard {
+    lines: ["Aboard: Ann, Bo and Dot.", "Three cheers: Dot reached a personal target."],
+    dolphins: 0,
+  }
 }
 
 // These are a first session, a return, a 10th session and a new target.
@@ -94,7 +89,7 @@ test "with No fuss, the day of any occasion looks like any other day" {
   expect tab.is_visible("Thank you, Dot! You moved the boat.")
   expect tab.texts(css(".news li")) == [] and tab.count(css(".dolphin")) == 0
 
-  wait(6s)
+  wait(6s)  // The thanks has gone by then.
   switch_no_fuss(tab, "Dot")
   tab.click("Today")
   expect tab.count(css(".news li")) == 1

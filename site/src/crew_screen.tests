@@ -1,25 +1,19 @@
 import json
-import test_tabs { css, wait }
+import test_tabs { css }
 import ./crew { Member }
 import ./fixtures { log_met, voyage_of }
-import ./page_steps { answer, open_with }
+import ./page_steps { add_to_crew, answer, ask, headline, open_with, take_off }
 import ./voyage { Voyage }
 
 test "the crew can change at sea, and the island stays where it is" with test_tabs {
   tab = open_with(voyage_of(["Ada", "Cy", "Dot"]))
   answer(tab, "Cy", true)
   tab.click("Crew")
-  tab.type("Name", "Bert")
-  tab.click("Get into the water")
-  tab.click("Add to the crew")
-  for name in ["Cy", "Dot"] {
-    tab.click("Change {name}")
-    tab.click("Take off the list")
-  }
-
+  add_to_crew(tab, "Bert")
+  for name in ["Cy", "Dot"] { take_off(tab, name) }
   tab.click("Today")
   expect tab.texts(css(".names button")) == ["Ada", "Bert", "Cy"]
-  expect tab.texts(css(".progress h2")) == ["15 miles to Lantern Rock"]
+  expect tab.texts(headline) == ["15 miles to Lantern Rock"]
 }
 
 test "a member's form closes if another tab restores a voyage without them" with test_tabs {
@@ -59,8 +53,7 @@ test "a form only changes the member that it showed, and keeps another tab's wor
   set_time_limit(120s)
   tab = open_with(voyage_of(["Ada", "Bert"]), each("/?screen=crew", "/"))
   if tab.address() == "/" {
-    tab.click("Bert")
-    wait(1s)
+    ask(tab, "Bert")
     tab.click("Change my target")
   } else {
     tab.click("Change Bert")
@@ -87,8 +80,6 @@ test "a form that has closed doesn't open again for the next person to join" wit
   tab = open_with(voyage_of(["Ada", "Bert"]), "/?screen=crew")
   tab.click("Change Bert")
   tab.store(:unsent, "class-voyage", json.encode(voyage_of(["Ada"])))
-  tab.type("Name", "Cy")
-  tab.click("Walk two widths")
-  tab.click("Add to the crew")
+  add_to_crew(tab, "Cy")
   expect tab.count(css("dialog")) == 0 and tab.texts(css(".crew b")) == ["Ada", "Cy"]
 }

@@ -1,16 +1,15 @@
 import json
-import test_tabs { BoundingBox, BrowserTab, css, open_tab, wait }
+import test_tabs { BrowserTab, css, open_tab, wait }
 import ./fixtures { day, log_met, log_not_met, voyage_of }
-import ./page_steps { answer, open_with, reopen, switch_no_fuss }
+import ./page_steps {
+  answer, ask, checked_in, foot, headline, open_with, reopen, switch_no_fuss, wait_out_bounce,
+}
 import ./voyage { Voyage }
 
 with test_tabs
 
 // Four members, so the first island is 24 miles away.
 fn fresh() -> Voyage { voyage_of(["Dot", "Ada", "Cy", "Bert"]) }
-
-const headline = css(".progress h2")
-const checked_in = css(".names [aria-pressed=true]")
 
 test "a modest target and an ambitious one move the boat equally, and coming moves it too" {
   var voyage = fresh()
@@ -90,15 +89,14 @@ test "a second tap changes the answer or undoes it, and never counts twice" {
   expect tab.texts(headline) == ["22 miles to Lantern Rock"]
   tab.click("Ada")
   expect tab.texts(css(".answers [aria-pressed=true]")) == ["Not this time"]
-  wait(1s)
+  wait_out_bounce()
   tab.click("Undo this check-in")
   expect tab.texts(headline) == ["24 miles to Lantern Rock"] and tab.texts(checked_in) == []
 }
 
 test "a wrong name can be left without answering" {
   tab = open_with(fresh())
-  tab.click("Ada")
-  wait(1s)
+  ask(tab, "Ada")
   tab.click("Cancel")
   tab.click("Bert")
   tab.press("escape")
@@ -109,13 +107,11 @@ test "a member changes their own target, and is celebrated on first meeting it" 
   var voyage = fresh()
   log_met(edit voyage, -7, [1])
   tab = open_with(voyage)
-  tab.click("Ada")
-  wait(1s)
+  ask(tab, "Ada")
   tab.click("Change my target")
   tab.click("Walk two widths")
   tab.click("Save")
   expect tab.texts(css("blockquote")) == ["Walk two widths"]
-  wait(1s)
   tab.click("Yes, I met it")
   expect tab.texts(css(".news li")) == ["Ada has reached a personal target!"]
 }
@@ -230,8 +226,6 @@ fn twenty_four(usually_come: Size = 24) -> Voyage {
   voyage
 }
 
-fn foot(box: BoundingBox) -> F64 { box.y + box.height }
-
 fn thanks_covers(tab: BrowserTab, selector: Str) -> Bool {
   thanks = tab.bounding_box(css(".toast"))
   tab.bounding_boxes(css(selector)).any(it => it.overlaps(thanks))
@@ -338,7 +332,7 @@ test "on a phone held sideways, the sample's good news and Go ashore can be reac
   tab.resize(width, height)
   tab.click("Try a sample class")
   for name in ["Dot", "Arthur", "Beryl", "Clive"] { answer(tab, name, true) }
-  wait(6s)
+  wait(6s)  // The thanks has gone by then.
   for line in tab.texts(css(".news li")) {
     expect can_be_seen(tab, css(".news li", text: line), height)
   }

@@ -1,19 +1,13 @@
 import test_tabs { BrowserTab, css, open_tab, role }
-import ./page_steps { answer, open_with }
+import ./page_steps { add_to_crew, answer, headline, open_with, take_off }
 import ./voyage { Voyage }
 
 with test_tabs
 
-fn add(tab: BrowserTab, name: Str, target: Str) {
-  tab.type("Name", name)
-  tab.type("Their own target for a session", target)
-  tab.click("Add to the crew")
-}
-
 test "a class gathers its crew, and sets sail" {
   tab = open_tab("/")
   expect tab.is_disabled("Set sail")
-  add(tab, "Zoe", "Swim ten lengths")
+  add_to_crew(tab, "Zoe", "Swim ten lengths")
   tab.type("Name", "Ada")
   tab.click("Walk two widths")
   tab.click("Add to the crew")
@@ -47,25 +41,20 @@ test "the first island is placed for those who usually come, and everyone sails"
   expect previews(tab, 20, 240)
   tab.type(turnout, "8")
   expect previews(tab, 8, 96)
-  add(tab, "Zoe", "Float")
+  add_to_crew(tab, "Zoe", "Float")
   expect previews(tab, 8, 96) and tab.value(turnout) == "8"
   tab.click("Set sail")
-  expect tab.texts(css(".progress h2")) == ["96 miles to Lantern Rock"]
+  expect tab.texts(headline) == ["96 miles to Lantern Rock"]
   expect tab.count(css(".names button")) == 21
   answer(tab, "Ann", true)
   answer(tab, "Bo", false)
-  expect tab.texts(css(".progress h2")) == ["91 miles to Lantern Rock"]
-}
-
-fn take_off(tab: BrowserTab, name: Str) {
-  tab.click("Change {name}")
-  tab.click("Take off the list")
+  expect tab.texts(headline) == ["91 miles to Lantern Rock"]
 }
 
 test "how many usually come follows the list until it's chosen, and is never more than the list" {
   tab = in_harbour(2)
   expect tab.value(turnout) == "2"
-  for name in ["Cy", "Dot"] { add(tab, name, "Float") }
+  for name in ["Cy", "Dot"] { add_to_crew(tab, name, "Float") }
   expect tab.value(turnout) == "4" and previews(tab, 4, 48)
   expect tab.count(css(".set-sail label + label option")) == 4
   tab.type(turnout, "1")
@@ -74,24 +63,24 @@ test "how many usually come follows the list until it's chosen, and is never mor
   for name in ["Cy", "Dot"] { take_off(tab, name) }
   expect tab.value(turnout) == "2" and previews(tab, 2, 24)
   tab.click("Set sail")
-  expect tab.texts(css(".progress h2")) == ["24 miles to Lantern Rock"]
+  expect tab.texts(headline) == ["24 miles to Lantern Rock"]
 }
 
 test "a mistake is explained, and what was typed is kept" {
   tab = open_tab("/")
-  add(tab, "Ada", " ")
+  add_to_crew(tab, "Ada", " ")
   expect tab.texts(role(:alert)) == ["Please give a target. Any size will do."]
   expect tab.value("Name") == "Ada"
-  add(tab, "Ada", "Float")
+  add_to_crew(tab, "Ada", "Float")
   expect tab.count(role(:alert)) == 0
-  add(tab, "ada", "Float")
+  add_to_crew(tab, "ada", "Float")
   expect tab.has_text(role(:alert), "There's already someone called Ada.")
   expect tab.texts(css(".crew b")) == ["Ada"]
 }
 
 test "the boat doesn't leave without someone who is half entered" {
   tab = open_tab("/")
-  add(tab, "Ada", "Float")
+  add_to_crew(tab, "Ada", "Float")
   tab.type("Name", "Bert")
   expect tab.is_disabled("Set sail")
   expect tab.is_visible("Add Bert to the crew first, or clear the name.")
@@ -101,7 +90,7 @@ test "the boat doesn't leave without someone who is half entered" {
 
 test "a member can be renamed, taken off the list and put back" {
   tab = open_tab("/")
-  add(tab, "Adda", "Float")
+  add_to_crew(tab, "Adda", "Float")
   tab.click("Change Adda")
   tab.type("Name on the button", "Nobody")
   tab.click("Cancel")
@@ -109,8 +98,7 @@ test "a member can be renamed, taken off the list and put back" {
   expect tab.value("Name on the button") == "Adda"
   tab.type("Name on the button", "Ada")
   tab.click("Save")
-  tab.click("Change Ada")
-  tab.click("Take off the list")
+  take_off(tab, "Ada")
   expect tab.count(css(".crew li")) == 0 and tab.is_disabled("Set sail")
   tab.click("Off the list")
   tab.click("Put back Ada")
@@ -120,14 +108,14 @@ test "a member can be renamed, taken off the list and put back" {
 test "a browser that can't save says so" {
   tab = open_tab("/")
   tab.set_storage_full(true)
-  add(tab, "Ada", "Float")
+  add_to_crew(tab, "Ada", "Float")
   expect tab.has_text(role(:alert), "This browser couldn't save the last change.")
 }
 
 // Start again leaves the Logbook's address behind, and a bookmark may be for any screen.
 test "a voyage begins at the names, whichever screen the address was for" {
   tab = open_tab("/?screen={each("logbook", "chart", "postcards", "crew")}")
-  add(tab, "Ada", "Float")
+  add_to_crew(tab, "Ada", "Float")
   tab.click(each("Set sail", "Try a sample class"))
   expect tab.texts(css("h1")) == ["Tap your name"]
 }

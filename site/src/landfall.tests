@@ -1,7 +1,7 @@
 import json
-import test_tabs { BoundingBox, BrowserTab, css }
+import test_tabs { BrowserTab, css }
 import ./fixtures { day, log_met, log_not_met, voyage_of }
-import ./page_steps { answer, open_with }
+import ./page_steps { answer, checked_in, foot, headline, open_postcard, open_with }
 import ./voyage { Voyage }
 
 with test_tabs
@@ -16,8 +16,6 @@ fn nearly_there() -> Voyage {
   log_met(edit voyage, -3, [0, 3])
   voyage
 }
-
-const headline = css(".progress h2")
 
 test "the class goes ashore, gets its postcard, and sails on with the extra miles" {
   tab = open_with(nearly_there())
@@ -66,7 +64,7 @@ test "after going ashore, the miles that reached the island can't be taken back"
   expect tab.has_text(css("dialog"), "The boat needed those miles to reach Lantern Rock")
   tab.click("Undo this check-in")
   tab.click("Cancel")
-  expect tab.texts(css(".names [aria-pressed=true]")) == ["Zoe"]
+  expect tab.texts(checked_in) == ["Zoe"]
 }
 
 test "if nobody goes ashore, the next session's first answer does it" {
@@ -134,8 +132,6 @@ fn ashore(voyage: Voyage) -> BrowserTab {
   tab.click("Go ashore")
   tab
 }
-
-fn foot(box: BoundingBox) -> F64 { box.y + box.height }
 
 fn is_in_sight(tab: BrowserTab, target: Str) -> Bool {
   (frame, box) = (tab.bounding_box(css("dialog")), tab.bounding_box(target))
@@ -210,7 +206,8 @@ test "however long the message, the picture and the buttons are in sight, and it
   tab = ashore(all_cheered(long_names(each(1, 8, 150), "Wilhelmina Featherstonehaugh")))
   close = each("Sail on", "Close")
   if close == "Close" {
-    for button in ["Sail on", "Postcards", "Postcard from Lantern Rock"] { tab.click(button) }
+    tab.click("Sail on")
+    open_postcard(tab, "Lantern Rock")
   }
 
   for line in [".salutation", ".signature"] {

@@ -1,13 +1,10 @@
-import test_tabs { BrowserTab, css, role, wait }
+import test_tabs { BrowserTab, css, role }
 import ./fixtures { day, log_met, march_class, voyage_of }
-import ./page_steps { answer, open_with, reopen }
+import ./page_steps {
+  answer, answer_on, checked_in, headline, open_day, open_with, read_postcard, reopen, undo,
+}
 
 with test_tabs
-
-fn open_day(tab: BrowserTab, date: Str) {
-  tab.type("The day it was held", date)
-  tab.click("Open that day")
-}
 
 fn cells(tab: BrowserTab) -> List<Text> { tab.texts(css("tbody td")).filter(it => it != "Open") }
 
@@ -31,13 +28,11 @@ test "the logbook lists the sessions, newest first, and one can be corrected" {
 test "a missed session is entered on its own day, and Today stays today" {
   tab = open_with(voyage_of(["Ada", "Bert"]), "/?screen=logbook")
   expect tab.is_visible("The first session will be logged here.")
-  open_day(tab, "2027-02-25")
-  answer(tab, "Bert", true)
-  tab.click("Done")
+  answer_on(tab, "2027-02-25", "Bert", true)
   expect cells(tab) == ["Thu, Feb 25, 2027", "Lantern Rock", "1", "3"]
   tab.click("Today")
-  expect tab.count(css(".names [aria-pressed=true]")) == 0
-  expect tab.texts(css(".progress h2")) == ["9 miles to Lantern Rock"]
+  expect tab.count(checked_in) == 0
+  expect tab.texts(headline) == ["9 miles to Lantern Rock"]
 }
 
 test "a day that's missing, to come or long past is refused" {
@@ -57,9 +52,7 @@ test "a session that a wrong clock put in the future can be undone" {
   log_met(edit voyage, 365, [0])
   tab = open_with(voyage, "/?screen=logbook")
   tab.click("Open Feb 29, 2028")
-  tab.click("Ada")
-  wait(1s)
-  tab.click("Undo this check-in")
+  undo(tab, "Ada")
   tab.click("Done")
   expect tab.is_visible("The first session will be logged here.")
 }
@@ -77,20 +70,10 @@ test "a landfall that comes while catching up is celebrated there" {
   expect tab.is_visible("Monday, February 15, 2027")
 }
 
-fn enter_late(tab: BrowserTab, name: Str, date: Str) {
-  tab.click("Logbook")
-  open_day(tab, date)
-  answer(tab, name, false)
-  tab.click("Done")
-}
-
 // A postcard's postmark, its first sentence, and who it names.
-fn postcard_from(tab: BrowserTab, island: Str) -> List<Text> {
-  tab.click("Postcards")
-  tab.click("Postcard from {island}")
-  lines = tab.texts(css(".postmark time, .story, .aboard, .returns"))
-  tab.click("Close")
-  lines.map(line => "{line.cut('.').0}")
+fn gist(tab: BrowserTab, island: Str) -> List<Text> {
+  card = read_postcard(tab, island, parts: ".postmark time, .story, .aboard, .returns")
+  card.lines.map(line => "{line.cut('.').0}")
 }
 
 fn progress(tab: BrowserTab) -> List<Text> {
@@ -103,8 +86,8 @@ test "a forgotten session goes on the postcard of its time, and its miles carry 
   tab.click("Go ashore")
   expect tab.has_text(css(".announcement"), "so it's 15 miles on.")
   tab.click("Sail on")
-  enter_late(tab, "Dot", "2027-03-22")
-  expect postcard_from(tab, "Lantern Rock") == [
+  answer_on(tab, "2027-03-22", "Dot", false)
+  expect gist(tab, "Lantern Rock") == [
     "Mar 29, 2027",
     "Together we sailed 18 miles from Handrail Harbour, and arrived with 2 to spare",
     "Aboard: Ann, Bo and Dot",
@@ -120,19 +103,19 @@ test "a forgotten session goes on the postcard of its time, and its miles carry 
   tab.click("Go ashore")
   expect tab.has_text(css(".announcement"), "so it's 12 miles on.")
   tab.click("Sail on")
-  expect postcard_from(tab, "Teapot Island") == [
+  expect gist(tab, "Teapot Island") == [
     "Apr 26, 2027",
     "Together we sailed 15 miles from Lantern Rock, and arrived with 3 to spare",
     "Aboard: Ann and Bo",
   ]
 
-  enter_late(tab, "Dot", "2027-04-13")
-  enter_late(tab, "Bo", "2027-02-22")
+  answer_on(tab, "2027-04-13", "Dot", false)
+  answer_on(tab, "2027-02-22", "Bo", false)
   expect cells(tab)[8..10] == ["Tue, Apr 13, 2027", "Teapot Island"]
   tab.click("Next page")
   expect cells(tab) == ["Mon, Feb 22, 2027", "Lantern Rock", "1", "2"]
-  expect postcard_from(tab, "Lantern Rock")[1].ends_with("arrived with 4 to spare")
-  expect postcard_from(tab, "Teapot Island") == [
+  expect gist(tab, "Lantern Rock")[1].ends_with("arrived with 4 to spare")
+  expect gist(tab, "Teapot Island") == [
     "Apr 26, 2027",
     "Together we sailed 15 miles from Lantern Rock, and arrived with 7 to spare",
     "Aboard: Ann, Bo and Dot",
@@ -145,8 +128,8 @@ test "a forgotten session after the postmark is on the next leg, however late th
   tab = reopen(open_with(march_class()), 34)
   tab.click("Go ashore")
   tab.click("Sail on")
-  printed = postcard_from(tab, "Lantern Rock")
-  enter_late(tab, "Dot", "2027-03-31")
+  printed = gist(tab, "Lantern Rock")
+  answer_on(tab, "2027-03-31", "Dot", false)
   expect cells(tab)[..2] == ["Wed, Mar 31, 2027", "Teapot Island"]
-  expect postcard_from(tab, "Lantern Rock") == printed
+  expect gist(tab, "Lantern Rock") == printed
 }

@@ -1,10 +1,11 @@
 import json
-import test_tabs { BoundingBox, BrowserTab, css, open_tab, role, wait }
+import test_tabs { BrowserTab, css, role }
 import ./fixtures {
   at_teapot_island, at_two_palms_cay, day, log_not_met, off_lantern_rock, voyage_of,
 }
 import ./page_steps {
-  SeenCard, answer, choose_card, member_cards, open_with, reopen, switch_no_fuss, write_moment,
+  SeenCard, answer, answer_on, choose_card, copy_to_other_browser, foot, member_cards, open_day,
+  open_member_cards, open_with, reopen, switch_no_fuss, undo, write_moment,
 }
 
 with test_tabs
@@ -14,9 +15,9 @@ const first_target = "You reached your target: “Get into the water”"
 const second_target = "You reached your target: “Walk two widths”"
 const steps = "March 8, 2027: “Managed the steps”"
 
-fn card(name: Str, opening: Str, lines: List<Text>, has_dolphin: Bool = false) -> SeenCard {
+fn card(name: Str, opening: Str, lines: List<Text>, dolphins: Int = 0) -> SeenCard {
   top: List<Text> = ["Dear {name},", opening]
-  SeenCard { lines: top + lines + ["With love from the whole crew"], has_dolphin }
+  SeenCard { lines: top + lines + ["With love from the whole crew"], dolphins }
 }
 
 fn to_lantern_rock(spare: Int) -> Text {
@@ -55,49 +56,33 @@ test "at a landfall, those who came have cards, and only Dot's has her targets a
   ]
 }
 
-// Does something in a session of the Logbook.
-fn on_session(tab: BrowserTab, date: Str, work: fn()) {
-  for target in ["Logbook", "Open {date}, 2027"] { tab.click(target) }
-  work()
-  tab.click("Done")
-}
-
-fn undo(tab: BrowserTab, name: Str) {
-  tab.click(name)
-  wait(1s)
-  tab.click("Undo this check-in")
-}
-
 test "cards follow corrections" {
   tab = reopen(open_with(off_lantern_rock()), 14)
   for target in ["Go ashore", "Sail on"] { tab.click(target) }
-  on_session(tab, "Mar 8", () => {
-    undo(tab, "Dot")
-    expect tab.has_text(role(:alert), "The boat needed those miles")
-    tab.click("Not this time")
-  })
-
+  open_day(tab, "2027-03-08")
+  undo(tab, "Dot")
+  expect tab.has_text(role(:alert), "The boat needed those miles")
+  tab.click("Not this time")
+  tab.click("Done")
   expect member_cards(tab, "Lantern Rock")[2]
     == card("Dot", to_lantern_rock(1), [since_march, second_target, steps])
 
-  on_session(tab, "Mar 8", () => answer(tab, "Dot", true))
-  on_session(tab, "Mar 15", () => {
-    write_moment(tab, "Ann", "a".repeat(81))
-    tab.type("My proud moment", "b".repeat(80))
-    tab.click("Save")
-  })
-
+  answer_on(tab, "2027-03-08", "Dot", true)
+  open_day(tab, "2027-03-15")
+  write_moment(tab, "Ann", "a".repeat(81))
+  tab.type("My proud moment", "b".repeat(80))
+  tab.click("Save")
+  tab.click("Done")
   cards = member_cards(tab, "Lantern Rock")
   expect cards[0]
     == card("Ann", to_lantern_rock(2), [since_march, "March 15, 2027: “{"b".repeat(80)}”"])
   expect cards[2]
     == card("Dot", to_lantern_rock(2), [since_march, first_target, second_target, steps])
 
-  on_session(tab, "Mar 15", () => {
-    undo(tab, "Ann")
-    answer(tab, "Ann", false)
-  })
-
+  open_day(tab, "2027-03-15")
+  undo(tab, "Ann")
+  answer(tab, "Ann", false)
+  tab.click("Done")
   expect member_cards(tab, "Lantern Rock")[0] == card("Ann", to_lantern_rock(2), [since_march])
 }
 
@@ -113,7 +98,7 @@ test "those who want no fuss keep everything on their own cards" {
   wanted: List<SeenCard> = [
     card("Ann", to_two_palms_cay(3), [since_march, tenth]),
     card("Bo", to_two_palms_cay(3), [since_march, tenth]),
-    card("Dot", to_two_palms_cay(3), [since_march, "Welcome back!"], has_dolphin: true),
+    card("Dot", to_two_palms_cay(3), [since_march, "Welcome back!"], dolphins: 1),
     card("Eve", to_two_palms_cay(3), [
       "You've been part of the crew since May 3, 2027.",
       "Welcome aboard!",
@@ -137,9 +122,7 @@ fn all_cards(tab: BrowserTab) -> List<List<SeenCard>> {
 fn with_eve_entered_late() -> BrowserTab {
   tab = reopen(open_with(at_two_palms_cay()), 63)
   switch_no_fuss(tab, "Dot")
-  tab.click("Logbook")
-  tab.type("The day it was held", "2027-04-13")
-  tab.click("Open that day")
+  open_day(tab, "2027-04-13")
   answer(tab, "Eve", false)
   write_moment(tab, "Eve", "<b>Floated</b>")
   tab.click("Done")
@@ -155,18 +138,14 @@ test "a late entry gives Eve an earlier card, with her words as typed, and makes
     "April 13, 2027: “<b>Floated</b>”",
   ])
   expect member_cards(tab, "Two Palms Cay")[3]
-    == card("Eve", to_two_palms_cay(5), [since, "Welcome back!"], has_dolphin: true)
+    == card("Eve", to_two_palms_cay(5), [since, "Welcome back!"], dolphins: 1)
 }
 
 test "every card, and No fuss, is the same after a reload or in another browser" {
   set_time_limit(120s)
   tab = with_eve_entered_late()
   wanted = all_cards(tab)
-  for target in ["Logbook", "Download a backup"] { tab.click(target) }
-  other = open_tab("/", browser: "tablet")
-  other.add_file("backup.json", "application/json", tab.downloads()[0].body)
-  other.type(css("input[type=file]"), "backup.json")
-  other.click("Restore")
+  other = copy_to_other_browser(tab)
   tab.reload()
   for each_tab in [tab, other] {
     expect all_cards(each_tab) == wanted
@@ -177,9 +156,8 @@ test "every card, and No fuss, is the same after a reload or in another browser"
 
 test "a card gives way to the names if another tab takes it away" {
   var voyage = at_teapot_island()
-  tab = open_with(voyage, "/?screen=postcards")
-  for target in ["Postcard from Teapot Island", "Members' cards"] { tab.click(target) }
-
+  tab = open_with(voyage)
+  open_member_cards(tab, "Teapot Island")
   choose_card(tab, "Dot")
   voyage.set_listed(2, false)
   tab.store(:unsent, "class-voyage", json.encode(voyage))
@@ -199,8 +177,9 @@ fn printed_for(tab: BrowserTab) -> List<Text> {
 test "Print all leaves out those who are off the list, though their own cards can be printed" {
   var voyage = at_teapot_island()
   for id in [1, 2] { voyage.set_listed(id, false) }
-  tab = open_with(voyage, "/?screen=postcards")
-  for target in ["Postcard from Teapot Island", "Members' cards", "Print all"] { tab.click(target) }
+  tab = open_with(voyage)
+  open_member_cards(tab, "Teapot Island")
+  tab.click("Print all")
   expect tab.texts(css(".addressees button")) == ["Ann", "Bo"]
   expect not tab.is_visible("Dear Ann,") and printed_for(tab) == ["Dear Ann,"]
   choose_card(tab, "Bo")
@@ -211,8 +190,8 @@ test "Print all leaves out those who are off the list, though their own cards ca
 test "there's nothing for Print all when nobody with a card is on the list" {
   var voyage = at_teapot_island()
   for id in 0..3 { voyage.set_listed(id, false) }
-  tab = open_with(voyage, "/?screen=postcards")
-  for target in ["Postcard from Teapot Island", "Members' cards"] { tab.click(target) }
+  tab = open_with(voyage)
+  open_member_cards(tab, "Teapot Island")
   expect tab.is_disabled("Print all")
 }
 
@@ -236,8 +215,6 @@ fn large_class_ashore(sessions: Int) -> BrowserTab {
   for target in ["Go ashore", "Members' cards"] { tab.click(target) }
   tab
 }
-
-fn foot(box: BoundingBox) -> F64 { box.y + box.height }
 
 test "twenty-four cards each fit a sheet, and each print has only its own cards" {
   set_time_limit(120s)

@@ -1,13 +1,13 @@
 import json
-import test_tabs { BrowserTab, css, role, wait }
+import test_tabs { BrowserTab, css, role }
 import ./fixtures { day, log_met, voyage_of }
-import ./page_steps { answer, open_moment, open_with, write_moment }
+import ./page_steps { answer, ask, open_moment, open_with, undo, wait_out_bounce, write_moment }
 import ./voyage { Voyage }
 
 with test_tabs
 
 // Ada and Bert came last week, and Bert has checked in today.
-fn checked_in() -> Voyage {
+fn with_bert_in() -> Voyage {
   var voyage = voyage_of(["Ada", "Bert", "Cy"])
   log_met(edit voyage, -7, [0, 1])
   log_met(edit voyage, 0, [1])
@@ -22,30 +22,27 @@ fn moment_in_form(tab: BrowserTab, name: Str) -> Text {
 }
 
 test "only someone who has checked in can write a moment" {
-  tab = open_with(checked_in())
+  tab = open_with(with_bert_in())
   for name in ["Ada", "Bert"] {
-    tab.click(name)
-    wait(1s)
+    ask(tab, name)
     expect tab.is_visible("My proud moment") == (name == "Bert")
     tab.click("Cancel")
   }
 }
 
 test "a moment is saved, survives a change of answer, and goes with its check-in" {
-  tab = open_with(checked_in())
+  tab = open_with(with_bert_in())
   write_moment(tab, "Bert", "  Managed   the steps ")
   answer(tab, "Bert", false)
   tab.reload()
   expect moment_in_form(tab, "Bert") == "Managed the steps"
-  tab.click("Bert")
-  wait(1s)
-  tab.click("Undo this check-in")
+  undo(tab, "Bert")
   answer(tab, "Bert", true)
   expect moment_in_form(tab, "Bert") == ""
 }
 
 test "a long moment is refused with the reason, and a blank removes the old one" {
-  tab = open_with(checked_in())
+  tab = open_with(with_bert_in())
   write_moment(tab, "Bert", "é".repeat(80))
   write_moment(tab, "Bert", "é".repeat(81))
   expect tab.texts(role(:alert)) == ["Please shorten the moment to 80 letters."]
@@ -53,11 +50,11 @@ test "a long moment is refused with the reason, and a blank removes the old one"
   tab.click("Cancel")
   expect moment_in_form(tab, "Bert") == "é".repeat(80)
   write_moment(tab, "Bert", "  ")
-  expect tab.stored(:unsent, "class-voyage") == json.encode(checked_in())
+  expect tab.stored(:unsent, "class-voyage") == json.encode(with_bert_in())
 }
 
 test "a moment in the Logbook belongs to that day's check-in" {
-  tab = open_with(checked_in(), "/?screen=logbook")
+  tab = open_with(with_bert_in(), "/?screen=logbook")
   tab.click("Open Feb 22, 2027")
   write_moment(tab, "Bert", "Floated")
   expect moment_in_form(tab, "Bert") == "Floated" and moment_in_form(tab, "Ada") == ""
@@ -66,7 +63,7 @@ test "a moment in the Logbook belongs to that day's check-in" {
 }
 
 test "no screen that the class sees is any different for a moment" {
-  var voyage = checked_in()
+  var voyage = with_bert_in()
   for number in [-14, -21] { log_met(edit voyage, number, [0, 1]) }
   expect voyage.go_ashore(day(0))
   seen = ["Managed the steps", ""].map(words => {
@@ -85,7 +82,7 @@ test "no screen that the class sees is any different for a moment" {
       "Postcard from Lantern Rock",
     ] {
       tab.click(target)
-      wait(1s)
+      wait_out_bounce()
       screens.push(tab.screen())
     }
 
@@ -99,7 +96,7 @@ test "no screen that the class sees is any different for a moment" {
 type Meanwhile = undone | other_moment | other_crew | smaller_crew | other_answer | ada_came
 
 fn after(meanwhile: Meanwhile) -> Voyage {
-  var voyage = checked_in()
+  var voyage = with_bert_in()
   match meanwhile {
     :undone => voyage.take_back(day(0), 1)
     :other_moment => voyage.set_moment(day(0), 1, "Let go of the rail")
@@ -113,7 +110,7 @@ fn after(meanwhile: Meanwhile) -> Voyage {
 }
 
 test "a form only changes the moment that it showed, and keeps another tab's work" {
-  tab = open_with(checked_in())
+  tab = open_with(with_bert_in())
   open_moment(tab, "Bert")
   tab.type("My proud moment", "Floated")
   meanwhile = each(Meanwhile.all)
@@ -129,7 +126,7 @@ test "a form only changes the moment that it showed, and keeps another tab's wor
 }
 
 test "a moment isn't kept for a check-in that was undone without this tab hearing of it" {
-  tab = open_with(checked_in())
+  tab = open_with(with_bert_in())
   open_moment(tab, "Bert")
   tab.type("My proud moment", "Floated")
   tab.store(:unsent, "class-voyage", json.encode(after(:undone)), is_heard: false)

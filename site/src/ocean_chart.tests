@@ -1,6 +1,6 @@
 import test_tabs { css }
 import ./fixtures { day, log_met, voyage_of }
-import ./page_steps { open_with }
+import ./page_steps { open_postcard, open_with }
 
 with test_tabs
 
@@ -32,7 +32,6 @@ test "the twelfth landfall crosses the ocean, and starts a new sheet" {
   expect tab.texts(css(".place-name"))[..3]
     == ["Port Elevenses", "Noodle Atoll", "Handrail Harbour"]
   expect tab.count(css(".small-boat")) == 1 and tab.count(css(".stop")) == 15
-  tab.click("Postcards")
-  tab.click("Postcard from Port Elevenses")
+  open_postcard(tab, "Port Elevenses")
   expect tab.has_text(css(".story"), "We have crossed the Tepid Ocean! Together we sailed 9 miles")
 }

@@ -1,8 +1,11 @@
 import json
-import test_tabs { BrowserTab, css, open_tab, wait }
+import test_tabs { BrowserTab, css, open_tab }
 import time { Date }
 import ./fixtures { day, log_not_met, set_no_fuss, voyage_of }
-import ./page_steps { SeenCard, answer, member_cards, open_with, reopen, switch_no_fuss }
+import ./page_steps {
+  SeenCard, answer, answer_on, copy_to_other_browser, member_cards, open_day, open_with,
+  read_postcard, rename, reopen, switch_no_fuss, undo,
+}
 import ./postcard { Mention }
 import ./voyage { Voyage }
 
@@ -59,15 +62,6 @@ fn voyage_after(term: [Meeting], bystanders: [Str], target: fn(Size, Int) -> Tex
   voyage
 }
 
-// The text of a leg's postcard, and how many dolphins it has.
-fn read_postcard(tab: BrowserTab, voyage: Voyage, leg: Size) -> (List<Text>, Int) {
-  tab.store(:unsent, "class-voyage", json.encode(voyage))
-  tab.click("Postcard from {atlas.island(leg).name}")
-  seen = (tab.texts(css("dialog")), tab.count(css("dialog .dolphin")))
-  tab.click("Close")
-  seen
-}
-
 test "postcards read the same whatever the targets say, and whoever has never come" (
   term: Term,
   pick: u8,
@@ -80,8 +74,13 @@ test "postcards read the same whatever the targets say, and whoever has never co
     (who, number) => "Swim {who * 40} lengths by {-number}",
   )
   leg = Int(pick) % modest.leg()
-  tab = open_tab("/?screen=postcards")
-  expect read_postcard(tab, modest, leg) == read_postcard(tab, mixed, leg)
+  tab = open_tab("/")
+  seen = [modest, mixed].map(voyage => {
+    tab.store(:unsent, "class-voyage", json.encode(voyage))
+    read_postcard(tab, atlas.island(leg).name, parts: "dialog")
+  })
+
+  expect seen[0] == seen[1]
 }
 
 fn in_words(mentions: [Mention]) -> Text {
@@ -274,7 +273,7 @@ test "each member's card has their own lines, and not a word more" (
         + opening
         + lines
         + ["With love from the whole crew"],
-      has_dolphin: lines.has("Welcome back!"),
+      dolphins: if lines.has("Welcome back!") { 1 } else { 0 },
     })
   }
 
@@ -310,23 +309,10 @@ fn ashore_after_ten() -> BrowserTab {
   tab
 }
 
-fn lantern_rock_card(tab: BrowserTab) -> List<Text> {
-  for target in ["Postcards", "Postcard from Lantern Rock"] { tab.click(target) }
-  lines = tab.texts(css(".message > p"))
-  tab.click("Close")
-  lines
-}
-
 // What follows the salutation, the story and Aboard, up to the signature.
 fn cheers_and_notice(tab: BrowserTab) -> List<Text> {
-  lines = lantern_rock_card(tab)
+  lines = read_postcard(tab, "Lantern Rock").lines
   lines[3..lines.size - 1]
-}
-
-fn enter(tab: BrowserTab, name: Str, date: Str) {
-  for target in ["Logbook", "Open {date}"] { tab.click(target) }
-  answer(tab, name, false)
-  tab.click("Done")
 }
 
 test "only the class's postcard says whose milestone is on the horizon" {
@@ -357,21 +343,21 @@ test "the thanks gives no notice of a milestone" {
 test "the notice follows corrections and changes of name, and no later session changes it" {
   var tab = ashore_after_ten()
   tab.click("Sail on")
-  enter(tab, "Dot", "Mar 5, 2027")
+  answer_on(tab, "2027-03-05", "Dot", false)
   expect cheers_and_notice(tab) == [
     "Three cheers: Ann came to their 10th session.",
     "On the horizon: Bo, Cy and Dot are nearing their 10th session.",
   ]
-  enter(tab, "Bo", "Mar 1, 2027")
+  answer_on(tab, "2027-03-01", "Bo", false)
   cheers = "Three cheers: Ann and Bo came to their 10th session."
   expect cheers_and_notice(tab)
     == [cheers, "On the horizon: Cy and Dot are nearing their 10th session."]
-  for target in ["Logbook", "Open Mar 5, 2027", "Dot"] { tab.click(target) }
-  wait(1s)
-  for target in ["Undo this check-in", "Done"] { tab.click(target) }
+  open_day(tab, "2027-03-05")
+  undo(tab, "Dot")
+  tab.click("Done")
   expect cheers_and_notice(tab) == [cheers, "On the horizon: Cy is nearing their 10th session."]
 
-  card = lantern_rock_card(tab)
+  card = read_postcard(tab, "Lantern Rock")
   for days_later in [2, 2, 3] {
     tab = reopen(tab, days_later)
     for name in ["Ann", "Bo", "Cy", "Dot", "Eve"] { answer(tab, name, false) }
@@ -379,22 +365,14 @@ test "the notice follows corrections and changes of name, and no later session c
 
   expect tab.is_visible("Monday, March 29, 2027")
   expect tab.texts(css(".news li")) == ["It's Cy's 10th session!"]
-  expect lantern_rock_card(tab) == card
+  expect read_postcard(tab, "Lantern Rock") == card
 
-  for target in ["Crew", "Change Cy"] { tab.click(target) }
-  tab.type("Name on the button", "Cyril")
-  tab.click("Save")
+  rename(tab, "Cy", "Cyril")
   renamed: List<Text> = [cheers, "On the horizon: Cyril is nearing their 10th session."]
   expect cheers_and_notice(tab) == renamed
   tab.reload()
   expect cheers_and_notice(tab) == renamed
-
-  for target in ["Logbook", "Download a backup"] { tab.click(target) }
-  other = open_tab("/", browser: "tablet")
-  other.add_file("backup.json", "application/json", tab.downloads()[0].text().bytes)
-  other.type(css("input[type=file]"), "backup.json")
-  other.click("Restore")
-  expect cheers_and_notice(other) == renamed
+  expect cheers_and_notice(copy_to_other_browser(tab)) == renamed
 }
 
 test "those nearing one milestone share a sentence, and the sentences follow the names" {

@@ -1,11 +1,9 @@
 import test_tabs { css, open_tab }
-import ./page_steps { answer, member_cards }
+import ./page_steps { add_to_crew, answer, member_cards }
 
 test "the sample has a return and a landfall within five taps, and saves nothing" with test_tabs {
   tab = open_tab("/")
-  tab.type("Name", "Ada")
-  tab.click("Walk two widths")
-  tab.click("Add to the crew")
+  add_to_crew(tab, "Ada")
   saved = tab.stored(:unsent, "class-voyage")
   expect saved is not none
 

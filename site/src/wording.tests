@@ -1,14 +1,8 @@
 import json
 import test_tabs { BrowserTab, css, open_blank_tab, role }
 import ./fixtures { day, log_met, voyage_of }
-import ./page_steps { answer, member_cards, open_with }
+import ./page_steps { add_to_crew, answer, choose_backup, member_cards, open_with, take_off }
 import ./voyage { Voyage }
-
-fn try_adding(tab: BrowserTab, name: Str) {
-  tab.click("Crew")
-  tab.type("Name", name)
-  for button in ["Get into the water", "Add to the crew"] { tab.click(button) }
-}
 
 test "a sentence that ends in an initial has one full stop" with test_tabs {
   names = ["Ann", "Margaret", "Margaret T."]
@@ -20,7 +14,8 @@ test "a sentence that ends in an initial has one full stop" with test_tabs {
   tab.click("Go ashore")
   expect tab.texts(css(".aboard")) == ["Aboard: Ann, Margaret and Margaret T."]
   tab.click("Sail on")
-  try_adding(tab, "Margaret T.")
+  tab.click("Crew")
+  add_to_crew(tab, "Margaret T.")
   expect tab.texts(role(:alert))
     == ["There's already someone called Margaret T. An initial would tell them apart."]
 }
@@ -36,16 +31,17 @@ fn tour(tab: BrowserTab, name: Str) {
   expect tab.count(css(".aboard, .returns, .milestones, .horizon")) == 4
   tab.click("Sail on")
   expect member_cards(tab, "Lantern Rock").size == 2
-  try_adding(tab, name)
+  tab.click("Crew")
+  add_to_crew(tab, name)
   expect tab.has_text(role(:alert), "already someone called")
-  for button in ["Change {name}", "Take off the list", "Add to the crew"] { tab.click(button) }
+  take_off(tab, name)
+  tab.click("Add to the crew")
   expect tab.has_text(role(:alert), "Off the list")
 
   for screen in ["Chart", "Logbook"] { tab.click(screen) }
   twins =
     (tab.stored(:unsent, "class-voyage") else panic("nothing is saved")).replace("Ann B.", name)
-  tab.add_file("backup.json", "application/json", twins.bytes)
-  tab.type(css("input[type=file]"), "backup.json")
+  choose_backup(tab, twins)
   expect tab.has_text(css(".toasts"), "two members called")
   tab.store(:unsent, "class-voyage", twins)
   expect tab.has_text(css(".alert"), "two members called")
