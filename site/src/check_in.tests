@@ -1,14 +1,143 @@
 import json
 import test_tabs { BrowserTab, css, open_tab, role, wait }
-import ./fixtures { day, log_not_met, voyage_of }
+import ./fixtures { class_of_four, day, log_met, log_not_met, voyage_of }
 import ./page_steps {
-  answer_on, ask, copy_to_other_browser, member_cards, open_day, open_with, reopen, undo,
+  answer, answer_on, ask, checked_in, copy_to_other_browser, headline, member_cards, open_day,
+  open_with, reopen, undo, wait_out_bounce,
 }
 import ./voyage { Voyage }
 
 with test_tabs
 
 const question = css("blockquote")
+
+test "a second tap changes the answer or undoes it, and never counts twice" {
+  tab = open_with(class_of_four())
+  answer(tab, "Ada", true)
+  answer(tab, "Ada", true)
+  expect tab.texts(headline) == ["21 miles to Lantern Rock"]
+  answer(tab, "Ada", false)
+  expect tab.texts(headline) == ["22 miles to Lantern Rock"]
+  tab.click("Ada")
+  expect tab.texts(css(".answers [aria-pressed=true]")) == ["Not this time"]
+  wait_out_bounce()
+  tab.click("Undo this check-in")
+  expect tab.texts(headline) == ["24 miles to Lantern Rock"] and tab.texts(checked_in) == []
+}
+
+test "a wrong name can be left without answering" {
+  tab = open_with(class_of_four())
+  ask(tab, "Ada")
+  tab.click("Cancel")
+  tab.click("Bert")
+  tab.press("escape")
+  expect tab.texts(checked_in) == [] and tab.count(css("dialog")) == 0
+}
+
+test "the answers take no taps for the first half second" {
+  tab = open_with(class_of_four())
+  tab.click("Ada")
+  expect tab.attribute(css(".answers"), "inert") is not none
+  wait(600ms)
+  expect tab.attribute(css(".answers"), "inert") is none
+}
+
+test "a member changes their own target, and is celebrated on first meeting it" {
+  var voyage = class_of_four()
+  log_met(edit voyage, -7, [1])
+  tab = open_with(voyage)
+  ask(tab, "Ada")
+  tab.click("Change my target")
+  tab.click("Walk two widths")
+  tab.click("Save")
+  expect tab.texts(question) == ["Walk two widths"]
+  tab.click("Yes, I met it")
+  expect tab.texts(css(".news li")) == ["Ada has reached a personal target!"]
+}
+
+test "an answer that has been given is still about the target of the time" {
+  var voyage = class_of_four()
+  log_met(edit voyage, 0, [1])
+  voyage.revise_member(1, "Ada", "Swim a length", false)
+  tab = open_with(voyage)
+  tab.click("Ada")
+  expect tab.texts(question) == ["Keep moving"]
+}
+
+test "two tabs that take answers at once lose none, and count none twice" {
+  first = open_with(class_of_four())
+  second = open_tab("/")
+  first.click("Ada")
+  answer(second, "Bert", true)
+  answer(second, "Ada", false)
+  first.click("Yes, I met it")
+  for tab in [first, second] {
+    expect tab.texts(headline) == ["18 miles to Lantern Rock"]
+    expect tab.texts(checked_in) == ["Ada", "Bert"]
+  }
+}
+
+test "a question closes if another tab restores a voyage without that member" {
+  tab = open_with(class_of_four())
+  tab.click("Bert")
+  tab.store(:unsent, "class-voyage", json.encode(voyage_of(["Dot"])))
+  expect tab.count(css("dialog")) == 0 and tab.texts(css(".names button")) == ["Dot"]
+}
+
+test "the thanks is the same whether or not the target was met" {
+  tab = open_with(voyage_of(["Ann", "Bo"]))
+  answer(tab, "Ann", true)
+  expect tab.is_visible("Welcome aboard, Ann! You moved the boat.")
+  answer(tab, "Bo", false)
+  expect tab.is_visible("Welcome aboard, Bo! You moved the boat.")
+}
+
+// Every line on the screen, but for those with the chart's figures.
+fn seen_by_the_queue(tab: BrowserTab) -> List<Text> {
+  figures = tab.texts(css(".progress h2, .progress p"))
+  tab.screen()
+    .lines()
+    .filter(line => not figures.has(line) and not line.starts_with("(The boat is "))
+    .map(line => "{line}")
+}
+
+// Reaching a new target or an island is cheered, so none of these is such a day.
+test "whatever the occasion, only the chart's figures tell a yes from a no" {
+  (earlier, greeting): (List<Int>, Text) = each(
+    ([], "Welcome aboard, Dot!"),
+    ([-7], "Thank you, Dot!"),
+    ([-21], "Welcome back, Dot! It's lovely to see you."),
+    ([-9, -8, -7, -6, -5, -4, -3, -2, -1], "It's Dot's 10th session!"),
+  )
+  var voyage = voyage_of(["Dot", "Ada", "Bert", "Cy", "Eve", "Flo", "Gus"])
+  for number in [-14, -7] { log_met(edit voyage, number, [1]) }
+  for number in earlier { log_met(edit voyage, number, [0]) }
+
+  seen = [true, false].map(is_met => {
+    tab = open_with(voyage)
+    answer(tab, "Dot", is_met)
+    seen_by_the_queue(tab)
+  })
+
+  expect seen[0] == seen[1]
+  expect seen[0].any(line => line.starts_with("{greeting} You moved the boat."))
+}
+
+test "one person's thanks don't cover the next person's question" {
+  tab = open_with(class_of_four())
+  answer(tab, "Ada", true)
+  expect tab.is_visible(css(".toast"))
+  tab.click("Bert")
+  expect not tab.is_visible(css(".toast"))
+}
+
+test "an earlier thanks doesn't come back when the latest goes" {
+  tab = open_with(class_of_four())
+  for name in ["Ada", "Bert"] { answer(tab, name, true) }
+  expect tab.count(css(".toast")) == 1
+  if each(true, false) { tab.click("OK") } else { wait(6s) }
+  expect tab.count(css(".toast")) == 0
+}
 
 // Ann has come every week, and Dot on March 1. It's now March 15, when Dot has changed her target
 // to "Swim a length" and checked in.

@@ -1,96 +1,104 @@
-import test_tabs { css, wait }
-import ./fixtures { at_teapot_island, at_two_palms_cay, log_met, set_no_fuss, voyage_of }
-import ./page_steps { SeenCard, answer, open_with, read_postcard, reopen, switch_no_fuss }
+import json
+import test_tabs { css, open_tab, role }
+import ./crew { Member }
+import ./fixtures { log_met, voyage_of }
+import ./page_steps { add_to_crew, ask, open_with, take_off }
+import ./voyage { Voyage }
 
 with test_tabs
 
-const about_people = ".aboard, .returns, .newcomers, .milestones"
-
-test "No fuss starts off for each new member, and stays on through other changes" {
-  tab = open_with(voyage_of(["Ada"]), "/?screen=crew")
-  for name in ["Bo", "Cy"] {
-    expect not tab.is_checked("No fuss, please")
-    tab.type("Name", name)
-    tab.click("Walk two widths")
-    if name == "Bo" { tab.click("No fuss, please") }
-    tab.click("Add to the crew")
-  }
-
-  for target in ["Change Bo", "Do the whole class", "Save", "Change Bo", "Take off the list"] {
-    tab.click(target)
-  }
-
-  tab.reload()
-  for target in ["Off the list", "Put back Bo"] { tab.click(target) }
-  for name in ["Ada", "Bo", "Cy"] {
-    tab.click("Change {name}")
-    expect tab.is_checked("No fuss, please") == (name == "Bo")
-    tab.click("Cancel")
-  }
+test "a mistake is explained, and what was typed is kept" {
+  tab = open_tab("/")
+  add_to_crew(tab, "Ada", " ")
+  expect tab.texts(role(:alert)) == ["Please give a target. Any size will do."]
+  expect tab.value("Name") == "Ada"
+  add_to_crew(tab, "Ada", "Float")
+  expect tab.count(role(:alert)) == 0
+  add_to_crew(tab, "ada", "Float")
+  expect tab.has_text(role(:alert), "There's already someone called Ada.")
+  expect tab.texts(css(".crew b")) == ["Ada"]
 }
 
-test "Bo and Dot ask for no fuss, and are aboard with no welcome or cheer" {
-  before = open_with(at_teapot_island())
-  for name in ["Bo", "Dot"] { switch_no_fuss(before, name) }
-  april = reopen(before, 56)
-  for name in ["Ann", "Bo", "Dot"] { answer(april, name, false) }
-  expect april.is_visible("Thank you, Dot! You moved the boat.")
-  expect april.texts(css(".news li")) == [] and april.count(css(".dolphin")) == 0
-
-  may = reopen(april, 7)
-  for name in ["Ann", "Bo", "Dot", "Eve"] { answer(may, name, false) }
-  expect may.texts(css(".news li")) == ["Welcome aboard, Eve!", "It's Ann's 10th session!"]
-  may.click("Go ashore")
-  expect may.has_text(css(".story"), "and arrived with 3 to spare.")
-  may.click("Sail on")
-  expect read_postcard(may, "Two Palms Cay", parts: about_people) == SeenCard {
-    lines: [
-      "Aboard: Ann, Bo, Dot and Eve.",
-      "Welcome aboard, Eve!",
-      "Three cheers: Ann came to their 10th session.",
-    ],
-    dolphins: 0,
-  }
-
-  expect read_postcard(may, "Lantern Rock", parts: about_people)
-    == SeenCard { lines: ["Aboard: Ann, Bo and Dot."], dolphins: 0 }
+test "a member can be renamed, taken off the list and put back" {
+  tab = open_tab("/")
+  add_to_crew(tab, "Adda", "Float")
+  tab.click("Change Adda")
+  tab.type("Name on the button", "Nobody")
+  tab.click("Cancel")
+  tab.click("Change Adda")
+  expect tab.value("Name on the button") == "Adda"
+  tab.type("Name on the button", "Ada")
+  tab.click("Save")
+  take_off(tab, "Ada")
+  expect tab.count(css(".crew li")) == 0 and tab.is_disabled("Set sail")
+  tab.click("Off the list")
+  tab.click("Put back Ada")
+  expect tab.texts(css(".crew b")) == ["Ada"]
 }
 
-test "turning No fuss off brings it all back" {
-  tab = open_with(at_two_palms_cay())
-  switch_no_fuss(tab, "Dot")
-  expect read_postcard(tab, "Two Palms Cay", parts: about_people) == SeenCard {
-    lines: [
-      "Aboard: Ann, Bo, Dot and Eve.",
-      "Welcome back, Dot!",
-      "Welcome aboard, Eve!",
-      "Three cheers: Ann came to their 10th session.",
-    ],
-    dolphins: 1,
-  }
-
-  expect read_postcard(tab, "Lantern Rock", parts: about_people) == SeenCard {
-    lines: ["Aboard: Ann, Bo and Dot.", "Three cheers: Dot reached a personal target."],
-    dolphins: 0,
-  }
+test "a member's form closes if another tab restores a voyage without them" {
+  tab = open_with(voyage_of(["Ada", "Bert"]), "/?screen=crew")
+  tab.click("Change Bert")
+  tab.store(:unsent, "class-voyage", json.encode(voyage_of(["Dot"])))
+  expect tab.count(css("dialog")) == 0 and tab.texts(css(".crew b")) == ["Dot"]
 }
 
-// These are a first session, a return, a 10th session and a new target.
-test "with No fuss, the day of any occasion looks like any other day" {
-  earlier: List<Int> = each([], [-21], [-9, -8, -7, -6, -5, -4, -3, -2, -1], [-7])
-  var voyage = voyage_of(["Dot", "Ada", "Bert", "Cy", "Eve", "Flo", "Gus"])
-  for number in [-14, -7] { log_met(edit voyage, number, [1]) }
-  for number in earlier { log_met(edit voyage, number, [0]) }
-  if earlier == [-7] { voyage.revise_member(0, "Dot", "Swim a length", false) }
-  set_no_fuss(edit voyage, 0, true)
+test "a form that was opened for Bert can't rename Cy, who has his place in a restored voyage" {
+  tab = open_with(voyage_of(["Ada", "Bert"]), "/?screen=crew")
+  tab.click("Change Bert")
+  tab.store(:unsent, "class-voyage", json.encode(voyage_of(["Ada", "Cy"])))
+  if tab.count(css("dialog")) > 0 { tab.click("Save") }
+  expect tab.texts(css(".crew b")) == ["Ada", "Cy"]
+}
 
-  tab = open_with(voyage)
-  answer(tab, "Dot", true)
-  expect tab.is_visible("Thank you, Dot! You moved the boat.")
-  expect tab.texts(css(".news li")) == [] and tab.count(css(".dolphin")) == 0
+// What another tab may do while this one has Bert's form open.
+type Meanwhile = bert_renamed | new_target | other_crew | smaller_crew | ada_renamed | bert_came
 
-  wait(6s)  // The thanks has gone by then.
-  switch_no_fuss(tab, "Dot")
-  tab.click("Today")
-  expect tab.count(css(".news li")) == 1
+fn after(meanwhile: Meanwhile) -> Voyage {
+  var voyage = voyage_of(["Ada", "Bert"])
+  match meanwhile {
+    :bert_renamed => voyage.revise_member(1, "Albert", "Keep moving", false)
+    :new_target => voyage.revise_member(1, "Bert", "Swim a length", false)
+    :other_crew => voyage = voyage_of(["Bert", "Cy"])
+    :smaller_crew => voyage = voyage_of(["Ada"])
+    :ada_renamed => voyage.revise_member(0, "Adela", "Float", false)
+    :bert_came => log_met(edit voyage, 0, [1])
+  }
+
+  voyage
+}
+
+test "a form only changes the member that it showed, and keeps another tab's work" {
+  set_time_limit(120s)
+  tab = open_with(voyage_of(["Ada", "Bert"]), each("/?screen=crew", "/"))
+  if tab.address() == "/" {
+    ask(tab, "Bert")
+    tab.click("Change my target")
+  } else {
+    tab.click("Change Bert")
+  }
+
+  tab.type("Name on the button", "Bertie")
+  var wanted = after(each(Meanwhile.all))
+  tab.store(:unsent, "class-voyage", json.encode(wanted))
+  button = each("Save", "Take off the list")
+  if tab.count(css("dialog form")) > 0 { tab.click(button) }
+
+  if wanted.crew.members.get(1) == Member { name: "Bert", target: "Keep moving" } {
+    if button == "Save" {
+      wanted.revise_member(1, "Bertie", "Keep moving", false)
+    } else {
+      wanted.set_listed(1, false)
+    }
+  }
+
+  expect tab.stored(:unsent, "class-voyage") == json.encode(wanted)
+}
+
+test "a form that has closed doesn't open again for the next person to join" {
+  tab = open_with(voyage_of(["Ada", "Bert"]), "/?screen=crew")
+  tab.click("Change Bert")
+  tab.store(:unsent, "class-voyage", json.encode(voyage_of(["Ada"])))
+  add_to_crew(tab, "Cy")
+  expect tab.count(css("dialog")) == 0 and tab.texts(css(".crew b")) == ["Ada", "Cy"]
 }

@@ -1,9 +1,6 @@
-import json
 import test_tabs { css }
-import ./crew { Member }
-import ./fixtures { log_met, voyage_of }
-import ./page_steps { add_to_crew, answer, ask, headline, open_with, take_off }
-import ./voyage { Voyage }
+import ./fixtures { voyage_of }
+import ./page_steps { add_to_crew, answer, headline, open_with, take_off }
 
 test "the crew can change at sea, and the island stays where it is" with test_tabs {
   tab = open_with(voyage_of(["Ada", "Cy", "Dot"]))
@@ -14,72 +11,4 @@ test "the crew can change at sea, and the island stays where it is" with test_ta
   tab.click("Today")
   expect tab.texts(css(".names button")) == ["Ada", "Bert", "Cy"]
   expect tab.texts(headline) == ["15 miles to Lantern Rock"]
-}
-
-test "a member's form closes if another tab restores a voyage without them" with test_tabs {
-  tab = open_with(voyage_of(["Ada", "Bert"]), "/?screen=crew")
-  tab.click("Change Bert")
-  tab.store(:unsent, "class-voyage", json.encode(voyage_of(["Dot"])))
-  expect tab.count(css("dialog")) == 0 and tab.texts(css(".crew b")) == ["Dot"]
-}
-
-test "a form that was opened for Bert can't rename Cy, who has his place in a restored voyage"
-    with test_tabs {
-  tab = open_with(voyage_of(["Ada", "Bert"]), "/?screen=crew")
-  tab.click("Change Bert")
-  tab.store(:unsent, "class-voyage", json.encode(voyage_of(["Ada", "Cy"])))
-  if tab.count(css("dialog")) > 0 { tab.click("Save") }
-  expect tab.texts(css(".crew b")) == ["Ada", "Cy"]
-}
-
-// What another tab may do while this one has Bert's form open.
-type Meanwhile = bert_renamed | new_target | other_crew | smaller_crew | ada_renamed | bert_came
-
-fn after(meanwhile: Meanwhile) -> Voyage {
-  var voyage = voyage_of(["Ada", "Bert"])
-  match meanwhile {
-    :bert_renamed => voyage.revise_member(1, "Albert", "Keep moving", false)
-    :new_target => voyage.revise_member(1, "Bert", "Swim a length", false)
-    :other_crew => voyage = voyage_of(["Bert", "Cy"])
-    :smaller_crew => voyage = voyage_of(["Ada"])
-    :ada_renamed => voyage.revise_member(0, "Adela", "Float", false)
-    :bert_came => log_met(edit voyage, 0, [1])
-  }
-
-  voyage
-}
-
-test "a form only changes the member that it showed, and keeps another tab's work" with test_tabs {
-  set_time_limit(120s)
-  tab = open_with(voyage_of(["Ada", "Bert"]), each("/?screen=crew", "/"))
-  if tab.address() == "/" {
-    ask(tab, "Bert")
-    tab.click("Change my target")
-  } else {
-    tab.click("Change Bert")
-  }
-
-  tab.type("Name on the button", "Bertie")
-  var wanted = after(each(Meanwhile.all))
-  tab.store(:unsent, "class-voyage", json.encode(wanted))
-  button = each("Save", "Take off the list")
-  if tab.count(css("dialog form")) > 0 { tab.click(button) }
-
-  if wanted.crew.members.get(1) == Member { name: "Bert", target: "Keep moving" } {
-    if button == "Save" {
-      wanted.revise_member(1, "Bertie", "Keep moving", false)
-    } else {
-      wanted.set_listed(1, false)
-    }
-  }
-
-  expect tab.stored(:unsent, "class-voyage") == json.encode(wanted)
-}
-
-test "a form that has closed doesn't open again for the next person to join" with test_tabs {
-  tab = open_with(voyage_of(["Ada", "Bert"]), "/?screen=crew")
-  tab.click("Change Bert")
-  tab.store(:unsent, "class-voyage", json.encode(voyage_of(["Ada"])))
-  add_to_crew(tab, "Cy")
-  expect tab.count(css("dialog")) == 0 and tab.texts(css(".crew b")) == ["Ada", "Cy"]
 }

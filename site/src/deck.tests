@@ -1,18 +1,12 @@
-import json
 import test_tabs { BrowserTab, css, open_tab, wait }
-import ./fixtures { day, log_met, log_not_met, voyage_of }
-import ./page_steps {
-  answer, ask, checked_in, foot, headline, open_with, reopen, switch_no_fuss, wait_out_bounce,
-}
+import ./fixtures { class_of_four, day, log_met, log_not_met, voyage_of }
+import ./page_steps { answer, checked_in, foot, headline, open_with, reopen }
 import ./voyage { Voyage }
 
 with test_tabs
 
-// Four members, so the first island is 24 miles away.
-fn fresh() -> Voyage { voyage_of(["Dot", "Ada", "Cy", "Bert"]) }
-
 test "a modest target and an ambitious one move the boat equally, and coming moves it too" {
-  var voyage = fresh()
+  var voyage = class_of_four()
   voyage.revise_member(0, "Dot", "Get into the water", false)
   voyage.revise_member(1, "Ada", "Swim forty lengths", false)
   tab = open_with(voyage)
@@ -31,47 +25,8 @@ test "a modest target and an ambitious one move the boat equally, and coming mov
   expect tab.texts(css(".news li")) == ["Welcome aboard, Ada, Cy and Dot!"]
 }
 
-test "the thanks is the same whether or not the target was met" {
-  tab = open_with(voyage_of(["Ann", "Bo"]))
-  answer(tab, "Ann", true)
-  expect tab.is_visible("Welcome aboard, Ann! You moved the boat.")
-  answer(tab, "Bo", false)
-  expect tab.is_visible("Welcome aboard, Bo! You moved the boat.")
-}
-
-// Every line on the screen, but for those with the chart's figures.
-fn seen_by_the_queue(tab: BrowserTab) -> List<Text> {
-  figures = tab.texts(css(".progress h2, .progress p"))
-  tab.screen()
-    .lines()
-    .filter(line => not figures.has(line) and not line.starts_with("(The boat is "))
-    .map(line => "{line}")
-}
-
-// Reaching a new target or an island is cheered, so none of these is such a day.
-test "whatever the occasion, only the chart's figures tell a yes from a no" {
-  (earlier, greeting): (List<Int>, Text) = each(
-    ([], "Welcome aboard, Dot!"),
-    ([-7], "Thank you, Dot!"),
-    ([-21], "Welcome back, Dot! It's lovely to see you."),
-    ([-9, -8, -7, -6, -5, -4, -3, -2, -1], "It's Dot's 10th session!"),
-  )
-  var voyage = voyage_of(["Dot", "Ada", "Bert", "Cy", "Eve", "Flo", "Gus"])
-  for number in [-14, -7] { log_met(edit voyage, number, [1]) }
-  for number in earlier { log_met(edit voyage, number, [0]) }
-
-  seen = [true, false].map(is_met => {
-    tab = open_with(voyage)
-    answer(tab, "Dot", is_met)
-    seen_by_the_queue(tab)
-  })
-
-  expect seen[0] == seen[1]
-  expect seen[0].any(line => line.starts_with("{greeting} You moved the boat."))
-}
-
 test "the boat and its wake are drawn where the miles put them" {
-  var voyage = fresh()
+  var voyage = class_of_four()
   log_met(edit voyage, -7, [0, 1, 2])
   tab = open_with(voyage)
   answer(tab, "Ada", true)
@@ -80,44 +35,8 @@ test "the boat and its wake are drawn where the miles put them" {
   expect wake.starts_with("250.0,510.0 ") and wake.ends_with(" 450.0,390.0")
 }
 
-test "a second tap changes the answer or undoes it, and never counts twice" {
-  tab = open_with(fresh())
-  answer(tab, "Ada", true)
-  answer(tab, "Ada", true)
-  expect tab.texts(headline) == ["21 miles to Lantern Rock"]
-  answer(tab, "Ada", false)
-  expect tab.texts(headline) == ["22 miles to Lantern Rock"]
-  tab.click("Ada")
-  expect tab.texts(css(".answers [aria-pressed=true]")) == ["Not this time"]
-  wait_out_bounce()
-  tab.click("Undo this check-in")
-  expect tab.texts(headline) == ["24 miles to Lantern Rock"] and tab.texts(checked_in) == []
-}
-
-test "a wrong name can be left without answering" {
-  tab = open_with(fresh())
-  ask(tab, "Ada")
-  tab.click("Cancel")
-  tab.click("Bert")
-  tab.press("escape")
-  expect tab.texts(checked_in) == [] and tab.count(css("dialog")) == 0
-}
-
-test "a member changes their own target, and is celebrated on first meeting it" {
-  var voyage = fresh()
-  log_met(edit voyage, -7, [1])
-  tab = open_with(voyage)
-  ask(tab, "Ada")
-  tab.click("Change my target")
-  tab.click("Walk two widths")
-  tab.click("Save")
-  expect tab.texts(css("blockquote")) == ["Walk two widths"]
-  tab.click("Yes, I met it")
-  expect tab.texts(css(".news li")) == ["Ada has reached a personal target!"]
-}
-
 test "someone who comes back is welcomed, with dolphins and the usual miles" {
-  var voyage = fresh()
+  var voyage = class_of_four()
   log_met(edit voyage, -21, [0, 1])
   for number in [-14, -7] { log_met(edit voyage, number, [1]) }
   tab = open_with(voyage)
@@ -131,7 +50,7 @@ test "someone who comes back is welcomed, with dolphins and the usual miles" {
 }
 
 test "a page that's left open starts a new session the next day" {
-  tab = open_with(fresh())
+  tab = open_with(class_of_four())
   answer(tab, "Ada", true)
   tab.click("Bert")
   wait(16h)
@@ -142,7 +61,7 @@ test "a page that's left open starts a new session the next day" {
 }
 
 test "a tablet that wakes on another day knows it at once" {
-  tab = open_with(fresh())
+  tab = open_with(class_of_four())
 
   // This puts midnight between two of the page's regular looks at the clock.
   wait(5s)
@@ -152,35 +71,6 @@ test "a tablet that wakes on another day knows it at once" {
   tab.hide()
   tab.show()
   expect tab.is_visible("Tuesday, March 2, 2027")
-}
-
-test "two tabs that take answers at once lose none, and count none twice" {
-  first = open_with(fresh())
-  second = open_tab("/")
-  first.click("Ada")
-  answer(second, "Bert", true)
-  answer(second, "Ada", false)
-  first.click("Yes, I met it")
-  for tab in [first, second] {
-    expect tab.texts(headline) == ["18 miles to Lantern Rock"]
-    expect tab.texts(checked_in) == ["Ada", "Bert"]
-  }
-}
-
-test "the answers take no taps for the first half second" {
-  tab = open_with(fresh())
-  tab.click("Ada")
-  expect tab.attribute(css(".answers"), "inert") is not none
-  wait(600ms)
-  expect tab.attribute(css(".answers"), "inert") is none
-}
-
-test "one person's thanks don't cover the next person's question" {
-  tab = open_with(fresh())
-  answer(tab, "Ada", true)
-  expect tab.is_visible(css(".toast"))
-  tab.click("Bert")
-  expect not tab.is_visible(css(".toast"))
 }
 
 test "a later leg shows its own pace and head start, and the day's milestones" {
@@ -200,22 +90,6 @@ test "a later leg shows its own pace and head start, and the day's milestones" {
   ]
   expect (tab.attribute(css(".head-start"), "points") else "").ends_with(" 294.4,512.3")
   expect tab.texts(css(".news li")) == ["It's Ada's 10th session!"]
-}
-
-test "an answer that has been given is still about the target of the time" {
-  var voyage = fresh()
-  log_met(edit voyage, 0, [1])
-  voyage.revise_member(1, "Ada", "Swim a length", false)
-  tab = open_with(voyage)
-  tab.click("Ada")
-  expect tab.texts(css("blockquote")) == ["Keep moving"]
-}
-
-test "a question closes if another tab restores a voyage without that member" {
-  tab = open_with(fresh())
-  tab.click("Bert")
-  tab.store(:unsent, "class-voyage", json.encode(voyage_of(["Dot"])))
-  expect tab.count(css("dialog")) == 0 and tab.texts(css(".names button")) == ["Dot"]
 }
 
 fn twenty_four(usually_come: Size = 24) -> Voyage {
@@ -239,22 +113,6 @@ test "only the latest thanks shows, and the good news is in sight beside twenty-
   expect not thanks_covers(tab, ".chart, nav a, .names button, .news li")
   expect tab.texts(css(".news li")) == ["Welcome aboard, Member 10, Member 11 and Member 12!"]
   expect tab.bounding_box(css("h1")).y > 0.0 and foot(tab.bounding_box(css(".news li"))) <= 768.0
-}
-
-test "an earlier thanks doesn't come back when the latest goes" {
-  tab = open_with(fresh())
-  for name in ["Ada", "Bert"] { answer(tab, name, true) }
-  expect tab.count(css(".toast")) == 1
-  if each(true, false) { tab.click("OK") } else { wait(6s) }
-  expect tab.count(css(".toast")) == 0
-}
-
-test "a cheer goes at once when its member asks for no fuss" {
-  tab = open_with(fresh())
-  answer(tab, "Ada", true)
-  expect tab.count(css(".toast")) == 1
-  switch_no_fuss(tab, "Ada")
-  expect tab.count(css(".toast")) == 0
 }
 
 test "on any screen, the longest thanks covers neither the chart nor the links" {

@@ -15,6 +15,9 @@ pub fn voyage_of(names: [Str]) -> Voyage {
   voyage
 }
 
+// The first island is 24 miles away.
+pub fn class_of_four() -> Voyage { voyage_of(["Dot", "Ada", "Cy", "Bert"]) }
+
 // These members all come on one day, and meet their targets.
 pub fn log_met(edit voyage: Voyage, number: Int, members: [Size]) {
   for member in members { voyage.check_in(day(number), member, true, day(number)) }

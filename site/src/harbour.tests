@@ -66,18 +66,6 @@ test "how many usually come follows the list until it's chosen, and is never mor
   expect tab.texts(headline) == ["24 miles to Lantern Rock"]
 }
 
-test "a mistake is explained, and what was typed is kept" {
-  tab = open_tab("/")
-  add_to_crew(tab, "Ada", " ")
-  expect tab.texts(role(:alert)) == ["Please give a target. Any size will do."]
-  expect tab.value("Name") == "Ada"
-  add_to_crew(tab, "Ada", "Float")
-  expect tab.count(role(:alert)) == 0
-  add_to_crew(tab, "ada", "Float")
-  expect tab.has_text(role(:alert), "There's already someone called Ada.")
-  expect tab.texts(css(".crew b")) == ["Ada"]
-}
-
 test "the boat doesn't leave without someone who is half entered" {
   tab = open_tab("/")
   add_to_crew(tab, "Ada", "Float")
@@ -86,23 +74,6 @@ test "the boat doesn't leave without someone who is half entered" {
   expect tab.is_visible("Add Bert to the crew first, or clear the name.")
   tab.type("Name", "")
   expect not tab.is_disabled("Set sail")
-}
-
-test "a member can be renamed, taken off the list and put back" {
-  tab = open_tab("/")
-  add_to_crew(tab, "Adda", "Float")
-  tab.click("Change Adda")
-  tab.type("Name on the button", "Nobody")
-  tab.click("Cancel")
-  tab.click("Change Adda")
-  expect tab.value("Name on the button") == "Adda"
-  tab.type("Name on the button", "Ada")
-  tab.click("Save")
-  take_off(tab, "Ada")
-  expect tab.count(css(".crew li")) == 0 and tab.is_disabled("Set sail")
-  tab.click("Off the list")
-  tab.click("Put back Ada")
-  expect tab.texts(css(".crew b")) == ["Ada"]
 }
 
 test "a browser that can't save says so" {

@@ -1,8 +1,6 @@
 import test_tabs { BrowserTab, css, role }
 import ./fixtures { day, log_met, march_class, voyage_of }
-import ./page_steps {
-  answer, answer_on, checked_in, headline, open_day, open_with, read_postcard, reopen, undo,
-}
+import ./page_steps { answer, answer_on, checked_in, headline, open_day, open_with, read_postcard, reopen, undo }
 
 with test_tabs
 

@@ -2,10 +2,7 @@ import json
 import test_tabs { BrowserTab, css, open_tab }
 import time { Date }
 import ./fixtures { day, log_not_met, set_no_fuss, voyage_of }
-import ./page_steps {
-  SeenCard, answer, answer_on, copy_to_other_browser, member_cards, open_day, open_with,
-  read_postcard, rename, reopen, switch_no_fuss, undo,
-}
+import ./page_steps { SeenCard, answer, answer_on, copy_to_other_browser, member_cards, open_day, open_with, read_postcard, rename, reopen, switch_no_fuss, undo }
 import ./postcard { Mention }
 import ./voyage { Voyage }
 
