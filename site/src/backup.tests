@@ -1,7 +1,7 @@
 import clock { FakeClock }
 import json
 import test_tabs { BrowserTab, css, open_tab, role }
-import ./fixtures { at_two_palms_cay, day, log_met, march_class, voyage_of }
+import ./fixtures { at_two_palms_cay, day, log_met, march_class, off_lantern_rock, voyage_of }
 import ./page_steps {
   answer, checked_in, choose_backup, headline, member_cards, open_with, rename, restore,
 }
@@ -181,6 +181,35 @@ test "a saved voyage with a long moment opens, and warns of its backup" {
   tab.store(:unsent, "class-voyage", backup_with_moment("é".repeat(81)))
   expect tab.texts(role(:alert))
     == ["This voyage has {too_long}, so a backup of it can't be restored."]
+}
+
+fn backup_with(second_name: Str, pace: Int, moment: Str) -> Text {
+  json.encode(off_lantern_rock())
+    .replace(`"Bo"`, "\"{second_name}\"")
+    .replace(`"pace":6`, "\"pace\":{pace}")
+    .replace("Managed the steps", moment)
+}
+
+test "a backup with several faults is refused for the first of the crew, the pace and the moment" {
+  (name, pace, reason) = each(
+    ("Ann", 1_000_001, "two members called Ann"),
+    ("Bo", 1_000_001, too_fast),
+    ("Bo", 6, too_long),
+  )
+  tab = open_tab("/")
+  choose_backup(tab, backup_with(name, pace, "a".repeat(81)))
+  expect tab.texts(css(".toast span")) == ["That backup can't be restored, since it has {reason}."]
+  expect tab.count(css("dialog")) == 0
+}
+
+test "a saved voyage with several faults has a warning for each, and only the crew's has advice" {
+  tab = open_tab("/?screen=logbook")
+  tab.store(:unsent, "class-voyage", backup_with("Ann", 1_000_001, "a".repeat(81)))
+  expect tab.texts(role(:alert)) == [
+    "This voyage has two members called Ann, so a backup of it can't be restored. Put that right under Crew, and then download one.",
+    "This voyage has {too_fast}, so a backup of it can't be restored.",
+    "This voyage has {too_long}, so a backup of it can't be restored.",
+  ]
 }
 
 // The version before moments and No fuss wrote this.

@@ -1,11 +1,10 @@
 import json
 import test_tabs { BrowserTab, css, open_tab, role, wait }
-import ./fixtures { class_of_four, day, log_met, log_not_met, voyage_of }
+import ./fixtures { class_of_four, log_met, log_not_met, voyage_of }
 import ./page_steps {
   answer, answer_on, ask, checked_in, copy_to_other_browser, headline, member_cards, open_day,
   open_with, reopen, undo, wait_out_bounce,
 }
-import ./voyage { Voyage }
 
 with test_tabs
 
@@ -34,11 +33,13 @@ test "a wrong name can be left without answering" {
   expect tab.texts(checked_in) == [] and tab.count(css("dialog")) == 0
 }
 
-test "the answers take no taps for the first half second" {
+test "the answers take no taps for the first half second, and don't wait again after a form" {
   tab = open_with(class_of_four())
   tab.click("Ada")
   expect tab.attribute(css(".answers"), "inert") is not none
   wait(600ms)
+  expect tab.attribute(css(".answers"), "inert") is none
+  for button in ["Change my target", "Cancel"] { tab.click(button) }
   expect tab.attribute(css(".answers"), "inert") is none
 }
 
@@ -142,9 +143,7 @@ test "an earlier thanks doesn't come back when the latest goes" {
 // Ann has come every week, and Dot on March 1. It's now March 15, when Dot has changed her target
 // to "Swim a length" and checked in.
 fn after_dots_new_target() -> BrowserTab {
-  var voyage = Voyage()
-  for name in ["Ann", "Dot"] { voyage.add_member(name, "Get into the water") }
-  voyage.set_sail(1, day(0))
+  var voyage = voyage_of(["Ann", "Dot"], target: "Get into the water")
   for number in [0, 7, 14] { log_not_met(edit voyage, number, [0]) }
   log_not_met(edit voyage, 0, [1])
 
@@ -219,6 +218,33 @@ test "for an earlier day, Change my target changes that check-in alone" {
   tab.reload()
   expect_two_widths_once(tab)
   expect_two_widths_once(copy_to_other_browser(tab))
+}
+
+test "a target for an earlier day outlasts a cancelled form, and stays with that check-in alone" {
+  var voyage = voyage_of(["Ann", "Dot"], target: "Get into the water")
+  log_not_met(edit voyage, 0, [0, 1])
+  tab = reopen(open_with(voyage), 14)
+  open_day(tab, "2027-03-08")
+  ask(tab, "Dot")
+  tab.click("Change my target")
+  expect tab.texts(css("dialog form label")) == ["Their own target for a session"]
+  give_target(tab, "Float")
+  tab.click("Change my target")
+  tab.type("Their own target for a session", "Dive")
+  tab.click("Cancel")
+  expect tab.texts(question) == ["Float"]
+
+  tab.click("Not this time")
+  ask(tab, "Dot")
+  expect tab.texts(question) == ["Float"]
+  expect tab.texts(css(".check-in .row button"))
+    == ["My proud moment", "Undo this check-in", "Cancel"]
+  tab.click("Cancel")
+  ask(tab, "Ann")
+  expect tab.texts(question) == ["Get into the water"]
+  for button in ["Cancel", "Done", "Today"] { tab.click(button) }
+  ask(tab, "Dot")
+  expect tab.texts(question) == ["Get into the water"]
 }
 
 test "a target for an earlier day is forgotten if the question is cancelled" {

@@ -1,5 +1,6 @@
 // The days and voyages that tests start from. What they do on the page is in page_steps.tests.
 import time { Date }
+import ./pace { Headcount, SessionsAWeek }
 import ./voyage { Voyage }
 
 // The tests count their days from Monday, March 1, 2027, which is the date in a page test.
@@ -7,11 +8,16 @@ pub fn day(number: Int) -> Date {
   Date { year: 2027, month: 3, day: 1 }.plus_days(number) else panic("the day is out of range")
 }
 
-// A voyage that set sail on day 0 and meets once a week, so its first leg is 6 miles a member.
-pub fn voyage_of(names: [Str]) -> Voyage {
+// A voyage that set sail on day 0. By default, its first leg is 6 miles for each member.
+pub fn voyage_of(
+  names: [Str],
+  target: Str = "Keep moving",
+  sessions_a_week: SessionsAWeek = 1,
+  usually_come: Headcount? = none,
+) -> Voyage {
   var voyage = Voyage()
-  for name in names { voyage.add_member(name, "Keep moving") }
-  voyage.set_sail(1, day(0))
+  for name in names { voyage.add_member(name, target) }
+  voyage.set_sail(sessions_a_week, day(0), usually_come: usually_come)
   voyage
 }
 
@@ -45,9 +51,7 @@ pub fn set_no_fuss(edit voyage: Voyage, id: Size, wants_no_fuss: Bool) {
 // Ann, Bo and Dot come on March 1, 8 and 15, and Eve never does. Dot meets two targets, and
 // writes a proud moment. They've reached Lantern Rock, and haven't gone ashore yet.
 pub fn off_lantern_rock() -> Voyage {
-  var voyage = Voyage()
-  for name in ["Ann", "Bo", "Dot", "Eve"] { voyage.add_member(name, "Get into the water") }
-  voyage.set_sail(1, day(0), usually_come: 3)
+  var voyage = voyage_of(["Ann", "Bo", "Dot", "Eve"], target: "Get into the water", usually_come: 3)
   for number in [0, 7, 14] { log_not_met(edit voyage, number, [0, 1]) }
   log_not_met(edit voyage, 0, [2])
   log_met(edit voyage, 7, [2])

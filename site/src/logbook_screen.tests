@@ -1,6 +1,8 @@
 import test_tabs { BrowserTab, css, role }
-import ./fixtures { day, log_met, march_class, voyage_of }
-import ./page_steps { answer, answer_on, checked_in, headline, open_day, open_with, read_postcard, reopen, undo }
+import ./fixtures { day, log_met, log_not_met, march_class, voyage_of }
+import ./page_steps {
+  answer, answer_on, checked_in, headline, open_day, open_with, read_postcard, reopen, undo,
+}
 
 with test_tabs
 
@@ -130,4 +132,40 @@ test "a forgotten session after the postmark is on the next leg, however late th
   answer_on(tab, "2027-03-31", "Dot", false)
   expect cells(tab)[..2] == ["Wed, Mar 31, 2027", "Teapot Island"]
   expect gist(tab, "Lantern Rock") == printed
+}
+
+fn undo_session(tab: BrowserTab, date: Str) {
+  open_day(tab, date)
+  for name in ["Ann", "Bo"] { undo(tab, name) }
+  tab.click("Done")
+}
+
+test "a postmark goes back as its sessions are undone, and with none it's the day of the landfall" {
+  var voyage = voyage_of(["Ann", "Bo"], target: "Get into the water")
+  for number in [0, 7] { log_met(edit voyage, number, [0, 1]) }
+  expect voyage.go_ashore(day(10))
+  for number in [14, 21] { log_met(edit voyage, number, [0, 1]) }
+  tab = reopen(open_with(voyage), 21)
+  story = "Together we sailed 12 miles from Handrail Harbour"
+  expect gist(tab, "Lantern Rock") == ["Mar 8, 2027", story, "Aboard: Ann and Bo"]
+  undo_session(tab, "2027-03-08")
+  expect gist(tab, "Lantern Rock") == ["Mar 1, 2027", story, "Aboard: Ann and Bo"]
+  undo_session(tab, "2027-03-01")
+  expect gist(tab, "Lantern Rock") == ["Mar 11, 2027", story]
+  expect progress(tab) == ["18 miles to Teapot Island"]
+}
+
+test "forgotten check-ins can take the boat past the next island, with no Go ashore" {
+  var voyage =
+    voyage_of(["Ann", "Bo", "Cy", "Dot", "Eve"], target: "Get into the water", usually_come: 1)
+  for number in [0, 7, 14] { log_not_met(edit voyage, number, [0]) }
+  tab = reopen(open_with(voyage), 14)
+  for target in ["Go ashore", "Sail on"] { tab.click(target) }
+  for name in ["Bo", "Cy", "Dot", "Eve"] { answer_on(tab, "2027-03-08", name, false) }
+  tab.click("Today")
+  expect tab.texts(css(".progress h2, .progress p")) == [
+    "0 miles to Teapot Island",
+    "Nearly there! We've sailed 8 of 6 miles, with 8 carried over from the last leg.",
+  ]
+  expect not tab.is_visible("Go ashore")
 }

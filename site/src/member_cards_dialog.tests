@@ -1,7 +1,12 @@
 import json
 import test_tabs { BrowserTab, css, role }
-import ./fixtures { at_teapot_island, at_two_palms_cay, day, log_not_met, off_lantern_rock, voyage_of }
-import ./page_steps { SeenCard, answer, answer_on, choose_card, copy_to_other_browser, foot, member_cards, open_day, open_member_cards, open_with, reopen, switch_no_fuss, undo, write_moment }
+import ./fixtures {
+  at_teapot_island, at_two_palms_cay, day, log_not_met, off_lantern_rock, voyage_of,
+}
+import ./page_steps {
+  SeenCard, answer, answer_on, choose_card, copy_to_other_browser, foot, member_cards, open_day,
+  open_member_cards, open_with, reopen, switch_no_fuss, undo, write_moment,
+}
 
 with test_tabs
 

@@ -2,7 +2,10 @@ import json
 import test_tabs { BrowserTab, css, open_tab }
 import time { Date }
 import ./fixtures { day, log_not_met, set_no_fuss, voyage_of }
-import ./page_steps { SeenCard, answer, answer_on, copy_to_other_browser, member_cards, open_day, open_with, read_postcard, rename, reopen, switch_no_fuss, undo }
+import ./page_steps {
+  SeenCard, answer, answer_on, copy_to_other_browser, member_cards, open_day, open_with,
+  read_postcard, rename, reopen, switch_no_fuss, undo,
+}
 import ./postcard { Mention }
 import ./voyage { Voyage }
 
@@ -277,18 +280,10 @@ test "each member's card has their own lines, and not a word more" (
   expect member_cards(tab, island) == wanted
 }
 
-// They meet three times a week, and four usually come, so Lantern Rock is at 72 miles.
-fn five_set_sail() -> Voyage {
-  var voyage = Voyage()
-  for name in ["Ann", "Bo", "Cy", "Dot", "Eve"] { voyage.add_member(name, "Keep moving") }
-  voyage.set_sail(3, day(0), usually_come: 4)
-  voyage
-}
-
 // The class meets on Mondays, Wednesdays and Fridays, and each member comes to this many of the
-// latest sessions.
+// latest sessions. Four usually come, so Lantern Rock is at 72 miles.
 fn after_sessions(attended: [Int]) -> Voyage {
-  var voyage = five_set_sail()
+  var voyage = voyage_of(["Ann", "Bo", "Cy", "Dot", "Eve"], sessions_a_week: 3, usually_come: 4)
   held = attended.max() else panic("nobody is in the class")
   for at in 0..held {
     present = voyage.crew.ids().filter(id => at >= held - attended[id])
@@ -399,4 +394,18 @@ test "the notice leaves out someone for as long as they ask for no fuss" {
   expect cheers_and_notice(tab) == [cheers]
   switch_no_fuss(tab, "Bo")
   expect cheers_and_notice(tab) == [cheers, "On the horizon: Bo is nearing their 10th session."]
+}
+
+test "Aboard, the horizon, the buttons and the cards have one order, whoever taps first" {
+  var voyage = voyage_of(["Zoë", "Zoe", "ann"], target: "Get into the water", sessions_a_week: 3)
+  for number in [0, 2, 4, 7, 9, 11, 14, 16, 18] { log_not_met(edit voyage, number, [2, 1, 0]) }
+  tab = reopen(open_with(voyage), 18)
+  expect tab.texts(css(".names button")) == ["ann", "Zoë", "Zoe"]
+  tab.click("Go ashore")
+  expect tab.texts(css(".aboard, .horizon")) == [
+    "Aboard: ann, Zoë and Zoe.",
+    "On the horizon: ann, Zoë and Zoe are nearing their 10th session.",
+  ]
+  tab.click("Members' cards")
+  expect tab.texts(css(".addressees button")) == ["ann", "Zoë", "Zoe"]
 }

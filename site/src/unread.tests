@@ -1,7 +1,7 @@
 import json
 import test_tabs { BrowserTab, css, open_tab, role, wait }
 import ./fixtures { day, march_class, voyage_of }
-import ./page_steps { add_to_crew, open_with, restore }
+import ./page_steps { add_to_crew, answer, checked_in, open_with, restore }
 
 with test_tabs
 
@@ -251,4 +251,19 @@ test "a discard doesn't undo another tab's save that this tab slept through" {
   tab.store(:unsent, "class-voyage", newer, is_heard: false)
   tab.click("Discard it")
   expect tab.stored(:unsent, "class-voyage") == newer and not is_held(tab, cut_short())
+}
+
+test "a discard during the sample leaves the sample open, and saves none of it" {
+  tab = open_tab("/")
+  tab.store(:unsent, "class-voyage", "Dear diary")
+  tab.reload()
+  tab.click("Try a sample class")
+  answer(tab, "Dot", false)
+  expect tab.has_text(css("body"), "couldn't be read")
+  for button in [discard_button, "Discard it"] { tab.click(button) }
+  expect not tab.has_text(css("body"), "couldn't be read")
+  expect tab.is_visible("Start your own class") and tab.texts(checked_in) == ["Dot"]
+  tab.reload()
+  expect tab.is_visible("Who's sailing?") and tab.count(css(".crew li")) == 0
+  expect not tab.is_visible(unread_button)
 }

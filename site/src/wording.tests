@@ -1,15 +1,11 @@
 import json
 import test_tabs { BrowserTab, css, open_blank_tab, role }
-import ./fixtures { day, log_met, voyage_of }
+import ./fixtures { log_met, voyage_of }
 import ./page_steps { add_to_crew, answer, choose_backup, member_cards, open_with, take_off }
-import ./voyage { Voyage }
 
 test "a sentence that ends in an initial has one full stop" with test_tabs {
   names = ["Ann", "Margaret", "Margaret T."]
-  var voyage = Voyage()
-  for name in names { voyage.add_member(name, "Get into the water") }
-  voyage.set_sail(1, day(0), usually_come: 1)
-  tab = open_with(voyage)
+  tab = open_with(voyage_of(names.map(name => name[..]), usually_come: 1))
   for name in names { answer(tab, name, false) }
   tab.click("Go ashore")
   expect tab.texts(css(".aboard")) == ["Aboard: Ann, Margaret and Margaret T."]
