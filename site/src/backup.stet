@@ -5,6 +5,7 @@ import json
 import uploads
 import widgets/dialog
 import widgets/toasts
+import ./calendar
 import ./club
 import ./crew { Problem }
 import ./logbook { max_moment_length }
@@ -13,7 +14,7 @@ import ./voyage { Voyage }
 import ./wording
 
 fn download() {
-  Files.download(File([json.encode(club.voyage)], "class-voyage-{club.today}.json"))
+  Files.download(File([json.encode(club.voyage)], "class-voyage-{calendar.today}.json"))
 }
 
 fn describe(voyage: Voyage) -> Text {

@@ -3,6 +3,7 @@ import time { Date }
 import widgets/dialog
 import widgets/toasts
 import ./atlas
+import ./calendar
 import ./club
 import ./crew { Target }
 import ./crew_forms { DayTargetDialog, MemberDialog }
@@ -22,7 +23,7 @@ pub view CheckInDialog(day: Date, id: MemberId, on.close) {
   var chosen: Target? = none
   live member = club.voyage.crew.members[id]
   live earlier = club.voyage.logbook.check_in_of(day, id)
-  live target = club.voyage.target_for(day, id, club.today, @chosen)
+  live target = club.voyage.target_for(day, id, calendar.today, @chosen)
 
   // A finger that bounces on a name mustn't answer the question that opens under it.
   task settle {
@@ -57,7 +58,7 @@ pub view CheckInDialog(day: Date, id: MemberId, on.close) {
     on.close()
   }
 
-  if @is_changing_target and day < club.today {
+  if @is_changing_target and day < calendar.today {
     <DayTargetDialog
       name={@member.name}
       day={day}

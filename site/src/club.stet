@@ -1,7 +1,7 @@
 // The class's voyage, which is saved in this browser. The views change it only through this file.
-import locale
 import storage
 import time { Date }
+import ./calendar
 import ./crew { Target }
 import ./logbook { MemberId }
 import ./pace { Headcount, SessionsAWeek }
@@ -105,28 +105,6 @@ fn close_gaps() {
 // The leg whose landfall is being celebrated.
 pub var landfall: Size? = none
 
-pub var today = local_today()
-
-fn local_today() -> Date {
-  locale.local_date(Clock.now()) else panic("the clock is out of range")
-}
-
-// A tablet by the pool may stay open on this page for weeks.
-task follow_the_calendar {
-  loop {
-    await sleep(10s)
-    @today = local_today()
-  }
-}
-
-// A sleeping tablet's timers stop, and its first tap mustn't go to the day when it fell asleep.
-task notice_waking {
-  loop {
-    await Window.wait_for(["visibilitychange", "focus", "pointerdown"])
-    @today = local_today()
-  }
-}
-
 fn change<R: Owned, E>(make_change: pure fn(edit Voyage) -> R fails E) -> R fails E {
   if edit @trial is some(voyage) { return make_change(edit voyage) }
   was_saved = not @has_save_failed
@@ -146,7 +124,7 @@ pub fn replace_voyage(voyage: Voyage) {
   @landfall = none
 }
 
-pub fn open_sample() { @trial = sample.voyage_until(@today) }
+pub fn open_sample() { @trial = sample.voyage_until(calendar.today) }
 
 pub fn close_sample() { @trial = none }
 
@@ -161,12 +139,12 @@ pub fn revise_member(id: MemberId, name: Str, target: Str, wants_no_fuss: Bool) 
 pub fn set_listed(id: MemberId, is_listed: Bool) { change(it => it.set_listed(id, is_listed)) }
 
 pub fn set_sail(sessions_a_week: SessionsAWeek, usually_come: Headcount?) {
-  day = @today
+  day = calendar.today
   change(it => it.set_sail(sessions_a_week, day, usually_come))
 }
 
 pub fn check_in(day: Date, member: MemberId, is_met: Bool, chosen: Target?) {
-  entered_on = @today
+  entered_on = calendar.today
   if change(it => it.answer(day, member, is_met, entered_on, chosen: chosen)) {
     @landfall = @voyage.leg() - 1
   }
@@ -179,7 +157,7 @@ pub fn set_moment(day: Date, member: MemberId, typed: Str) {
 }
 
 pub fn go_ashore() {
-  day = @today
+  day = calendar.today
   if change(it => it.go_ashore(day)) { @landfall = @voyage.leg() - 1 }
 }
 

@@ -3,6 +3,7 @@ import icons { Icon }
 import locale
 import time { Date }
 import ./atlas
+import ./calendar
 import ./check_in { CheckInDialog }
 import ./club
 import ./leg_chart { LegChart }
@@ -12,7 +13,7 @@ import ./shapes { share_of }
 import ./wording
 
 pub view Deck() {
-  live day = club.today
+  live day = calendar.today
   live present = postcard.mentions_on(club.voyage, @day)
 
   <main class="spread deck">
@@ -46,7 +47,7 @@ view Progress(present: List<Mention>) {
       <div>
         <h2>"{wording.miles(@to_go)} to {atlas.island(@leg).name}"</h2>
         <p>
-          "{wording.time_to_go(club.voyage.weeks_to_go(club.today))} "
+          "{wording.time_to_go(club.voyage.weeks_to_go(calendar.today))} "
           "We've sailed {@sailed} of {wording.miles(@length)}"
           if @head_start > 0 {
             ", with " <mark>"{@head_start} carried over"</mark> " from the last leg"

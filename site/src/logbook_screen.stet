@@ -6,6 +6,7 @@ import extra/data_table
 import widgets/dialog
 import ./atlas
 import ./backup { Safekeeping }
+import ./calendar
 import ./club
 import ./deck { Names }
 import ./voyage { Voyage }
@@ -88,7 +89,7 @@ view MissedSessionForm(on.open: Date) {
   var problem: Text? = none
 
   fn open() {
-    @problem = problem_with(@day, club.today)
+    @problem = problem_with(@day, calendar.today)
     if @problem is none and @day is some(chosen) { on.open(chosen) }
   }
 
