@@ -13,15 +13,17 @@ import ./harbour { Harbour }
 import ./landfall { LandfallDialog }
 import ./logbook_screen { LogbookScreen }
 import ./ocean_chart { OceanScreen }
+import ./saving
+import ./unread
 
 // The screen is in the query and not the path, so the page works from any folder of any host.
 const config = site.Config { base: "./" }
 
 // The saved voyage is only replaced after a yes, and an unread one is only discarded after one.
-// Nothing writes to either behind club.stet's back.
+// Nothing else writes to either, apart from the club's own changes.
 claim before club.replace_voyage(_) { dialog.confirm returned true }
-claim before club.discard_unread(_) { dialog.confirm returned true }
-claim never uses Storage.set except [club.change, club.replace_voyage, club.discard_unread]
+claim before unread.discard(_) { dialog.confirm returned true }
+claim never uses Storage.set except [club.change, club.replace_voyage, unread.discard]
 
 table Screen | label: Str  | icon: icons.Drawing {
   today      | "Today"     | icons.sailboat
@@ -39,7 +41,7 @@ view Page() {
     if club.is_sample { <SampleNotice/> }
     if club.voyage.has_sailed() { <AtSea/> } else { <Harbour/> }
     <dialog.ConfirmDialog/>
-    <toasts.ToastList class.over-notice={club.has_save_failed}/>
+    <toasts.ToastList class.over-notice={saving.has_failed}/>
   </div>
 }
 
@@ -87,22 +89,22 @@ const overtaken_advice = "Another tab has changed the voyage, so this tab's own 
 view StorageWarning() {
   // The top of the page may be out of sight, or behind a dialog, while people go on tapping.
   task warn_in_sight {
-    run while club.is_overtaken
+    run while saving.is_overtaken
 
     _ = await toasts.show_with_button(overtaken_advice, "OK", kind: :warning, duration: 0s)
   }
 
-  if club.is_overtaken {
+  if saving.is_overtaken {
     <p class="alert danger" role="alert">{overtaken_advice}</p>
-  } else if club.has_save_failed {
+  } else if saving.has_failed {
     <p class="alert danger" role="alert">
       "This browser couldn't save the last change. Download a backup from the Logbook."
-      if not club.unread_texts.is_empty() {
+      if not unread.texts.is_empty() {
         " Discarding the unread voyage may help, since it takes up room."
       }
     </p>
   }
-  if club.is_unreadable {
+  if saving.is_unreadable {
     <div class="alert danger row" role="alert">
       <p>"The voyage that was saved here couldn't be read. If you have a backup, restore it."</p>
       <UnreadButtons/>

@@ -10,6 +10,7 @@ import ./club
 import ./crew { Problem }
 import ./logbook { max_moment_length }
 import ./pace { max_pace }
+import ./unread
 import ./voyage { Voyage }
 import ./wording
 
@@ -116,14 +117,14 @@ action ask_to_discard(text: Text) {
     accept: "Discard it",
     is_destructive: true,
   ) {
-    club.discard_unread(text)
+    unread.discard(text)
   }
 }
 
 // The files end in .json, so that one that has been repaired can be restored.
 pub view UnreadButtons() {
-  for at, text in reverse club.unread_texts key at {
-    is_latest = at == club.unread_texts.size - 1
+  for at, text in reverse unread.texts key at {
+    is_latest = at == unread.texts.size - 1
     which: Text = if is_latest { "the unread voyage" } else { "earlier voyage {at + 1}" }
     <div class="row unread">
       <button on.click={Files.download(File([text], "class-voyage-unread-{at + 1}.json"))}>
@@ -135,7 +136,7 @@ pub view UnreadButtons() {
 }
 
 pub view UnreadReminder() {
-  if not club.unread_texts.is_empty() {
+  if not unread.texts.is_empty() {
     <p>
       "This browser still has a voyage that couldn't be read. Someone may be able to repair it."
     </p>

@@ -7,6 +7,7 @@ import ./crew_forms { CrewList, NewMemberForm }
 import ./leg_chart { LegChart }
 import ./logbook { miles_for_coming, miles_for_meeting_target }
 import ./pace { Headcount, SessionsAWeek }
+import ./saving
 
 // The address may be for another screen, as it is after Start again.
 fn show_today() { router.replace("?screen=today") }
@@ -37,7 +38,7 @@ pub view Harbour() {
         <div class="end"><RestoreButton/></div>
       </div>
       // Until a change is saved, the notice at the top of the page makes this offer.
-      if not club.is_unreadable { <UnreadReminder/> }
+      if not saving.is_unreadable { <UnreadReminder/> }
       <ol class="how">
         <li>
           <b>"Tap your name"</b>
