@@ -5,7 +5,6 @@ import site
 import widgets/dialog
 import widgets/toasts
 import ./album { Album }
-import ./backup { UnreadButtons }
 import ./club
 import ./crew_screen { CrewScreen }
 import ./deck { Deck }
@@ -15,6 +14,7 @@ import ./logbook_screen { LogbookScreen }
 import ./ocean_chart { OceanScreen }
 import ./saving
 import ./unread
+import ./unread_notices { DiscardHint, UnreadWarning }
 
 // The screen is in the query and not the path, so the page works from any folder of any host.
 const config = site.Config { base: "./" }
@@ -37,7 +37,8 @@ live screen = Screen.from_name(router.query("screen") else "") else :today
 
 view Page() {
   <div class="light">
-    <StorageWarning/>
+    <SaveWarning/>
+    <UnreadWarning/>
     if club.is_sample { <SampleNotice/> }
     if club.voyage.has_sailed() { <AtSea/> } else { <Harbour/> }
     <dialog.ConfirmDialog/>
@@ -86,7 +87,7 @@ view SampleNotice() {
 
 const overtaken_advice = "Another tab has changed the voyage, so this tab's own changes can't be saved. Reload the page, and enter them again."
 
-view StorageWarning() {
+view SaveWarning() {
   // The top of the page may be out of sight, or behind a dialog, while people go on tapping.
   task warn_in_sight {
     run while saving.is_overtaken
@@ -99,15 +100,7 @@ view StorageWarning() {
   } else if saving.has_failed {
     <p class="alert danger" role="alert">
       "This browser couldn't save the last change. Download a backup from the Logbook."
-      if not unread.texts.is_empty() {
-        " Discarding the unread voyage may help, since it takes up room."
-      }
+      <DiscardHint/>
     </p>
-  }
-  if saving.is_unreadable {
-    <div class="alert danger row" role="alert">
-      <p>"The voyage that was saved here couldn't be read. If you have a backup, restore it."</p>
-      <UnreadButtons/>
-    </div>
   }
 }

@@ -10,7 +10,7 @@ import ./club
 import ./crew { Problem }
 import ./logbook { max_moment_length }
 import ./pace { max_pace }
-import ./unread
+import ./unread_notices { UnreadReminder }
 import ./voyage { Voyage }
 import ./wording
 
@@ -105,43 +105,6 @@ pub view RestoreButton() {
     <Icon name={icons.upload}/>
     "Restore a backup"
   </uploads.FileButton>
-}
-
-action ask_to_discard(text: Text) {
-  skip if running
-
-  detail = "Download it first, since it will be erased from this browser for good."
-  if await dialog.confirm(
-    "Discard this unread voyage?",
-    detail: detail,
-    accept: "Discard it",
-    is_destructive: true,
-  ) {
-    unread.discard(text)
-  }
-}
-
-// The files end in .json, so that one that has been repaired can be restored.
-pub view UnreadButtons() {
-  for at, text in reverse unread.texts key at {
-    is_latest = at == unread.texts.size - 1
-    which: Text = if is_latest { "the unread voyage" } else { "earlier voyage {at + 1}" }
-    <div class="row unread">
-      <button on.click={Files.download(File([text], "class-voyage-unread-{at + 1}.json"))}>
-        <Icon name={icons.download}/>"Download {which}"
-      </button>
-      <button on.click={ask_to_discard(text)}><Icon name={icons.trash_2}/>"Discard {which}"</button>
-    </div>
-  }
-}
-
-pub view UnreadReminder() {
-  if not unread.texts.is_empty() {
-    <p>
-      "This browser still has a voyage that couldn't be read. Someone may be able to repair it."
-    </p>
-    <UnreadButtons/>
-  }
 }
 
 pub view Safekeeping() {

@@ -1,13 +1,14 @@
 // The first screen, where a class gathers its crew and sets sail.
 import icons { Icon }
 import router
-import ./backup { RestoreButton, UnreadReminder }
+import ./backup { RestoreButton }
 import ./club
 import ./crew_forms { CrewList, NewMemberForm }
 import ./leg_chart { LegChart }
 import ./logbook { miles_for_coming, miles_for_meeting_target }
 import ./pace { Headcount, SessionsAWeek }
 import ./saving
+import ./unread_notices { UnreadReminder }
 
 // The address may be for another screen, as it is after Start again.
 fn show_today() { router.replace("?screen=today") }
