@@ -22,14 +22,31 @@ fn describe(voyage: Voyage) -> Text {
   "a crew of {voyage.crew.listed().size} and {wording.miles(voyage.logbook.miles())}"
 }
 
-type Restorable = Voyage
-  where it.crew.problem() is none and not it.has_absurd_pace() and not it.logbook.has_long_moment()
+// `what` follows the words "it has", and `advice` is a sentence on how to mend it.
+data Obstacle { key what: Text, advice: Text? = none }
 
-// A backup that has been read, and is waiting for a yes or a no.
-var offered: Restorable? = none
+// All that stops a backup of this voyage from being restored. A refusal gives only the first.
+fn obstacles(voyage: Voyage) -> List<Obstacle> {
+  // The prover needs this said, to show that a Restorable meets the requirement on its crew.
+  claim if result.is_empty() { voyage.crew.is_sound() }
 
-const absurd_pace = "an island whose pace is over {max_pace.with_commas()} miles a week"
-const long_moment = "a proud moment of more than {max_moment_length} letters"
+  var found = List<Obstacle>()
+  if voyage.crew.problem() is some(problem) {
+    advice = "Put that right under Crew, and then download one."
+    found.push(Obstacle { what: explain(problem), advice })
+  }
+
+  if voyage.has_absurd_pace() {
+    what = "an island whose pace is over {max_pace.with_commas()} miles a week"
+    found.push(Obstacle { what })
+  }
+
+  if voyage.logbook.has_long_moment() {
+    found.push(Obstacle { what: "a proud moment of more than {max_moment_length} letters" })
+  }
+
+  found
+}
 
 fn explain(problem: Problem) -> Text {
   match problem {
@@ -41,6 +58,12 @@ fn explain(problem: Problem) -> Text {
   }
 }
 
+// club.replace_voyage has requirements of its own, and this is proved to meet them.
+type Restorable = Voyage where obstacles(it).is_empty()
+
+// A backup that has been read, and is waiting for a yes or a no.
+var offered: Restorable? = none
+
 action read_backup(file: File) {
   queue if running
 
@@ -51,13 +74,9 @@ action read_backup(file: File) {
     return
   }
 
-  if backup.crew.problem() is some(problem) {
-    reason = wording.full_stop(explain(problem))
+  if obstacles(backup).first() is some(obstacle) {
+    reason = wording.full_stop(obstacle.what)
     toasts.show("That backup can't be restored, since it has {reason}", kind: :error)
-  } else if backup.has_absurd_pace() {
-    toasts.show("That backup can't be restored, since it has {absurd_pace}.", kind: :error)
-  } else if backup.logbook.has_long_moment() {
-    toasts.show("That backup can't be restored, since it has {long_moment}.", kind: :error)
   } else {
     @offered = backup
   }
@@ -111,20 +130,10 @@ pub view Safekeeping() {
   <section class="card stack">
     <h2>"Safekeeping"</h2>
     <p>"The voyage is kept in this browser and nowhere else, so download a backup now and then."</p>
-    if club.voyage.crew.problem() is some(problem) {
+    for obstacle in obstacles(club.voyage) {
       <p class="alert warning" role="alert">
-        "This voyage has {explain(problem)}, so a backup of it can't be restored. "
-        "Put that right under Crew, and then download one."
-      </p>
-    }
-    if club.voyage.has_absurd_pace() {
-      <p class="alert warning" role="alert">
-        "This voyage has {absurd_pace}, so a backup of it can't be restored."
-      </p>
-    }
-    if club.voyage.logbook.has_long_moment() {
-      <p class="alert warning" role="alert">
-        "This voyage has {long_moment}, so a backup of it can't be restored."
+        "This voyage has {obstacle.what}, so a backup of it can't be restored."
+        if obstacle.advice is some(advice) { " {advice}" }
       </p>
     }
     <div class="row">
