@@ -24,7 +24,7 @@ pub view Album() {
           on.click={@opened = leg}
         >
           <Picture leg={leg}/>
-          <time>{locale.date(club.voyage.landfall_day(leg), :long)}</time>
+          <time>{locale.date(club.voyage.postmark(leg), :long)}</time>
         </button>
       }
     </div>

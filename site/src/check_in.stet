@@ -40,7 +40,7 @@ pub view CheckInDialog(day: Date, id: MemberId, on.close) {
 
   fn answer(is_met: Bool) {
     is_first_answer = @earlier is none
-    club.check_in(day, id, is_met, @chosen) catch :behind_landfall {
+    club.land_if_due_and_check_in(day, id, is_met, @chosen) catch :behind_landfall {
       @is_refused = true
       return
     }

@@ -52,9 +52,9 @@ pub fn set_sail(sessions_a_week: SessionsAWeek, usually_come: Headcount?) {
   change(it => it.set_sail(sessions_a_week, day, usually_come))
 }
 
-pub fn check_in(day: Date, member: MemberId, is_met: Bool, chosen: Target?) {
+pub fn land_if_due_and_check_in(day: Date, member: MemberId, is_met: Bool, chosen: Target?) {
   entered_on = calendar.today
-  if change(it => it.answer(day, member, is_met, entered_on, chosen: chosen)) {
+  if change(it => it.land_if_due_and_check_in(day, member, is_met, entered_on, chosen: chosen)) {
     @landfall = @voyage.leg() - 1
   }
 }

@@ -19,13 +19,13 @@ pub data Member is Json {
 
 pub type Problem = no_name | long_name | no_target | long_target | name_taken(Member)
 
-pub type Target = Text where not tidy(it).is_empty() and it.char_count() <= 80
+pub type Target = Text where not squeezed(it).is_empty() and it.char_count() <= 80
 
 // A target that's for one check-in has the same limits as a member's.
 pub fn checked_target(typed: Str) -> Target {
-  spec tidied = plain_spaces(typed)
-  claim succeeds == (not tidy(tidied).is_empty() and tidied.char_count() <= 80)
-  claim if succeeds { result == tidied }
+  spec plain = plain_spaces(typed)
+  claim succeeds == (not squeezed(plain).is_empty() and plain.char_count() <= 80)
+  claim if succeeds { result == plain }
 
   target = plain_spaces(typed)
   if problem_with_target(target) is some(problem) { fail problem }
@@ -33,7 +33,7 @@ pub fn checked_target(typed: Str) -> Target {
 }
 
 fn problem_with_target(target: Str) -> Problem? {
-  if tidy(target).is_empty() { return :no_target }
+  if squeezed(target).is_empty() { return :no_target }
   if target.char_count() > max_target_length { return :long_target }
   none
 }
@@ -56,9 +56,9 @@ pub spec fn Crew.is_sound(self) -> Bool {
 
 // `except` is the place that the member would take.
 pub spec fn Crew.has_room_for(self, member: Member, except: MemberId?) -> Bool {
-  not tidy(member.name).is_empty()
+  not squeezed(member.name).is_empty()
     and member.name.char_count() <= 30
-    and not tidy(member.target).is_empty()
+    and not squeezed(member.target).is_empty()
     and member.target.char_count() <= 80
     and every id, other in @members {
       id == except or name_key(other.name) != name_key(member.name)
@@ -117,7 +117,7 @@ fn Crew.checked(self, typed_name: Str, typed_target: Str, except: MemberId? = no
 fn Crew.problem_with(self, member: Member, except: MemberId?) -> Problem? {
   claim (result is none) == @has_room_for(member, except)
 
-  if tidy(member.name).is_empty() { return :no_name }
+  if squeezed(member.name).is_empty() { return :no_name }
   if member.name.char_count() > max_name_length { return :long_name }
   key = name_key(member.name)
   for id, other in @members {
@@ -139,10 +139,11 @@ pub fn Crew.problem(self) -> Problem? {
 }
 
 // Names that differ only in case or in spaces are one name.
-fn name_key(name: Str) -> Text { unicode.name_key(tidy(name)) }
+fn name_key(name: Str) -> Text { unicode.name_key(squeezed(name)) }
 
-// The crew's rules use this. If it knew more kinds of space, they'd refuse backups that were good.
-fn tidy(saved: Str) -> Text { unicode.trim(saved).words().list().join(" ") }
+// The crew's rules use this on text that's already saved. If it knew as many kinds of space as
+// `plain_spaces` does, they'd refuse backups that were good.
+fn squeezed(saved: Str) -> Text { unicode.trim(saved).words().list().join(" ") }
 
 // How a form's text is kept. What's pasted may have any kind of space, even one with no width.
 pub fn plain_spaces(typed: Str) -> Text { unicode.words(typed.replace("\u{200b}", " ")).join(" ") }

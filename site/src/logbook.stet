@@ -27,8 +27,8 @@ pub proof fn targets_are_equal(modest: CheckIn, ambitious: CheckIn) {
   claim modest.miles() > 0
 }
 
-// A session belongs to the leg on which it began, so everyone who was there shares one postcard.
-// Legs are numbered from 0.
+// A session is given its leg at its first check-in, and keeps it, so everyone who was there shares
+// one postcard. For a late one, that's a leg that has ended. Legs are numbered from 0.
 pub data Session is Json { leg: Size, check_ins: Map<MemberId, CheckIn> = Map() }
 
 // The claims use `total`, since a spec function's sum can't overflow.

@@ -20,7 +20,7 @@ test "a second answer on the same day replaces the first" {
   expect logbook.miles() == 2
 }
 
-test "a session stays on the leg where it began" {
+test "a session keeps the leg that its first check-in gave it" {
   var logbook = Logbook()
   logbook.record(day(0), 0, met, 0)
   logbook.record(day(0), 1, met, 1)

@@ -94,7 +94,7 @@ spec fn is_true_of(voyage: Voyage, leg: Size, card: MemberCard) -> Bool {
 pub fn of_leg(voyage: Voyage, leg: Size) -> List<MemberCard> {
   require leg < voyage.leg()
   claim every member: MemberId {
-    result.any(it => it.member == member) == has_card(voyage, leg, member, voyage.landfall_day(leg))
+    result.any(it => it.member == member) == has_card(voyage, leg, member, voyage.postmark(leg))
   }
 
   claim every card in result { is_true_of(voyage, leg, card) }
@@ -109,7 +109,7 @@ pub fn of_leg(voyage: Voyage, leg: Size) -> List<MemberCard> {
     }
   }
 
-  postmark = voyage.landfall_day(leg)
+  postmark = voyage.postmark(leg)
   days = voyage.days_on(leg)
   var cards = List<MemberCard>()
   for id, member in voyage.crew.members {

@@ -229,7 +229,7 @@ pub spec fn is_nearing(logbook: Logbook, member: MemberId, day: Date, milestone:
     and 1 <= milestone - sessions_by(logbook, member, day) <= 3
 }
 
-// The notice and the cheers count alike. So the cake is never for a session that's been cheered.
+// The notice and the cheers count alike. So there's no notice of a session that's been cheered.
 pub proof fn counts_as_cheers_do(
   logbook: Logbook,
   member: MemberId,

@@ -43,14 +43,14 @@ pub spec fn weekly_miles(logbook: Logbook, days: [Date], count: Int) -> [Int] {
 
 // The average of the last few weeks in which the class met, rounded up. A week is the seven days
 // that end with a session, so a holiday or a closed pool doesn't make the class look slow.
-pub fn recent_pace(logbook: Logbook, today: Date) -> Pace? {
-  spec recent = weekly_miles(logbook, logbook.days().filter(it => it <= today), 4)
-  claim (result is none) == every day, _ in logbook.sessions { day > today }
+pub fn recent_pace(logbook: Logbook, last_day: Date) -> Pace? {
+  spec recent = weekly_miles(logbook, logbook.days().filter(it => it <= last_day), 4)
+  claim (result is none) == every day, _ in logbook.sessions { day > last_day }
   claim if result is some(pace) {
     recent.size > 0 and pace == recent.sum().ceil_div(recent.size)
   }
 
-  (miles, weeks) = recent_weeks(logbook, today)
+  (miles, weeks) = recent_weeks(logbook, last_day)
   if weeks == 0 { none } else { Pace.of(miles.ceil_div(weeks)) }
 }
 
@@ -67,39 +67,39 @@ pub fn settled_pace(logbook: Logbook, today: Date) -> Pace? {
   if weeks < weeks_remembered { none } else { Pace.of(miles.ceil_div(weeks)) }
 }
 
-// The miles of the last few weeks in which the class met, and how many such weeks there are.
-fn recent_weeks(logbook: Logbook, today: Date) -> (Int, Int) {
-  spec recent = weekly_miles(logbook, logbook.days().filter(it => it <= today), 4)
+// The miles of the last few weeks in which the class met, up to and including `last_day`, and how
+// many such weeks there are.
+fn recent_weeks(logbook: Logbook, last_day: Date) -> (Int, Int) {
+  spec recent = weekly_miles(logbook, logbook.days().filter(it => it <= last_day), 4)
   claim result.0 == recent.sum() and result.1 == recent.size
   claim 0 <= result.1 <= 4 and result.0 >= result.1
-  claim (result.1 == 0) == every day, _ in logbook.sessions { day > today }
+  claim (result.1 == 0) == every day, _ in logbook.sessions { day > last_day }
 
   var miles = 0, weeks = 0, week_end: Date? = none
   days = logbook.days()
   for at, day in reverse days {
     invariant 0 <= weeks <= 4 and miles >= weeks and (week_end is none) == (weeks == 0)
     invariant if week_end is some(end) {
-      end <= today
+      end <= last_day
         and days.has(end)
         and (every it in days[..at] { it < end })
         and adds_up(logbook, days[..at], end, miles, weeks, recent)
     } else {
       miles == 0
-        and (every it in days[at..] { it > today })
-        and recent == weekly_miles(logbook, days[..at].filter(it => it <= today), 4)
+        and (every it in days[at..] { it > last_day })
+        and recent == weekly_miles(logbook, days[..at].filter(it => it <= last_day), 4)
     }
 
     prove days[..at + 1] == days[..at] + [day]
 
-    // A session can only be in the future if the device's clock was once wrong.
-    if day > today { continue }
+    if day > last_day { continue }
 
     is_same_week = week_end is some(end) and end.day_number() - day.day_number() < 7
     proof session_moves_boat(logbook, day)
     proof if week_end is some(end) {
       step_back(logbook, days[..at], day, end, miles, weeks, recent)
     } else {
-      filter_all(days[..at + 1], it => it <= today)
+      filter_all(days[..at + 1], it => it <= last_day)
       first_week(logbook, days[..at], day, recent)
     }
 

@@ -15,7 +15,7 @@ pub data Notice { key member: MemberId, name: Text, milestone: Int }
 
 pub data Postcard {
   key leg: Size,
-  landed_on: Date,
+  postmark: Date,
   miles: Int,
   miles_to_spare: Int,
   mentions: List<Mention>,
@@ -100,7 +100,7 @@ pub fn of_leg(voyage: Voyage, leg: Size) -> Postcard {
 
   claim are_in_order(result.horizon) and every notice: Notice {
     result.horizon.has(notice)
-      == (took_part(voyage, leg, notice.member) and is_due(voyage, notice, result.landed_on))
+      == (took_part(voyage, leg, notice.member) and is_due(voyage, notice, result.postmark))
   }
 
   // No notice points to an absence, or makes a fuss of someone who has asked for none.
@@ -114,17 +114,17 @@ pub fn of_leg(voyage: Voyage, leg: Size) -> Postcard {
   claim result.leg == leg and result.miles == voyage.islands[leg].mile - start
   spec beyond = voyage.logbook.total() - voyage.islands[leg].mile
   claim result.miles_to_spare == max(beyond - voyage.logbook.total_from(leg + 1), 0)
-  claim result.landed_on == voyage.landfall_day(leg)
+  claim result.postmark == voyage.postmark(leg)
 
-  landed_on = voyage.landfall_day(leg)
+  postmark = voyage.postmark(leg)
   mentions = mention_all(voyage, taking_part(voyage, leg), voyage.days_on(leg))
   Postcard {
     leg,
-    landed_on,
+    postmark,
     miles: voyage.leg_length(leg),
     miles_to_spare: voyage.miles_to_spare(leg),
     mentions,
-    horizon: notices(voyage, mentions, landed_on),
+    horizon: notices(voyage, mentions, postmark),
   }
 }
 
@@ -179,7 +179,7 @@ pub proof fn gives_nothing_away(one: Voyage, other: Voyage, leg: Size) {
     }
 
     same_mentions(first.mentions, second.mentions)
-    prove first.landed_on == second.landed_on
+    prove first.postmark == second.postmark
     same_horizon(one, other, leg)
   }
 }
@@ -187,9 +187,9 @@ pub proof fn gives_nothing_away(one: Voyage, other: Voyage, leg: Size) {
 // Whatever is logged for the days after its postmark, a postcard gives the same notice.
 pub proof fn notice_ignores_later_sessions(one: Voyage, other: Voyage, leg: Size) {
   require leg < one.leg() and leg < other.leg() and one.crew == other.crew
-  require one.landfall_day(leg) == other.landfall_day(leg)
+  require one.postmark(leg) == other.postmark(leg)
   require every day: Date {
-    day > one.landfall_day(leg) or one.logbook.sessions.get(day) == other.logbook.sessions.get(day)
+    day > one.postmark(leg) or one.logbook.sessions.get(day) == other.logbook.sessions.get(day)
   }
 
   claim if of_leg(one, leg) returns first and of_leg(other, leg) returns second {

@@ -15,7 +15,7 @@ fn landed() -> Voyage {
 test "a postcard recalls who took part and who came back, in alphabetical order" {
   expect of_leg(landed(), 0) == Postcard {
     leg: 0,
-    landed_on: day(28),
+    postmark: day(28),
     miles: 18,
     miles_to_spare: 2,
     mentions: [

@@ -113,7 +113,7 @@ view Signature() {
 
 view Stamp(card: Postcard) {
   <div class="postage">
-    <p class="postmark">"Landfall {card.leg + 1}" <time>{locale.date(card.landed_on)}</time></p>
+    <p class="postmark">"Landfall {card.leg + 1}" <time>{locale.date(card.postmark)}</time></p>
     <svg class="stamp" viewBox="-72 -130 152 170" aria-hidden="true"><Boat sailors={0}/></svg>
   </div>
 }

@@ -54,7 +54,7 @@ fn voyage_after(term: [Meeting], bystanders: [Str], target: fn(Size, Int) -> Tex
       }
 
       if turnout != :away {
-        _ = voyage.answer(day(number), id, turnout != :tried, day(number))
+        _ = voyage.land_if_due_and_check_in(day(number), id, turnout != :tried, day(number))
       }
     }
   }
@@ -150,7 +150,7 @@ fn horizon_lines(voyage: Voyage, leg: Size) -> List<Text> {
   if sentences.is_empty() { [] } else { ["On the horizon: {sentences.join(" ")}"] }
 }
 
-fn postmark(date: Date) -> Text {
+fn in_short(date: Date) -> Text {
   months = "Jan Feb Mar Apr May Jun Jul Aug Sep Oct Nov Dec".words().list()
   "{months[date.month - 1]} {date.day}, {date.year}"
 }
@@ -173,7 +173,7 @@ test "a postcard has these sentences, and not a word more" (term: Term, pick: u8
     + lines_about_people(card)
     + horizon_lines(voyage, leg)
     + ["With love from the whole crew"]
-  front = "Greetings from {place.name} Landfall {leg + 1} {postmark(card.landed_on)}"
+  front = "Greetings from {place.name} Landfall {leg + 1} {in_short(card.postmark)}"
 
   tab.click("Postcard from {place.name}")
   expect tab.texts(css(".message > p")) == message
@@ -203,7 +203,7 @@ fn in_full(date: Date) -> Text {
   "{months.words().list()[date.month - 1]} {date.day}, {date.year}"
 }
 
-// A member's lines, from the ticket's words and the logbook alone. It's none if they have no card.
+// A member's lines, from README.md's words and the logbook alone. It's none if they have no card.
 fn own_lines(voyage: Voyage, leg: Size, id: Size) -> List<Text>? {
   sessions = voyage.logbook.sessions
   held = sessions.keys().sorted()

@@ -30,10 +30,10 @@ pub type Voyage {
   // Each part has its own few methods. So a change to the crew moves neither the boat nor an
   // island, and sailing changes no member.
   claim every method except [add_member, revise_member, set_listed] { identical(@crew, old @crew) }
-  claim every method except [check_in, take_back, answer, set_moment] {
+  claim every method except [check_in, take_back, land_if_due_and_check_in, set_moment] {
     identical(@logbook, old @logbook)
   }
-  claim every method except [set_sail, go_ashore, go_ashore_before, answer] {
+  claim every method except [set_sail, go_ashore, go_ashore_before, land_if_due_and_check_in] {
     @islands == old @islands
   }
   claim every method {
@@ -44,7 +44,7 @@ pub type Voyage {
   }
   // A session keeps its leg. Only two methods begin one, and each claims which leg it goes on.
   claim every method { keeps_legs(old @logbook, @logbook) }
-  claim every method except [check_in, answer] {
+  claim every method except [check_in, land_if_due_and_check_in] {
     every day, _ in @logbook.sessions { old @logbook.sessions.has(day) }
   }
   // Each check-in is by a member and on a leg, so there's a postcard for it to go on.
@@ -174,17 +174,13 @@ pub fn Voyage.set_sail(
 
 // The day has passed with no session logged, and there's already a postcard from after it.
 spec fn Voyage.is_late(self, day: Date, today: Date) -> Bool {
-  day < today
-    and not @logbook.sessions.has(day)
-    and any leg in 0..@leg() { day < @landfall_day(leg) }
+  day < today and not @logbook.sessions.has(day) and any leg in 0..@leg() { day < @postmark(leg) }
 }
 
 // A late session goes on the first postcard from after it, and any other on the leg being sailed.
 spec fn Voyage.is_leg_for(self, leg: Size, day: Date, today: Date) -> Bool {
   if not @is_late(day, today) { return leg == @leg() }
-  leg < @leg()
-    and day < @landfall_day(leg)
-    and every earlier in 0..leg { @landfall_day(earlier) <= day }
+  leg < @leg() and day < @postmark(leg) and every earlier in 0..leg { @postmark(earlier) <= day }
 }
 
 // The ended leg that a new session belongs on, if it's late.
@@ -194,7 +190,7 @@ fn Voyage.late_leg(self, day: Date, today: Date) -> Size? {
 
   if day >= today or @logbook.sessions.has(day) { return none }
   for leg in 0..@leg() {
-    if day < @landfall_day(leg) { return leg }
+    if day < @postmark(leg) { return leg }
   }
 
   none
@@ -236,7 +232,7 @@ pub fn Voyage.target_for(self, day: Date, member: MemberId, today: Date, chosen:
   @logbook.sessions[visit].check_ins[member].target
 }
 
-// Records a member's answer, in place of any that they've given that day.
+// Records a member's answer, in place of any that they've given that day. It makes no landfall.
 pub fn Voyage.check_in(
   edit self,
   day: Date,
@@ -302,12 +298,12 @@ pub fn Voyage.take_back(edit self, day: Date, member: MemberId) {
 
 // Gives a check-in its proud moment, in place of any that it had. A blank one removes it.
 pub fn Voyage.set_moment(edit self, day: Date, member: MemberId, typed: Str) {
-  spec tidied = plain_spaces(typed)
+  spec plain = plain_spaces(typed)
   spec earlier = (old @logbook).check_in_of(day, member)
-  claim succeeds == (earlier is not none and tidied.char_count() <= 80)
+  claim succeeds == (earlier is not none and plain.char_count() <= 80)
   claim if succeeds and earlier is some(was) {
     @logbook.check_in_of(day, member)
-      == CheckIn { ..was, moment: if tidied.is_empty() { none } else { tidied } }
+      == CheckIn { ..was, moment: if plain.is_empty() { none } else { plain } }
   }
 
   claim if fails { identical(self, old self) }
@@ -347,8 +343,9 @@ pub fn Voyage.days_on(self, leg: Size) -> List<Date> {
   @logbook.days().filter(day => @logbook.sessions[day].leg == leg)
 }
 
-// An ended leg's postmark. It's the day of its last session, even if the class went ashore later.
-pub fn Voyage.landfall_day(self, leg: Size) -> Date {
+// The day of an ended leg's last session, even if the class went ashore later. With no session
+// left, it's the day of the landfall.
+pub fn Voyage.postmark(self, leg: Size) -> Date {
   require leg < @leg()
   claim if @logbook.sessions.any((_, it) => it.leg == leg) {
     @logbook.sessions.get(result)?.leg == leg
@@ -373,17 +370,17 @@ pub fn Voyage.has_arrived(self) -> Bool {
 
 // The island that follows a landfall is placed by the class's recent pace. The extra miles are a
 // head start: each comes off the three weeks that are left to sail, until only one week is.
-spec fn is_next_island(was: Voyage, next: Island, today: Date) -> Bool {
+spec fn is_next_island(was: Voyage, next: Island, day: Date) -> Bool {
   reached = was.islands.last() else return false
   extra = was.logbook.total() - reached.mile
-  next.pace == (pace.recent_pace(was.logbook, today) else reached.pace)
+  next.pace == (pace.recent_pace(was.logbook, day) else reached.pace)
     and next.mile - was.logbook.total() == max(3 * next.pace - extra, next.pace)
-    and next.announced_on == today
+    and next.announced_on == day
 }
 
 // Makes landfall and announces the next island, if the boat has arrived. This is a step of its own
 // so that the whole class can check in first, and nobody's tap is the one that got them there.
-pub fn Voyage.go_ashore(edit self, today: Date) -> Bool {
+pub fn Voyage.go_ashore(edit self, day: Date) -> Bool {
   claim result == old @has_arrived()
   claim if not result { identical(self, old self) }
   claim if result { @islands.size == old @islands.size + 1 }
@@ -406,13 +403,13 @@ pub fn Voyage.go_ashore(edit self, today: Date) -> Bool {
     next.pace <= next.mile - @logbook.total() <= 3 * next.pace
   }
 
-  claim if result { is_next_island(old self, @islands[@leg()], today) }
+  claim if result { is_next_island(old self, @islands[@leg()], day) }
 
   if not @has_arrived() { return false }
   reached = @islands[@leg()]
-  recent = pace.recent_pace(@logbook, today) else reached.pace
+  recent = pace.recent_pace(@logbook, day) else reached.pace
   mile = pace.next_island_mile(reached.mile, @logbook.miles(), recent)
-  @islands.push(Island { mile, pace: recent, announced_on: today })
+  @islands.push(Island { mile, pace: recent, announced_on: day })
   true
 }
 
@@ -435,8 +432,9 @@ fn Voyage.go_ashore_before(edit self, day: Date) -> Bool {
   is_new_session and @go_ashore(day)
 }
 
-// All that a member's tap does. It returns true if the class went ashore first.
-pub fn Voyage.answer(
+// All that a member's tap does. If the class is overdue to go ashore, it does that first, and
+// returns true.
+pub fn Voyage.land_if_due_and_check_in(
   edit self,
   day: Date,
   member: MemberId,
@@ -489,13 +487,13 @@ pub fn Voyage.answer(
   // changes the date on a postcard that has anyone on it.
   claim if is_new and day < today {
     every leg in 0..old @leg() {
-      if day < (old self).landfall_day(leg) { @logbook.sessions[day].leg <= leg }
+      if day < (old self).postmark(leg) { @logbook.sessions[day].leg <= leg }
     }
   }
 
   claim if is_new {
     every leg in 0..old @leg() {
-      (old self).days_on(leg).is_empty() or @landfall_day(leg) == (old self).landfall_day(leg)
+      (old self).days_on(leg).is_empty() or @postmark(leg) == (old self).postmark(leg)
     }
   }
 
@@ -514,7 +512,7 @@ pub fn Voyage.answer(
 
   // The new postcard is from before this day, so a landfall doesn't make the session late.
   proof keeps_postmarks(old self, self)
-  prove if has_landed { @landfall_day(old @leg()) < day and not @is_late(day, today) }
+  prove if has_landed { @postmark(old @leg()) < day and not @is_late(day, today) }
 
   @check_in(day, member, is_met, today, chosen: chosen)
   prove every other, _ in @logbook.sessions { other == day or old @logbook.sessions.has(other) }

@@ -67,8 +67,9 @@ test "only a new and later session goes ashore by itself" {
 
 test "the answer that takes the class ashore is the first of the next leg" {
   var voyage = arrived()
-  expect not voyage.answer(day(14), 2, false, day(14))
-  expect voyage.answer(day(21), 0, true, day(21)) and not voyage.answer(day(21), 1, true, day(21))
+  expect not voyage.land_if_due_and_check_in(day(14), 2, false, day(14))
+  expect voyage.land_if_due_and_check_in(day(21), 0, true, day(21))
+    and not voyage.land_if_due_and_check_in(day(21), 1, true, day(21))
 
   // The pace is that of the three weeks before: 22 miles, so 8 a week.
   expect voyage.islands[1] == Island { mile: 42, pace: 8, announced_on: day(21) }
@@ -112,7 +113,7 @@ test "an earlier day takes the latest target before it, or the earliest after, o
     (0, 365, "Swim a length"),
     (1, 13, "Keep moving"),
   )
-  _ = voyage.answer(day(number), member, true, day(28))
+  _ = voyage.land_if_due_and_check_in(day(number), member, true, day(28))
   expect voyage.logbook.check_in_of(day(number), member)?.target == target
 }
 
@@ -158,7 +159,7 @@ test "a late session makes no landfall, even if it's after all of this leg's" {
   var voyage = arrived()
   expect voyage.go_ashore(day(14))
   for number in 1..=3 { log_met(edit voyage, number, [0, 1, 2]) }
-  expect voyage.has_arrived() and not voyage.answer(day(10), 0, true, day(21))
+  expect voyage.has_arrived() and not voyage.land_if_due_and_check_in(day(10), 0, true, day(21))
   expect voyage.days_on(0) == [day(0), day(7), day(10), day(14)]
   expect voyage.days_on(1) == [day(1), day(2), day(3)] and voyage.leg() == 1
 }
@@ -167,13 +168,15 @@ test "a saved session keeps its leg when it's added to, whatever its date" {
   var voyage = arrived()
   expect voyage.go_ashore(day(14))
   log_met(edit voyage, 1, [0])
-  expect not voyage.answer(day(1), 1, true, day(21)) and voyage.days_on(1) == [day(1)]
+  expect not voyage.land_if_due_and_check_in(day(1), 1, true, day(21))
+    and voyage.days_on(1) == [day(1)]
 }
 
 test "today's session is on the leg being sailed, even if a postmark is in the future" {
   var voyage = arrived()
   expect voyage.go_ashore(day(10))
-  expect not voyage.answer(day(10), 0, true, day(10)) and voyage.days_on(1) == [day(10)]
+  expect not voyage.land_if_due_and_check_in(day(10), 0, true, day(10))
+    and voyage.days_on(1) == [day(10)]
 }
 
 test "an emptied session goes back on its postcard, unless it was the leg's last" {
@@ -182,7 +185,7 @@ test "an emptied session goes back on its postcard, unless it was the leg's last
   expect voyage.go_ashore(day(14))
   log_met(edit voyage, 21, [0, 1, 2])
   for member in 0..2 { voyage.take_back(day(number), member) }
-  expect not voyage.answer(day(number), 0, true, day(21))
+  expect not voyage.land_if_due_and_check_in(day(number), 0, true, day(21))
   expect voyage.logbook.sessions[day(number)].leg == leg
 }
 
@@ -205,8 +208,8 @@ test "a moment is tidied, has up to 80 letters, and is removed by a blank" {
 
 fn take_step(edit voyage: Voyage, step: Step) {
   match step {
-    :answer(when, who, is_met) => _ = voyage.answer(day(when), who, is_met, day(9)) catch _ {
-      false
+    :answer(when, who, is_met) => {
+      _ = voyage.land_if_due_and_check_in(day(when), who, is_met, day(9)) catch _ { false }
     }
     :take_back(when, who) => voyage.take_back(day(when), who) catch _ {}
     :go_ashore(when) => _ = voyage.go_ashore(day(when))

@@ -35,7 +35,7 @@ proof fn same_mentions(one: [Mention], other: [Mention]) {
 }
 
 proof fn same_horizon(one: Voyage, other: Voyage, leg: Size) {
-  require leg < one.leg() and leg < other.leg() and one.landfall_day(leg) == other.landfall_day(leg)
+  require leg < one.leg() and leg < other.leg() and one.postmark(leg) == other.postmark(leg)
   require every member: MemberId { took_part(one, leg, member) == took_part(other, leg, member) }
   require every member: MemberId {
     if took_part(one, leg, member) {
@@ -46,7 +46,7 @@ proof fn same_horizon(one: Voyage, other: Voyage, leg: Size) {
 
   require every member: MemberId {
     every day: Date {
-      day > one.landfall_day(leg)
+      day > one.postmark(leg)
         or (one.logbook.check_in_of(day, member) is none)
           == (other.logbook.check_in_of(day, member) is none)
     }
@@ -56,7 +56,7 @@ proof fn same_horizon(one: Voyage, other: Voyage, leg: Size) {
     first.horizon == second.horizon
   }
 
-  postmark = one.landfall_day(leg)
+  postmark = one.postmark(leg)
   prove every member: MemberId {
     occasions.sessions_by(one.logbook, member, postmark)
       == occasions.sessions_by(other.logbook, member, postmark)
@@ -77,7 +77,7 @@ proof fn same_notices(one: [Notice], other: [Notice]) {
 
 proof fn same_people_by_postmark(one: Voyage, other: Voyage, leg: Size) {
   require leg < one.leg() and every day: Date {
-    day > one.landfall_day(leg) or one.logbook.sessions.get(day) == other.logbook.sessions.get(day)
+    day > one.postmark(leg) or one.logbook.sessions.get(day) == other.logbook.sessions.get(day)
   }
 
   claim every member: MemberId {
@@ -89,7 +89,7 @@ proof fn same_people_by_postmark(one: Voyage, other: Voyage, leg: Size) {
       if session.leg == leg { took_part(other, leg, member) }
     }
   } by {
-    prove session.leg != leg or day <= one.landfall_day(leg)
+    prove session.leg != leg or day <= one.postmark(leg)
     prove session.leg != leg or other.logbook.sessions.get(day) == session
   }
 }

@@ -8,12 +8,12 @@ proof fn keeps_postmarks(was: Voyage, now: Voyage) {
   }
 
   require every day, session in now.logbook.sessions {
-    was.logbook.sessions.has(day) or session.leg >= was.leg() or day < was.landfall_day(session.leg)
+    was.logbook.sessions.has(day) or session.leg >= was.leg() or day < was.postmark(session.leg)
   }
 
   claim every leg in 0..was.leg() {
     if identical(was.logbook, now.logbook) or not was.days_on(leg).is_empty() {
-      now.landfall_day(leg) == was.landfall_day(leg)
+      now.postmark(leg) == was.postmark(leg)
     }
   }
 }
