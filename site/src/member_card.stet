@@ -4,7 +4,7 @@ import time { Date }
 import ./crew { alphabetical }
 import ./logbook { Logbook, MemberId }
 import ./occasions { Dated, earned_on, is_earned }
-import ./postcard { took_part }
+import ./postcard { is_in_order, took_part }
 import ./voyage { Voyage }
 
 // Words that a member wrote, and the day of the check-in that has them.
@@ -98,16 +98,7 @@ pub fn of_leg(voyage: Voyage, leg: Size) -> List<MemberCard> {
   }
 
   claim every card in result { is_true_of(voyage, leg, card) }
-
-  // This is the order of Aboard, so it can't be a ranking, and nobody has two cards.
-  claim every later in 0..result.size {
-    every earlier in 0..later {
-      (a, b) = (result[earlier], result[later])
-      a.member != b.member
-        and (alphabetical(a.name) < alphabetical(b.name)
-          or (alphabetical(a.name) == alphabetical(b.name) and a.member < b.member))
-    }
-  }
+  claim is_in_order(result, it => (it.name, it.member))
 
   postmark = voyage.postmark(leg)
   days = voyage.days_on(leg)

@@ -26,13 +26,16 @@ pub spec fn took_part(voyage: Voyage, leg: Size, member: MemberId) -> Bool {
   any _, session in voyage.logbook.sessions { session.leg == leg and session.check_ins.has(member) }
 }
 
-spec fn is_in_order(mentions: [Mention]) -> Bool {
-  every later in 0..mentions.size {
+// The order of Aboard, in which nobody comes twice. It's by name, and names that sort alike are in
+// the order of joining, so it can't be a ranking.
+pub spec fn is_in_order<T>(items: [T], name_and_id: fn(T) -> (Text, MemberId)) -> Bool {
+  every later in 0..items.size {
     every earlier in 0..later {
-      (a, b) = (mentions[earlier], mentions[later])
-      a.member != b.member
-        and (alphabetical(a.name) < alphabetical(b.name)
-          or (alphabetical(a.name) == alphabetical(b.name) and a.member < b.member))
+      (a_name, a_id) = name_and_id(items[earlier])
+      (b_name, b_id) = name_and_id(items[later])
+      a_id != b_id
+        and (alphabetical(a_name) < alphabetical(b_name)
+          or (alphabetical(a_name) == alphabetical(b_name) and a_id < b_id))
     }
   }
 }
@@ -58,18 +61,6 @@ spec fn is_due(voyage: Voyage, notice: Notice, postmark: Date) -> Bool {
     and is_nearing(voyage.logbook, notice.member, postmark, notice.milestone)
 }
 
-// This is the order of Aboard, and has nothing to do with who is nearest.
-spec fn are_in_order(notices: [Notice]) -> Bool {
-  every later in 0..notices.size {
-    every earlier in 0..later {
-      (a, b) = (notices[earlier], notices[later])
-      a.member != b.member
-        and (alphabetical(a.name) < alphabetical(b.name)
-          or (alphabetical(a.name) == alphabetical(b.name) and a.member < b.member))
-    }
-  }
-}
-
 // The postcard for a leg that has ended.
 pub fn of_leg(voyage: Voyage, leg: Size) -> Postcard {
   require leg < voyage.leg()
@@ -79,18 +70,7 @@ pub fn of_leg(voyage: Voyage, leg: Size) -> Postcard {
     result.mentions.any(it => it.member == member) == took_part(voyage, leg, member)
   }
 
-  claim every mention in result.mentions {
-    mention.name == voyage.crew.members[mention.member].name
-  }
-
-  // Only a name decides where it comes, so the order can't be a ranking.
-  claim every i in 1..result.mentions.size {
-    alphabetical(result.mentions[i - 1].name) <= alphabetical(result.mentions[i].name)
-  }
-
-  // Nobody is named twice, and names that differ only by an accent are in the order of joining.
-  claim is_in_order(result.mentions)
-
+  claim is_in_order(result.mentions, it => (it.name, it.member))
   claim every mention in result.mentions { is_true_of(voyage, mention, voyage.days_on(leg)) }
 
   // Nobody who has asked for no fuss is ever singled out.
@@ -98,7 +78,8 @@ pub fn of_leg(voyage: Voyage, leg: Size) -> Postcard {
     mention.occasions.is_empty() or not voyage.crew.members[mention.member].wants_no_fuss
   }
 
-  claim are_in_order(result.horizon) and every notice: Notice {
+  claim is_in_order(result.horizon, it => (it.name, it.member))
+  claim every notice: Notice {
     result.horizon.has(notice)
       == (took_part(voyage, leg, notice.member) and is_due(voyage, notice, result.postmark))
   }
@@ -222,7 +203,7 @@ fn mention_all(voyage: Voyage, members: [MemberId], days: [Date]) -> List<Mentio
 
   claim every member: MemberId { result.any(it => it.member == member) == members.has(member) }
   claim every mention in result { is_true_of(voyage, mention, days) }
-  claim is_in_order(result)
+  claim is_in_order(result, it => (it.name, it.member))
 
   var mentions = members.map(member => Mention {
     member,
@@ -249,7 +230,8 @@ pub fn mentions_on(voyage: Voyage, day: Date) -> List<Mention> {
     result.any(it => it.member == member) == (voyage.logbook.check_in_of(day, member) is not none)
   }
 
-  claim is_in_order(result) and every mention in result { is_true_of(voyage, mention, [day]) }
+  claim is_in_order(result, it => (it.name, it.member))
+  claim every mention in result { is_true_of(voyage, mention, [day]) }
 
   present = voyage.crew.ids().filter(id => voyage.logbook.check_in_of(day, id) is not none)
   mention_all(voyage, present, [day])

@@ -22,7 +22,8 @@ proof fn same_people(one: Voyage, other: Voyage, leg: Size) {
 }
 
 proof fn same_mentions(one: [Mention], other: [Mention]) {
-  require is_in_order(one) and is_in_order(other)
+  require is_in_order(one, it => (it.name, it.member))
+  require is_in_order(other, it => (it.name, it.member))
   require every a in one {
     any b in other { a == b }
   }
@@ -70,7 +71,8 @@ proof fn same_horizon(one: Voyage, other: Voyage, leg: Size) {
 }
 
 proof fn same_notices(one: [Notice], other: [Notice]) {
-  require are_in_order(one) and are_in_order(other)
+  require is_in_order(one, it => (it.name, it.member))
+  require is_in_order(other, it => (it.name, it.member))
   require every notice: Notice { one.has(notice) == other.has(notice) }
   claim one == other
 }
