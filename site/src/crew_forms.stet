@@ -2,9 +2,9 @@
 import icons { Icon }
 import locale
 import time { Date }
-import widgets/dialog
 import ./club
 import ./crew { Problem, Target }
+import ./form_dialog { FormDialog }
 import ./logbook { MemberId }
 import ./wording
 
@@ -42,23 +42,23 @@ view NoFussField(edit wants_no_fuss: Bool) {
 pub view NewMemberForm(edit name: Text) {
   var target = ""
   var wants_no_fuss = false
-  var problem: Text? = none
+  var refusal: Text? = none
 
   fn add() {
-    club.add_member(@name, @target, @wants_no_fuss) catch refusal {
-      @problem = explain(refusal)
+    club.add_member(@name, @target, @wants_no_fuss) catch problem {
+      @refusal = explain(problem)
       return
     }
 
-    (@name, @target, @wants_no_fuss, @problem) = ("", "", false, none)
+    (@name, @target, @wants_no_fuss, @refusal) = ("", "", false, none)
     Window.focus("new-name")
   }
 
-  <form class="stack" on.submit={add()} on.input={@problem = none}>
+  <form class="stack" on.submit={add()} on.input={@refusal = none}>
     <label>"Name" <input id="new-name" autocomplete="off" value={edit @name}/></label>
     <TargetField target={edit @target}/>
     <NoFussField wants_no_fuss={edit @wants_no_fuss}/>
-    if @problem is some(message) { <p class="alert danger" role="alert">{message}</p> }
+    if @refusal is some(message) { <p class="alert danger" role="alert">{message}</p> }
     <button><Icon name={icons.user_plus}/>"Add to the crew"</button>
   </form>
 }
@@ -68,7 +68,7 @@ pub view MemberDialog(id: MemberId, on.close) {
   var name = @shown.name
   var target = @shown.target
   var wants_no_fuss = @shown.wants_no_fuss
-  var problem: Text? = none
+  var refusal: Text? = none
 
   // Another tab may change this member, or restore a voyage that has someone else in their place.
   task close_when_out_of_date {
@@ -78,8 +78,8 @@ pub view MemberDialog(id: MemberId, on.close) {
   }
 
   fn save() {
-    club.revise_member(id, @name, @target, @wants_no_fuss) catch refusal {
-      @problem = explain(refusal)
+    club.revise_member(id, @name, @target, @wants_no_fuss) catch problem {
+      @refusal = explain(problem)
       return
     }
 
@@ -91,30 +91,30 @@ pub view MemberDialog(id: MemberId, on.close) {
     on.close()
   }
 
-  <dialog.AlertDialog aria-label="Change a member" on.close={on.close()}>
-    <form class="stack" on.submit={save()} on.input={@problem = none}>
-      <h2>{@shown.name}</h2>
-      <label>"Name on the button" <input autocomplete="off" value={edit @name}/></label>
-      <TargetField target={edit @target}/>
-      <NoFussField wants_no_fuss={edit @wants_no_fuss}/>
-      if @problem is some(message) { <p class="alert danger" role="alert">{message}</p> }
-      <footer>
-        <button class="primary">"Save"</button>
-        <button type="button" on.click={on.close()}>"Cancel"</button>
-        <button type="button" class="ghost end" on.click={take_off()}>"Take off the list"</button>
-      </footer>
-    </form>
-  </dialog.AlertDialog>
+  <FormDialog
+    label="Change a member"
+    refusal={edit @refusal}
+    on.save={save()}
+    on.close={on.close()}
+  >
+    <h2>{@shown.name}</h2>
+    <label>"Name on the button" <input autocomplete="off" value={edit @name}/></label>
+    <TargetField target={edit @target}/>
+    <NoFussField wants_no_fuss={edit @wants_no_fuss}/>
+    view more_buttons() {
+      <button type="button" class="ghost end" on.click={take_off()}>"Take off the list"</button>
+    }
+  </FormDialog>
 }
 
 // It only passes the target on, and changes nothing about the member.
 pub view DayTargetDialog(name: Str, day: Date, shown: Text, on.choose: Target, on.close) {
   var target = shown
-  var problem: Text? = none
+  var refusal: Text? = none
 
   fn save() {
-    checked = crew.checked_target(@target) catch refusal {
-      @problem = explain(refusal)
+    checked = crew.checked_target(@target) catch problem {
+      @refusal = explain(problem)
       return
     }
 
@@ -122,18 +122,16 @@ pub view DayTargetDialog(name: Str, day: Date, shown: Text, on.choose: Target, o
     on.close()
   }
 
-  <dialog.AlertDialog aria-label="A target for one day" on.close={on.close()}>
-    <form class="stack" on.submit={save()} on.input={@problem = none}>
-      <hgroup><h2>{name}</h2><p>{locale.date(day, :full)}</p></hgroup>
-      <TargetField target={edit @target}/>
-      <p class="muted">"This is only for that day's check-in. It's kept once you've answered."</p>
-      if @problem is some(message) { <p class="alert danger" role="alert">{message}</p> }
-      <footer>
-        <button class="primary">"Save"</button>
-        <button type="button" on.click={on.close()}>"Cancel"</button>
-      </footer>
-    </form>
-  </dialog.AlertDialog>
+  <FormDialog
+    label="A target for one day"
+    refusal={edit @refusal}
+    on.save={save()}
+    on.close={on.close()}
+  >
+    <hgroup><h2>{name}</h2><p>{locale.date(day, :full)}</p></hgroup>
+    <TargetField target={edit @target}/>
+    <p class="muted">"This is only for that day's check-in. It's kept once you've answered."</p>
+  </FormDialog>
 }
 
 pub view CrewList() {

@@ -1,8 +1,8 @@
 // Writing the proud moment that goes with a check-in.
 import locale
 import time { Date }
-import widgets/dialog
 import ./club
+import ./form_dialog { FormDialog }
 import ./logbook { MemberId, max_moment_length }
 
 pub view MomentDialog(day: Date, id: MemberId, on.close) {
@@ -10,7 +10,7 @@ pub view MomentDialog(day: Date, id: MemberId, on.close) {
   var name = club.voyage.crew.members[id].name
   var shown = @check_in?.moment
   var words = @shown else ""
-  var is_too_long = false
+  var refusal: Text? = none
 
   // Another tab may undo the check-in, change its moment, or restore a voyage that has someone else
   // in this member's place.
@@ -25,7 +25,7 @@ pub view MomentDialog(day: Date, id: MemberId, on.close) {
   fn save() {
     club.set_moment(day, id, @words) catch problem {
       match problem {
-        :long_moment => @is_too_long = true
+        :long_moment => @refusal = "Please shorten the moment to {max_moment_length} letters."
         :not_checked_in => on.close()
       }
 
@@ -35,23 +35,12 @@ pub view MomentDialog(day: Date, id: MemberId, on.close) {
     on.close()
   }
 
-  <dialog.AlertDialog aria-label="A proud moment" on.close={on.close()}>
-    <form class="stack" on.submit={save()} on.input={@is_too_long = false}>
-      <hgroup><h2>{@name}</h2><p>{locale.date(day, :full)}</p></hgroup>
-      // The browser mustn't suggest one member's words to the next.
-      <label>"My proud moment" <input autocomplete="off" value={edit @words}/></label>
-      <p class="muted">
-        "Up to {max_moment_length} letters, which go only on your own card. To remove it, save a blank."
-      </p>
-      if @is_too_long {
-        <p class="alert danger" role="alert">
-          "Please shorten the moment to {max_moment_length} letters."
-        </p>
-      }
-      <footer>
-        <button class="primary">"Save"</button>
-        <button type="button" on.click={on.close()}>"Cancel"</button>
-      </footer>
-    </form>
-  </dialog.AlertDialog>
+  <FormDialog label="A proud moment" refusal={edit @refusal} on.save={save()} on.close={on.close()}>
+    <hgroup><h2>{@name}</h2><p>{locale.date(day, :full)}</p></hgroup>
+    // The browser mustn't suggest one member's words to the next.
+    <label>"My proud moment" <input autocomplete="off" value={edit @words}/></label>
+    <p class="muted">
+      "Up to {max_moment_length} letters, which go only on your own card. To remove it, save a blank."
+    </p>
+  </FormDialog>
 }
