@@ -1,45 +1,44 @@
-// The one question that a member is asked after a session.
+// The one question that a member is asked after a session, and the thanks for their answer.
 import time { Date }
 import widgets/dialog
 import widgets/toasts
 import ./atlas
+import ./bounce { bounce_guard }
 import ./calendar
 import ./club
 import ./crew { Target }
 import ./crew_forms { DayTargetDialog, MemberDialog }
-import ./logbook { MemberId }
+import ./logbook { CheckIn, MemberId }
 import ./moment_form { MomentDialog }
 import ./postcard
 import ./wording
 
-// A tap outside doesn't close it, since that's often the second half of an unsteady tap on a name.
+type Step = answering | changing_target | writing_moment
+
+// The question, or one of the forms that it leads to.
 pub view CheckInDialog(day: Date, id: MemberId, on.close) {
-  var is_changing_target = false
-  var is_writing_moment = false
+  var step = Step.answering
   var is_refused = false
-  var is_settled = false
 
   // A target for an earlier day alone, which isn't saved until the question is answered.
   var chosen: Target? = none
   live member = club.voyage.crew.members[id]
-  live earlier = club.voyage.logbook.check_in_of(day, id)
+  live saved = club.voyage.logbook.check_in_of(day, id)
   live target = club.voyage.target_for(day, id, calendar.today, @chosen)
 
   // A finger that bounces on a name mustn't answer the question that opens under it.
-  task settle {
-    await sleep(500ms)
-    @is_settled = true
-  }
+  live guard = bounce_guard()
 
   // Another tab may restore a voyage that has someone else in this member's place.
   task forget_choice {
     restart on @member.name
 
-    (@chosen, @is_changing_target) = (none, false)
+    @chosen = none
+    if @step == :changing_target { @step = :answering }
   }
 
   fn answer(is_met: Bool) {
-    is_first_answer = @earlier is none
+    is_first_answer = @saved is none
     club.land_if_due_and_check_in(day, id, is_met, @chosen) catch :behind_landfall {
       @is_refused = true
       return
@@ -58,51 +57,89 @@ pub view CheckInDialog(day: Date, id: MemberId, on.close) {
     on.close()
   }
 
-  if @is_changing_target and day < calendar.today {
-    <DayTargetDialog
+  match @step {
+    :answering => <Question
       name={@member.name}
+      target={@target}
+      saved={@saved}
+      is_refused={@is_refused}
+      is_guarded={@guard.is_up}
+      on.answer={answer(value)}
+      on.take_back={take_back()}
+      on.go_to={@step = value}
+      on.close={on.close()}
+    />
+    :changing_target => <TargetDialog
       day={day}
+      id={id}
       shown={@target}
       on.choose={@chosen = value}
-      on.close={@is_changing_target = false}
+      on.close={@step = :answering}
     />
-  } else if @is_changing_target {
-    <MemberDialog id={id} on.close={@is_changing_target = false}/>
-  } else if @is_writing_moment {
+
     // It doesn't come back to the question, where a bounce on Save could undo the check-in.
-    <MomentDialog day={day} id={id} on.close={on.close()}/>
-  } else {
-    <dialog.AlertDialog class="check-in" aria-label="Check in {@member.name}" on.close={on.close()}>
-      <h2 tabindex="-1" autofocus>"Hello, {@member.name}"</h2>
-      <p>"Did you meet your own target?"</p>
-      <blockquote>{@target}</blockquote>
-      <div class="answers" inert={not @is_settled}>
-        <button aria-pressed={@earlier?.is_met == true} on.click={answer(true)}>
-          "Yes, I met it"
-        </button>
-        <button aria-pressed={@earlier?.is_met == false} on.click={answer(false)}>
-          "Not this time"
-        </button>
-      </div>
-      if @is_refused {
-        <p class="alert warning" role="alert">
-          "The boat needed those miles to reach {atlas.origin(club.voyage.leg()).name}, so they stay in the log until it has sailed on."
-        </p>
-      } else if @earlier is none {
-        <p class="muted">"Either answer moves the boat."</p>
+    :writing_moment => <MomentDialog day={day} id={id} on.close={on.close()}/>
+  }
+}
+
+// A tap outside doesn't close it, since that's often the second half of an unsteady tap on a name.
+view Question(
+  name: Str,
+  target: Str,
+  saved: CheckIn?,
+  is_refused: Bool,
+  is_guarded: Bool,
+  on.answer: Bool,
+  on.take_back,
+  on.go_to: Step,
+  on.close,
+) {
+  <dialog.AlertDialog class="check-in" aria-label="Check in {name}" on.close={on.close()}>
+    <h2 tabindex="-1" autofocus>"Hello, {name}"</h2>
+    <p>"Did you meet your own target?"</p>
+    <blockquote>{target}</blockquote>
+    <div class="answers" inert={is_guarded}>
+      <button aria-pressed={saved?.is_met == true} on.click={on.answer(true)}>
+        "Yes, I met it"
+      </button>
+      <button aria-pressed={saved?.is_met == false} on.click={on.answer(false)}>
+        "Not this time"
+      </button>
+    </div>
+    if is_refused {
+      <p class="alert warning" role="alert">
+        "The boat needed those miles to reach {atlas.origin(club.voyage.leg()).name}, so they stay in the log until it has sailed on."
+      </p>
+    } else if saved is none {
+      <p class="muted">"Either answer moves the boat."</p>
+    } else {
+      <p class="muted">"You're already checked in, but you can change your answer."</p>
+    }
+    <div class="row" inert={is_guarded}>
+      if saved is none {
+        <button on.click={on.go_to(:changing_target)}>"Change my target"</button>
       } else {
-        <p class="muted">"You're already checked in, but you can change your answer."</p>
+        <button on.click={on.go_to(:writing_moment)}>"My proud moment"</button>
+        <button on.click={on.take_back()}>"Undo this check-in"</button>
       }
-      <div class="row" inert={not @is_settled}>
-        if @earlier is none {
-          <button on.click={@is_changing_target = true}>"Change my target"</button>
-        } else {
-          <button on.click={@is_writing_moment = true}>"My proud moment"</button>
-          <button on.click={take_back()}>"Undo this check-in"</button>
-        }
-        <button class="end" on.click={on.close()}>"Cancel"</button>
-      </div>
-    </dialog.AlertDialog>
+      <button class="end" on.click={on.close()}>"Cancel"</button>
+    </div>
+  </dialog.AlertDialog>
+}
+
+// An earlier day's target is for that check-in alone, and today's is the member's present one. So
+// a form that's left open changes over at midnight.
+view TargetDialog(day: Date, id: MemberId, shown: Text, on.choose: Target, on.close) {
+  if day < calendar.today {
+    <DayTargetDialog
+      name={club.voyage.crew.members[id].name}
+      day={day}
+      shown={shown}
+      on.choose={on.choose(value)}
+      on.close={on.close()}
+    />
+  } else {
+    <MemberDialog id={id} on.close={on.close()}/>
   }
 }
 

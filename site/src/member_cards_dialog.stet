@@ -2,6 +2,7 @@
 import icons { Icon }
 import widgets/dialog
 import ./atlas
+import ./bounce { bounce_guard }
 import ./club
 import ./logbook { MemberId }
 import ./member_card { MemberCard }
@@ -29,19 +30,15 @@ pub view MemberCardsDialog(leg: Size, on.close) {
 
 // While this is open, the browser prints the cards of those on the list, and nothing else.
 view AllCards(class_card: Postcard, cards: List<MemberCard>, on.choose: MemberId, on.close) {
-  var is_settled = false
   live title = "Members' cards from {atlas.island(class_card.leg).name}"
   live to_print = member_card.of_listed(club.voyage, cards)
 
   // A finger that bounces on the way here mustn't show everyone the card whose name is under it.
-  task settle {
-    await sleep(500ms)
-    @is_settled = true
-  }
+  live guard = bounce_guard()
 
   <dialog.AlertDialog class="postcard-dialog" aria-label={@title} on.close={on.close()}>
     <h2 tabindex="-1" autofocus>{@title}</h2>
-    <div class="names addressees" inert={not @is_settled}>
+    <div class="names addressees" inert={@guard.is_up}>
       for card in cards {
         <button class="plain" aria-label="Card for {card.name}" on.click={on.choose(card.member)}>
           <Icon name={icons.mail}/>
