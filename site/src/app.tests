@@ -1,6 +1,6 @@
 import test_tabs { BrowserTab, css, open_tab }
 import ./fixtures { log_met, voyage_of }
-import ./page_steps { open_with }
+import ./page_steps { answer, headline, open_with }
 import ./voyage { Voyage }
 
 with test_tabs
@@ -87,4 +87,35 @@ test "random taps break nothing, in the harbour or at sea" {
   var voyage = voyage_of(["Ada", "Bert"])
   for number in [-14, -7] { log_met(edit voyage, number, [0, 1]) }
   open_with(voyage).run_random_steps(200)
+}
+
+test "README.md's example runs as shown" {
+  tab = open_tab("/")
+  for name in ["Ann", "Bo", "Dot"] {
+    tab.type("Name", name)
+    for button in ["Get into the water", "Add to the crew"] { tab.click(button) }
+  }
+
+  tab.type("The class meets", "1")
+  tab.type("How many usually come?", "1")
+  tab.click("Set sail")
+  expect tab.texts(headline) == ["6 miles to Lantern Rock"]
+  answer(tab, "Ann", true)
+  expect tab.texts(headline) == ["3 miles to Lantern Rock"]
+  answer(tab, "Bo", false)
+  expect tab.texts(headline) == ["1 mile to Lantern Rock"]
+  answer(tab, "Dot", true)
+  expect tab.texts(headline) == ["Land ho! It's Lantern Rock"]
+  expect tab.has_text(css(".land-ho"), " 2 miles will carry into the next leg.")
+  tab.click("Go ashore")
+  expect tab.texts(css(".postmark time, .message > p, .announcement")) == [
+    "Mar 1, 2027",
+    "Dear all,",
+    "Together we sailed 6 miles from Handrail Harbour, and arrived with 2 to spare. The keeper leaves the light on, and the kettle too.",
+    "Aboard: Ann, Bo and Dot.",
+    "With love from the whole crew",
+    "Next, Teapot Island. We've been sailing 8 miles a week, so it's 24 miles on. We start with 2 carried over.",
+  ]
+  tab.click("Sail on")
+  expect tab.texts(headline) == ["22 miles to Teapot Island"]
 }
