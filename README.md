@@ -35,21 +35,22 @@ This takes a new class to its first postcard in one sitting.
 
    > Dear all,
    >
-   > Together we sailed 6 miles from Handrail Harbour, and arrived with 2 to spare. The keeper leaves
-   > the light on, and the kettle too.
+   > Together we sailed 6 miles from Handrail Harbour, and arrived with 2 to spare. The keeper
+   > leaves the light on, and the kettle too.
    >
    > Aboard: Ann, Bo and Dot.
    >
    > With love from the whole crew
 
-   Under it is "Next, Teapot Island. We've been sailing 8 miles a week, so it's 24 miles on. We start
-   with 2 carried over."
+   Under it is "Next, Teapot Island. We've been sailing 8 miles a week, so it's 24 miles on. We
+   start with 2 carried over."
 7. Press **Sail on**. It says "22 miles to Teapot Island".
 
 That screen is **Today**. **Chart** shows the whole voyage, with twelve islands to an ocean.
-**Postcards** keeps every card, and **Crew** changes the list. **Logbook** corrects a session, enters
-one that was missed, and has backups and **Start again** under Safekeeping. On the first screen,
-**Try a sample class** opens an invented class that's a few taps from an island, and saves nothing.
+**Postcards** keeps every card, and **Crew** changes the list. **Logbook** corrects a session,
+enters one that was missed, and has backups and **Start again** under Safekeeping. On the first
+screen, **Try a sample class** opens an invented class that's a few taps from an island, and saves
+nothing.
 
 ## What's proved, and what's only tested
 
@@ -78,14 +79,14 @@ These are proved.
   the voyage, and each is done only after a yes.
 - **The first leg** has 2 miles for each member who usually comes, at each of three weeks' sessions.
   That number of members is never more than the list, and is the whole list unless someone chooses.
-- **Each later island is three weeks from the last, at the class's pace.** The pace is the average of
-  the last four weeks in which the class met, rounded up to a whole mile. A week is the seven days
-  that end with a session, so a closed pool doesn't shrink the leg.
+- **Each later island is three weeks from the last, at the class's pace.** The pace is the average
+  of the last four weeks in which the class met, rounded up to a whole mile. A week is the seven
+  days that end with a session, so a closed pool doesn't shrink the leg.
 - **Every extra mile carries into the next leg.** If that would leave less than a week to sail, the
-  island goes a week beyond the boat. The number carried over is the same before the landfall, on the
-  postcard and on the next leg. Later corrections can change it, but never to less than 0.
-- **The class can go ashore exactly when the boat has reached the island** and the leg has a session.
-  It waits for someone to press Go ashore, so that everyone can check in first.
+  island goes a week beyond the boat. The number carried over is the same before the landfall, on
+  the postcard and on the next leg. Later corrections can change it, but never to less than 0.
+- **The class can go ashore exactly when the boat has reached the island** and the leg has a
+  session. It waits for someone to press Go ashore, so that everyone can check in first.
 - **If nobody does, the first tap of a new session makes the landfall,** when that session is later
   than all of the leg's. That tap belongs to the new leg, and has no say in where its island goes.
 - **"At our pace" gives the time to the island, to the nearest week.** It uses the same average, of
@@ -103,11 +104,11 @@ These are proved.
   replaces the first, and neither changes any other check-in or anyone's present target.
 - **Any check-in can be changed or undone,** unless that would put the boat behind an island where
   the class has landed. Then nothing changes.
-- **A session keeps its leg for as long as anyone is in it,** so a latecomer on the day of a landfall
-  is still on the postcard. A session that's emptied and entered again is a new one.
-- **A missed session goes on the first postcard whose postmark is later than its day.** It then makes
-  no landfall, and its miles all count. Any other new session goes on the leg being sailed. No new
-  session changes the postmark of a postcard that has anyone on it.
+- **A session keeps its leg for as long as anyone is in it,** so a latecomer on the day of a
+  landfall is still on the postcard. A session that's emptied and entered again is a new one.
+- **A missed session goes on the first postcard whose postmark is later than its day.** It then
+  makes no landfall, and its miles all count. Any other new session goes on the leg being sailed. No
+  new session changes the postmark of a postcard that has anyone on it.
 - **A check-in is saved with a target, and keeps it through a change of answer.** Today's takes the
   member's present target. An earlier day's takes the one that was chosen for it, or else that of
   their latest earlier check-in, or else that of their earliest later one, or else the present one.
@@ -136,8 +137,8 @@ These are proved.
 - **What a member earns** depends only on their own check-ins, and on which days the class met.
 - **The class's postcard and each day's good news** have just the returns and milestones that were
   earned on that leg or that day.
-- **"No fuss, please" keeps a member's returns and milestones off both,** on old postcards too. They're
-  still Aboard, their own cards keep everything, and turning it off brings it all back.
+- **"No fuss, please" keeps a member's returns and milestones off both,** on old postcards too.
+  They're still Aboard, their own cards keep everything, and turning it off brings it all back.
 
 It's only tested that No fuss starts off, and that the thanks and the dolphins follow it too.
 
@@ -145,43 +146,43 @@ It's only tested that No fuss starts off, and that the thanks and the dolphins f
 
 These are proved.
 
-- **Aboard has everyone who came on that leg, once, and nobody else.** It's in alphabetical order, and
-  names that sort alike are in the order of joining. It follows corrections and changes of name.
-- **On the horizon has just those who came on that leg and are one, two or three sessions short** of a
-  10th or a multiple of 25, in the order of Aboard. So it names someone who came and has since left
-  the list. It leaves out anyone with No fuss, and anyone whose name would point to an absence.
-- **It counts all of a member's sessions up to and including the postmark,** on any leg, as the cheers
-  do. So it never gives notice of a session that was cheered by then, and while the postmark stays
-  the same, no later session changes it.
+- **Aboard has everyone who came on that leg, once, and nobody else.** It's in alphabetical order,
+  and names that sort alike are in the order of joining. It follows corrections and changes of name.
+- **On the horizon has just those who came on that leg and are one, two or three sessions short** of
+  a 10th or a multiple of 25, in the order of Aboard. So it names someone who came and has since
+  left the list. It leaves out anyone with No fuss, and anyone whose name would point to an absence.
+- **It counts all of a member's sessions up to and including the postmark,** on any leg, as the
+  cheers do. So it never gives notice of a session that was cheered by then, and while the postmark
+  stays the same, no later session changes it.
 - **The postcard gives away no proud moment, and no target's words.** It's the same whoever is on or
   off the list, and whoever has joined but never come.
 
 These are only tested.
 
-- **Its wording ranks nobody, and mentions no absence.** The first postcard leaves out first sessions,
-  since everyone is new.
-- **On the horizon comes just above the signature,** on old postcards too, as in "On the horizon: Ann
-  and Dot are nearing their 25th session. Bo is nearing their 10th session." As under Three cheers,
-  the sentences follow the order of the names. With nobody to name, there's no paragraph. Members'
-  cards, the good news and the thanks don't have it.
+- **Its wording ranks nobody, and mentions no absence.** The first postcard leaves out first
+  sessions, since everyone is new.
+- **On the horizon comes just above the signature,** on old postcards too, as in "On the horizon:
+  Ann and Dot are nearing their 25th session. Bo is nearing their 10th session." As under Three
+  cheers, the sentences follow the order of the names. With nobody to name, there's no paragraph.
+  Members' cards, the good news and the thanks don't have it.
 
 ### Members' cards and proud moments
 
 These are proved.
 
-- **There's one card for each member who came on that leg,** and for anyone else now on the list whose
-  first session was on or before its postmark. They're in the order of Aboard. **Print all** is given
-  just the cards of those on the list.
+- **There's one card for each member who came on that leg,** and for anyone else now on the list
+  whose first session was on or before its postmark. They're in the order of Aboard. **Print all**
+  is given just the cards of those on the list.
 - **A card has its member's name and the day of their first session.** From that leg, it has just
   their own "Welcome aboard!" (but not on the first leg), "Welcome back!", milestone sessions,
   reached targets as worded that day, and proud moments. Targets and moments go earliest first.
   Cards follow corrections and changes of name.
-- **Someone who was away gets the same card as someone with nothing to celebrate.** Other members have
-  no bearing on a card's own lines, except through which days the class met.
+- **Someone who was away gets the same card as someone with nothing to celebrate.** Other members
+  have no bearing on a card's own lines, except through which days the class met.
 - **A check-in can have one proud moment.** It's accepted exactly when it isn't [too long](#sizes),
   once its spaces are tidied as a target's are, and a blank removes it. It survives a change of
-  answer, and goes when its check-in is undone. It changes no answer, no other check-in, no announced
-  island and none of the boat's miles.
+  answer, and goes when its check-in is undone. It changes no answer, no other check-in, no
+  announced island and none of the boat's miles.
 
 These are only tested.
 
@@ -190,8 +191,8 @@ These are only tested.
 - **A card takes only its picture, postmark and opening from the class's postcard.** "Welcome back!"
   brings a dolphin, and milestone sessions come once each, earliest first.
 - **Cards print one at a time or all together,** and each starts a fresh sheet.
-- **A member who has checked in writes a moment by tapping their name again.** One that's too long is
-  refused with the reason. Its words show only in its form and on their own card.
+- **A member who has checked in writes a moment by tapping their name again.** One that's too long
+  is refused with the reason. Its words show only in its form and on their own card.
 - **Moments and targets are printed as typed,** so a member's own words may name someone else or
   mention an absence. Nothing else on their card does, and it ranks nobody.
 
@@ -199,33 +200,34 @@ These are only tested.
 
 These are only tested.
 
-- **The thanks says "You moved the boat" for either answer,** though the chart's figures move by 2 or 3.
+- **The thanks says "You moved the boat" for either answer,** though the chart's figures move by 2
+  or 3.
 - **Only the latest thanks shows,** at the foot of the window, where it covers neither the chart nor
   the links. It goes after five seconds, on OK, or when the crew changes.
-- **On a wide screen the good news is under the chart,** and scrolls there if there's a lot. The chart
-  shrinks to make room for it, and further while Go ashore shows. In a window under 576 pixels high,
-  they all scroll with the page. On a narrow screen the news stays below the names, so that they
-  don't move.
+- **On a wide screen the good news is under the chart,** and scrolls there if there's a lot. The
+  chart shrinks to make room for it, and further while Go ashore shows. In a window under 576 pixels
+  high, they all scroll with the page. On a narrow screen the news stays below the names, so that
+  they don't move.
 
 ### Saving, backups and other tabs
 
 These are proved.
 
-- **No backup is restored whose crew breaks [the crew's rules](#the-crew),** or that has a proud moment
-  or an island's pace [over the limit](#sizes).
+- **No backup is restored whose crew breaks [the crew's rules](#the-crew),** or that has a proud
+  moment or an island's pace [over the limit](#sizes).
 - **An unread text is discarded only after a yes.** That's a saved voyage that couldn't be read.
 - **Every save goes through one of three functions,** which the compiler checks. They're
   `club.change`, `club.replace_voyage` and `unread.discard`.
 
 These are only tested.
 
-- **The voyage is kept in this browser, and a backup has all of it.** A good backup is accepted, and a
-  bad one is refused with one reason: the crew, or else the pace, or else the moment. Voyages and
+- **The voyage is kept in this browser, and a backup has all of it.** A good backup is accepted, and
+  a bad one is refused with one reason: the crew, or else the pace, or else the moment. Voyages and
   backups from before proud moments and No fuss open with no moments, and No fuss off.
-- **A backup or a saved voyage is checked as it's read.** Its islands must be in order, the boat can't
-  be behind a landfall, and each check-in must have a member and a leg.
-- **The voyage that's already in the browser opens even if its backup would be refused,** as it may be
-  after an earlier version or an edit by hand. The Logbook then warns of each reason. Renaming a
+- **A backup or a saved voyage is checked as it's read.** Its islands must be in order, the boat
+  can't be behind a landfall, and each check-in must have a member and a leg.
+- **The voyage that's already in the browser opens even if its backup would be refused,** as it may
+  be after an earlier version or an edit by hand. The Logbook then warns of each reason. Renaming a
   member or shortening the moment mends those two.
 - **If the saved voyage can't be read, the page says so,** and the next change starts a new one.
   **Download the unread voyage** gives the old text, unchanged. It's beside that notice, and then on
@@ -237,10 +239,10 @@ These are only tested.
 - **If the browser can't save, a notice says so** at the foot of the window. The changes stay on the
   page, go into a backup, and are included in the next save that works. If another tab saves first,
   this one says that its own changes can't be saved, and to reload and enter them again.
-- **A form gives way to another tab.** A member's form closes, unsaved, when another tab changes that
-  member. A proud moment's form does the same when another tab changes that moment, undoes its
-  check-in or renames its member. A target for an earlier day is dropped when another tab renames its
-  member, and gives way to a check-in that another tab has saved for that day.
+- **A form gives way to another tab.** A member's form closes, unsaved, when another tab changes
+  that member. A proud moment's form does the same when another tab changes that moment, undoes its
+  check-in or renames its member. A target for an earlier day is dropped when another tab renames
+  its member, and gives way to a check-in that another tab has saved for that day.
 
 ## The limits
 
@@ -270,10 +272,10 @@ These are only tested.
 - **A forgotten check-in can cost someone their cheer.** It may move their 10th session on to a
   postcard that's already printed, and nothing announces it.
 - **Undoing a session's only check-in can move it off its postcard,** with no warning. The postmark
-  goes back, and if the session is entered again, it may go on the next leg. So to mend a wrong name,
-  enter the right one first.
-- **A finished leg whose check-ins have all been undone keeps its postcard,** with nobody aboard. Its
-  postmark is then the day of the landfall.
+  goes back, and if the session is entered again, it may go on the next leg. So to mend a wrong
+  name, enter the right one first.
+- **A finished leg whose check-ins have all been undone keeps its postcard,** with nobody aboard.
+  Its postmark is then the day of the landfall.
 - **A session that a wrong clock dated in the future counts until it's undone** in the Logbook. It
   dates its leg's postcard, and draws missed sessions on to it, and that landfall waits for someone
   to press Go ashore. One that's dated in the past can become the day of a member's first session.
@@ -281,14 +283,14 @@ These are only tested.
 
 ### Names, targets and moments
 
-- **A missed check-in's target is a guess unless someone changes it,** since the page keeps no record
-  of when a target changed. Earlier versions gave it the present target. Cheers and cards go by the
-  target that was saved, so to mend one, undo the check-in and enter it again.
+- **A missed check-in's target is a guess unless someone changes it,** since the page keeps no
+  record of when a target changed. Earlier versions gave it the present target. Cheers and cards go
+  by the target that was saved, so to mend one, undo the check-in and enter it again.
 - **Mending a target's spelling makes it a new target,** which is cheered again.
 - **The class's postcard can tell that a member met a target for the first time,** unless they have
   No fuss.
-- **Names that only look alike count as different,** such as O'Neil and O’Neil. So do names that differ
-  by an invisible mark, and a name may be only that.
+- **Names that only look alike count as different,** such as O'Neil and O’Neil. So do names that
+  differ by an invisible mark, and a name may be only that.
 - **Undo this check-in erases its proud moment without asking.**
 - **Take off the list drops the form's other changes,** such as No fuss.
 
@@ -299,8 +301,8 @@ These are only tested.
 - **Two copies of the page on one host share one voyage,** even in different folders. So Start again
   in one erases the other's.
 - **A change that couldn't be saved is lost on a reload,** even a landfall and its new island.
-- **Unsaved changes aren't merged with another tab's save.** Until the first tab is reloaded, neither
-  it nor its backups have the other's changes.
+- **Unsaved changes aren't merged with another tab's save.** Until the first tab is reloaded,
+  neither it nor its backups have the other's changes.
 - **An unread text that takes over half of the browser's room can stop every save,** and nothing on
   the page repairs one. After a discard, reload any other tab whose unsaved changes were made over
   that text, or its next change may put the text back.
@@ -313,8 +315,8 @@ These are only tested.
   names are the same, deciding that two targets are, and alphabetical order.
 - **They say nothing of a step that ends in "Something went wrong",** and they rest on Stet's
   experimental model of a page.
-- **The tests measure a printed card, but can't count sheets or read the size of its type.** Those were
-  checked by hand, in Chromium.
+- **The tests measure a printed card, but can't count sheets or read the size of its type.** Those
+  were checked by hand, in Chromium.
 
 ## The code
 
@@ -331,8 +333,8 @@ replace or discard saved data, which are in `app`, `club` and `backup`.
 | Their dialogs and parts | `check_in`, `crew_forms`, `moment_form`, `form_dialog`, `bounce`, `landfall`, `member_cards_dialog`, `backup`, `unread_notices` |
 | The drawings | `leg_chart`, `island_art`, `sea_art`, `postcard_view` |
 
-Each file's tests are beside it, and `no_fuss.tests` follows that rule across the screens. Tests take
-their voyages from `fixtures.tests`, and their steps on the page from `page_steps.tests`.
+Each file's tests are beside it, and `no_fuss.tests` follows that rule across the screens. Tests
+take their voyages from `fixtures.tests`, and their steps on the page from `page_steps.tests`.
 `older_backup.json` is a backup from before proud moments and No fuss.
 
 Spec functions and the tests' plain models, such as `is_target_for` and `own_lines`, only look like
